@@ -1,0 +1,35 @@
+const dog = Line { sound: :dog, shortest: 3, longest: 5, allowance: 2, first_stop: 1, last_stop: 2 }
+const yours = Line { ..dog, sound: :giggle }
+
+fn loop_of(line: Line, marks: [Mark]) -> Loop {
+  Loop.checked(line, marks) else panic("the line doesn't allow that")
+}
+
+test "a station of yours goes from silent to a giggle, to a snore, and back" {
+  var own = loop_of(yours, [:silent, :silent, :silent])
+  for expected in [Mark.giggle, Mark.snore, Mark.silent] {
+    expect own.tap(1)
+    expect own.marks == [:silent, expected, :silent]
+  }
+}
+
+test "a full line takes no more noises until one is taken off" {
+  var barks = loop_of(dog, [:noise, :noise, :silent])
+  expect not barks.tap(2)
+  expect barks.tap(0)
+  expect barks.tap(2)
+  expect barks.marks == [:silent, :noise, :noise]
+}
+
+test "a loop stretches and shrinks only as far as its limits" {
+  var barks = loop_of(dog, [:noise, :silent, :silent, :noise])
+  barks.resize(99)
+  expect barks.marks == [:noise, :silent, :silent, :noise, :silent]
+  barks.resize(-4)
+  expect barks.marks == [:noise, :silent, :silent]
+}
+
+test "the dog can't giggle, and you can't bark" {
+  expect Loop.checked(dog, [:giggle, :silent, :silent]) is none
+  expect Loop.checked(yours, [:noise, :silent, :silent]) is none
+}
