@@ -1,0 +1,47 @@
+// A house is a route of stops from the car to Bed, and the lines that run beside it.
+import ./line { Line, Loop }
+import ./sound { Sound }
+
+pub const steps_per_stop = 8
+
+// A step's place within its stop.
+pub type Offset = Int where 0 <= it < steps_per_stop
+
+// What happens at one step of a route, whatever the tune.
+pub type Event =
+  // The house makes a noise of its own.
+  | noise(Sound)
+  // The grown-up looks down at your face.
+  | glance
+  // There's something worth opening an eye for.
+  | sight(Text)
+
+pub data Stop {
+  name: Text,
+  // How much giggle builds up at each step here.
+  tickle: u8 = 1,
+  events: List<(Offset, Event)> = [],
+}
+
+pub data House {
+  stops: List<Stop>,
+  lines: List<Line>,
+  // The grown-up catches on after this many steps in a row without hearing a snore.
+  patience: Size,
+}
+
+// A loop for each of a house's lines. The first is your own.
+pub data Tune { loops: List<Loop> } where loops.size >= 1
+
+pub fn Tune.own(self) -> read Loop { @loops[0] }
+
+pub fn House.steps(self) -> Size { @stops.size * steps_per_stop }
+
+pub fn House.stop_at(self, step: Size) -> read Stop { @stops[step / steps_per_stop] }
+
+pub fn House.event_at(self, step: Size) -> Event? {
+  found = try @stop_at(step).events.first_where(((offset, _)) => offset == step % steps_per_stop)
+  found.1
+}
+
+pub fn House.accepts(self, tune: Tune) -> Bool { tune.loops.map(each => each.line) == @lines }
