@@ -1,0 +1,74 @@
+// Being carried in for real, a step at a time, until you're caught or in bed.
+import ./house { House, Tune }
+import ./journey { Beat }
+
+pub type Giveaway = giggle | no_snore | peek
+pub type Ending = caught(Giveaway) | in_bed
+
+// How this beat would give you away, even with both eyes shut.
+pub fn giveaway(house: House, beat: Beat) -> Giveaway? {
+  claim (result is none) == (not beat.is_giggle_heard() and beat.doubt < house.patience)
+
+  if beat.is_giggle_heard() { return :giggle }
+  if beat.doubt >= house.patience { :no_snore } else { none }
+}
+
+// The first step at which these beats would give you away.
+pub fn first_trouble(house: House, beats: [Beat]) -> Size? {
+  claim (result is none) == every beat in beats { giveaway(house, beat) is none }
+
+  beats.find_where(beat => giveaway(house, beat) is not none)
+}
+
+pub type Ride {
+  house: House,
+  beats: List<Beat>,
+  // How many steps you've got away with, which makes it the step that you're caught on, if you are.
+  pub readonly passed: Size = 0,
+  pub readonly sights: List<Text> = [],
+  pub readonly ending: Ending? = none,
+}
+  claim @passed <= @beats.size and @beats.size == @house.steps()
+  // Nobody gets to Bed by skipping a step, or after one that should have given them away.
+  claim every step in 0..@passed { giveaway(@house, @beats[step]) is none }
+  claim if @ending == some(:in_bed) { @passed == @beats.size }
+
+pub fn Ride.new(house: House, tune: Tune) -> Ride {
+  Ride { house, beats: journey.beats(house, tune) }
+}
+
+spec fn Ride.is_next_safe(self, is_eye_open: Bool) -> Bool {
+  @passed < @beats.size
+    and giveaway(@house, @beats[@passed]) is none
+    and not (is_eye_open and @house.event_at(@passed) == some(:glance))
+}
+
+// Takes the next step, or arrives if there are none left.
+pub fn Ride.advance(edit self, is_eye_open: Bool) {
+  require @ending is none
+  claim @house == old @house and @beats == old @beats
+
+  // Nobody is caught without a reason.
+  claim (@ending is none) == old @is_next_safe(is_eye_open)
+  claim @passed == old @passed + (if @ending is none { 1 } else { 0 })
+  claim (@ending == some(:in_bed)) == (old @passed == @beats.size)
+
+  beat = @beats.get(@passed) else {
+    @ending = :in_bed
+    return
+  }
+
+  seen = if is_eye_open { @house.event_at(@passed) } else { none }
+  if giveaway(@house, beat) is some(how) {
+    @ending = :caught(how)
+  } else if seen is some(:glance) {
+    @ending = :caught(:peek)
+  } else {
+    if seen is some(:sight(name)) { @sights.push(name) }
+    @passed += 1
+  }
+}
+
+pub fn Ride.giggles_hidden(self) -> Size {
+  @beats[..@passed].count(beat => beat.cover() is not none)
+}
