@@ -1,5 +1,6 @@
 // A house is a route of stops from the car to Bed, and the lines that run beside it.
 import ./line { Line, Loop }
+import ./sight { Sight }
 import ./sound { Sound }
 
 pub const steps_per_stop = 8
@@ -14,7 +15,7 @@ pub type Event =
   // The grown-up looks down at your face.
   | glance
   // There's something worth opening an eye for.
-  | sight(Text)
+  | sight(Sight)
 
 pub data Stop {
   name: Text,

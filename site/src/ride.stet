@@ -1,6 +1,7 @@
 // Being carried in for real, a step at a time, until you're caught or in bed.
 import ./house { House, Tune }
 import ./journey { Beat }
+import ./sight { Sight }
 
 pub type Giveaway = giggle | no_snore | peek
 pub type Ending = caught(Giveaway) | in_bed
@@ -25,7 +26,7 @@ pub type Ride {
   beats: List<Beat>,
   // How many steps you've got away with, which makes it the step that you're caught on, if you are.
   pub readonly passed: Size = 0,
-  pub readonly sights: List<Text> = [],
+  pub readonly sights: List<Sight> = [],
   pub readonly ending: Ending? = none,
 }
   claim @passed <= @beats.size and @beats.size == @house.steps()
@@ -64,7 +65,7 @@ pub fn Ride.advance(edit self, is_eye_open: Bool) {
   } else if seen is some(:glance) {
     @ending = :caught(:peek)
   } else {
-    if seen is some(:sight(name)) { @sights.push(name) }
+    if seen is some(:sight(sight)) { @sights.push(sight) }
     @passed += 1
   }
 }

@@ -26,7 +26,7 @@ test "the ride ends on the tenth step if every snore is drowned out" {
 
 test "an open eye sees the sights, and is caught only on the very step of a glance" {
   lucky = ride_with(alibi, peeks: [2, 8, 10])
-  expect lucky.ending == :in_bed and lucky.sights == ["a snail"]
+  expect lucky.ending == :in_bed and lucky.sights == [:snail]
   unlucky = ride_with(alibi, peeks: [9])
   expect (unlucky.ending, unlucky.passed) == (some(:caught(:peek)), 9)
 }

@@ -15,7 +15,7 @@ const yours = Line {
 // The keys have loudness 3. The dog has loudness 4, and stays in the Hall, which is steps 8 to 15.
 pub const cottage = House {
   stops: [
-    Stop { name: "Path", events: [(2, :sight("a snail"))] },
+    Stop { name: "Path", events: [(2, :sight(:snail))] },
     Stop { name: "Hall", events: [(1, :glance)] },
     Stop { name: "Stairs", tickle: 2, events: [(4, :noise(:creak))] },
   ],

@@ -1,0 +1,71 @@
+// A level is a house with a story, a tune to start from, and a tune that reaches Bed.
+import ./house { House, Tune }
+import ./houses
+import ./notation
+import ./ride { Ride }
+
+// `cheek` is how many giggles you have to get away with to earn that stamp.
+pub table Level | title: Str        | step_time: Duration | cheek: Int {
+  home          | "Home"            | 290ms               | 24
+  cousins       | "The Cousins'"    | 270ms               | 30
+  gran          | "Gran's Cottage"  | 300ms               | 24
+  boat          | "The Houseboat"   | 280ms               | 26
+  flat          | "Flat 3C"         | 250ms               | 28
+  hotel         | "The Grand Hotel" | 240ms               | 28
+}
+
+pub table story(level: Level) -> Str {
+  :home    => "You've been awake since the roundabout. Nobody needs to know."
+  :cousins => "It's wash night, and the socks hang at just the height of your nose."
+  :gran    => "Her clock hides only the smallest giggle, and there will be a kiss."
+  :boat    => "Everything wobbles, everything drips, and the dog has one bark in him."
+  :flat    => "The lift does that thing to your tummy."
+  :hotel   => "Eight stops, and a grown-up who has forgotten the room number."
+}
+
+pub table house_of(level: Level) -> House {
+  :home    => houses.home
+  :cousins => houses.cousins
+  :gran    => houses.gran
+  :boat    => houses.boat
+  :flat    => houses.flat
+  :hotel   => houses.hotel
+}
+
+table opening_text(level: Level) -> Str {
+  :home    => "oogooo-ooxo-ooxoo-xooox"
+  :cousins => "ooogoog-oooxo-ooxooo-ooooox-oxooooo"
+  :gran    => "oogoogoo-oxoo-ooxooo-ooxoo-ooooxoooo"
+  :boat    => "googoooogo-xoooooo-oox-xooxo-xooooo"
+  :flat    => "ogooogoo-oxooo-ooxo-oxoooooooooo-ooooxo"
+  :hotel   => "gooogooogooo-xoooooo-ooxooo-oxo-xoooo"
+}
+
+table answer_text(level: Level) -> Str {
+  :home    => "oogooz-xoxooooo-xoxo-xooxx"
+  :cousins => "zogozog-xoxo-ooxxo-oxoxoo-oxoooxooo"
+  :gran    => "zzgoogo-ooxox-xoooooxo-ooxoox-ooooxoxoo"
+  :boat    => "gozzgoogo-oxoooo-oxox-xoxoxoo-xoxoxooo"
+  :flat    => "oogzooogo-oxxoox-oxx-oooxooooxox-ooxox"
+  :hotel   => "gzozoogoogo-oxoooxo-ooooxoox-oox-xooxox"
+}
+
+pub fn opening(level: Level) -> Tune {
+  notation.parse(house_of(level), opening_text(level)) else panic("the house refuses its opening")
+}
+
+pub fn answer(level: Level) -> Tune {
+  notation.parse(house_of(level), answer_text(level)) else panic("the house refuses its answer")
+}
+
+fn ride_asleep(level: Level, tune: Tune) -> Ride {
+  var ride = Ride(house_of(level), tune)
+  while ride.ending is none { ride.advance(false) }
+  ride
+}
+
+// The build takes each answer for a ride, by the same code as the page does.
+const solved = Level.all.filter(level => ride_asleep(level, answer(level)).ending == :in_bed)
+
+// Every house has a rhythm that reaches Bed.
+claim every level: Level { solved.has(level) }
