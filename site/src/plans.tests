@@ -1,0 +1,10 @@
+test "every step of every house is on its map, with room for the lanes" {
+  chosen = Level.all[each(0..Level.all.size)]
+  house = level.house_of(chosen)
+  plan = plan_of(chosen)
+  expect plan.track.stop_count() == house.stops.size
+  for step in 0..house.steps() {
+    place = plan.track.place_of(step)
+    expect 90.0 < place.x < width - 90.0 and 90.0 < place.y < height - 90.0
+  }
+}
