@@ -23,8 +23,8 @@ const home = Plan {
     :stop(:east), :stop(:east), :stop(:east), :stop(:northeast), :link(:north, 90.0),
     :link(:northwest, 110.0), :stop(:west), :stop(:west),
   ]),
-  grounds: "M 0 748 H 1060 V 756 H 0 Z M 142 560 V 500 A 62 62 0 0 1 88 402 A 66 66 0 1 1 212 402"
-    + " A 62 62 0 0 1 158 500 V 560 Z",
+  grounds: "M 0 748 H 1060 V 756 H 0 Z M 142 748 V 500 A 62 62 0 0 1 88 402 A 66 66 0 1 1 212 402"
+    + " A 62 62 0 0 1 158 500 V 748 Z",
   walls: "M 306 748 V 205 H 1030 V 748 Z",
   roof: "M 280 205 L 440 45 H 800 V 10 H 850 V 45 H 896 L 1056 205 Z",
   floors: "M 306 440 H 800",
@@ -37,8 +37,7 @@ const cousins = Plan {
     :stop(:east), :stop(:east), :stop(:east), :stop(:northeast), :link(:north, 56.0),
     :stop(:northwest), :stop(:west),
   ]),
-  grounds: "M 0 748 H 1060 V 756 H 0 Z M 96 548 L 88 474 H 82 V 460 H 158 V 474 H 152 L 144 548 Z"
-    + " M 190 548 L 182 474 H 176 V 460 H 252 V 474 H 246 L 238 548 Z",
+  grounds: "M 0 748 H 1060 V 756 H 0 Z M 40 748 V 400 H 22 L 140 300 L 258 400 H 240 V 748 Z",
   walls: "M 306 748 V 500 H 450 V 155 H 1030 V 748 Z",
   roof: "M 424 155 L 740 12 L 1056 155 Z M 282 500 L 450 410 V 500 Z",
   floors: "M 450 420 H 760",
@@ -52,8 +51,8 @@ const gran = Plan {
     :link(:northeast, 100.0), :stop(:east), :stop(:east),
   ]),
   name_side: -1.0,
-  grounds: "M 0 748 H 1060 V 756 H 0 Z M 912 550 V 510 H 830 L 880 430 H 850 L 920 300 L 990 430"
-    + " H 960 L 1010 510 H 928 V 550 Z",
+  grounds: "M 0 748 H 1060 V 756 H 0 Z M 912 748 V 510 H 830 L 880 430 H 850 L 920 300 L 990 430"
+    + " H 960 L 1010 510 H 928 V 748 Z",
   walls: "M 30 748 V 220 H 754 V 748 Z",
   roof: "M 6 228 Q 30 60 170 56 V 14 H 226 V 56 H 600 Q 750 60 778 228 Z",
   floors: "M 260 450 H 754",

@@ -1,0 +1,187 @@
+// The map of the whole journey. Each loop is unrolled along the route, a station to a step.
+import icons
+import ./desk
+import ./house { Event, steps_per_stop }
+import ./journey { Beat }
+import ./pictures { Badge }
+import ./plans { plan_of }
+import ./scenery { Scenery }
+import ./sound { Sound }
+import ./track { Place }
+
+// How far each line runs from the middle of the track, where your own line is.
+const lanes = [0.0, -23.0, 23.0, -42.0, 42.0]
+
+// How far from the middle the names and the badges are.
+const verge = 70.0
+
+live plan = plan_of(desk.chosen)
+live last_stop = desk.house.stops.size - 1
+live event_lane = -@plan.name_side * verge
+
+// A noise that's on no line is the house's own, and is drawn with the events.
+fn lane_of(sound: Sound) -> F64 {
+  index = desk.house.lines.find_where(line => line.sound == sound) else return @event_lane
+  lanes[index]
+}
+
+pub view RouteMap() {
+  <svg
+    class="map"
+    viewBox="0 0 {plans.width} {plans.height}"
+    role="img"
+    aria-label="The route from Car to Bed"
+  >
+    <Scenery plan={@plan}/>
+    <Stops/>
+    <Lines/>
+    <Termini/>
+    for step, beat in desk.beats key step { <Step step={step} beat={beat}/> }
+  </svg>
+}
+
+view Stops() {
+  for index, stop in desk.house.stops key index {
+    half_width = 14.0 + F64(stop.name.size) * 5.2
+    place = @plan.track.middle_of(index)
+    if stop.tickle > 1 {
+      <rect
+        class="ticklish"
+        transform={place.along_track()}
+        x="-108"
+        y="-53"
+        width="216"
+        height="106"
+        rx="14"
+      />
+    }
+    <g
+      class="stop"
+      class.tickles={stop.tickle > 1}
+      transform={place.moved(aside: @plan.name_side * (verge + 2.0)).readable()}
+    >
+      <rect x={-half_width} y="-14" width={2.0 * half_width} height="28" rx="4"/>
+      <text>{stop.name}</text>
+    </g>
+  }
+}
+
+view Lines() {
+  for index, line in desk.house.lines key index {
+    <path
+      class="rail sound-{line.sound.name}"
+      d={@plan.track.path(line.first_stop, line.last_stop, lanes[index])}
+    />
+  }
+  for index, line in desk.house.lines key index {
+    if line.first_stop > 0 {
+      <LineEnd
+        sound={line.sound}
+        place={@plan.track.start_of(line.first_stop).moved(aside: lanes[index])}
+      />
+    }
+    if line.last_stop < @last_stop {
+      <LineEnd
+        sound={line.sound}
+        place={@plan.track.end_of(line.last_stop).moved(aside: lanes[index])}
+      />
+    }
+  }
+}
+
+// Where a line comes into earshot, or goes out of it.
+view LineEnd(sound: Sound, place: Place) {
+  <g class="line-end sound-{sound.name}" transform={place.upright()}>
+    <title>{sound.label}</title>
+    <Badge icon={pictures.of_sound(sound)} radius={12.0}/>
+  </g>
+}
+
+view Termini() {
+  <g class="terminus" transform={@plan.track.start_of(0).moved(along: -22.0).upright()}>
+    <rect x="-30" y="-54" width="60" height="108" rx="30"/>
+    <g transform="translate(0 -14)"><Badge icon={icons.car} radius={26.0}/></g>
+    <text y="20">"Car"</text>
+  </g>
+  <g class="terminus" transform={@plan.track.end_of(@last_stop).moved(along: 22.0).upright()}>
+    <rect x="-30" y="-54" width="60" height="108" rx="30"/>
+    <g transform="translate(0 -14)"><Badge icon={icons.bed} radius={26.0}/></g>
+    <text y="20">"Bed"</text>
+  </g>
+}
+
+view Step(step: Size, beat: Beat) {
+  live place = @plan.track.place_of(step)
+  live happening = desk.house.event_at(step)
+
+  <g class="step" data-step={step}>
+    <g transform={@place.along_track()}>
+      if @happening is some(:glance) {
+        <path class="gaze" d="M 0 {@event_lane} L -12 {-0.74 * @event_lane} H 12 Z"/>
+      }
+      if @happening is some(:sight(_)) { <path class="sightline" d="M 0 0 V {@event_lane}"/> }
+      if beat.cover() is some(cover) { <Interchange lane={lane_of(cover)}/> }
+      for index, line in desk.house.lines key index {
+        if line.serves(step / steps_per_stop) {
+          is_sounding = beat.noises.has(line.sound)
+          <circle
+            class="call sound-{line.sound.name}"
+            class.noise={is_sounding}
+            cy={lanes[index]}
+            r={if is_sounding { 4.5 + F64(line.sound.loudness) * 1.2 } else { 1.6 }}
+          />
+        }
+      }
+    </g>
+    <g transform={@place.upright()}><Breath beat={beat}/></g>
+    if @happening is some(happening) {
+      <g transform={@place.moved(aside: @event_lane).upright()}>
+        <Happening happening={happening}/>
+      </g>
+    }
+  </g>
+}
+
+// Joins a giggle to the noise that hides it.
+view Interchange(lane: F64) {
+  <path class="interchange-edge" d="M 0 0 V {lane}"/>
+  <path class="interchange" d="M 0 0 V {lane}"/>
+}
+
+// What you do on one step.
+view Breath(beat: Beat) {
+  if beat.giggle is some(loudness) {
+    <g class="giggle" class.heard={beat.is_giggle_heard()}>
+      if beat.is_giggle_heard() {
+        <path d="M 0 -17 L 4 -11 L 12 -13 L 11 -5 L 17 0 L 11 5 L 12 13 L 4 11 L 0 17 L -4 11 L -12 13 L -11 5 L -17 0 L -11 -5 L -12 -13 L -4 -11 Z"/>
+      } else {
+        <circle r="9"/>
+      }
+      <text>"{loudness}"</text>
+    </g>
+  } else if beat.is_snore {
+    <g class="snore" class.heard={beat.is_snore_heard()}><circle r="9.5"/><text>"z"</text></g>
+  }
+  if beat.doubt == desk.house.patience {
+    <g class="doubt" class.aside={beat.is_snore or beat.giggle is not none}>
+      <circle r="11"/><text>"?"</text>
+    </g>
+  }
+}
+
+view Happening(happening: Event) {
+  match happening {
+    :noise(sound) => <g class="noise fixture sound-{sound.name}">
+      <title>"{sound.label}, loudness {sound.loudness}"</title>
+      <Badge icon={pictures.of_sound(sound)} radius={15.0}/>
+    </g>
+    :glance => <g class="glance">
+      <title>"The grown-up looks down here"</title>
+      <Badge icon={icons.eye} radius={15.0}/>
+    </g>
+    :sight(_) => <g class="sight">
+      <title>"Something to see"</title>
+      <Badge icon={icons.sparkles} radius={15.0}/>
+    </g>
+  }
+}

@@ -1,0 +1,29 @@
+import test_tabs { css, open_tab }
+import ./reading { steps_with }
+
+with test_tabs
+
+// Home opens with a giggle every 6 steps, a footstep every 4, a bark every 5 and two jingles in 5.
+test "the map shows each noise on its step, and only at the stops that its line serves" {
+  tab = open_tab("/")
+  expect tab.texts(css(".stop"))
+    == ["Gravel", "Doormat", "Coat Hooks", "Third Stair", "Landing", "Toy Box"]
+  expect steps_with(tab, ".noise.sound-footsteps") == [2, 6, 10, 14, 18, 22, 26, 30]
+  expect steps_with(tab, ".noise.sound-dog") == [17, 22, 27, 32, 37, 42, 47]
+  expect steps_with(tab, ".noise.sound-keys") == [0, 4, 5, 9, 10, 14, 15, 19, 20]
+  expect steps_with(tab, ".noise.sound-creak") == [26]
+  expect steps_with(tab, ".glance") == [13, 35]
+  expect steps_with(tab, ".sight") == [5, 20, 43]
+}
+
+test "a hidden giggle is an interchange, and the others are marked as heard" {
+  tab = open_tab("/")
+  expect tab.texts(css(".map .giggle")) == ["1", "2", "2", "2", "2", "2", "2", "2"]
+  expect steps_with(tab, ".interchange") == [2, 14, 20, 26, 32]
+  expect steps_with(tab, ".giggle.heard") == [8, 38, 44]
+  expect steps_with(tab, ".doubt") == [11]
+
+  // The interchange at step 32 reaches the dog's lane.
+  expect tab.attribute(css("[data-step='32'] .interchange"), "d") == "M 0 0 V 23"
+  expect tab.attribute(css("[data-step='32'] .noise.sound-dog"), "cy") == "23"
+}
