@@ -1,3 +1,5 @@
+import widgets/toasts
+import ./loops_panel { LoopsPanel }
 import ./route_map { RouteMap }
 
 view Page() {
@@ -7,6 +9,8 @@ view Page() {
       <section class="journey" aria-label="The journey">
         <div class="map-frame"><RouteMap/></div>
       </section>
+      <LoopsPanel/>
     </main>
+    <toasts.ToastList/>
   </div>
 }

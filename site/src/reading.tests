@@ -6,3 +6,23 @@ pub fn steps_with(tab: BrowserTab, selector: Str) -> List<Int> {
   steps = List.filled_by(tab.count(css(".step")), step => step)
   steps.filter(step => tab.count(css(".step[data-step='{step}'] {selector}")) > 0)
 }
+
+// The loops as they're drawn, in the notation of a link.
+pub fn tune_on(tab: BrowserTab) -> Text {
+  List.filled_by(tab.count(css(".loop")), index => loop_on(tab, index)).join("-")
+}
+
+fn loop_on(tab: BrowserTab, index: Int) -> Text {
+  var letters = ""
+  for station in 0..tab.count(css(".station[id^='station-{index}-']")) {
+    letters += match (tab.attribute(css("#station-{index}-{station}"), "class") else "") {
+      "station silent" => "o"
+      "station noise" => "x"
+      "station giggle" => "g"
+      "station snore" => "z"
+      else => panic("a station has no mark")
+    }
+  }
+
+  letters
+}

@@ -1,0 +1,24 @@
+.loop { padding: 8px 10px 0; border-radius: 14px; background: var(--panel); }
+header { display: flex; align-items: center; gap: 10px; white-space: nowrap; }
+h3 {
+  display: flex; align-items: center; gap: 6px; margin: 0; padding: 2px 10px 2px 7px;
+  border-radius: 5px; background: var(--line); color: var(--night); font-size: 0.9rem;
+}
+h3 :global(svg) { width: 16px; height: 16px; }
+p { margin: 0; color: var(--muted-foreground); font-size: 0.82rem; }
+b, .allowance.full { color: var(--foreground); }
+.allowance { margin-inline-start: auto; }
+
+.circuit { display: block; width: 100%; overflow: visible; user-select: none; }
+.rail { fill: none; stroke: var(--line); stroke-width: 7; }
+text { text-anchor: middle; dominant-baseline: central; font-size: 12px; font-weight: 700; fill: var(--muted-foreground); }
+
+.station { cursor: pointer; outline: none; fill: var(--line); color: var(--night); }
+.station :global(.disc) { stroke: white; stroke-width: 2.5; }
+.station :global(svg) { width: 24px; height: 24px; }
+.reach { fill: transparent; }
+.station:hover .reach { fill: #ffffff22; }
+.station:focus-visible .reach { stroke: white; stroke-width: 2; stroke-dasharray: 4 3; }
+.silent .dot { fill: var(--panel); stroke: var(--line); stroke-width: 3; }
+.snore .dot { fill: var(--snore); stroke: white; stroke-width: 2.5; }
+.snore text { fill: var(--night); font-size: 19px; translate: 0 -2px; }
