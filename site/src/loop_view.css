@@ -9,7 +9,8 @@ p { margin: 0; color: var(--muted-foreground); font-size: 0.82rem; }
 b, .allowance.full { color: var(--foreground); }
 .allowance { margin-inline-start: auto; }
 
-.circuit { display: block; width: 100%; overflow: visible; user-select: none; }
+.circuit { display: block; width: 100%; overflow: visible; user-select: none; touch-action: pan-y pinch-zoom; cursor: ew-resize; }
+.room { fill: none; stroke: var(--line); stroke-width: 2; stroke-dasharray: 2 6; stroke-linecap: round; opacity: 0.45; }
 .rail { fill: none; stroke: var(--line); stroke-width: 7; }
 text { text-anchor: middle; dominant-baseline: central; font-size: 12px; font-weight: 700; fill: var(--muted-foreground); }
 
@@ -22,3 +23,12 @@ text { text-anchor: middle; dominant-baseline: central; font-size: 12px; font-we
 .silent .dot { fill: var(--panel); stroke: var(--line); stroke-width: 3; }
 .snore .dot { fill: var(--snore); stroke: white; stroke-width: 2.5; }
 .snore text { fill: var(--night); font-size: 19px; translate: 0 -2px; }
+
+.handle { outline: none; }
+.handle rect { fill: var(--night); stroke: var(--line); stroke-width: 2; }
+.handle path { fill: none; stroke: var(--line); stroke-width: 2; stroke-linecap: round; }
+.handle .coupling { stroke-width: 4; }
+.handle .spent { opacity: 0.2; }
+.handle text { fill: white; font-size: 15px; }
+.handle:is(:hover, :focus-visible) rect { stroke: white; stroke-width: 3; }
+.handle .arrow { fill: transparent; stroke: none; }

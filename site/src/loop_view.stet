@@ -1,5 +1,6 @@
 // One line's loop, with its stations to tap.
 import icons { Icon }
+import extra/gestures
 import widgets/list_keys
 import ./desk
 import ./line { Loop, Mark }
@@ -29,13 +30,113 @@ view Legend(shown: Loop) {
   </header>
 }
 
+type Part = station(Size) | arrow(change: Int)
+
+// A press on a loop, which turns out to be either a tap on one of its parts or a drag of the track.
+data Grip { length: Int, part: Part?, distance: F64 = 0.0 }
+
+// A house's loops share one scale, which is as large as their lengths and their number allow.
+live width = max(
+  oval.width_for(desk.house.lines.map(each => each.longest).max() else line.longest_loop),
+  80.0 * F64(desk.house.lines.size),
+)
+
 view Circuit(index: Size, shown: Loop) {
-  <svg class="circuit" viewBox="0 0 {oval.width} {oval.height}">
+  var pointers = gestures.Pointers.new()
+  var grip: Grip? = none
+
+  // A part reports its press just before the same event reaches the <svg>.
+  var pressed: Part? = none
+
+  fn press(event: PointerEvent) {
+    part = @pressed.take()
+    if event.button != 0 { return }
+    @pointers.press(event)
+    @grip = Grip { length: shown.length(), part }
+  }
+
+  fn pull(event: PointerEvent) {
+    motion = @pointers.move(event) else return
+    held = @grip else return
+    distance = held.distance + motion.dx * @width / event.width
+    desk.stretch(index, held.length + oval.stations_in(distance))
+    @grip = Grip { ..held, distance }
+  }
+
+  fn lift(event: PointerEvent) {
+    is_tap = @pointers.lift(event)
+    held = @grip.take() else return
+    desk.finish_stretch(index)
+    if not is_tap { return }
+    match held.part {
+      some(:station(station)) if station < shown.length() => desk.tap(index, station)
+      some(:arrow(change)) => desk.resize(index, shown.length() + change)
+      else => {}
+    }
+  }
+
+  fn let_slip(event: PointerEvent) {
+    @pointers.cancel(event)
+    @grip = none
+    desk.cancel_stretch(index)
+  }
+
+  <svg
+    class="circuit"
+    viewBox="0 0 {@width} {oval.height}"
+    on.pointerdown={press(event)}
+    on.pointermove={pull(event)}
+    on.pointerup={lift(event)}
+    on.pointercancel={let_slip(event)}
+  >
+    <path class="room" d={oval.path(shown.line.longest)}/>
+    <Handle index={index} shown={shown} on.press={@pressed = :arrow(value)}/>
     <path class="rail" d={oval.path(shown.length())}/>
     for station, mark in shown.marks key station {
-      <Station index={index} shown={shown} station={station} mark={mark}/>
+      <Station
+        index={index}
+        shown={shown}
+        station={station}
+        mark={mark}
+        on.press={@pressed = :station(station)}
+      />
     }
   </svg>
+}
+
+view Handle(index: Size, shown: Loop, on.press: Int) {
+  fn press_key(event: KeyEvent) {
+    length = match event.key {
+      "ArrowRight" | "ArrowUp" => shown.length() + 1
+      "ArrowLeft" | "ArrowDown" => shown.length() - 1
+      "Home" => shown.line.shortest
+      "End" => shown.line.longest
+      else => return
+    }
+
+    event.prevent_default()
+    desk.resize(index, length)
+  }
+
+  <g
+    class="handle"
+    transform="translate({oval.right_edge(shown.length())} {oval.middle})"
+    role="slider"
+    tabindex="0"
+    aria-label="{shown.line.sound.label} length"
+    aria-valuemin={shown.line.shortest}
+    aria-valuemax={shown.line.longest}
+    aria-valuenow={shown.length()}
+    on.keydown={press_key(event)}
+  >
+    <path class="coupling" d="M 0 0 H 24"/>
+    <rect x="23" y="-13" width="48" height="26" rx="13"/>
+    <path class.spent={shown.length() == shown.line.shortest} d="M 34 -4 l -4 4 l 4 4"/>
+    <text x="47">"{shown.length()}"</text>
+    <path class.spent={shown.length() == shown.line.longest} d="M 60 -4 l 4 4 l -4 4"/>
+    <path class="arrow shorter" d="M 14 -22 H 45 V 22 H 14 Z" on.pointerdown={on.press(-1)}/>
+    <path class="arrow longer" d="M 49 -22 H 84 V 22 H 49 Z" on.pointerdown={on.press(1)}/>
+  </g>
 }
 
 table state_label(mark: Mark) -> Str {
@@ -45,7 +146,7 @@ table state_label(mark: Mark) -> Str {
   :snore  => "snore"
 }
 
-view Station(index: Size, shown: Loop, station: Size, mark: Mark) {
+view Station(index: Size, shown: Loop, station: Size, mark: Mark, on.press) {
   fn press_key(event: KeyEvent) {
     if event.key == "Enter" or event.key == " " {
       if not event.repeat { desk.tap(index, station) }
@@ -65,7 +166,9 @@ view Station(index: Size, shown: Loop, station: Size, mark: Mark) {
     role="button"
     tabindex={if station == 0 { 0 } else { -1 }}
     aria-label="{shown.line.sound.label} {station + 1}, {state_label(mark)}"
-    on.click={desk.tap(index, station)}
+    on.pointerdown={on.press()}
+    // A screen reader's click comes with no pointer. A real one goes to the <svg>, which holds it.
+    on.click={if event.click_count == 0 { desk.tap(index, station) }}
     on.keydown={press_key(event)}
   >
     <circle class="reach" r="21"/>

@@ -1,4 +1,4 @@
-import test_tabs { css, open_tab }
+import test_tabs { css, open_blank_tab, open_tab }
 import ./reading { steps_with, tune_on }
 
 with test_tabs
@@ -36,4 +36,69 @@ test "the arrow keys go round a loop, and Enter taps a station" {
   tab.press_in("Dog 1, silent", "left")
   tab.press("enter")
   expect tab.is_focused("Dog 5, sounding")
+}
+
+// The dog's loop has 5 stations, the second of them at (95, 21). Each 25 units is one more or less.
+const dog = css(".sound-dog .circuit")
+
+test "dragging the track lengthens a loop, which moves its later laps along the route" {
+  tab = open_tab("/")
+  tab.point_at(dog, 166.0, 45.0)
+  tab.pointer_down()
+  tab.point_at(dog, 192.0, 45.0)
+  expect steps_with(tab, ".noise.sound-dog") == [20, 26, 32, 38, 44]
+  tab.pointer_up()
+  tab.point_at(dog, 300.0, 45.0)
+  expect tune_on(tab) == "oogooo-ooxo-ooxooo-xooox"
+  expect tab.texts(css(".handle")) == ["6", "4", "6", "5"]
+}
+
+test "a drag that begins on a station doesn't tap it, and loses nothing if it comes back" {
+  tab = open_tab("/")
+  tab.click("Dog 5, silent")
+  tab.point_at(dog, 95.0, 21.0)
+  tab.pointer_down()
+  tab.point_at(dog, 5.0, 21.0)
+  expect tune_on(tab) == "oogooo-ooxo-oox-xooox"
+  tab.point_at(dog, 95.0, 21.0)
+  tab.pointer_up()
+  expect tune_on(tab) == "oogooo-ooxo-ooxox-xooox"
+}
+
+test "a finger taps a station once, and a drag that's interrupted changes nothing" {
+  tab = open_blank_tab()
+  tab.add_touch_screen()
+  tab.visit("/")
+  tab.tap("Dog 1, silent")
+  tab.finger_down(dog, 166.0, 45.0)
+  tab.finger_move(dog, 300.0, 45.0)
+  expect tune_on(tab) == "oogooo-ooxo-xoxooooo-xooox"
+  tab.cancel_touch()
+  expect tune_on(tab) == "oogooo-ooxo-xoxoo-xooox"
+}
+
+test "two fingers can drag two loops at once" {
+  keys = css(".sound-keys .circuit")
+  tab = open_tab("/")
+  tab.finger_down(dog, 166.0, 45.0)
+  tab.finger_move(dog, 192.0, 45.0)
+  tab.finger_down(keys, 166.0, 45.0, finger: 2)
+  tab.finger_move(keys, 140.0, 45.0, finger: 2)
+  tab.finger_up()
+  tab.finger_up(finger: 2)
+  expect tune_on(tab) == "oogooo-ooxo-ooxooo-xooo"
+}
+
+test "the arrow keys resize a loop, as far as its limit" {
+  tab = open_tab("/")
+  tab.press_in("Dog length", "right")
+  tab.press_in("Footsteps length", "left")
+  expect tune_on(tab) == "oogooo-ooxo-ooxooo-xooox"
+}
+
+test "the arrows on a loop's handle can be tapped" {
+  tab = open_tab("/")
+  tab.click(css(".sound-dog .longer"))
+  tab.click(css(".sound-keys .shorter"))
+  expect tune_on(tab) == "oogooo-ooxo-ooxooo-xooo"
 }

@@ -3,7 +3,6 @@
 import math { tau }
 import ./line { shortest_loop }
 
-pub const width = 450.0
 pub const height = 90.0
 pub const middle = height / 2.0
 
@@ -15,6 +14,9 @@ const spacing = radius * tau / F64(shortest_loop)
 fn straight(length: Int) -> F64 { F64(length - shortest_loop) * spacing / 2.0 }
 
 pub fn right_edge(length: Int) -> F64 { left + straight(length) + radius }
+
+// This leaves room for the handle.
+pub fn width_for(length: Int) -> F64 { right_edge(length) + 74.0 }
 
 // How many stations are added by pulling the right edge this far.
 pub fn stations_in(distance: F64) -> Int {

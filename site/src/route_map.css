@@ -37,5 +37,5 @@ text { text-anchor: middle; dominant-baseline: central; font-weight: 700; font-s
 .glance { fill: var(--night); color: #ff8a80; }
 .gaze { fill: #ff8a80; opacity: 0.3; }
 .sight { fill: var(--night); color: var(--lamp); }
-.glance :global(.disc), .sight :global(.disc), .fixture :global(.disc) { stroke: currentColor; stroke-width: 2; }
+:is(.glance, .sight, .fixture, .line-end) :global(.disc) { stroke: currentColor; stroke-width: 2; }
 .sightline { stroke: var(--lamp); stroke-width: 2; stroke-dasharray: 2 4; }
