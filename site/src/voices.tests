@@ -1,0 +1,44 @@
+import ./sound { Sound }
+
+fn peak(rendered: Wave) -> F64 {
+  var most = 0.0
+  for sample in rendered.samples { most = max(most, sample.abs()) }
+  most
+}
+
+test "a steady sine's level is its root mean square" {
+  expect 0.69 < tone(:sine, 0.2, _ => 1000.0).level() < 0.71
+}
+
+// The chords reach from 5 semitones below the keynote to 10 above it.
+test "every sound is finite, doesn't clip, and begins and ends without a click" {
+  sound = Sound.all[each(0..Sound.all.size)]
+  rendered = render(Note {
+    sound,
+    loudness: sound.loudness,
+    pitch: each(-5, 10),
+    is_muffled: each(true, false),
+  })
+
+  expect rendered.samples.all(sample => sample.is_finite())
+  expect 0.03 < peak(rendered) < 0.9
+  expect rendered.samples[0].abs() < 0.003 and (rendered.samples.last() else 1.0).abs() < 0.003
+}
+
+test "a noise really is louder than the biggest giggle that it hides" {
+  sound = Sound.all[each(2..Sound.all.size)]
+  is_muffled = each(true, false)
+  noise = render(Note { sound, loudness: sound.loudness, pitch: 0, is_muffled })
+  hidden = render(Note { sound: :giggle, loudness: sound.loudness - 1, pitch: 0, is_muffled })
+  expect noise.level() > 1.35 * hidden.level()
+}
+
+test "muffling takes the treble out of every sound" {
+  sound = Sound.all[each(0..Sound.all.size)]
+  clear = Note { sound, loudness: sound.loudness, pitch: 0, is_muffled: false }
+  expect treble(Note { ..clear, is_muffled: true }) < 0.5 * treble(clear)
+}
+
+fn treble(note: Note) -> F64 {
+  render(note).filtered(:high, 0.7, _ => 2500.0).filtered(:high, 0.7, _ => 2500.0).level()
+}
