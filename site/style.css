@@ -19,14 +19,26 @@
   --you: #ff8cc3;
   --snore: #d9ccff;
 
+  background: var(--night);
+}
+
+body { background: none; }
+
+/* The look's widgets take their colors from these. */
+.app {
   --background: var(--night);
-  --foreground: #f1f3ff;
+  --muted-foreground: #a9b2de;
   --card: var(--panel);
   --popover: var(--panel);
   --muted: var(--room);
-  --muted-foreground: #a9b2de;
+  --secondary: var(--masonry);
   --accent: var(--masonry);
   --border: var(--masonry);
+  --input: #6672b8;
+}
+
+@media (prefers-reduced-motion: reduce) {
+  * { animation: none !important; transition: none !important; }
 }
 
 .sound-giggle { --line: var(--you); }

@@ -1,6 +1,10 @@
 import widgets/toasts
+import ./controls { Controls }
 import ./loops_panel { LoopsPanel }
 import ./route_map { RouteMap }
+import ./speaker { BrowserSpeaker, Speaker }
+
+with Speaker = BrowserSpeaker {}
 
 view Page() {
   <div class="app dark">
@@ -8,6 +12,7 @@ view Page() {
     <main>
       <section class="journey" aria-label="The journey">
         <div class="map-frame"><RouteMap/></div>
+        <Controls/>
       </section>
       <LoopsPanel/>
     </main>

@@ -32,3 +32,7 @@ text { text-anchor: middle; dominant-baseline: central; font-size: 12px; font-we
 .handle text { fill: white; font-size: 15px; }
 .handle:is(:hover, :focus-visible) rect { stroke: white; stroke-width: 3; }
 .handle .arrow { fill: transparent; stroke: none; }
+
+.train { fill: none; stroke: white; stroke-width: 3; pointer-events: none; transition: transform 0.11s ease-out; }
+.away .train { stroke-dasharray: 2 5; opacity: 0.5; }
+.away .rail { opacity: 0.4; }

@@ -3,18 +3,26 @@ import icons { Icon }
 import extra/gestures
 import widgets/list_keys
 import ./desk
+import ./house { steps_per_stop }
 import ./line { Loop, Mark }
 import ./oval
 import ./pictures { Badge }
+import ./service
 
 pub view LoopView(index: Size, shown: Loop) {
-  <section class="loop sound-{shown.line.sound.name}" aria-label={shown.line.sound.label}>
-    <Legend shown={shown}/>
+  live is_away = not shown.line.serves(service.position / steps_per_stop)
+
+  <section
+    class="loop sound-{shown.line.sound.name}"
+    class.away={@is_away}
+    aria-label={shown.line.sound.label}
+  >
+    <Legend shown={shown} is_away={@is_away}/>
     <Circuit index={index} shown={shown}/>
   </section>
 }
 
-view Legend(shown: Loop) {
+view Legend(shown: Loop, is_away: Bool) {
   live sound = shown.line.sound
 
   <header>
@@ -22,7 +30,9 @@ view Legend(shown: Loop) {
     if shown.line.is_yours() {
       <p>"Tap once to giggle, twice to snore"</p>
     } else {
-      <p>"Loudness " <b>"{@sound.loudness}"</b></p>
+      <p>
+        "Loudness " <b>"{@sound.loudness}"</b> if is_away { " · out of earshot" }
+      </p>
       <p class="allowance" class.full={shown.is_full()}>
         "{shown.sounding()} of {shown.line.allowance} used"
       </p>
@@ -101,6 +111,11 @@ view Circuit(index: Size, shown: Loop) {
         on.press={@pressed = :station(station)}
       />
     }
+    <circle
+      class="train"
+      r="20"
+      transform={oval.translation(shown.length(), shown.station_at(service.position))}
+    />
   </svg>
 }
 
@@ -166,6 +181,7 @@ view Station(index: Size, shown: Loop, station: Size, mark: Mark, on.press) {
     role="button"
     tabindex={if station == 0 { 0 } else { -1 }}
     aria-label="{shown.line.sound.label} {station + 1}, {state_label(mark)}"
+    aria-current={if shown.station_at(service.position) == station { "step" } else { none }}
     on.pointerdown={on.press()}
     // A screen reader's click comes with no pointer. A real one goes to the <svg>, which holds it.
     on.click={if event.click_count == 0 { desk.tap(index, station) }}

@@ -1,4 +1,4 @@
-.map { display: block; width: 100%; height: 100%; user-select: none; }
+.map { display: block; width: 100%; height: 100%; overflow: visible; user-select: none; }
 text { text-anchor: middle; dominant-baseline: central; font-weight: 700; font-size: 14px; }
 .map :global(.glyph svg) { width: 24px; height: 24px; }
 
@@ -39,3 +39,15 @@ text { text-anchor: middle; dominant-baseline: central; font-weight: 700; font-s
 .sight { fill: var(--night); color: var(--lamp); }
 :is(.glance, .sight, .fixture, .line-end) :global(.disc) { stroke: currentColor; stroke-width: 2; }
 .sightline { stroke: var(--lamp); stroke-width: 2; stroke-dasharray: 2 4; }
+
+.train { pointer-events: none; }
+.train g { transition: transform 0.11s ease-out; }
+.train rect { fill: none; stroke: var(--carriage, white); stroke-width: 2.5; }
+
+.sounding :is(circle.noise, .giggle, .snore) {
+  transform-box: fill-box; transform-origin: center; animation: ring 0.28s ease-out;
+}
+@keyframes ring { 20% { scale: 1.7; } }
+
+/* With one eye open, you can see that the lights are on. */
+.map.lit { --room: #f7e6bf; --carriage: #8a90c4; }

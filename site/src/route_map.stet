@@ -3,9 +3,11 @@ import icons
 import ./desk
 import ./house { Event, steps_per_stop }
 import ./journey { Beat }
+import ./passenger { Expression, Passenger }
 import ./pictures { Badge }
 import ./plans { plan_of }
 import ./scenery { Scenery }
+import ./service
 import ./sound { Sound }
 import ./track { Place }
 
@@ -28,6 +30,7 @@ fn lane_of(sound: Sound) -> F64 {
 pub view RouteMap() {
   <svg
     class="map"
+    class.lit={service.is_eye_open}
     viewBox="0 0 {plans.width} {plans.height}"
     role="img"
     aria-label="The route from Car to Bed"
@@ -37,6 +40,7 @@ pub view RouteMap() {
     <Lines/>
     <Termini/>
     for step, beat in desk.beats key step { <Step step={step} beat={beat}/> }
+    <Train/>
   </svg>
 }
 
@@ -110,11 +114,34 @@ view Termini() {
   </g>
 }
 
+fn expression_at(beat: Beat) -> Expression {
+  if beat.giggle is not none { return :giggling }
+  if beat.is_snore { return :snoring }
+  if beat.urge > 4 { :straining } else { :innocent }
+}
+
+// One carriage spans all the lines, and you ride beside it, in somebody's arms.
+view Train() {
+  live place = @plan.track.place_of(service.position)
+
+  <g class="train">
+    <g transform={@place.along_track()}>
+      <rect x="-15" y="-55" width="30" height="110" rx="15"/>
+    </g>
+    <g transform={@place.moved(aside: 1.55 * @event_lane).upright()}>
+      <Passenger
+        expression={expression_at(desk.beats[service.position])}
+        is_eye_open={service.is_eye_open}
+      />
+    </g>
+  </g>
+}
+
 view Step(step: Size, beat: Beat) {
   live place = @plan.track.place_of(step)
   live happening = desk.house.event_at(step)
 
-  <g class="step" data-step={step}>
+  <g class="step" class.sounding={service.playing == step} data-step={step}>
     <g transform={@place.along_track()}>
       if @happening is some(:glance) {
         <path class="gaze" d="M 0 {@event_lane} L -12 {-0.74 * @event_lane} H 12 Z"/>

@@ -42,7 +42,7 @@ spec fn heard_on(beat: Beat) -> [(Sound, Loudness)] {
     + (if beat.is_snore { [(Sound.snore, Sound.snore.loudness)] } else { [] })
 }
 
-// How long a step lasts, as a share of the house's step time. Long and short by turns is a shuffle.
-pub fn swing(step: Int) -> F64 {
-  if step % 2 == 0 { 1.2 } else { 0.8 }
+// Steps are long and short by turns, which is what makes the groove shuffle.
+pub fn step_time(average: Duration, step: Int) -> Duration {
+  average * (if step % 2 == 0 { 6 } else { 4 }) / 5
 }

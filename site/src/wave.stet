@@ -34,7 +34,9 @@ pub fn ping(pitch: F64, seconds: F64) -> Wave { tone(:sine, seconds, _ => pitch)
 pub fn Wave.seconds(self) -> F64 { time_of(@samples.size) }
 
 pub fn Wave.shaped(self, gain_at: fn(F64) -> F64) -> Wave {
-  Wave { samples: List.filled_by(@samples.size, index => @samples[index] * gain_at(time_of(index))) }
+  Wave {
+    samples: List.filled_by(@samples.size, index => @samples[index] * gain_at(time_of(index))),
+  }
 }
 
 // Starts sharply and dies away to nothing.

@@ -1,0 +1,14 @@
+.controls { display: flex; align-items: center; flex-wrap: wrap; gap: 8px; }
+button { height: 46px; min-width: 8.5em; padding-inline: 16px; border-radius: 23px; font-weight: 700; }
+.eye { min-width: 10.5em; }
+.eye.open { background: #fff3d6; color: var(--night); }
+
+.gauges {
+  display: grid; grid-template-columns: auto minmax(60px, 200px); flex: 1;
+  align-items: center; justify-content: end; gap: 0 10px;
+  color: var(--muted-foreground); font-size: 0.82rem; text-align: end;
+}
+.gauge { height: 9px; overflow: hidden; border-radius: 5px; background: var(--masonry); }
+.gauge div { height: 100%; transition: width 0.12s; }
+.gauge-urge div { background: var(--you); }
+.gauge-doubt div { background: var(--snore); }

@@ -1,0 +1,63 @@
+import test_tabs { BrowserTab, css, open_tab, role, wait }
+import ./listening { Ear, last_notes }
+import ./sound { Sound }
+
+with test_tabs, Speaker = Ear {}
+
+// The sounds that are drawn at the step where the map's train is.
+fn drawn_sounds(tab: BrowserTab) -> List<Sound> {
+  Sound.all.filter(sound => {
+    selector = if sound is :giggle | :snore { ".{sound.name}" } else { ".noise.sound-{sound.name}" }
+    tab.count(css(".step.sounding {selector}")) == 1
+  })
+}
+
+test "what sounds at each step is what's drawn there, even as the tune is changed" {
+  tab = open_tab("/")
+  tab.click("Rehearse")
+  wait(300ms)
+  for step in 0..60 {
+    expect tab.attribute(css(".step.sounding"), "data-step") == "{step % 48}"
+    expect last_notes().map(note => note.sound).sorted_by(sound => Int(sound)) == drawn_sounds(tab)
+    if step == 7 { tab.click("You 3, giggle") }
+    if step == 18 { tab.press_in("Dog length", "left") }
+    if step == 25 { tab.click("Footsteps 2, silent") }
+    wait(290ms)
+  }
+}
+
+test "the steps shuffle, long and short, and stop when they're told to" {
+  tab = open_tab("/")
+  tab.click("Rehearse")
+  wait(900ms)
+  tab.click("Stop")
+  wait(5s)
+  times = Speaker.play.calls.map(call => call.args.due)
+  expect times.map(time => (time - times[0]).to_fixed(3)) == ["0.000", "0.348", "0.580"]
+}
+
+test "everything is muffled until you open one eye" {
+  tab = open_tab("/")
+  tab.click("Rehearse")
+  wait(300ms)
+  expect last_notes().map(note => note.is_muffled) == [true]
+  tab.click("Open one eye")
+  wait(580ms)
+  expect last_notes().map(note => note.is_muffled) == [false, false]
+}
+
+test "the trains wait at the first trouble, and the gauges read as they would there" {
+  tab = open_tab("/")
+  expect tab.texts(css(".station[aria-current]")) == ["", "1", "4", "4"]
+  expect tab.texts(css(".loop.away h3")) == ["Dog"]
+  expect tab.attribute(role(:progressbar, "Giggles"), "aria-valuenow") == "6"
+  expect tab.attribute(role(:progressbar, "Suspicion"), "aria-valuenow") == "9"
+}
+
+test "hiding the tab stops the trains" {
+  tab = open_tab("/")
+  tab.click("Rehearse")
+  tab.hide()
+  tab.show()
+  expect tab.is_visible("Rehearse")
+}

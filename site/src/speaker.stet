@@ -1,0 +1,89 @@
+// The way out for all sound. It's a port, so that a test can listen.
+import browser
+import ./score { Note }
+import ./sound { Sound }
+import ./voices
+import ./wave { Wave }
+
+pub port Speaker {
+  // A browser allows sound only if this is called during a click or a key press.
+  wake()
+
+  // `due` is when the step fell, in seconds on the page's clock.
+  play(notes: [Note], due: F64)
+}
+
+// Notes are played this many seconds after their step, so that a late timer doesn't upset the beat.
+const slack = 0.05
+
+type Mixer {
+  context: AudioContext,
+  input: AudioNode,
+  rendered: Map<Note, AudioBuffer> = Map(),
+  // What to add to the page's clock to get the time to play at.
+  offset: F64 = 0.0,
+}
+
+// The sounds share a little of the hall's echo, and a limiter for when they all land at once.
+fn Mixer.new() -> Mixer {
+  context = AudioContext()
+  input = GainNode(context)
+  limiter = DynamicsCompressorNode(context, threshold: -6, knee: 4, ratio: 12, attack: 0.002)
+  tail = wave.hiss(1.3).filtered(:low, 0.7, _ => 2200.0).struck()
+  echo = ConvolverNode(context, buffer: buffer_of(tail, context.sample_rate))
+  input.connect(limiter).connect(context.destination)
+  input.connect(echo).connect(GainNode(context, gain: 0.25)).connect(limiter)
+  Mixer { context, input }
+}
+
+fn buffer_of(source: Wave, sample_rate: F64) -> AudioBuffer {
+  buffer = AudioBuffer(length: source.samples.size, sample_rate: sample_rate)
+  buffer.copy_to_channel(source.samples.map(sample => F32(sample)), 0)
+  buffer
+}
+
+table pan_of(sound: Sound) -> F64 {
+  :keys or :tap => 0.4
+  :dog or :cat  => -0.3
+  :clock        => -0.5
+  :pipes        => 0.2
+  else          => 0.0
+}
+
+fn Mixer.play(edit self, note: Note, due: F64) {
+  buffer = @rendered.get(note) else buffer_of(voices.render(note), wave.sample_rate)
+  source = AudioBufferSourceNode(@context, buffer: buffer)
+  source.connect(StereoPannerNode(@context, pan: pan_of(note.sound))).connect(@input)
+  source.start(due + @offset)
+  @rendered[note] = buffer
+}
+
+// The two clocks drift apart, and the sound's stops altogether while it's suspended.
+fn Mixer.keep_time(edit self, due: F64) {
+  now = @context.current_time
+  if not (now < due + @offset < now + 2.0 * slack) { @offset = now + slack - due }
+}
+
+var mixer: Mixer? = none
+
+action wake_mixer() {
+  overlap if running
+
+  if @mixer is none and window.supports("AudioContext") { @mixer = Mixer() }
+  context = @mixer?.context else return
+  await context.resume()
+}
+
+fn play_notes(notes: [Note], due: F64) {
+  if edit @mixer is some(mixer) and mixer.context.state == :running {
+    mixer.keep_time(due)
+    for note in notes { mixer.play(note, due) }
+  }
+}
+
+pub data BrowserSpeaker {}
+
+pub BrowserSpeaker is Speaker {
+  fn wake(self) { wake_mixer() }
+  fn play(self, notes: [Note], due: F64) { play_notes(notes, due) }
+}
