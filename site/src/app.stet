@@ -1,7 +1,10 @@
 import widgets/toasts
+import ./board { Board }
 import ./controls { Controls }
+import ./ending { EndingDialog }
 import ./loops_panel { LoopsPanel }
 import ./route_map { RouteMap }
+import ./service
 import ./speaker { BrowserSpeaker, Speaker }
 
 with Speaker = BrowserSpeaker {}
@@ -11,11 +14,15 @@ view Page() {
     <header><h1>"Night Service to Bed"</h1></header>
     <main>
       <section class="journey" aria-label="The journey">
+        <Board/>
         <div class="map-frame"><RouteMap/></div>
         <Controls/>
       </section>
       <LoopsPanel/>
     </main>
+    if service.trip is some(trip) and trip.ending is some(ending) and not service.announce.running {
+      <EndingDialog finished={trip} ending={ending}/>
+    }
     <toasts.ToastList/>
   </div>
 }

@@ -1,6 +1,6 @@
 .controls { display: flex; align-items: center; flex-wrap: wrap; gap: 8px; }
 button { height: 46px; min-width: 8.5em; padding-inline: 16px; border-radius: 23px; font-weight: 700; }
-.eye { min-width: 10.5em; }
+.eye, .depart { min-width: 10.5em; }
 .eye.open { background: #fff3d6; color: var(--night); }
 
 .gauges {

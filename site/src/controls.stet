@@ -9,15 +9,17 @@ pub view Controls() {
 
   <div class="controls">
     <button
+      class="primary depart"
+      on.click={if service.is_aboard { service.stop() } else { service.depart() }}
+    >
+      <Icon name={if service.is_aboard { icons.square } else { icons.play }}/>
+      if service.is_aboard { "Put me down" } else { "Carry me in" }
+    </button>
+    <button
       on.click={if service.mode == :rehearsing { service.stop() } else { service.rehearse() }}
     >
-      if service.mode == :rehearsing {
-        <Icon name={icons.square}/>
-        "Stop"
-      } else {
-        <Icon name={icons.repeat}/>
-        "Rehearse"
-      }
+      <Icon name={if service.mode == :rehearsing { icons.square } else { icons.repeat }}/>
+      if service.mode == :rehearsing { "Stop" } else { "Rehearse" }
     </button>
     <button class="eye" class.open={service.is_eye_open} on.click={service.blink()}>
       <Icon name={if service.is_eye_open { icons.eye } else { icons.eye_closed }}/>

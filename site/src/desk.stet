@@ -4,6 +4,7 @@ import ./house { Tune }
 import ./journey
 import ./level { Level, house_of, opening }
 import ./ride
+import ./service
 
 pub var chosen = Level.home
 var settled = opening(:home)
@@ -23,11 +24,13 @@ fn stretched(take base: Tune, lengths: Map<Int, Int>) -> Tune {
 }
 
 fn settle(take next: Tune) {
-  @stretches.clear()
+  if service.is_aboard { return }
+  cancel_stretches()
   @settled = next
 }
 
 pub fn tap(index: Size, station: Size) {
+  if service.is_aboard { return }
   var next = @tune
   if next.loops[index].tap(station) { return settle(next) }
   name = @house.lines[index].sound.label
@@ -40,8 +43,12 @@ pub fn resize(index: Size, length: Int) {
   settle(next)
 }
 
-pub fn stretch(index: Size, length: Int) { @stretches[index] = length }
+pub fn stretch(index: Size, length: Int) {
+  if not service.is_aboard { @stretches[index] = length }
+}
 
 pub fn finish_stretch(index: Size) { resize(index, @stretches.get(index) else return) }
 
 pub fn cancel_stretch(index: Size) { _ = @stretches.swap_remove(index) }
+
+pub fn cancel_stretches() { @stretches.clear() }

@@ -7,6 +7,8 @@ pub data Ear {}
 pub Ear is Speaker {
   fn wake(self) {}
   fn play(self, _notes: [Note], _due: F64) {}
+  fn say(self, _words: Str) {}
+  fn hush(self) {}
 }
 
 pub fn last_notes() -> List<Note> {

@@ -93,6 +93,7 @@ view Circuit(index: Size, shown: Loop) {
 
   <svg
     class="circuit"
+    class.locked={service.is_aboard}
     viewBox="0 0 {@width} {oval.height}"
     on.pointerdown={press(event)}
     on.pointermove={pull(event)}
@@ -137,6 +138,7 @@ view Handle(index: Size, shown: Loop, on.press: Int) {
     class="handle"
     transform="translate({oval.right_edge(shown.length())} {oval.middle})"
     role="slider"
+    aria-disabled={service.is_aboard}
     tabindex="0"
     aria-label="{shown.line.sound.label} length"
     aria-valuemin={shown.line.shortest}
@@ -179,6 +181,7 @@ view Station(index: Size, shown: Loop, station: Size, mark: Mark, on.press) {
     class="station {mark.name}"
     transform={oval.translation(shown.length(), station)}
     role="button"
+    aria-disabled={service.is_aboard}
     tabindex={if station == 0 { 0 } else { -1 }}
     aria-label="{shown.line.sound.label} {station + 1}, {state_label(mark)}"
     aria-current={if shown.station_at(service.position) == station { "step" } else { none }}

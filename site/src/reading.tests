@@ -26,3 +26,9 @@ fn loop_on(tab: BrowserTab, index: Int) -> Text {
 
   letters
 }
+
+// Takes Home from its opening to "oogooz-xoxo-ooxooo-xooox", which reaches Bed.
+pub fn solve_home(tab: BrowserTab) {
+  for station in ["Footsteps 1, silent", "You 6, silent", "You 6, giggle"] { tab.click(station) }
+  tab.press_in("Dog length", "right")
+}

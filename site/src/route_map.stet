@@ -115,6 +115,7 @@ view Termini() {
 }
 
 fn expression_at(beat: Beat) -> Expression {
+  if service.trip?.ending is some(:caught(_)) { return :caught }
   if beat.giggle is not none { return :giggling }
   if beat.is_snore { return :snoring }
   if beat.urge > 4 { :straining } else { :innocent }

@@ -1,14 +1,21 @@
 // Runs the trains. Each step is shown and sounded in one go, from the same beat.
+import ./announcer
 import ./desk
-import ./score
+import ./ride { Ending, Ride }
+import ./score { Note }
 import ./speaker { Speaker }
 
-pub type Mode = stopped | rehearsing
+// A rehearsal goes round and round, and nobody is caught. A ride goes once, and then terminates.
+pub type Mode = stopped | rehearsing | riding | terminated
 
 const boarding_time = 200ms
 
 pub var mode = Mode.stopped
 pub var is_eye_open = false
+pub var trip: Ride? = none
+
+// The ride is judged by the tune that it began with, so that can't change on the way.
+pub live is_aboard = @trip is not none
 
 // The step that's sounding, if any.
 pub var playing: Size? = none
@@ -18,12 +25,25 @@ pub live position: Size = @playing else (if @mode == :stopped { desk.trouble els
 
 pub fn rehearse() {
   Speaker.wake()
+  stop()
   @mode = :rehearsing
 }
 
+pub fn depart() {
+  Speaker.wake()
+  desk.cancel_stretches()
+  stop()
+  @trip = Ride(desk.house, desk.tune)
+  @is_eye_open = false
+  @mode = :riding
+}
+
 pub fn stop() {
+  Speaker.hush()
+  announce.stop()
   @mode = :stopped
   @playing = none
+  @trip = none
 }
 
 pub fn blink() { @is_eye_open = not @is_eye_open }
@@ -31,7 +51,7 @@ pub fn blink() { @is_eye_open = not @is_eye_open }
 fn clock_ms() -> Int { Clock.monotonic_micros() / 1000 }
 
 task keep_time {
-  run while @mode != :stopped
+  run while @mode is :rehearsing | :riding
   restart on @mode
 
   var due = clock_ms() + boarding_time.ms()
@@ -41,7 +61,7 @@ task keep_time {
 
     // After a stall, the tune carries on from here and doesn't rush to catch up.
     if clock_ms() - due > 100 { due = clock_ms() }
-    sound_step(step % desk.beats.size, due)
+    if @mode == :riding { ride_step(step, due) } else { sound_step(step % desk.beats.size, due) }
     due += score.step_time(desk.chosen.step_time, step).ms()
     step += 1
   }
@@ -53,10 +73,42 @@ fn sound_step(step: Size, due: Int) {
   Speaker.play(notes, F64(due) / 1000.0)
 }
 
+fn ride_step(step: Size, due: Int) {
+  if step < desk.beats.size { sound_step(step, due) }
+  if edit @trip is some(trip) { trip.advance(@is_eye_open) }
+  ending = @trip?.ending else return
+  @mode = :terminated
+  announce(ending)
+}
+
+table chime(ending: Ending) -> [Int; 3] {
+  :in_bed    => [-8, -5, 0]
+  :caught(_) => [-5, -9, -12]
+}
+
+pub action announce(ending: Ending) {
+  restart if running
+
+  for pitch in chime(ending) {
+    await sleep(380ms)
+    note = Note {
+      sound: :bell,
+      loudness: 2,
+      pitch,
+      is_muffled: ending == :in_bed and not @is_eye_open,
+    }
+
+    Speaker.play([note], F64(clock_ms()) / 1000.0)
+  }
+
+  await sleep(380ms)
+  Speaker.say(announcer.farewell(ending))
+}
+
 // A hidden tab's timers are too slow to keep time, and nobody can watch for a glance there.
 task stop_when_hidden {
   loop {
     await Window.wait_for(["visibilitychange"])
-    if not Window.is_visible() { stop() }
+    if not Window.is_visible() and @mode != :terminated { stop() }
   }
 }

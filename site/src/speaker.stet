@@ -11,6 +11,10 @@ pub port Speaker {
 
   // `due` is when the step fell, in seconds on the page's clock.
   play(notes: [Note], due: F64)
+  say(words: Str)
+
+  // Stops whatever is being said.
+  hush()
 }
 
 // Notes are played this many seconds after their step, so that a late timer doesn't upset the beat.
@@ -69,6 +73,8 @@ var mixer: Mixer? = none
 action wake_mixer() {
   overlap if running
 
+  // Some browsers only begin to load their voices when they're first asked for them.
+  if window.supports("speechSynthesis") { _ = window.speech_synthesis.get_voices() }
   if @mixer is none and window.supports("AudioContext") { @mixer = Mixer() }
   context = @mixer?.context else return
   await context.resume()
@@ -81,9 +87,27 @@ fn play_notes(notes: [Note], due: F64) {
   }
 }
 
+// Only a voice on this device will do, since any other would send the words to a server.
+fn speak(words: Str) {
+  if not window.supports("speechSynthesis") { return }
+  english = window.speech_synthesis.get_voices()
+    .filter(voice => { voice.local_service and voice.lang.starts_with("en") })
+
+  speech = SpeechSynthesisUtterance(words)
+  speech.voice =
+    english.first_where(voice => voice.lang == "en-GB") else (english.first() else return)
+  speech.rate = 0.9
+  speech.volume = 0.6
+  window.speech_synthesis.speak(speech)
+}
+
 pub data BrowserSpeaker {}
 
 pub BrowserSpeaker is Speaker {
   fn wake(self) { wake_mixer() }
   fn play(self, notes: [Note], due: F64) { play_notes(notes, due) }
+  fn say(self, words: Str) { speak(words) }
+  fn hush(self) {
+    if window.supports("speechSynthesis") { window.speech_synthesis.cancel() }
+  }
 }

@@ -1,0 +1,77 @@
+// What the announcer has to say, before, during and after a ride.
+import ./house { House, Tune, steps_per_stop }
+import ./journey { Beat }
+import ./ride { Ending, Giveaway }
+
+pub type Tone = plain | good | warning
+
+pub data Notice { tone: Tone, headline: Text, detail: Text }
+
+// How many steps ahead a glance is announced.
+const warning_steps = 4
+
+pub table farewell(ending: Ending) -> Str {
+  :caught(_) => "This service terminates here. You can walk."
+  :in_bed    => "This is Bed. Please take all your teddies with you."
+}
+
+pub fn reason(how: Giveaway, stop: Str) -> Text {
+  match how {
+    :giggle => "You giggled at {stop}, and nothing was louder."
+    :no_snore => "By {stop}, nobody had heard you snore for a suspiciously long time."
+    :peek => "The grown-up looked down at {stop}, and you were looking back."
+  }
+}
+
+pub fn forecast(house: House, tune: Tune, beats: [Beat]) -> Notice {
+  step = ride.first_trouble(house, beats) else return good_service(beats)
+  stop = house.stop_at(step).name
+  beat = beats[step]
+  if beat.is_burst() {
+    warning("A giggle will burst out at {stop}", "Nothing can hide that. Let it out sooner.")
+  } else if beat.is_giggle_heard() and beat.giggle is some(loudness) {
+    warning("A giggle will be heard at {stop}", advice(tune, step, loudness))
+  } else {
+    warning("Too long without a snore at {stop}", "Put one on your line where nothing else sounds.")
+  }
+}
+
+fn warning(headline: Str, detail: Str) -> Notice { Notice { tone: :warning, headline, detail } }
+
+fn good_service(beats: [Beat]) -> Notice {
+  giggles = beats.count(beat => beat.cover() is not none)
+  Notice {
+    tone: :good,
+    headline: "Good service all the way to Bed",
+    detail: "All {giggles} giggles are hidden. Go floppy, and press Carry me in.",
+  }
+}
+
+fn advice(tune: Tune, step: Size, loudness: Int) -> Text {
+  louder = tune.loops.filter(each => {
+    each.line.sound.loudness > loudness and each.line.serves(step / steps_per_stop)
+  })
+
+  spare = louder.filter(each => not each.is_full())
+  if louder.is_empty() {
+    "Nothing there is louder than {loudness}. Giggle more often, and each will be smaller."
+  } else if spare.is_empty() {
+    "The louder lines are full. Move a noise, or drag a loop to a new length."
+  } else {
+    stations =
+      spare[..min(spare.size, 2)].map(each => "{each.line.sound.label} {each.station_at(step) + 1}")
+    "It needs a noise louder than {loudness}. Try tapping {stations.join(" or ")}."
+  }
+}
+
+pub fn commentary(house: House, step: Size) -> Notice {
+  headline = "This is {house.stop_at(step).name}"
+  for ahead in step..min(step + warning_steps + 1, house.steps()) {
+    if house.event_at(ahead) is some(:glance) {
+      return warning(headline, "Mind the glance! Keep both eyes shut.")
+    }
+  }
+
+  next = house.stops.get(step / steps_per_stop + 1)?.name else "Bed"
+  Notice { tone: :plain, headline, detail: "The next stop is {next}." }
+}

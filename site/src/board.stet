@@ -1,0 +1,17 @@
+// The indicator board above the map.
+import ./announcer
+import ./desk
+import ./service
+
+live notice = if service.is_aboard {
+  announcer.commentary(desk.house, service.position)
+} else {
+  announcer.forecast(desk.house, desk.tune, desk.beats)
+}
+
+pub view Board() {
+  <div class="board tone-{@notice.tone.name}" role="status">
+    <p class="headline">{@notice.headline}</p>
+    <p class="detail">{@notice.detail}</p>
+  </div>
+}

@@ -1,0 +1,68 @@
+import test_tabs { css, open_tab, role, wait }
+import ./listening { Ear }
+import ./reading { solve_home, tune_on }
+import ./speaker { Speaker }
+
+with test_tabs, Speaker = Ear {}
+
+test "a giggle that's heard ends the ride there, and the announcer says that you can walk" {
+  tab = open_tab("/")
+  expect tab.texts(css(".headline")) == ["A giggle will be heard at Doormat"]
+  tab.click("Carry me in")
+  wait(20s)
+  expect tab.texts(css(".ending h2")) == ["This service terminates here. You can walk."]
+  expect tab.is_visible("You giggled at Doormat, and nothing was louder.")
+  expect Speaker.say.calls.map(call => call.args.words) == tab.texts(css(".ending h2"))
+
+  // These are the nine steps up to the giggle, and then the announcer's chime.
+  sounds = Speaker.play.calls.map(call => call.args.notes.map(note => note.sound.name).join("+"))
+  expect sounds.join(",") == "keys,,footsteps+giggle,,keys,keys,footsteps,,giggle,bell,bell,bell"
+  tab.click("Back to the car")
+  expect not tab.is_visible(role(:dialog))
+}
+
+test "a good alibi rides to Bed, past each stop in turn" {
+  tab = open_tab("/")
+  solve_home(tab)
+  expect tab.texts(css(".headline")) == ["Good service all the way to Bed"]
+  tab.click("Carry me in")
+  wait(8s)
+  expect tab.texts(css(".board p")) == ["This is Third Stair", "The next stop is Landing."]
+  wait(10s)
+  expect tab.is_visible("This is Bed. Please take all your teddies with you.")
+  expect tab.has_text(role(:dialog), "You got away with 8 giggles")
+}
+
+test "an eye that's open at a glance gets you caught" {
+  tab = open_tab("/")
+  solve_home(tab)
+  tab.click("Carry me in")
+  tab.click("Open one eye")
+  wait(4s)
+  expect tab.is_visible("Mind the glance! Keep both eyes shut.")
+  wait(5s)
+  expect tab.is_visible("The grown-up looked down at Doormat, and you were looking back.")
+}
+
+test "a ride starts from the car with both eyes shut, even in the middle of a rehearsal" {
+  tab = open_tab("/")
+  tab.click("Rehearse")
+  tab.click("Open one eye")
+  wait(6s)
+  tab.click("Carry me in")
+  wait(300ms)
+  expect tab.attribute(css(".step.sounding"), "data-step") == "0"
+  expect tab.is_visible("Open one eye")
+}
+
+test "the tune can't be changed during a ride, but can once you've got down" {
+  tab = open_tab("/")
+  tab.click("Carry me in")
+  tab.press_in("Dog 1, silent", "enter")
+  tab.press_in("Dog length", "right")
+  expect tune_on(tab) == "oogooo-ooxo-ooxoo-xooox"
+  tab.click("Put me down")
+  wait(20s)
+  tab.click("Dog 1, silent")
+  expect tune_on(tab) == "oogooo-ooxo-xoxoo-xooox"
+}
