@@ -3,6 +3,7 @@ import ./board { Board }
 import ./controls { Controls }
 import ./ending { EndingDialog }
 import ./loops_panel { LoopsPanel }
+import ./masthead { Masthead }
 import ./route_map { RouteMap }
 import ./service
 import ./speaker { BrowserSpeaker, Speaker }
@@ -11,7 +12,7 @@ with Speaker = BrowserSpeaker {}
 
 view Page() {
   <div class="app dark">
-    <header><h1>"Night Service to Bed"</h1></header>
+    <Masthead/>
     <main>
       <section class="journey" aria-label="The journey">
         <Board/>

@@ -1,19 +1,25 @@
 // The house that's open and the tune that's being arranged in it.
+import storage
 import widgets/toasts
 import ./house { Tune }
 import ./journey
 import ./level { Level, house_of, opening }
+import ./notation
 import ./ride
 import ./service
 
-pub var chosen = Level.home
-var settled = opening(:home)
+live saved_house = storage.slot("house", "")
+live saved_tunes = storage.slot("tunes", Map<Text, Text>())
+
+// What's saved is read only when a house is opened, so no other tab can change a tune in mid-ride.
+pub var chosen = Level.from_name(@saved_house.value) else :home
+pub live house = house_of(@chosen)
+var settled = saved_tune()
 
 // The length that each loop is being dragged to. Nothing is settled until it's let go, so track
 // that's pushed in and pulled out again still has its stations.
 var stretches = Map<Int, Int>()
 
-pub live house = house_of(@chosen)
 pub live tune = stretched(@settled, @stretches)
 pub live beats = journey.beats(@house, @tune)
 pub live trouble = ride.first_trouble(@house, @beats)
@@ -23,10 +29,28 @@ fn stretched(take base: Tune, lengths: Map<Int, Int>) -> Tune {
   base
 }
 
+fn saved_tune() -> Tune {
+  notation.parse(@house, @saved_tunes.value.get(@chosen.name) else "") else opening(@chosen)
+}
+
+fn save() {
+  (name, text) = (@chosen.name, notation.write(@settled))
+  @saved_tunes.change(it => it[name] = text)
+}
+
+pub fn open(choice: Level) {
+  service.stop()
+  cancel_stretches()
+  @chosen = choice
+  @settled = saved_tune()
+  @saved_house.set(choice.name)
+}
+
 fn settle(take next: Tune) {
   if service.is_aboard { return }
   cancel_stretches()
   @settled = next
+  save()
 }
 
 pub fn tap(index: Size, station: Size) {

@@ -55,7 +55,7 @@ pub const gran = House {
   stops: [
     Stop { name: "Garden Gate", events: [(5, :sight(:rabbit))] },
     Stop { name: "Umbrella Stand", events: [(0, :noise(:door)), (3, :glance)] },
-    Stop { name: "Best China", events: [(1, :sight(:toffees)), (6, :glance)] },
+    Stop { name: "Best China", events: [(0, :sight(:toffees)), (5, :glance)] },
     Stop { name: "Whiskery Kiss", tickle: 2, events: [(2, :noise(:creak))] },
     Stop { name: "Old Photos", events: [(4, :glance)] },
     Stop { name: "Eiderdown", events: [(2, :sight(:glasses))] },

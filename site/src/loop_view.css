@@ -1,4 +1,4 @@
-.loop { padding: 8px 10px 0; border-radius: 14px; background: var(--panel); }
+.loop { position: relative; padding: 8px 10px 0; border-radius: 14px; background: var(--panel); }
 header { display: flex; align-items: center; gap: 10px; white-space: nowrap; }
 h3 {
   display: flex; align-items: center; gap: 6px; margin: 0; padding: 2px 10px 2px 7px;
@@ -7,6 +7,7 @@ h3 {
 h3 :global(svg) { width: 16px; height: 16px; }
 p { margin: 0; color: var(--muted-foreground); font-size: 0.82rem; }
 b, .allowance.full { color: var(--foreground); }
+.absence { position: absolute; inset: auto 10px 2px auto; font-size: 0.7rem; font-style: italic; }
 .allowance { margin-inline-start: auto; }
 
 .circuit { display: block; width: 100%; overflow: visible; user-select: none; touch-action: pan-y pinch-zoom; cursor: ew-resize; }

@@ -17,12 +17,13 @@ pub view LoopView(index: Size, shown: Loop) {
     class.away={@is_away}
     aria-label={shown.line.sound.label}
   >
-    <Legend shown={shown} is_away={@is_away}/>
+    <Legend shown={shown}/>
+    if @is_away { <p class="absence">"out of earshot"</p> }
     <Circuit index={index} shown={shown}/>
   </section>
 }
 
-view Legend(shown: Loop, is_away: Bool) {
+view Legend(shown: Loop) {
   live sound = shown.line.sound
 
   <header>
@@ -30,9 +31,7 @@ view Legend(shown: Loop, is_away: Bool) {
     if shown.line.is_yours() {
       <p>"Tap once to giggle, twice to snore"</p>
     } else {
-      <p>
-        "Loudness " <b>"{@sound.loudness}"</b> if is_away { " · out of earshot" }
-      </p>
+      <p>"Loudness " <b>"{@sound.loudness}"</b></p>
       <p class="allowance" class.full={shown.is_full()}>
         "{shown.sounding()} of {shown.line.allowance} used"
       </p>

@@ -32,3 +32,8 @@ pub fn solve_home(tab: BrowserTab) {
   for station in ["Footsteps 1, silent", "You 6, silent", "You 6, giggle"] { tab.click(station) }
   tab.press_in("Dog length", "right")
 }
+
+pub fn go_to(tab: BrowserTab, title: Str) {
+  tab.click(css("button.house"))
+  tab.click("Go to {title}")
+}

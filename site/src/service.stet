@@ -39,7 +39,7 @@ pub fn depart() {
 }
 
 pub fn stop() {
-  Speaker.hush()
+  if @mode == :terminated { Speaker.hush() }
   announce.stop()
   @mode = :stopped
   @playing = none

@@ -1,0 +1,58 @@
+import test_tabs { BrowserTab, css, open_blank_tab, open_tab, role, wait }
+import ./listening { Ear }
+import ./reading { go_to, tune_on }
+import ./speaker { Speaker }
+
+with test_tabs, Speaker = Ear {}
+
+test "each house keeps its own tune, and a reload comes back to the last house" {
+  tab = open_tab("/")
+  tab.click("Dog 1, silent")
+  go_to(tab, "The Cousins'")
+  tab.click("Washing machine 1, silent")
+  tab.reload()
+  expect tab.texts(css(".stop.tickles")) == ["Hanging Socks"]
+  expect tune_on(tab) == "ooogoog-oooxo-xoxooo-ooooox-oxooooo"
+  go_to(tab, "Home")
+  expect tune_on(tab) == "oogooo-ooxo-xoxoo-xooox"
+}
+
+test "changing house stops the trains, even from a step that the new house hasn't got" {
+  tab = open_tab("/")
+  go_to(tab, "The Grand Hotel")
+  tab.click("Rehearse")
+  wait(14s)
+  go_to(tab, "Home")
+  wait(5s)
+  expect tab.count(css(".step")) == 48 and tab.count(css(".step.sounding")) == 0
+}
+
+test "a saved tune that breaks the house's limits gives way to the opening" {
+  tab = open_blank_tab()
+  (saved, shown) = each(
+    ("gooo-xxxx-ooo-ooo", "oogooo-ooxo-ooxoo-xooox"),
+    ("gooo-xxoo-ooo-ooo", "gooo-xxoo-ooo-ooo"),
+  )
+  tab.store(:local, "tunes", "\{\"home\":\"{saved}\"}")
+  tab.visit("/")
+  expect tune_on(tab) == shown
+}
+
+test "the page can still be played when nothing can be saved" {
+  tab = open_tab("/")
+  tab.set_storage_full(true)
+  tab.click("Dog 1, silent")
+  expect tune_on(tab) == "oogooo-ooxo-xoxoo-xooox"
+}
+
+test "another tab can't change the tune under a ride, or lose this one's work in another house" {
+  first = open_tab("/")
+  second = open_tab("/")
+  first.click("Carry me in")
+  second.click("Footsteps 1, silent")
+  expect tune_on(first) == "oogooo-ooxo-ooxoo-xooox"
+  go_to(first, "Flat 3C")
+  first.click("Cat 1, silent")
+  go_to(first, "Home")
+  expect tune_on(first) == "oogooo-xoxo-ooxoo-xooox"
+}

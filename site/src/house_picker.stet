@@ -1,0 +1,44 @@
+// The dialog in which a house is chosen.
+import widgets/dialog
+import ./desk
+import ./level { Level, story }
+import ./plans { plan_of }
+import ./scenery { Scenery }
+
+pub view HousePicker(on.close) {
+  <dialog.Dialog class="houses" aria-label="Houses" on.close={on.close()}>
+    <header>
+      <h2>"Where are you sleeping tonight?"</h2>
+      <button class="ghost" on.click={on.close()}>"Close"</button>
+    </header>
+    <ul>
+      for choice in Level.all {
+        <li>
+          <button
+            class="plain"
+            aria-label="Go to {choice.title}"
+            aria-current={choice == desk.chosen}
+            autofocus={choice == desk.chosen}
+            on.click={
+              desk.open(choice)
+              on.close()
+            }
+          >
+            <Thumbnail choice={choice}/>
+            <strong>{choice.title}</strong>
+            <small>{story(choice)}</small>
+          </button>
+        </li>
+      }
+    </ul>
+  </dialog.Dialog>
+}
+
+view Thumbnail(choice: Level) {
+  live plan = plan_of(choice)
+
+  <svg viewBox="0 0 {plans.width} {plans.height}" aria-hidden="true">
+    <Scenery plan={@plan}/>
+    <path class="route" d={@plan.track.path(0, @plan.track.stop_count() - 1, 0.0)}/>
+  </svg>
+}

@@ -1,0 +1,20 @@
+// The bar along the top of the page.
+import icons { Icon }
+import ./desk
+import ./house_picker { HousePicker }
+
+pub view Masthead() {
+  var is_picking = false
+
+  <header>
+    <h1><img src="/icon.svg" alt=""/>"Night Service to Bed"</h1>
+    <button
+      class="house"
+      aria-label="{desk.chosen.title}: change house"
+      on.click={@is_picking = true}
+    >
+      <Icon name={icons.house}/>{desk.chosen.title}<Icon name={icons.chevron_down}/>
+    </button>
+  </header>
+  if @is_picking { <HousePicker on.close={@is_picking = false}/> }
+}
