@@ -2,6 +2,7 @@
 import ./house { House, Tune, steps_per_stop }
 import ./journey { Beat }
 import ./ride { Ending, Giveaway }
+import ./sight { Sight }
 
 pub type Tone = plain | good | warning
 
@@ -64,12 +65,17 @@ fn advice(tune: Tune, step: Size, loudness: Int) -> Text {
   }
 }
 
-pub fn commentary(house: House, step: Size) -> Notice {
+pub fn sighting(seen: Sight) -> Text { "You saw {seen.label}." }
+
+pub fn commentary(house: House, step: Size, sights: [Sight]) -> Notice {
   headline = "This is {house.stop_at(step).name}"
-  for ahead in step..min(step + warning_steps + 1, house.steps()) {
-    if house.event_at(ahead) is some(:glance) {
-      return warning(headline, "Mind the glance! Keep both eyes shut.")
-    }
+  if house.has_event(:glance, from: step, to: step + warning_steps) {
+    return warning(headline, "Mind the glance! Don't be seen looking.")
+  }
+
+  if sights.last() is some(seen)
+      and house.has_event(:sight(seen), from: step - steps_per_stop, to: step) {
+    return Notice { tone: :good, headline, detail: sighting(seen) }
   }
 
   next = house.stops.get(step / steps_per_stop + 1)?.name else "Bed"

@@ -24,7 +24,7 @@ test "the forecast names the first trouble, and a remedy that could work" {
 
 test "a glance is announced from four steps before it until it's over" {
   steps = List.filled_by(cottage.steps(), step => step)
-  expect steps.filter(step => commentary(cottage, step).tone == :warning) == [5, 6, 7, 8, 9]
-  expect commentary(cottage, 10).detail == "The next stop is Stairs."
-  expect commentary(cottage, 23).detail == "The next stop is Bed."
+  expect steps.filter(step => commentary(cottage, step, []).tone == :warning) == [5, 6, 7, 8, 9]
+  expect commentary(cottage, 10, []).detail == "The next stop is Stairs."
+  expect commentary(cottage, 23, []).detail == "The next stop is Bed."
 }

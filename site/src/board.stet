@@ -3,8 +3,8 @@ import ./announcer
 import ./desk
 import ./service
 
-live notice = if service.is_aboard {
-  announcer.commentary(desk.house, service.position)
+live notice = if service.trip is some(trip) {
+  announcer.commentary(desk.house, service.position, trip.sights)
 } else {
   announcer.forecast(desk.house, desk.tune, desk.beats)
 }

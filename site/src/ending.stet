@@ -1,10 +1,14 @@
 // The ticket that you're handed when a ride is over.
+import icons { Icon }
 import widgets/dialog
 import ./announcer
 import ./desk
+import ./level { Level }
 import ./passenger { Passenger }
+import ./pictures
 import ./ride { Ending, Ride }
 import ./service
+import ./stamps { Stamps }
 
 pub view EndingDialog(finished: Ride, ending: Ending) {
   <dialog.Dialog class="ending" aria-label="The end of the ride" on.close={service.stop()}>
@@ -17,12 +21,25 @@ pub view EndingDialog(finished: Ride, ending: Ending) {
     <h2>{announcer.farewell(ending)}</h2>
     match ending {
       :caught(how) => <p>{announcer.reason(how, desk.house.stop_at(finished.passed).name)}</p>
-      :in_bed => <p>
-        "You got away with {finished.giggles_hidden()} giggles, and your feet never touched the floor."
-      </p>
+      :in_bed => <Souvenirs finished={finished}/>
     }
     <footer>
-      <button class="primary" autofocus on.click={service.stop()}>"Back to the car"</button>
+      <button autofocus on.click={service.stop()}>"Back to the car"</button>
+      if ending == :in_bed and Level.all.get(Int(desk.chosen) + 1) is some(next) {
+        <button class="primary" on.click={desk.open(next)}>"On to {next.title}"</button>
+      }
     </footer>
   </dialog.Dialog>
+}
+
+view Souvenirs(finished: Ride) {
+  <p>
+    "You got away with {finished.giggles_hidden()} giggles, and your feet never touched the floor."
+  </p>
+  <ul class="souvenirs">
+    for seen in finished.sights {
+      <li><Icon name={pictures.of_sight(seen)}/>{announcer.sighting(seen)}</li>
+    }
+  </ul>
+  <Stamps played={desk.chosen}/>
 }

@@ -39,7 +39,7 @@ test "an eye that's open at a glance gets you caught" {
   tab.click("Carry me in")
   tab.click("Open one eye")
   wait(4s)
-  expect tab.is_visible("Mind the glance! Keep both eyes shut.")
+  expect tab.is_visible("Mind the glance! Don't be seen looking.")
   wait(5s)
   expect tab.is_visible("The grown-up looked down at Doormat, and you were looking back.")
 }

@@ -45,4 +45,13 @@ pub fn House.event_at(self, step: Size) -> Event? {
   found.1
 }
 
+// Both ends count, and either may be off the route.
+pub fn House.has_event(self, wanted: Event, from: Int, to: Int) -> Bool {
+  for step in max(from, 0)..min(to + 1, @steps()) {
+    if @event_at(step) == wanted { return true }
+  }
+
+  false
+}
+
 pub fn House.accepts(self, tune: Tune) -> Bool { tune.loops.map(each => each.line) == @lines }

@@ -4,6 +4,7 @@ import ./desk
 import ./level { Level, story }
 import ./plans { plan_of }
 import ./scenery { Scenery }
+import ./stamps { Stamps }
 
 pub view HousePicker(on.close) {
   <dialog.Dialog class="houses" aria-label="Houses" on.close={on.close()}>
@@ -28,6 +29,7 @@ pub view HousePicker(on.close) {
             <strong>{choice.title}</strong>
             <small>{story(choice)}</small>
           </button>
+          <Stamps played={choice} is_small={true}/>
         </li>
       }
     </ul>

@@ -38,6 +38,7 @@ text { text-anchor: middle; dominant-baseline: central; font-weight: 700; font-s
 .gaze { fill: #ff8a80; opacity: 0.3; }
 .sight { fill: var(--night); color: var(--lamp); }
 :is(.glance, .sight, .fixture, .line-end) :global(.disc) { stroke: currentColor; stroke-width: 2; }
+.sight.seen { fill: var(--lamp); color: var(--night); scale: 1.15; animation: ring 0.7s ease-out; }
 .sightline { stroke: var(--lamp); stroke-width: 2; stroke-dasharray: 2 4; }
 
 .train { pointer-events: none; }

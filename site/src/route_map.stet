@@ -8,7 +8,9 @@ import ./pictures { Badge }
 import ./plans { plan_of }
 import ./scenery { Scenery }
 import ./service
+import ./sight { Sight }
 import ./sound { Sound }
+import ./stamps
 import ./track { Place }
 
 // How far each line runs from the middle of the track, where your own line is.
@@ -207,9 +209,19 @@ view Happening(happening: Event) {
       <title>"The grown-up looks down here"</title>
       <Badge icon={icons.eye} radius={15.0}/>
     </g>
-    :sight(_) => <g class="sight">
-      <title>"Something to see"</title>
-      <Badge icon={icons.sparkles} radius={15.0}/>
-    </g>
+    :sight(thing) => <SightBadge thing={thing}/>
   }
+}
+
+// A sight is a mystery until you've seen it.
+view SightBadge(thing: Sight) {
+  live is_seen =
+    stamps.card_for(desk.chosen).sights.has(thing) or service.trip?.sights.has(thing) == true
+
+  <g class="sight" class.seen={@is_seen}>
+    <title>
+      if @is_seen { {thing.label} } else { "Something to see" }
+    </title>
+    <Badge icon={if @is_seen { pictures.of_sight(thing) } else { icons.sparkles }} radius={15.0}/>
+  </g>
 }

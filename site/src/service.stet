@@ -4,6 +4,7 @@ import ./desk
 import ./ride { Ending, Ride }
 import ./score { Note }
 import ./speaker { Speaker }
+import ./stamps
 
 // A rehearsal goes round and round, and nobody is caught. A ride goes once, and then terminates.
 pub type Mode = stopped | rehearsing | riding | terminated
@@ -76,7 +77,9 @@ fn sound_step(step: Size, due: Int) {
 fn ride_step(step: Size, due: Int) {
   if step < desk.beats.size { sound_step(step, due) }
   if edit @trip is some(trip) { trip.advance(@is_eye_open) }
-  ending = @trip?.ending else return
+  finished = @trip else return
+  ending = finished.ending else return
+  if ending == :in_bed { stamps.record(desk.chosen, finished) }
   @mode = :terminated
   announce(ending)
 }

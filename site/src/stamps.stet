@@ -1,0 +1,27 @@
+// Keeps each house's travelcard, and shows its stamps.
+import storage
+import ./level { Level }
+import ./ride { Ride }
+import ./travelcard { Travelcard }
+
+live saved = storage.slot("travelcards", Map<Text, Travelcard>())
+
+pub fn card_for(played: Level) -> Travelcard { @saved.value.get(played.name) else Travelcard {} }
+
+pub fn record(played: Level, trip: Ride) {
+  @saved.change(it => it.get_or_insert(played.name, Travelcard {}).record(trip))
+}
+
+pub view Stamps(played: Level, is_small: Bool = false) {
+  <ul class="stamps" class.small={is_small} aria-label="Stamps for {played.title}">
+    for stamp in card_for(played).stamps(played) {
+      <li class="stamp" class.earned={stamp.is_earned}>
+        <b>{stamp.name}</b>
+        if not is_small { <small>{stamp.progress}</small> }
+        <span class="sr-only">
+          if stamp.is_earned { "earned" } else { "not earned" }
+        </span>
+      </li>
+    }
+  </ul>
+}

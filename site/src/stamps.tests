@@ -1,0 +1,65 @@
+import test_tabs { BrowserTab, css, open_blank_tab, open_tab, wait }
+import ./listening { Ear }
+import ./reading { solve_home }
+import ./speaker { Speaker }
+
+with test_tabs, Speaker = Ear {}
+
+// Rides through Home's 48 steps, with an eye open for just these ones.
+fn ride(tab: BrowserTab, peeks: [Int]) {
+  tab.click("Carry me in")
+  wait(300ms)
+  var step = 0
+  for peek in peeks {
+    wait(290ms * (peek - 1 - step))
+    tab.click("Open one eye")
+    wait(290ms)
+    tab.click("Shut your eye")
+    step = peek
+  }
+
+  wait(20s)
+}
+
+test "sights add up over rides, each counts once, and they outlast a reload" {
+  tab = open_tab("/")
+  solve_home(tab)
+  ride(tab, [5, 21])
+  expect tab.texts(css(".souvenirs li")) == ["You saw a snail, out past its bedtime."]
+  expect tab.texts(css(".stamp small")) == ["Reach Bed", "1 of 3 sights", "8 of 24 giggles"]
+  expect tab.texts(css(".earned b")) == ["Tucked in"]
+  tab.reload()
+  ride(tab, [5, 20, 43])
+  expect tab.texts(css(".earned small")) == ["Reach Bed", "3 of 3 sights"]
+  tab.click("On to The Cousins'")
+  tab.click("The Cousins': change house")
+  expect tab.texts(css("[aria-label='Stamps for Home'] .earned b")) == ["Tucked in", "Nosy"]
+  expect tab.count(css(".earned")) == 2
+}
+
+test "a ride on which you're caught earns nothing, not even its sights" {
+  tab = open_tab("/")
+  solve_home(tab)
+  ride(tab, [5, 13])
+  tab.click("Back to the car")
+  ride(tab, [])
+  expect tab.is_visible("0 of 3 sights")
+}
+
+test "exactly enough giggles earn the stamp for cheek" {
+  tab = open_blank_tab()
+  tab.store(:local, "tunes", `{"home":"gzgo-xoxo-xoxo-ooo"}`)
+  tab.visit("/")
+  ride(tab, [])
+  expect tab.texts(css(".earned small")) == ["Reach Bed", "24 of 24 giggles"]
+}
+
+test "a sight is announced as it's seen, and shown on the map" {
+  tab = open_tab("/")
+  tab.click("Carry me in")
+  tab.click("Open one eye")
+  expect tab.count(css(".sight.seen")) == 0
+  wait(2s)
+  expect tab.texts(css(".board .detail")) == ["You saw a snail, out past its bedtime."]
+  expect tab.count(css(".sight.seen")) == 1
+}

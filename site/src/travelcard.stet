@@ -1,0 +1,45 @@
+// The stamps that someone has earned in one house.
+import json { Json }
+import ./level { Level }
+import ./ride { Ride }
+import ./sight { Sight }
+
+pub const sights_per_house = 3
+
+pub data Travelcard {
+  has_reached_bed: Bool = false,
+  most_giggles: Int = 0,
+  sights: List<Sight> = [],
+}
+
+pub Travelcard is Json
+
+pub fn Travelcard.record(edit self, trip: Ride) {
+  // Only a ride that reaches Bed counts, and no ride takes anything away.
+  claim if trip.ending != some(:in_bed) { identical(self, old self) } else { @has_reached_bed }
+  claim @most_giggles >= old @most_giggles
+  claim every sight in old @sights { @sights.has(sight) }
+
+  if trip.ending != :in_bed { return }
+  @has_reached_bed = true
+  @most_giggles = max(@most_giggles, trip.giggles_hidden())
+  @sights += trip.sights.filter(sight => not @sights.has(sight))
+}
+
+pub data Stamp { key name: Text, progress: Text, is_earned: Bool }
+
+pub fn Travelcard.stamps(self, played: Level) -> List<Stamp> {
+  [
+    Stamp { name: "Tucked in", progress: "Reach Bed", is_earned: @has_reached_bed },
+    Stamp {
+      name: "Nosy",
+      progress: "{@sights.size} of {sights_per_house} sights",
+      is_earned: @sights.size >= sights_per_house,
+    },
+    Stamp {
+      name: "Cheeky",
+      progress: "{@most_giggles} of {played.cheek} giggles",
+      is_earned: @most_giggles >= played.cheek,
+    },
+  ]
+}
