@@ -37,6 +37,9 @@ body { background: none; }
   --input: #6672b8;
 }
 
+/* Toasts go over the sky, where they cover no controls. */
+.toasts { --toasts-inset: 8.5rem auto auto 1.25rem; }
+
 @media (prefers-reduced-motion: reduce) {
   * { animation: none !important; transition: none !important; }
 }

@@ -1,4 +1,5 @@
 import widgets/toasts
+import widgets/tooltips
 import ./board { Board }
 import ./controls { Controls }
 import ./ending { EndingDialog }
@@ -24,6 +25,7 @@ view Page() {
     if service.trip is some(trip) and trip.ending is some(ending) and not service.announce.running {
       <EndingDialog finished={trip} ending={ending}/>
     }
+    <tooltips.Tooltips/>
     <toasts.ToastList/>
   </div>
 }

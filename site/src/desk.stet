@@ -1,9 +1,10 @@
 // The house that's open and the tune that's being arranged in it.
 import storage
+import extra/undo
 import widgets/toasts
 import ./house { Tune }
 import ./journey
-import ./level { Level, house_of, opening }
+import ./level { Level, answer, house_of, opening }
 import ./notation
 import ./ride
 import ./service
@@ -15,6 +16,7 @@ live saved_tunes = storage.slot("tunes", Map<Text, Text>())
 pub var chosen = Level.from_name(@saved_house.value) else :home
 pub live house = house_of(@chosen)
 var settled = saved_tune()
+pub var history = undo.History<Tune>.new()
 
 // The length that each loop is being dragged to. Nothing is settled until it's let go, so track
 // that's pushed in and pulled out again still has its stations.
@@ -43,14 +45,42 @@ pub fn open(choice: Level) {
   cancel_stretches()
   @chosen = choice
   @settled = saved_tune()
+  @history.clear()
   @saved_house.set(choice.name)
 }
 
 fn settle(take next: Tune) {
   if service.is_aboard { return }
   cancel_stretches()
-  @settled = next
+  if next == @settled { return }
+  @history.record(replace(edit @settled, next))
   save()
+}
+
+pub fn step_back() {
+  if not service.is_aboard and @history.undo(edit @settled) { save() }
+}
+
+pub fn step_forward() {
+  if not service.is_aboard and @history.redo(edit @settled) { save() }
+}
+
+pub fn clear() {
+  var next = @tune
+  for edit each in next.loops { each.silence() }
+  settle(next)
+}
+
+// Teddy knows one answer, and gives away the first line of it that you haven't got.
+pub fn ask_teddy() {
+  for index, known in answer(@chosen).loops {
+    if known == @tune.loops[index] { continue }
+    var next = @tune
+    next.loops[index] = known
+    settle(next)
+    name = if known.line.is_yours() { "your own" } else { "the {known.line.sound.label}" }
+    return toasts.show("Teddy has rearranged {name} line.", duration: 3s)
+  }
 }
 
 pub fn tap(index: Size, station: Size) {

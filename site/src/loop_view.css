@@ -1,4 +1,4 @@
-.loop { position: relative; padding: 8px 10px 0; border-radius: 14px; background: var(--panel); }
+.loop { position: relative; display: flex; flex: 1 0 auto; flex-direction: column; padding: 8px 10px 0; border-radius: 14px; background: var(--panel); }
 header { display: flex; align-items: center; gap: 10px; white-space: nowrap; }
 h3 {
   display: flex; align-items: center; gap: 6px; margin: 0; padding: 2px 10px 2px 7px;
@@ -10,7 +10,7 @@ b, .allowance.full { color: var(--foreground); }
 .absence { position: absolute; inset: auto 10px 2px auto; font-size: 0.7rem; font-style: italic; }
 .allowance { margin-inline-start: auto; }
 
-.circuit { display: block; width: 100%; overflow: visible; user-select: none; touch-action: pan-y pinch-zoom; cursor: ew-resize; }
+.circuit { display: block; margin-block: auto; width: 100%; overflow: visible; user-select: none; touch-action: pan-y pinch-zoom; cursor: ew-resize; }
 .room { fill: none; stroke: var(--line); stroke-width: 2; stroke-dasharray: 2 6; stroke-linecap: round; opacity: 0.45; }
 .rail { fill: none; stroke: var(--line); stroke-width: 7; }
 text { text-anchor: middle; dominant-baseline: central; font-size: 12px; font-weight: 700; fill: var(--muted-foreground); }

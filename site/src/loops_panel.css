@@ -1,1 +1,3 @@
-.loops { display: flex; flex-direction: column; gap: 8px; min-height: 0; overflow: hidden auto; }
+.panel { display: flex; flex-direction: column; gap: 8px; min-height: 0; }
+.loops { display: flex; flex: 1; flex-direction: column; gap: 8px; min-height: 0; overflow: hidden auto; }
+.tools { display: flex; flex-flow: row; align-items: center; justify-content: end; gap: 4px; min-height: 46px; margin: 0; padding: 0; border: 0; }

@@ -1,9 +1,46 @@
-// All of the house's loops.
+// All of the house's loops, and the tools that change several at once.
+import icons { Icon }
 import ./desk
 import ./loop_view { LoopView }
+import ./service
 
 pub view LoopsPanel() {
-  <section class="loops" aria-label="The loops">
-    for index, shown in desk.tune.loops key index { <LoopView index={index} shown={shown}/> }
+  <section class="panel" aria-label="The loops">
+    <div class="loops" key={desk.chosen}>
+      for index, shown in desk.tune.loops key index { <LoopView index={index} shown={shown}/> }
+    </div>
+    <Tools/>
   </section>
+}
+
+view Tools() {
+  <fieldset class="tools" aria-label="Tools" disabled={service.is_aboard}>
+    <button
+      class="ghost icon"
+      aria-label="Undo"
+      data-tip="Undo"
+      disabled={not desk.history.can_undo()}
+      on.click={desk.step_back()}
+    >
+      <Icon name={icons.undo_2}/>
+    </button>
+    <button
+      class="ghost icon"
+      aria-label="Redo"
+      data-tip="Redo"
+      disabled={not desk.history.can_redo()}
+      on.click={desk.step_forward()}
+    >
+      <Icon name={icons.redo_2}/>
+    </button>
+    <button class="ghost" on.click={desk.clear()}><Icon name={icons.eraser}/>"Clear"</button>
+    <button
+      class="ghost"
+      data-tip="Teddy sets one line of a tune that works"
+      disabled={desk.trouble is none}
+      on.click={desk.ask_teddy()}
+    >
+      <Icon name={icons.panda}/>"Ask Teddy"
+    </button>
+  </fieldset>
 }
