@@ -19,7 +19,7 @@ text { text-anchor: middle; dominant-baseline: central; font-size: 12px; font-we
 .station :global(.disc) { stroke: white; stroke-width: 2.5; }
 .station :global(svg) { width: 24px; height: 24px; }
 .reach { fill: transparent; }
-.station:hover .reach { fill: #ffffff22; }
+.reach.pointed { fill: #ffffff40; }
 .station:focus-visible .reach { stroke: white; stroke-width: 2; stroke-dasharray: 4 3; }
 .silent .dot { fill: var(--panel); stroke: var(--line); stroke-width: 3; }
 .snore .dot { fill: var(--snore); stroke: white; stroke-width: 2.5; }

@@ -8,6 +8,7 @@ import ./line { Loop, Mark }
 import ./oval
 import ./pictures { Badge }
 import ./service
+import ./stations
 
 pub view LoopView(index: Size, shown: Loop) {
   live is_away = not shown.line.serves(service.position / steps_per_stop)
@@ -78,7 +79,7 @@ view Circuit(index: Size, shown: Loop) {
     desk.finish_stretch(index)
     if not is_tap { return }
     match held.part {
-      some(:station(station)) if station < shown.length() => desk.tap(index, station)
+      some(:station(station)) if station < shown.length() => stations.tap(index, station)
       some(:arrow(change)) => desk.resize(index, shown.length() + change)
       else => {}
     }
@@ -165,7 +166,7 @@ table state_label(mark: Mark) -> Str {
 view Station(index: Size, shown: Loop, station: Size, mark: Mark, on.press) {
   fn press_key(event: KeyEvent) {
     if event.key == "Enter" or event.key == " " {
-      if not event.repeat { desk.tap(index, station) }
+      if not event.repeat { stations.tap(index, station) }
     } else {
       move = list_keys.move_for(event.key, :row) else return
       next = list_keys.item_after(move, station, shown.length(), :wrap, _ => true) else return
@@ -184,12 +185,14 @@ view Station(index: Size, shown: Loop, station: Size, mark: Mark, on.press) {
     tabindex={if station == 0 { 0 } else { -1 }}
     aria-label="{shown.line.sound.label} {station + 1}, {state_label(mark)}"
     aria-current={if shown.station_at(service.position) == station { "step" } else { none }}
+    on.pointerenter={stations.point_at(index, station)}
+    on.pointerleave={stations.point_away()}
     on.pointerdown={on.press()}
     // A screen reader's click comes with no pointer. A real one goes to the <svg>, which holds it.
-    on.click={if event.click_count == 0 { desk.tap(index, station) }}
+    on.click={if event.click_count == 0 { stations.tap(index, station) }}
     on.keydown={press_key(event)}
   >
-    <circle class="reach" r="21"/>
+    <circle class="reach" class.pointed={stations.pointed == (index, station)} r="21"/>
     match mark {
       :silent => <g><circle class="dot" r="10.5"/><text>"{station + 1}"</text></g>
       :snore => <g><circle class="dot" r="15"/><text>"z"</text></g>

@@ -1,7 +1,9 @@
 import test_tabs { css, open_blank_tab, open_tab }
+import ./listening { Ear }
 import ./reading { steps_with, tune_on }
+import ./speaker { Speaker }
 
-with test_tabs
+with test_tabs, Speaker = Ear {}
 
 test "tapping a station makes it sound on every lap, and hides the giggles that it lands on" {
   tab = open_tab("/")

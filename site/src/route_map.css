@@ -5,6 +5,9 @@ text { text-anchor: middle; dominant-baseline: central; font-weight: 700; font-s
 .rail { fill: none; stroke: var(--line); stroke-width: 7; stroke-linecap: round; }
 .rail.sound-giggle { stroke-width: 10; }
 .line-end { fill: var(--night); color: var(--line); }
+.call, .giggle, .snore, .doubt { pointer-events: none; }
+.reach { fill: transparent; cursor: pointer; }
+.reach.pointed { fill: var(--line); fill-opacity: 0.35; stroke: var(--line); stroke-width: 2; }
 .call { fill: var(--night); }
 .call.noise { fill: var(--line); stroke: var(--night); stroke-width: 2; }
 

@@ -11,6 +11,7 @@ import ./service
 import ./sight { Sight }
 import ./sound { Sound }
 import ./stamps
+import ./stations
 import ./track { Place }
 
 // How far each line runs from the middle of the track, where your own line is.
@@ -153,13 +154,7 @@ view Step(step: Size, beat: Beat) {
       if beat.cover() is some(cover) { <Interchange lane={lane_of(cover)}/> }
       for index, line in desk.house.lines key index {
         if line.serves(step / steps_per_stop) {
-          is_sounding = beat.noises.has(line.sound)
-          <circle
-            class="call sound-{line.sound.name}"
-            class.noise={is_sounding}
-            cy={lanes[index]}
-            r={if is_sounding { 4.5 + F64(line.sound.loudness) * 1.2 } else { 1.6 }}
-          />
+          <Call index={index} step={step} is_sounding={beat.noises.has(line.sound)}/>
         }
       }
     </g>
@@ -170,6 +165,28 @@ view Step(step: Size, beat: Beat) {
       </g>
     }
   </g>
+}
+
+// One line's station at one step.
+view Call(index: Size, step: Size, is_sounding: Bool) {
+  live sound = desk.house.lines[index].sound
+  live station = desk.tune.loops[index].station_at(step)
+
+  <circle
+    class="reach sound-{@sound.name}"
+    class.pointed={stations.pointed == (index, @station)}
+    cy={lanes[index]}
+    r="13"
+    on.pointerenter={stations.point_at(index, @station)}
+    on.pointerleave={stations.point_away()}
+    on.click={stations.tap(index, @station)}
+  />
+  <circle
+    class="call sound-{@sound.name}"
+    class.noise={is_sounding}
+    cy={lanes[index]}
+    r={if is_sounding { 4.5 + F64(@sound.loudness) * 1.2 } else { 1.8 }}
+  />
 }
 
 // Joins a giggle to the noise that hides it.

@@ -1,7 +1,9 @@
 import test_tabs { css, open_tab }
-import ./reading { steps_with }
+import ./listening { Ear, last_notes }
+import ./reading { steps_with, tune_on }
+import ./speaker { Speaker }
 
-with test_tabs
+with test_tabs, Speaker = Ear {}
 
 // Home opens with a giggle every 6 steps, a footstep every 4, a bark every 5 and two jingles in 5.
 test "the map shows each noise on its step, and only at the stops that its line serves" {
@@ -26,4 +28,22 @@ test "a hidden giggle is an interchange, and the others are marked as heard" {
   // The interchange at step 32 reaches the dog's lane.
   expect tab.attribute(css("[data-step='32'] .interchange"), "d") == "M 0 0 V 23"
   expect tab.attribute(css("[data-step='32'] .noise.sound-dog"), "cy") == "23"
+}
+
+test "a station can be tapped on the route too, and is heard as it's switched on" {
+  tab = open_tab("/")
+  tab.click(css("[data-step='38'] .reach.sound-dog"))
+  expect tune_on(tab) == "oogooo-ooxo-ooxxo-xooox"
+  expect last_notes().map(note => note.sound) == [:dog]
+  tab.click(css("[data-step='18'] .reach.sound-dog"))
+  expect tune_on(tab) == "oogooo-ooxo-ooxoo-xooox"
+  expect Speaker.play.calls.size == 1
+}
+
+test "pointing at a station lights up each of its laps" {
+  tab = open_tab("/")
+  tab.hover("Keys 2, silent")
+  expect steps_with(tab, ".pointed.sound-keys") == [1, 6, 11, 16, 21]
+  tab.hover("Rehearse")
+  expect tab.count(css(".pointed")) == 0
 }

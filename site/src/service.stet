@@ -3,6 +3,7 @@ import ./announcer
 import ./desk
 import ./ride { Ending, Ride }
 import ./score { Note }
+import ./sound { Sound }
 import ./speaker { Speaker }
 import ./stamps
 
@@ -49,6 +50,15 @@ pub fn stop() {
 
 pub fn blink() { @is_eye_open = not @is_eye_open }
 
+// Lets you hear a station that you've just switched on, unless that would be over a running tune.
+pub fn audition(sound: Sound) {
+  if @mode != :stopped { return }
+  Speaker.wake()
+  play_now(Note { sound, loudness: sound.loudness, pitch: 0, is_muffled: not @is_eye_open })
+}
+
+fn play_now(note: Note) { Speaker.play([note], F64(clock_ms()) / 1000.0) }
+
 fn clock_ms() -> Int { Clock.monotonic_micros() / 1000 }
 
 task keep_time {
@@ -94,14 +104,7 @@ pub action announce(ending: Ending) {
 
   for pitch in chime(ending) {
     await sleep(380ms)
-    note = Note {
-      sound: :bell,
-      loudness: 2,
-      pitch,
-      is_muffled: ending == :in_bed and not @is_eye_open,
-    }
-
-    Speaker.play([note], F64(clock_ms()) / 1000.0)
+    play_now(Note { sound: :bell, loudness: 2, pitch, is_muffled: not @is_eye_open })
   }
 
   await sleep(380ms)

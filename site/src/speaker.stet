@@ -81,7 +81,9 @@ action wake_mixer() {
 }
 
 fn play_notes(notes: [Note], due: F64) {
-  if edit @mixer is some(mixer) and mixer.context.state == :running {
+  if edit @mixer is some(mixer) {
+    // The first notes wait for the sound to start. Later ones would pile up, and all play at once.
+    if mixer.context.state != :running and mixer.rendered.size > 0 { return }
     mixer.keep_time(due)
     for note in notes { mixer.play(note, due) }
   }
