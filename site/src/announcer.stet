@@ -24,6 +24,12 @@ pub fn reason(how: Giveaway, stop: Str) -> Text {
   }
 }
 
+pub const free_play = Notice {
+  tone: :plain,
+  headline: "Free play: all lines run all night",
+  detail: "Nobody is listening. Any loop can be 3 to 16 stations long, and all of them can sound.",
+}
+
 pub fn forecast(house: House, tune: Tune, beats: [Beat]) -> Notice {
   step = ride.first_trouble(house, beats) else return good_service(beats)
   stop = house.stop_at(step).name

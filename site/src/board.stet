@@ -5,6 +5,8 @@ import ./service
 
 live notice = if service.trip is some(trip) {
   announcer.commentary(desk.house, service.position, trip.sights)
+} else if desk.is_free {
+  announcer.free_play
 } else {
   announcer.forecast(desk.house, desk.tune, desk.beats)
 }

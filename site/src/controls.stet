@@ -8,28 +8,35 @@ pub view Controls() {
   live beat = desk.beats[service.position]
 
   <div class="controls">
-    <button
-      class="primary depart"
-      on.click={if service.is_aboard { service.stop() } else { service.depart() }}
-    >
-      <Icon name={if service.is_aboard { icons.square } else { icons.play }}/>
-      if service.is_aboard { "Put me down" } else { "Carry me in" }
-    </button>
-    <button
-      on.click={if service.mode == :rehearsing { service.stop() } else { service.rehearse() }}
-    >
-      <Icon name={if service.mode == :rehearsing { icons.square } else { icons.repeat }}/>
-      if service.mode == :rehearsing { "Stop" } else { "Rehearse" }
-    </button>
+    if not desk.is_free { <RideButton/> }
+    <RehearseButton/>
     <button class="eye" class.open={service.is_eye_open} on.click={service.blink()}>
       <Icon name={if service.is_eye_open { icons.eye } else { icons.eye_closed }}/>
       if service.is_eye_open { "Shut your eye" } else { "Open one eye" }
     </button>
-    <div class="gauges">
-      <Gauge label="Giggles" kind="urge" amount={@beat.urge} limit={most_held}/>
-      <Gauge label="Suspicion" kind="doubt" amount={@beat.doubt} limit={desk.house.patience}/>
-    </div>
+    if not desk.is_free {
+      <div class="gauges">
+        <Gauge label="Giggles" kind="urge" amount={@beat.urge} limit={most_held}/>
+        <Gauge label="Suspicion" kind="doubt" amount={@beat.doubt} limit={desk.house.patience}/>
+      </div>
+    }
   </div>
+}
+
+view RideButton() {
+  <button class="primary depart" on.click={service.toggle_ride()}>
+    <Icon name={if service.is_aboard { icons.square } else { icons.play }}/>
+    if service.is_aboard { "Put me down" } else { "Carry me in" }
+  </button>
+}
+
+view RehearseButton() {
+  live is_on = service.mode == :rehearsing
+
+  <button class.primary={desk.is_free} on.click={service.toggle_rehearsal()}>
+    <Icon name={if @is_on { icons.square } else { icons.repeat }}/>
+    if @is_on { "Stop" } else if desk.is_free { "Play" } else { "Rehearse" }
+  </button>
 }
 
 view Gauge(label: Str, kind: Literal, amount: Int, limit: Int) {

@@ -4,17 +4,20 @@ import extra/undo
 import widgets/toasts
 import ./house { Tune }
 import ./journey
-import ./level { Level, answer, house_of, opening }
+import ./level { Level, answer }
 import ./notation
 import ./ride
 import ./service
+import ./venue { Venue }
 
 live saved_house = storage.slot("house", "")
 live saved_tunes = storage.slot("tunes", Map<Text, Text>())
 
 // What's saved is read only when a house is opened, so no other tab can change a tune in mid-ride.
-pub var chosen = Level.from_name(@saved_house.value) else :home
-pub live house = house_of(@chosen)
+pub var venue = Venue.from_name(@saved_house.value) else Venue { level: :home }
+pub live chosen = @venue.level
+pub live is_free = @venue.is_free
+pub live house = @venue.house()
 var settled = saved_tune()
 pub var history = undo.History<Tune>.new()
 
@@ -24,7 +27,7 @@ var stretches = Map<Int, Int>()
 
 pub live tune = stretched(@settled, @stretches)
 pub live beats = journey.beats(@house, @tune)
-pub live trouble = ride.first_trouble(@house, @beats)
+pub live trouble = if @is_free { none } else { ride.first_trouble(@house, @beats) }
 
 fn stretched(take base: Tune, lengths: Map<Int, Int>) -> Tune {
   for index, length in lengths { base.loops[index].resize(length) }
@@ -32,21 +35,25 @@ fn stretched(take base: Tune, lengths: Map<Int, Int>) -> Tune {
 }
 
 fn saved_tune() -> Tune {
-  notation.parse(@house, @saved_tunes.value.get(@chosen.name) else "") else opening(@chosen)
+  notation.parse(@house, @saved_tunes.value.get(@venue.name()) else "") else @venue.opening()
 }
 
 fn save() {
-  (name, text) = (@chosen.name, notation.write(@settled))
+  (name, text) = (@venue.name(), notation.write(@settled))
   @saved_tunes.change(it => it[name] = text)
 }
 
-pub fn open(choice: Level) {
+pub fn open(choice: Level) { enter(Venue { ..@venue, level: choice }) }
+
+pub fn set_free(is_wanted: Bool) { enter(Venue { ..@venue, is_free: is_wanted }) }
+
+fn enter(next: Venue) {
   service.stop()
   cancel_stretches()
-  @chosen = choice
+  @venue = next
   @settled = saved_tune()
   @history.clear()
-  @saved_house.set(choice.name)
+  @saved_house.set(next.name())
 }
 
 fn settle(take next: Tune) {

@@ -1,6 +1,6 @@
 import test_tabs { BrowserTab, css, open_blank_tab, open_tab, role, wait }
 import ./listening { Ear }
-import ./reading { go_to, tune_on }
+import ./reading { go_to, steps_with, tune_on }
 import ./speaker { Speaker }
 
 with test_tabs, Speaker = Ear {}
@@ -55,4 +55,18 @@ test "another tab can't change the tune under a ride, or lose this one's work in
   first.click("Cat 1, silent")
   go_to(first, "Home")
   expect tune_on(first) == "oogooo-xoxo-ooxoo-xooox"
+}
+
+test "free play lifts the limits, and keeps its tune apart from the puzzle's" {
+  tab = open_tab("/")
+  tab.click("Carry me in")
+  tab.click("Free play")
+  expect tab.texts(css(".controls button")) == ["Play", "Open one eye"]
+  tab.click("Dog 1, silent")
+  tab.press_in("Dog length", "end")
+  tab.reload()
+  expect tune_on(tab) == "ooogooozoogo-xoooxoox-xoxoooxooooooooo-oxoxx"
+  expect steps_with(tab, ".noise.sound-dog") == [0, 2, 6, 16, 18, 22, 32, 34, 38]
+  tab.click("Free play")
+  expect tune_on(tab) == "oogooo-ooxo-ooxoo-xooox"
 }

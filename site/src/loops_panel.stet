@@ -34,13 +34,15 @@ view Tools() {
       <Icon name={icons.redo_2}/>
     </button>
     <button class="ghost" on.click={desk.clear()}><Icon name={icons.eraser}/>"Clear"</button>
-    <button
-      class="ghost"
-      data-tip="Teddy sets one line of a tune that works"
-      disabled={desk.trouble is none}
-      on.click={desk.ask_teddy()}
-    >
-      <Icon name={icons.panda}/>"Ask Teddy"
-    </button>
+    if not desk.is_free {
+      <button
+        class="ghost"
+        data-tip="Teddy sets one line of a tune that works"
+        disabled={desk.trouble is none}
+        on.click={desk.ask_teddy()}
+      >
+        <Icon name={icons.panda}/>"Ask Teddy"
+      </button>
+    }
   </fieldset>
 }

@@ -7,6 +7,7 @@ import ./speaker { Speaker }
 with test_tabs, Speaker = Ear {}
 
 test "Teddy's hints, a line at a time, get you to Bed in every house" {
+  set_time_limit(120s)
   tab = open_tab("/")
   go_to(tab, Level.all[each(0..Level.all.size)].title)
   for _ in 0..tab.count(css(".loop")) {

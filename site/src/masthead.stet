@@ -15,6 +15,15 @@ pub view Masthead() {
     >
       <Icon name={icons.house}/>{desk.chosen.title}<Icon name={icons.chevron_down}/>
     </button>
+    <label>
+      <input
+        type="checkbox"
+        role="switch"
+        checked={desk.is_free}
+        on.change={desk.set_free(checked)}
+      />
+      "Free play"
+    </label>
   </header>
   if @is_picking { <HousePicker on.close={@is_picking = false}/> }
 }

@@ -197,9 +197,11 @@ view Interchange(lane: F64) {
 
 // What you do on one step.
 view Breath(beat: Beat) {
+  live is_overheard = beat.is_giggle_heard() and not desk.is_free
+
   if beat.giggle is some(loudness) {
-    <g class="giggle" class.heard={beat.is_giggle_heard()}>
-      if beat.is_giggle_heard() {
+    <g class="giggle" class.heard={@is_overheard}>
+      if @is_overheard {
         <path d="M 0 -17 L 4 -11 L 12 -13 L 11 -5 L 17 0 L 11 5 L 12 13 L 4 11 L 0 17 L -4 11 L -12 13 L -11 5 L -17 0 L -11 -5 L -12 -13 L -4 -11 Z"/>
       } else {
         <circle r="9"/>

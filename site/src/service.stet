@@ -25,13 +25,21 @@ pub var playing: Size? = none
 // While nothing plays, the trains wait at the first trouble, and so point out the stations to mend.
 pub live position: Size = @playing else (if @mode == :stopped { desk.trouble else 0 } else { 0 })
 
-pub fn rehearse() {
+pub fn toggle_rehearsal() {
+  if @mode == :rehearsing { stop() } else { rehearse() }
+}
+
+pub fn toggle_ride() {
+  if @is_aboard { stop() } else if not desk.is_free { depart() }
+}
+
+fn rehearse() {
   Speaker.wake()
   stop()
   @mode = :rehearsing
 }
 
-pub fn depart() {
+fn depart() {
   Speaker.wake()
   desk.cancel_stretches()
   stop()

@@ -1,0 +1,50 @@
+// Where a tune is played: in one of the houses, either as a puzzle or in free play.
+import ./house { House, Stop, Tune }
+import ./level { Level, house_of }
+import ./line { Line, longest_loop, shortest_loop }
+import ./notation
+
+pub data Venue { level: Level, is_free: Bool = false }
+
+// This names the venue in storage and in links.
+pub fn Venue.name(self) -> Text {
+  if @is_free { "{@level.name}-free" } else { "{@level.name}" }
+}
+
+pub fn Venue.from_name(name: Str) -> Venue? {
+  stem = name.strip_suffix("-free")
+  Venue { level: try Level.from_name(stem else name), is_free: stem is not none }
+}
+
+pub fn Venue.house(self) -> House {
+  if @is_free { unlimited(house_of(@level)) } else { house_of(@level) }
+}
+
+// In free play every line runs all the way, nothing tickles, and nobody is listening.
+fn unlimited(strict: House) -> House {
+  lines = strict.lines.map(each => Line {
+    sound: each.sound,
+    shortest: shortest_loop,
+    longest: longest_loop,
+    allowance: longest_loop,
+    first_stop: 0,
+    last_stop: strict.stops.size - 1,
+  })
+
+  stops = strict.stops.map(stop => Stop { name: stop.name, tickle: 0 })
+  House { stops, lines, patience: strict.steps() + 1 }
+}
+
+table groove(played: Level) -> Str {
+  :home    => "ooogooozoogo-xoooxoox-ooxoooxooo-oxoxx"
+  :cousins => "oooogoozoo-xoxo-xooooxoo-oxoox-ooooooxooooo"
+  :gran    => "ooogooooozoo-xoxx-ooooooxooo-xoooxoox-xooxooo"
+  :boat    => "ozoooogooo-ooooxooooooo-oxoxxoo-xooxoxoo-xoooooxoo"
+  :flat    => "oogoooozoooo-xoxo-oxoxoox-xooooooxooxooooo-ooooooooxo"
+  :hotel   => "oooooogoooozoo-xooxooxo-ooxoo-xox-xoooxo"
+}
+
+pub fn Venue.opening(self) -> Tune {
+  if not @is_free { return level.opening(@level) }
+  notation.parse(@house(), groove(@level)) else panic("free play refuses its groove")
+}
