@@ -2,11 +2,13 @@ import widgets/toasts
 import widgets/tooltips
 import ./board { Board }
 import ./controls { Controls }
+import ./desk
 import ./ending { EndingDialog }
 import ./loops_panel { LoopsPanel }
 import ./masthead { Masthead }
 import ./route_map { RouteMap }
 import ./service
+import ./sharing { BorrowedBanner }
 import ./speaker { BrowserSpeaker, Speaker }
 
 with Speaker = BrowserSpeaker {}
@@ -16,6 +18,7 @@ view Page() {
     <Masthead/>
     <main>
       <section class="journey" aria-label="The journey">
+        if desk.is_borrowed { <BorrowedBanner/> }
         <Board/>
         <div class="map-frame"><RouteMap/></div>
         <Controls/>

@@ -18,8 +18,11 @@ pub var venue = Venue.from_name(@saved_house.value) else Venue { level: :home }
 pub live chosen = @venue.level
 pub live is_free = @venue.is_free
 pub live house = @venue.house()
-var settled = saved_tune()
+var settled = saved_tune(@venue)
 pub var history = undo.History<Tune>.new()
+
+// A tune that came in a link isn't saved unless it's kept.
+pub var is_borrowed = false
 
 // The length that each loop is being dragged to. Nothing is settled until it's let go, so track
 // that's pushed in and pulled out again still has its stations.
@@ -34,11 +37,13 @@ fn stretched(take base: Tune, lengths: Map<Int, Int>) -> Tune {
   base
 }
 
-fn saved_tune() -> Tune {
-  notation.parse(@house, @saved_tunes.value.get(@venue.name()) else "") else @venue.opening()
+fn saved_tune(place: Venue) -> Tune {
+  text = @saved_tunes.value.get(place.name()) else ""
+  notation.parse(place.house(), text) else place.opening()
 }
 
 fn save() {
+  if @is_borrowed { return }
   (name, text) = (@venue.name(), notation.write(@settled))
   @saved_tunes.change(it => it[name] = text)
 }
@@ -47,13 +52,31 @@ pub fn open(choice: Level) { enter(Venue { ..@venue, level: choice }) }
 
 pub fn set_free(is_wanted: Bool) { enter(Venue { ..@venue, is_free: is_wanted }) }
 
+pub fn borrow(next: Venue, sent: Tune) {
+  lay_out(next, sent)
+  @is_borrowed = true
+}
+
+pub fn keep() {
+  @is_borrowed = false
+  @saved_house.set(@venue.name())
+  save()
+}
+
+pub fn give_back() { enter(@venue) }
+
 fn enter(next: Venue) {
+  lay_out(next, saved_tune(next))
+  @is_borrowed = false
+  @saved_house.set(next.name())
+}
+
+fn lay_out(next: Venue, first: Tune) {
   service.stop()
   cancel_stretches()
   @venue = next
-  @settled = saved_tune()
+  @settled = first
   @history.clear()
-  @saved_house.set(next.name())
 }
 
 fn settle(take next: Tune) {

@@ -2,9 +2,11 @@
 import icons { Icon }
 import ./desk
 import ./house_picker { HousePicker }
+import ./sharing { ShareDialog }
 
 pub view Masthead() {
   var is_picking = false
+  var is_sharing = false
 
   <header>
     <h1><img src="/icon.svg" alt=""/>"Night Service to Bed"</h1>
@@ -24,6 +26,10 @@ pub view Masthead() {
       />
       "Free play"
     </label>
+    <button class="ghost" on.click={@is_sharing = true}>
+      <Icon name={icons.share_2}/><span>"Share"</span>
+    </button>
   </header>
+  if @is_sharing { <ShareDialog on.close={@is_sharing = false}/> }
   if @is_picking { <HousePicker on.close={@is_picking = false}/> }
 }

@@ -1,0 +1,12 @@
+// A tune in a link, after the "#", as in "home/oogooz-xoxo-ooxooo-xooox".
+import ./house { Tune }
+import ./notation
+import ./venue { Venue }
+
+pub fn write(venue: Venue, tune: Tune) -> Text { "{venue.name()}/{notation.write(tune)}" }
+
+pub fn parse(fragment: Str) -> (Venue, Tune)? {
+  (name, letters) = fragment.cut('/')
+  venue = try Venue.from_name(name)
+  (venue, try notation.parse(venue.house(), try letters))
+}

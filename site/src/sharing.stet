@@ -1,0 +1,67 @@
+// Sending a tune as a link, and opening one that has been sent.
+import browser
+import icons { Icon }
+import router
+import widgets/dialog
+import widgets/toasts
+import ./desk
+import ./link
+
+live fragment = router.fragment()
+
+task follow_link {
+  restart on @fragment
+
+  if link.parse(@fragment) is some((venue, tune)) { return desk.borrow(venue, tune) }
+  if desk.is_borrowed { desk.give_back() }
+  if not @fragment.is_empty() {
+    toasts.show("That link has no tune in it. It may have been cut short.", kind: :warning)
+  }
+}
+
+// Once a borrowed tune has been kept or left, a reload mustn't bring it back.
+task forget_link {
+  restart on desk.is_borrowed
+
+  if not desk.is_borrowed and not @fragment.is_empty() { router.replace("/") }
+}
+
+pub view BorrowedBanner() {
+  <div class="borrowed">
+    <p>"Someone sent you this tune. Keeping it replaces yours."</p>
+    <button class="small" on.click={desk.keep()}>"Keep it"</button>
+    <button class="small" on.click={desk.give_back()}>"Back to mine"</button>
+  </div>
+}
+
+pub view ShareDialog(on.close) {
+  var address =
+    "{window.location.origin}{window.location.pathname}#{link.write(desk.venue, desk.tune)}"
+  var outcome = ""
+
+  action copy_link() {
+    skip if running
+
+    is_copied = await Clipboard.write(@address)
+    @outcome = if is_copied {
+      "Copied."
+    } else {
+      "This browser wouldn't copy it, so select it above."
+    }
+  }
+
+  <dialog.Dialog aria-label="Share this tune" on.close={on.close()}>
+    <h2>"Share this tune"</h2>
+    <label>
+      "The whole tune is in this link"
+      <input readonly value={@address}/>
+    </label>
+    <footer>
+      <p role="status">{@outcome}</p>
+      <button on.click={on.close()}>"Close"</button>
+      <button class="primary" autofocus on.click={copy_link()}>
+        <Icon name={icons.link}/>"Copy link"
+      </button>
+    </footer>
+  </dialog.Dialog>
+}

@@ -1,0 +1,49 @@
+import test_tabs { css, open_tab, role }
+import ./listening { Ear }
+import ./reading { go_to, tune_on }
+import ./speaker { Speaker }
+
+with test_tabs, Speaker = Ear {}
+
+const sent = "gzgo-xoxo-xoxo-ooo"
+
+test "a copied link opens the same tune, in the same house and mode, in another browser" {
+  mine = open_tab("/")
+  go_to(mine, "Flat 3C")
+  mine.click("Free play")
+  mine.click("Cat 1, silent")
+  mine.click("Share")
+  mine.click("Copy link")
+  expect mine.is_visible("Copied.")
+  copied = mine.copied() else ""
+  theirs = open_tab("/#{copied.cut('#').1 else ""}", browser: "friend")
+  expect tune_on(theirs) == tune_on(mine)
+  expect theirs.is_checked("Free play") and theirs.is_visible("Flat 3C: change house")
+}
+
+test "a tune that's sent doesn't replace yours, even if you play with it" {
+  tab = open_tab("/")
+  tab.click("Dog 1, silent")
+  tab.visit("/#home/{sent}")
+  expect tune_on(tab) == sent
+  tab.click("Keys 1, silent")
+  if each(true, false) { tab.click("Back to mine") } else { tab.back() }
+  expect tune_on(tab) == "oogooo-ooxo-xoxoo-xooox"
+  tab.reload()
+  expect tune_on(tab) == "oogooo-ooxo-xoxoo-xooox"
+}
+
+test "a tune that's kept is yours, and so are the changes after that" {
+  tab = open_tab("/#home/{sent}")
+  tab.reload()
+  tab.click("Keep it")
+  tab.click("Keys 1, silent")
+  tab.reload()
+  expect tune_on(tab) == "gzgo-xoxo-xoxo-xoo" and not tab.is_visible("Keep it")
+}
+
+test "a broken link says so, and leaves your own tune" {
+  tab = open_tab(each("/#home/gzgo-xoxo", "/#castle/{sent}", "/#home/gzgo-xxxx-xoxo-ooo", "/#%"))
+  expect tab.is_visible("That link has no tune in it. It may have been cut short.")
+  expect tune_on(tab) == "oogooo-ooxo-ooxoo-xooox"
+}
