@@ -14,6 +14,7 @@
   --room: #18204a;
   --masonry: #2a3470;
   --enamel: #2743b8;
+  --ticklish: #a82a6c;
   --lamp: #ffc94d;
   --alarm: #e0261c;
   --you: #ff8cc3;

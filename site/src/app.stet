@@ -5,6 +5,7 @@ import ./controls { Controls }
 import ./desk
 import ./ending { EndingDialog }
 import ./loops_panel { LoopsPanel }
+import ./map_key { MapKey }
 import ./masthead { Masthead }
 import ./route_map { RouteMap }
 import ./service
@@ -21,6 +22,7 @@ view Page() {
         if desk.is_borrowed { <BorrowedBanner/> }
         <Board/>
         <div class="map-frame"><RouteMap/></div>
+        if not desk.is_free { <MapKey/> }
         <Controls/>
       </section>
       <LoopsPanel/>

@@ -17,7 +17,6 @@ text { text-anchor: middle; dominant-baseline: central; font-size: 12px; font-we
 
 .station { cursor: pointer; outline: none; fill: var(--line); color: var(--night); }
 .station :global(.disc) { stroke: white; stroke-width: 2.5; }
-.station :global(svg) { width: 24px; height: 24px; }
 .reach { fill: transparent; }
 .reach.pointed { fill: #ffffff40; }
 .station:focus-visible .reach { stroke: white; stroke-width: 2; stroke-dasharray: 4 3; }

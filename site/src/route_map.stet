@@ -12,6 +12,7 @@ import ./sight { Sight }
 import ./sound { Sound }
 import ./stamps
 import ./stations
+import ./symbols { Doubt, Fixture, Giggle, Glance, Interchange, Sighting, Snore }
 import ./track { Place }
 
 // How far each line runs from the middle of the track, where your own line is.
@@ -189,58 +190,25 @@ view Call(index: Size, step: Size, is_sounding: Bool) {
   />
 }
 
-// Joins a giggle to the noise that hides it.
-view Interchange(lane: F64) {
-  <path class="interchange-edge" d="M 0 0 V {lane}"/>
-  <path class="interchange" d="M 0 0 V {lane}"/>
-}
-
 // What you do on one step.
 view Breath(beat: Beat) {
-  live is_overheard = beat.is_giggle_heard() and not desk.is_free
-
   if beat.giggle is some(loudness) {
-    <g class="giggle" class.heard={@is_overheard}>
-      if @is_overheard {
-        <path d="M 0 -17 L 4 -11 L 12 -13 L 11 -5 L 17 0 L 11 5 L 12 13 L 4 11 L 0 17 L -4 11 L -12 13 L -11 5 L -17 0 L -11 -5 L -12 -13 L -4 -11 Z"/>
-      } else {
-        <circle r="9"/>
-      }
-      <text>"{loudness}"</text>
-    </g>
-  } else if beat.is_snore {
-    <g class="snore" class.heard={beat.is_snore_heard()}><circle r="9.5"/><text>"z"</text></g>
+    <Giggle loudness={loudness} is_heard={beat.is_giggle_heard() and not desk.is_free}/>
   }
+  if beat.is_snore { <Snore is_heard={beat.is_snore_heard()}/> }
   if beat.doubt == desk.house.patience {
-    <g class="doubt" class.aside={beat.is_snore or beat.giggle is not none}>
-      <circle r="11"/><text>"?"</text>
-    </g>
+    <Doubt is_aside={beat.is_snore or beat.giggle is not none}/>
   }
+}
+
+fn is_seen(thing: Sight) -> Bool {
+  stamps.card_for(desk.chosen).sights.has(thing) or service.trip?.sights.has(thing) == true
 }
 
 view Happening(happening: Event) {
   match happening {
-    :noise(sound) => <g class="noise fixture sound-{sound.name}">
-      <title>"{sound.label}, loudness {sound.loudness}"</title>
-      <Badge icon={pictures.of_sound(sound)} radius={15.0}/>
-    </g>
-    :glance => <g class="glance">
-      <title>"The grown-up looks down here"</title>
-      <Badge icon={icons.eye} radius={15.0}/>
-    </g>
-    :sight(thing) => <SightBadge thing={thing}/>
+    :noise(sound) => <Fixture made={sound}/>
+    :glance => <Glance/>
+    :sight(thing) => <Sighting seen={if is_seen(thing) { thing } else { none }}/>
   }
-}
-
-// A sight is a mystery until you've seen it.
-view SightBadge(thing: Sight) {
-  live is_seen =
-    stamps.card_for(desk.chosen).sights.has(thing) or service.trip?.sights.has(thing) == true
-
-  <g class="sight" class.seen={@is_seen}>
-    <title>
-      if @is_seen { {thing.label} } else { "Something to see" }
-    </title>
-    <Badge icon={if @is_seen { pictures.of_sight(thing) } else { icons.sparkles }} radius={15.0}/>
-  </g>
 }

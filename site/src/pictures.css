@@ -1,0 +1,1 @@
+.glyph :global(svg) { width: 24px; height: 24px; }
