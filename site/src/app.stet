@@ -4,6 +4,7 @@ import ./board { Board }
 import ./controls { Controls }
 import ./desk
 import ./ending { EndingDialog }
+import ./keys
 import ./loops_panel { LoopsPanel }
 import ./map_key { MapKey }
 import ./masthead { Masthead }
@@ -15,7 +16,7 @@ import ./speaker { BrowserSpeaker, Speaker }
 with Speaker = BrowserSpeaker {}
 
 view Page() {
-  <div class="app dark">
+  <div class="app dark" on.keydown={keys.press(event)}>
     <Masthead/>
     <main>
       <section class="journey" aria-label="The journey">

@@ -9,3 +9,10 @@
 p { margin: 0; }
 .headline { font-size: 1.1rem; font-weight: 700; text-shadow: 0 0 14px currentColor; }
 .detail { font-size: 0.85rem; }
+
+/* There's room for two lines, so that the map doesn't jump as the words change. */
+@media (max-width: 1150px) {
+  .board { padding-inline: 10px; }
+  .headline { font-size: min(1rem, 3.4vw); }
+  .detail { min-height: 2lh; font-size: 0.76rem; }
+}

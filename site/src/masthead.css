@@ -1,3 +1,19 @@
-header { display: flex; flex-wrap: wrap; align-items: center; gap: 8px; padding: 10px 20px; }
-h1 { display: flex; align-items: center; gap: 10px; margin: 0 auto 0 0; font-size: 1.3rem; }
-img { width: 36px; height: 36px; }
+header { display: flex; align-items: center; gap: 8px; padding: 8px 20px; }
+img { width: 42px; height: 42px; }
+hgroup { display: block; flex: 1; }
+h1 { margin: 0; font-size: 1.3rem; }
+p { margin: 0; color: var(--muted-foreground); font-size: 0.82rem; line-height: 1.3; }
+label { margin-inline: 8px; white-space: nowrap; }
+
+@media (max-width: 1150px) {
+  .ghost span { display: none; }
+}
+
+@media (max-width: 700px) {
+  header { flex-wrap: wrap; gap: 8px 2px; padding-inline: 10px; }
+  hgroup { flex-basis: calc(100% - 60px); margin-inline-start: 6px; }
+  button, label { font-size: 0.88rem; }
+  button { padding-inline: 8px; }
+  label { margin-inline: auto 0; }
+  .house :global(svg:first-child) { display: none; }
+}

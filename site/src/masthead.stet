@@ -1,19 +1,25 @@
 // The bar along the top of the page.
 import icons { Icon }
 import ./desk
+import ./help { HelpDialog }
 import ./house_picker { HousePicker }
 import ./sharing { ShareDialog }
 
+type Panel = houses | sharing | help
+
 pub view Masthead() {
-  var is_picking = false
-  var is_sharing = false
+  var panel: Panel? = none
 
   <header>
-    <h1><img src="/icon.svg" alt=""/>"Night Service to Bed"</h1>
+    <img src="/icon.svg" alt=""/>
+    <hgroup>
+      <h1>"Night Service to Bed"</h1>
+      <p>"You're being carried in from the car, wide awake, and you intend to ride all the way."</p>
+    </hgroup>
     <button
       class="house"
       aria-label="{desk.chosen.title}: change house"
-      on.click={@is_picking = true}
+      on.click={@panel = :houses}
     >
       <Icon name={icons.house}/>{desk.chosen.title}<Icon name={icons.chevron_down}/>
     </button>
@@ -26,10 +32,18 @@ pub view Masthead() {
       />
       "Free play"
     </label>
-    <button class="ghost" on.click={@is_sharing = true}>
+    <button class="ghost" aria-label="Share" on.click={@panel = :sharing}>
       <Icon name={icons.share_2}/><span>"Share"</span>
     </button>
+    <button class="ghost" aria-label="How to play" on.click={@panel = :help}>
+      <Icon name={icons.circle_question_mark}/><span>"How to play"</span>
+    </button>
   </header>
-  if @is_sharing { <ShareDialog on.close={@is_sharing = false}/> }
-  if @is_picking { <HousePicker on.close={@is_picking = false}/> }
+  if @panel is some(panel) {
+    match panel {
+      :houses => <HousePicker on.close={@panel = none}/>
+      :sharing => <ShareDialog on.close={@panel = none}/>
+      :help => <HelpDialog on.close={@panel = none}/>
+    }
+  }
 }

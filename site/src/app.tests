@@ -1,0 +1,43 @@
+import test_tabs { css, open_tab, role, wait }
+import ./listening { Ear }
+import ./reading { go_to, tune_on }
+
+with test_tabs
+
+test "the shortcuts do what the help says" with Speaker = Ear {} {
+  tab = open_tab("/")
+  tab.click("How to play")
+  expect tab.is_visible("Open or shut one eye")
+  tab.press("escape")
+  tab.click("Clear")
+  tab.press("c")
+  tab.key_down("e")
+  tab.key_repeat("e")
+  tab.key_up("e")
+  tab.press("ctrl+z")
+  expect tab.texts(css(".controls button")) == ["Put me down", "Rehearse", "Shut your eye"]
+  expect tune_on(tab) == "oooooo-oooo-ooooo-ooooo"
+  tab.press("r")
+  tab.press("ctrl+z")
+  expect tab.texts(css(".controls button")) == ["Carry me in", "Stop", "Shut your eye"]
+  expect tune_on(tab) == "oogooo-ooxo-ooxoo-xooox"
+}
+
+test "on a phone, nothing spills sideways and the buttons are in reach" with Speaker = Ear {} {
+  tab = open_tab("/")
+  tab.resize(360, 700)
+  go_to(tab, each("The Cousins'", "The Grand Hotel"))
+  expect not tab.overflows_horizontally(css("html"))
+  expect not tab.overflows_horizontally(css(".loop header"))
+  eye = tab.bounding_box("Open one eye")
+  expect eye.x + eye.width <= 360.0 and eye.y + eye.height <= 700.0
+}
+
+// This one has the real speaker.
+test "nothing that's done at random breaks the page" {
+  set_time_limit(120s)
+  tab = open_tab("/")
+  tab.click("Rehearse")
+  wait(2s)
+  tab.run_random_steps(60)
+}
