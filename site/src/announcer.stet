@@ -16,6 +16,11 @@ pub table farewell(ending: Ending) -> Str {
   :in_bed    => "This is Bed. Please take all your teddies with you."
 }
 
+pub fn last_call(ending: Ending) -> Notice {
+  tone: Tone = if ending == :in_bed { :good } else { :warning }
+  Notice { tone, headline: "All change, please", detail: farewell(ending) }
+}
+
 pub fn reason(how: Giveaway, stop: Str) -> Text {
   match how {
     :giggle => "You giggled at {stop}, and nothing was louder."
@@ -67,7 +72,7 @@ fn advice(tune: Tune, step: Size, loudness: Int) -> Text {
   } else {
     stations =
       spare[..min(spare.size, 2)].map(each => "{each.line.sound.label} {each.station_at(step) + 1}")
-    "It needs a noise louder than {loudness}. Try tapping {stations.join(" or ")}."
+    "Hide it under a noise louder than {loudness}. Try tapping {stations.join(" or ")}."
   }
 }
 

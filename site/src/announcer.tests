@@ -11,7 +11,7 @@ test "the forecast names the first trouble, and a remedy that could work" {
     ("gzo-xoo-ooo", "Good service all the way to Bed. All 8 giggles"),
     (
       "zgo-ooo-ooo",
-      "A giggle will be heard at Path. It needs a noise louder than 1. Try tapping Keys 2.",
+      "A giggle will be heard at Path. Hide it under a noise louder than 1. Try tapping Keys 2.",
     ),
     ("zzzzzzzzzzzg-ooo-oxxxooooooo", "A giggle will be heard at Hall. The louder lines are full."),
     ("zzzzzzzzzzzzg-ooo-ooo", "A giggle will be heard at Hall. Nothing there is louder than 4."),

@@ -3,7 +3,9 @@ import ./announcer
 import ./desk
 import ./service
 
-live notice = if service.trip is some(trip) {
+live notice = if service.trip?.ending is some(ending) {
+  announcer.last_call(ending)
+} else if service.trip is some(trip) {
   announcer.commentary(desk.house, service.position, trip.sights)
 } else if desk.is_free {
   announcer.free_play

@@ -11,6 +11,7 @@ test "a giggle that's heard ends the ride there, and the announcer says that you
   tab.click("Carry me in")
   wait(20s)
   expect tab.texts(css(".ending h2")) == ["This service terminates here. You can walk."]
+  expect tab.texts(css(".board .detail")) == tab.texts(css(".ending h2"))
   expect tab.is_visible("You giggled at Doormat, and nothing was louder.")
   expect Speaker.say.calls.map(call => call.args.words) == tab.texts(css(".ending h2"))
 

@@ -36,5 +36,5 @@ text { text-anchor: middle; dominant-baseline: central; font-size: 12px; font-we
 .train { fill: none; stroke: white; stroke-width: 3; pointer-events: none; transition: transform 0.11s ease-out; }
 .away .train { stroke-dasharray: 2 5; opacity: 0.5; }
 .away .rail { opacity: 0.4; }
-.locked, .locked .station { cursor: not-allowed; }
+.locked, .locked .station { cursor: not-allowed; opacity: 1; }
 .locked :is(.handle, .room) { opacity: 0.2; }

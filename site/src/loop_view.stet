@@ -33,9 +33,11 @@ view Legend(shown: Loop) {
       <p>"Tap once to giggle, twice to snore"</p>
     } else {
       <p>"Loudness " <b>"{@sound.loudness}"</b></p>
-      <p class="allowance" class.full={shown.is_full()}>
-        "{shown.sounding()} of {shown.line.allowance} used"
-      </p>
+      if not desk.is_free {
+        <p class="allowance" class.full={shown.is_full()}>
+          "{shown.sounding()} of {shown.line.allowance} used"
+        </p>
+      }
     }
   </header>
 }

@@ -18,6 +18,9 @@ pub data Plan {
   moon: (F64, F64),
 }
 
+// A staircase that rises from the ground at `x`, to the right or to the left.
+fn stairs(x: Int, tread: Int) -> Text { " M {x} 748" + " v -30 h {tread}".repeat(6) }
+
 const home = Plan {
   track: Track(70.0, 650.0, [
     :stop(:east), :stop(:east), :stop(:east), :stop(:northeast), :link(:north, 90.0),
@@ -27,7 +30,7 @@ const home = Plan {
     + " A 62 62 0 0 1 158 500 V 748 Z",
   walls: "M 306 748 V 205 H 1030 V 748 Z",
   roof: "M 280 205 L 440 45 H 800 V 10 H 850 V 45 H 896 L 1056 205 Z",
-  floors: "M 306 440 H 800",
+  floors: "M 306 440 H 800" + stairs(850, 30),
   windows: [(520.0, 128.0), (816.0, 128.0), (424.0, 500.0), (660.0, 500.0)],
   moon: (130.0, 110.0),
 }
@@ -40,7 +43,7 @@ const cousins = Plan {
   grounds: "M 0 748 H 1060 V 756 H 0 Z M 40 748 V 400 H 22 L 140 300 L 258 400 H 240 V 748 Z",
   walls: "M 306 748 V 500 H 450 V 155 H 1030 V 748 Z",
   roof: "M 424 155 L 740 12 L 1056 155 Z M 282 500 L 450 410 V 500 Z",
-  floors: "M 450 420 H 760",
+  floors: "M 450 420 H 760" + stairs(850, 30),
   windows: [(740.0, 100.0), (610.0, 490.0)],
   moon: (190.0, 140.0),
 }
@@ -55,7 +58,7 @@ const gran = Plan {
     + " H 960 L 1010 510 H 928 V 748 Z",
   walls: "M 30 748 V 220 H 754 V 748 Z",
   roof: "M 6 228 Q 30 60 170 56 V 14 H 226 V 56 H 600 Q 750 60 778 228 Z",
-  floors: "M 260 450 H 754",
+  floors: "M 260 450 H 754" + stairs(210, -30),
   windows: [(392.0, 142.0), (400.0, 505.0), (636.0, 505.0)],
   moon: (930.0, 110.0),
 }

@@ -12,6 +12,7 @@ text { text-anchor: middle; dominant-baseline: central; font-weight: 700; font-s
 
 .stop rect { fill: var(--enamel); }
 .stop text { fill: white; font-size: 18px; font-weight: 600; }
+@media (max-width: 600px) { .stop > * { scale: 1.3; } }
 .stop.tickles rect { fill: var(--ticklish); }
 .ticklish { fill: #ff7ab826; stroke: var(--you); stroke-width: 2; stroke-dasharray: 1 6; stroke-linecap: round; }
 
@@ -20,7 +21,7 @@ text { text-anchor: middle; dominant-baseline: central; font-weight: 700; font-s
 .terminus :global(.disc) { fill: none; }
 .terminus text { fill: var(--night); font-size: 19px; }
 
-.gaze { fill: #ff8a80; opacity: 0.3; }
+.gaze { fill: #ff5f52; opacity: 0.45; }
 .sightline { stroke: var(--lamp); stroke-width: 2; stroke-dasharray: 2 4; }
 
 .train { pointer-events: none; }

@@ -22,3 +22,5 @@ text { text-anchor: middle; dominant-baseline: central; font-weight: 700; font-s
 .sight.seen { fill: var(--lamp); color: var(--night); scale: 1.2; transition: scale 0.6s cubic-bezier(0.2, 9, 0.5, 1); }
 
 .giggle, .snore, .doubt { pointer-events: none; }
+
+@media (max-width: 600px) { :global(.map) :is(.giggle.heard, .doubt) { scale: 1.35; } }
