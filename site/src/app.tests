@@ -1,4 +1,4 @@
-import test_tabs { css, open_tab, role, wait }
+import test_tabs { css, open_tab, wait }
 import ./listening { Ear }
 import ./reading { go_to, tune_on }
 

@@ -1,4 +1,5 @@
 // The house that's open and the tune that's being arranged in it.
+import json { Json }
 import storage
 import extra/undo
 import widgets/toasts
@@ -10,8 +11,12 @@ import ./ride
 import ./service
 import ./venue { Venue }
 
+// Each venue's name, and its tune in notation.
+data Tunebook { pages: Map<Text, Text> = Map() }
+Tunebook is Json
+
 live saved_house = storage.slot("house", "")
-live saved_tunes = storage.slot("tunes", Map<Text, Text>())
+live saved_tunes = storage.slot("tunes", Tunebook {})
 
 // What's saved is read only when a house is opened, so no other tab can change a tune in mid-ride.
 pub var venue = Venue.from_name(@saved_house.value) else Venue { level: :home }
@@ -38,14 +43,14 @@ fn stretched(take base: Tune, lengths: Map<Int, Int>) -> Tune {
 }
 
 fn saved_tune(place: Venue) -> Tune {
-  text = @saved_tunes.value.get(place.name()) else ""
+  text = @saved_tunes.value.pages.get(place.name()) else ""
   notation.parse(place.house(), text) else place.opening()
 }
 
 fn save() {
   if @is_borrowed { return }
   (name, text) = (@venue.name(), notation.write(@settled))
-  @saved_tunes.change(it => it[name] = text)
+  @saved_tunes.change(it => it.pages[name] = text)
 }
 
 pub fn open(choice: Level) { enter(Venue { ..@venue, level: choice }) }

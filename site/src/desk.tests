@@ -1,6 +1,6 @@
-import test_tabs { BrowserTab, css, open_blank_tab, open_tab, role, wait }
+import test_tabs { css, open_tab, wait }
 import ./listening { Ear }
-import ./reading { go_to, steps_with, tune_on }
+import ./reading { go_to, open_with_saved, steps_with, tune_on }
 import ./speaker { Speaker }
 
 with test_tabs, Speaker = Ear {}
@@ -28,13 +28,11 @@ test "changing house stops the trains, even from a step that the new house hasn'
 }
 
 test "a saved tune that breaks the house's limits gives way to the opening" {
-  tab = open_blank_tab()
   (saved, shown) = each(
     ("gooo-xxxx-ooo-ooo", "oogooo-ooxo-ooxoo-xooox"),
     ("gooo-xxoo-ooo-ooo", "gooo-xxoo-ooo-ooo"),
   )
-  tab.store(:local, "tunes", "\{\"home\":\"{saved}\"}")
-  tab.visit("/")
+  tab = open_with_saved(saved)
   expect tune_on(tab) == shown
 }
 

@@ -1,5 +1,6 @@
-// Ways for the page tests to read what's drawn.
-import test_tabs { BrowserTab, css }
+// Ways for the page tests to read what's drawn, and steps that several of them take.
+import json
+import test_tabs { BrowserTab, css, open_blank_tab }
 
 // The steps of the route map that have something matching this selector.
 pub fn steps_with(tab: BrowserTab, selector: Str) -> List<Int> {
@@ -36,4 +37,12 @@ pub fn solve_home(tab: BrowserTab) {
 pub fn go_to(tab: BrowserTab, title: Str) {
   tab.click(css("button.house"))
   tab.click("Go to {title}")
+}
+
+// Opens the page in a browser that has this text saved as its tune for Home.
+pub fn open_with_saved(text: Str) -> BrowserTab {
+  tab = open_blank_tab()
+  tab.store(:local, "tunes", json.fill(`{"pages": {"home": ?}}`, text))
+  tab.visit("/")
+  tab
 }

@@ -178,6 +178,8 @@ view Call(index: Size, step: Size, is_sounding: Bool) {
     class.pointed={stations.pointed == (index, @station)}
     cy={lanes[index]}
     r="13"
+    // The keyboard and screen readers reach the same station on its loop.
+    role="presentation"
     on.pointerenter={stations.point_at(index, @station)}
     on.pointerleave={stations.point_away()}
     on.click={stations.tap(index, @station)}

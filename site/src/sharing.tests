@@ -1,4 +1,4 @@
-import test_tabs { css, open_tab, role }
+import test_tabs { open_tab }
 import ./listening { Ear }
 import ./reading { go_to, tune_on }
 import ./speaker { Speaker }

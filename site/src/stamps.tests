@@ -1,6 +1,6 @@
-import test_tabs { BrowserTab, css, open_blank_tab, open_tab, wait }
+import test_tabs { BrowserTab, css, open_tab, wait }
 import ./listening { Ear }
-import ./reading { solve_home }
+import ./reading { open_with_saved, solve_home }
 import ./speaker { Speaker }
 
 with test_tabs, Speaker = Ear {}
@@ -47,9 +47,7 @@ test "a ride on which you're caught earns nothing, not even its sights" {
 }
 
 test "exactly enough giggles earn the stamp for cheek" {
-  tab = open_blank_tab()
-  tab.store(:local, "tunes", `{"home":"gzgo-xoxo-xoxo-ooo"}`)
-  tab.visit("/")
+  tab = open_with_saved("gzgo-xoxo-xoxo-ooo")
   ride(tab, [])
   expect tab.texts(css(".earned small")) == ["Reach Bed", "24 of 24 giggles"]
 }
