@@ -6,6 +6,7 @@ pub data Ear {}
 
 pub Ear is Speaker {
   fn wake(self) {}
+  fn prepare(self, _notes: [Note]) {}
   fn play(self, _notes: [Note], _due: F64) {}
   fn say(self, _words: Str) {}
   fn hush(self) {}

@@ -76,6 +76,9 @@ task keep_time {
   var due = clock_ms() + boarding_time.ms()
   var step: Size = 0
   loop {
+    // The last step is given a moment to be drawn first.
+    await sleep(40ms)
+    Speaker.prepare(notes_at(step % desk.beats.size))
     await sleep(Duration.from_ms(max(due - clock_ms(), 0)))
 
     // After a stall, the tune carries on from here and doesn't rush to catch up.
@@ -86,10 +89,13 @@ task keep_time {
   }
 }
 
+fn notes_at(step: Size) -> List<Note> {
+  score.notes(desk.house, desk.tune, step, desk.beats[step], @is_eye_open)
+}
+
 fn sound_step(step: Size, due: Int) {
   @playing = step
-  notes = score.notes(desk.house, desk.tune, step, desk.beats[step], @is_eye_open)
-  Speaker.play(notes, F64(due) / 1000.0)
+  Speaker.play(notes_at(step), F64(due) / 1000.0)
 }
 
 fn ride_step(step: Size, due: Int) {

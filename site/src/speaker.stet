@@ -9,6 +9,9 @@ pub port Speaker {
   // A browser allows sound only if this is called during a click or a key press.
   wake()
 
+  // Synthesizes notes ahead of time, since on a slow phone that would make them late.
+  prepare(notes: [Note])
+
   // `due` is when the step fell, in seconds on the page's clock.
   play(notes: [Note], due: F64)
   say(words: Str)
@@ -24,6 +27,7 @@ type Mixer {
   context: AudioContext,
   input: AudioNode,
   rendered: Map<Note, AudioBuffer> = Map(),
+  has_played: Bool = false,
   // What to add to the page's clock to get the time to play at.
   offset: F64 = 0.0,
 }
@@ -54,12 +58,18 @@ table pan_of(sound: Sound) -> F64 {
   else          => 0.0
 }
 
-fn Mixer.play(edit self, note: Note, due: F64) {
+fn Mixer.buffer_for(edit self, note: Note) -> AudioBuffer {
   buffer = @rendered.get(note) else buffer_of(voices.render(note), wave.sample_rate)
+  @rendered[note] = buffer
+  buffer
+}
+
+fn Mixer.play(edit self, note: Note, due: F64) {
+  buffer = @buffer_for(note)
   source = AudioBufferSourceNode(@context, buffer: buffer)
   source.connect(StereoPannerNode(@context, pan: pan_of(note.sound))).connect(@input)
   source.start(due + @offset)
-  @rendered[note] = buffer
+  @has_played = true
 }
 
 // The two clocks drift apart, and the sound's stops altogether while it's suspended.
@@ -80,10 +90,16 @@ action wake_mixer() {
   await context.resume()
 }
 
+fn prepare_notes(notes: [Note]) {
+  if edit @mixer is some(mixer) {
+    for note in notes { _ = mixer.buffer_for(note) }
+  }
+}
+
 fn play_notes(notes: [Note], due: F64) {
   if edit @mixer is some(mixer) {
     // The first notes wait for the sound to start. Later ones would pile up, and all play at once.
-    if mixer.context.state != :running and mixer.rendered.size > 0 { return }
+    if mixer.context.state != :running and mixer.has_played { return }
     mixer.keep_time(due)
     for note in notes { mixer.play(note, due) }
   }
@@ -107,6 +123,7 @@ pub data BrowserSpeaker {}
 
 pub BrowserSpeaker is Speaker {
   fn wake(self) { wake_mixer() }
+  fn prepare(self, notes: [Note]) { prepare_notes(notes) }
   fn play(self, notes: [Note], due: F64) { play_notes(notes, due) }
   fn say(self, words: Str) { speak(words) }
   fn hush(self) {
