@@ -33,6 +33,15 @@ test "on a phone, nothing spills sideways and the buttons are in reach" with Spe
   expect eye.x + eye.width <= 360.0 and eye.y + eye.height <= 700.0
 }
 
+test "on a laptop, all five loops are in view" with Speaker = Ear {} {
+  (width, height) = each((1366, 650), (1536, 740))
+  tab = open_tab("/")
+  tab.resize(width, height)
+  go_to(tab, "The Cousins'")
+  last = tab.bounding_box(css(".loop.sound-dog"))
+  expect last.y + last.height <= tab.bounding_box(css(".tools")).y
+}
+
 // This one has the real speaker.
 test "nothing that's done at random breaks the page" {
   set_time_limit(120s)

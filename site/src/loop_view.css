@@ -38,3 +38,10 @@ text { text-anchor: middle; dominant-baseline: central; font-size: 12px; font-we
 .away .rail { opacity: 0.4; }
 .locked, .locked .station { cursor: not-allowed; opacity: 1; }
 .locked :is(.handle, .room) { opacity: 0.2; }
+
+/* In a short window, each name goes beside its loop, so that all the loops are in view. */
+@media (min-width: 901px) and (max-height: 719px) {
+  .loop { display: grid; grid-template-columns: 110px minmax(0, 1fr); align-items: center; padding-block: 2px; }
+  header { flex-direction: column; align-items: start; gap: 0; line-height: 1.3; }
+  .allowance { margin: 0; }
+}
