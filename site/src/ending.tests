@@ -67,3 +67,13 @@ test "the tune can't be changed during a ride, but can once you've got down" {
   tab.click("Dog 1, silent")
   expect tune_on(tab) == "oogooo-ooxo-xoxoo-xooox"
 }
+
+test "setting off again at once cuts the announcer short" {
+  tab = open_tab("/")
+  tab.click("Carry me in")
+  wait(3s)
+  expect tab.is_visible("All change, please")
+  tab.click("Rehearse")
+  wait(3s)
+  expect Speaker.say.calls.is_empty() and not tab.is_visible(role(:dialog))
+}

@@ -104,3 +104,14 @@ test "the arrows on a loop's handle can be tapped" {
   tab.click(css(".sound-keys .shorter"))
   expect tune_on(tab) == "oogooo-ooxo-ooxooo-xooo"
 }
+
+test "a drag that's still going when a ride begins is dropped" {
+  tab = open_tab("/")
+  tab.point_at(dog, 166.0, 45.0)
+  tab.pointer_down()
+  tab.point_at(dog, 192.0, 45.0)
+  tab.press("c")
+  tab.point_at(dog, 220.0, 45.0)
+  tab.pointer_up()
+  expect tab.is_visible("Put me down") and tune_on(tab) == "oogooo-ooxo-ooxoo-xooox"
+}

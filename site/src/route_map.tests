@@ -47,3 +47,13 @@ test "pointing at a station lights up each of its laps" {
   tab.hover("Rehearse")
   expect tab.count(css(".pointed")) == 0
 }
+
+// Home's track starts at x = 70. A stop is 236 long, and its first step is 27 along it.
+test "the steps, the rails and the train are drawn in their places" {
+  tab = open_tab("/")
+  doormat = "translate(333.0 650.0) rotate(0)"
+  expect tab.attribute(css("[data-step='8'] > g:first-child"), "transform") == doormat
+  expect tab.attribute(css(".map .train > g:first-child"), "transform") == doormat
+  expect tab.attribute(css(".map .rail.sound-dog"), "d")?.starts_with("M 542.0 673.0 ") == true
+  expect tab.attribute(css(".map .rail.sound-keys"), "d")?.ends_with(" L 778.0 608.0") == true
+}

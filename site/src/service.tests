@@ -52,6 +52,9 @@ test "the trains wait at the first trouble, and the gauges read as they would th
   expect tab.texts(css(".loop.away h3")) == ["Dog"]
   expect tab.attribute(role(:progressbar, "Giggles"), "aria-valuenow") == "6"
   expect tab.attribute(role(:progressbar, "Suspicion"), "aria-valuenow") == "9"
+  expect tab.attribute(css(".gauge-doubt div"), "style")?.contains("75%") == true
+  ring = tab.attribute(css(".sound-keys .train"), "transform")
+  expect ring == tab.attribute("Keys 4, silent", "transform")
 }
 
 test "hiding the tab stops the trains" {
