@@ -103,7 +103,13 @@ pub fn beats(house: House, tune: Tune) -> List<Beat> {
   // Doubt grows at every step, and only a snore in the quiet clears it.
   claim every step, beat in result {
     beat.doubt
-      == if beat.is_snore_heard() { 0 } else if step == 0 { 1 } else { result[step - 1].doubt + 1 }
+      == if beat.is_snore and beat.noises.is_empty() {
+        0
+      } else if step == 0 {
+        1
+      } else {
+        result[step - 1].doubt + 1
+      }
   }
 
   var found = List<Beat>()

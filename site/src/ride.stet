@@ -8,7 +8,11 @@ pub type Ending = caught(Giveaway) | in_bed
 
 // How this beat would give you away, even with both eyes shut.
 pub fn giveaway(house: House, beat: Beat) -> Giveaway? {
-  claim (result is none) == (not beat.is_giggle_heard() and beat.doubt < house.patience)
+  spec is_hidden = if beat.giggle is some(giggle) {
+    any noise in beat.noises { noise.loudness > giggle }
+  }
+
+  claim (result is none) == (is_hidden and beat.doubt < house.patience)
 
   if beat.is_giggle_heard() { return :giggle }
   if beat.doubt >= house.patience { :no_snore } else { none }
@@ -35,6 +39,9 @@ pub type Ride {
   claim if @ending == some(:in_bed) { @passed == @beats.size }
 
 pub fn Ride.new(house: House, tune: Tune) -> Ride {
+  claim result.house == house and result.beats == journey.beats(house, tune)
+  claim result.passed == 0 and result.ending is none
+
   Ride { house, beats: journey.beats(house, tune) }
 }
 
