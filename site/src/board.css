@@ -1,9 +1,13 @@
 .board {
   --glow: var(--lamp);
-  padding: 8px 16px; border: 2px solid var(--masonry); border-radius: 10px;
+  padding: 8px 16px;
+  border: 2px solid var(--masonry);
+  border-radius: 10px;
   background: radial-gradient(#ffffff12 1px, transparent 1.3px) 0 0 / 4px 4px, #04060f;
-  color: var(--glow); font-family: ui-monospace, Menlo, Consolas, "DejaVu Sans Mono", monospace;
+  color: var(--glow);
+  font-family: ui-monospace, Menlo, Consolas, "DejaVu Sans Mono", monospace;
 }
+
 .tone-good { --glow: #86f0a0; }
 .tone-warning { --glow: #ff9d6b; }
 p { margin: 0; }

@@ -1,14 +1,48 @@
 .houses { width: min(54rem, 100% - 24px); max-width: none; }
-header { display: flex; flex-wrap: nowrap; align-items: center; justify-content: space-between; gap: 8px; }
-h2 { margin: 0; }
-ul {
-  display: grid; grid-template-columns: repeat(auto-fill, minmax(max(135px, 30%), 1fr)); gap: 12px;
-  margin: 14px 0 0; padding: 0; list-style: none;
+
+header {
+  display: flex;
+  flex-wrap: nowrap;
+  align-items: center;
+  justify-content: space-between;
+  gap: 8px;
 }
-li { display: flex; flex-direction: column; margin: 0; border: 2px solid transparent; border-radius: 14px; background: var(--night); }
+
+h2 { margin: 0; }
+
+ul {
+  display: grid;
+  grid-template-columns: repeat(auto-fill, minmax(max(135px, 30%), 1fr));
+  gap: 12px;
+  margin: 14px 0 0;
+  padding: 0;
+  list-style: none;
+}
+
+li {
+  display: flex;
+  flex-direction: column;
+  margin: 0;
+  border: 2px solid transparent;
+  border-radius: 14px;
+  background: var(--night);
+}
+
 li:hover { border-color: var(--masonry); }
 li:has([aria-current="true"]) { border-color: var(--lamp); }
-li > button { display: flex; flex: 1; flex-direction: column; align-items: stretch; justify-content: start; gap: 3px; padding: 12px; white-space: normal; text-align: start; }
+
+li > button {
+  display: flex;
+  flex: 1;
+  flex-direction: column;
+  align-items: stretch;
+  justify-content: start;
+  gap: 3px;
+  padding: 12px;
+  white-space: normal;
+  text-align: start;
+}
+
 svg { width: 100%; height: auto; max-height: 140px; margin-bottom: 6px; }
 small { font-size: 0.8rem; line-height: 1.35; color: var(--muted-foreground); }
 .route { fill: none; stroke: var(--you); stroke-width: 22; stroke-linecap: round; }

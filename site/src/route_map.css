@@ -14,7 +14,14 @@ text { text-anchor: middle; dominant-baseline: central; font-weight: 700; font-s
 .stop text { fill: white; font-size: 18px; font-weight: 600; }
 @media (max-width: 600px) { .stop > * { scale: 1.3; } }
 .stop.tickles rect { fill: var(--ticklish); }
-.ticklish { fill: #ff7ab826; stroke: var(--you); stroke-width: 2; stroke-dasharray: 1 6; stroke-linecap: round; }
+
+.ticklish {
+  fill: #ff7ab826;
+  stroke: var(--you);
+  stroke-width: 2;
+  stroke-dasharray: 1 6;
+  stroke-linecap: round;
+}
 
 .terminus { color: var(--night); }
 .terminus rect { fill: white; stroke: var(--night); stroke-width: 4; }
@@ -29,8 +36,11 @@ text { text-anchor: middle; dominant-baseline: central; font-weight: 700; font-s
 .train rect { fill: none; stroke: var(--carriage, white); stroke-width: 2.5; }
 
 .sounding .call.noise, .sounding :global(.giggle), .sounding :global(.snore) {
-  transform-box: fill-box; transform-origin: center; animation: ring 0.28s ease-out;
+  transform-box: fill-box;
+  transform-origin: center;
+  animation: ring 0.28s ease-out;
 }
+
 @keyframes ring { 20% { scale: 1.7; } }
 
 /* With one eye open, you can see that the lights are on. */

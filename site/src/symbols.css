@@ -6,7 +6,14 @@ text { text-anchor: middle; dominant-baseline: central; font-weight: 700; font-s
 
 .giggle circle { fill: var(--you); }
 .giggle text { fill: var(--night); }
-.giggle.heard path, .doubt circle { fill: var(--alarm); stroke: white; stroke-width: 1.5; stroke-linejoin: round; }
+
+.giggle.heard path, .doubt circle {
+  fill: var(--alarm);
+  stroke: white;
+  stroke-width: 1.5;
+  stroke-linejoin: round;
+}
+
 .giggle.heard text, .doubt text { fill: white; }
 .doubt.aside { translate: 10px -13px; scale: 0.85; }
 
@@ -19,7 +26,13 @@ text { text-anchor: middle; dominant-baseline: central; font-weight: 700; font-s
 .glance { fill: var(--night); color: #ff8a80; }
 .sight { fill: var(--night); color: var(--lamp); }
 :is(.glance, .sight, .fixture) :global(.disc) { stroke: currentColor; stroke-width: 2; }
-.sight.seen { fill: var(--lamp); color: var(--night); scale: 1.2; transition: scale 0.6s cubic-bezier(0.2, 9, 0.5, 1); }
+
+.sight.seen {
+  fill: var(--lamp);
+  color: var(--night);
+  scale: 1.2;
+  transition: scale 0.6s cubic-bezier(0.2, 9, 0.5, 1);
+}
 
 .giggle, .snore, .doubt { pointer-events: none; }
 
