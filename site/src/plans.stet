@@ -23,8 +23,8 @@ fn stairs(x: Int, tread: Int) -> Text { " M {x} 748" + " v -30 h {tread}".repeat
 
 const home = Plan {
   track: Track(70.0, 650.0, [
-    :stop(:east), :stop(:east), :stop(:east), :stop(:northeast), :link(:north, 90.0),
-    :link(:northwest, 110.0), :stop(:west), :stop(:west),
+    :stop(:east), :stop(:east), :stop(:east), :link(:northeast, 26.0), :stop(:northeast),
+    :link(:north, 72.0), :link(:northwest, 110.0), :stop(:west), :stop(:west),
   ]),
   grounds: "M 0 748 H 1060 V 756 H 0 Z M 142 748 V 500 A 62 62 0 0 1 88 402 A 66 66 0 1 1 212 402"
     + " A 62 62 0 0 1 158 500 V 748 Z",
@@ -50,8 +50,8 @@ const cousins = Plan {
 
 const gran = Plan {
   track: Track(990.0, 650.0, [
-    :stop(:west), :stop(:west), :stop(:west), :stop(:northwest), :link(:north, 80.0),
-    :link(:northeast, 100.0), :stop(:east), :stop(:east),
+    :stop(:west), :stop(:west), :stop(:west), :link(:northwest, 26.0), :stop(:northwest),
+    :link(:north, 62.0), :link(:northeast, 100.0), :stop(:east), :stop(:east),
   ]),
   name_side: -1.0,
   grounds: "M 0 748 H 1060 V 756 H 0 Z M 912 748 V 510 H 830 L 880 430 H 850 L 920 300 L 990 430"
