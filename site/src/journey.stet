@@ -30,17 +30,28 @@ pub fn Beat.cover(self) -> Sound? {
   claim (result is not none)
     == (@giggle is some(giggle) and any noise in @noises { noise.loudness > giggle })
   claim if result is some(noise) { @noises.has(noise) and noise.loudness > (@giggle else 5) }
+  claim if result is some(noise) {
+    every other in @noises { other.loudness <= noise.loudness }
+  }
 
   giggle = try @giggle
   loudest = try @noises.max_by(noise => noise.loudness)
   if loudest.loudness > giggle { loudest } else { none }
 }
 
-pub fn Beat.is_giggle_heard(self) -> Bool { @giggle is not none and @cover() is none }
+pub fn Beat.is_giggle_heard(self) -> Bool {
+  claim result == (@giggle is some(giggle) and every noise in @noises { noise.loudness <= giggle })
+
+  @giggle is not none and @cover() is none
+}
 
 pub fn Beat.is_snore_heard(self) -> Bool { @is_snore and @noises.is_empty() }
 
-pub fn Beat.is_burst(self) -> Bool { @urge > most_held }
+pub fn Beat.is_burst(self) -> Bool {
+  claim result == (@urge > 16)
+
+  @urge > most_held
+}
 
 // How much giggle is carried on to the next step.
 pub fn Beat.held(self) -> Int {
@@ -97,7 +108,21 @@ pub fn beats(house: House, tune: Tune) -> List<Beat> {
 
   // Giggles build up, and none goes away without being let out.
   claim every step, beat in result {
-    beat.urge == house.stop_at(step).tickle + (if step == 0 { 0 } else { result[step - 1].held() })
+    beat.urge
+      == house.stop_at(step).tickle
+        + (if step > 0 and result[step - 1].giggle is none { result[step - 1].urge } else { 0 })
+  }
+
+  // Every 4 that has built up makes a giggle a level louder. In free play none builds up at all.
+  claim every beat in result {
+    if beat.giggle is some(loudness) and beat.urge <= 16 {
+      4 * (loudness - 1) < max(beat.urge, 1) <= 4 * loudness
+    }
+  }
+
+  // Past 16 it bursts out at loudness 5, which nothing hides.
+  claim every beat in result {
+    if beat.urge > 16 { beat.giggle == 5 and beat.is_giggle_heard() }
   }
 
   // Doubt grows at every step, and only a snore in the quiet clears it.
@@ -110,6 +135,11 @@ pub fn beats(house: House, tune: Tune) -> List<Beat> {
       } else {
         result[step - 1].doubt + 1
       }
+  }
+
+  // A snore that the map shows as heard is never one that the grown-up missed, or the reverse.
+  claim every beat in result {
+    beat.doubt >= 0 and beat.is_snore_heard() == (beat.doubt == 0)
   }
 
   var found = List<Beat>()
