@@ -14,6 +14,10 @@ pub fn giveaway(house: House, beat: Beat) -> Giveaway? {
 
   claim (result is none) == (is_hidden and beat.doubt < house.patience)
 
+  // It names what really happened. A giggle comes first, and shut eyes are never blamed.
+  claim (result == some(:giggle)) == not is_hidden
+  claim (result == some(:no_snore)) == (is_hidden and beat.doubt >= house.patience)
+
   if beat.is_giggle_heard() { return :giggle }
   if beat.doubt >= house.patience { :no_snore } else { none }
 }
@@ -21,6 +25,11 @@ pub fn giveaway(house: House, beat: Beat) -> Giveaway? {
 // The first step at which these beats would give you away.
 pub fn first_trouble(house: House, beats: [Beat]) -> Size? {
   claim (result is none) == every beat in beats { giveaway(house, beat) is none }
+  claim if result is some(step) {
+    step < beats.size
+      and giveaway(house, beats[step]) is not none
+      and every earlier in 0..step { giveaway(house, beats[earlier]) is none }
+  }
 
   beats.find_where(beat => giveaway(house, beat) is not none)
 }
@@ -37,10 +46,12 @@ pub type Ride {
   // Nobody gets to Bed by skipping a step, or after one that should have given them away.
   claim every step in 0..@passed { giveaway(@house, @beats[step]) is none }
   claim if @ending == some(:in_bed) { @passed == @beats.size }
+  // Nobody is caught once they're in Bed.
+  claim if @ending is some(:caught(_)) { @passed < @beats.size }
 
 pub fn Ride.new(house: House, tune: Tune) -> Ride {
   claim result.house == house and result.beats == journey.beats(house, tune)
-  claim result.passed == 0 and result.ending is none
+  claim result.passed == 0 and result.ending is none and result.sights.is_empty()
 
   Ride { house, beats: journey.beats(house, tune) }
 }
@@ -49,6 +60,10 @@ spec fn Ride.is_next_safe(self, is_eye_open: Bool) -> Bool {
   @passed < @beats.size
     and giveaway(@house, @beats[@passed]) is none
     and not (is_eye_open and @house.event_at(@passed) == some(:glance))
+}
+
+spec fn Ride.next_sights(self) -> [Sight] {
+  if @house.event_at(@passed) is some(:sight(sight)) { [sight] } else { [] }
 }
 
 // Takes the next step, or arrives if there are none left.
@@ -60,6 +75,19 @@ pub fn Ride.advance(edit self, is_eye_open: Bool) {
   claim (@ending is none) == old @is_next_safe(is_eye_open)
   claim @passed == old @passed + (if @ending is none { 1 } else { 0 })
   claim (@ending == some(:in_bed)) == (old @passed == @beats.size)
+
+  // The reason given is the true one. A peek is blamed only if nothing else gave you away.
+  claim if @ending is some(:caught(how)) { how == (giveaway(@house, @beats[@passed]) else :peek) }
+  claim if @ending == some(:caught(:peek)) {
+    is_eye_open and @house.event_at(@passed) == some(:glance)
+  }
+
+  // A sight is collected exactly when you get past its step with an eye open.
+  claim if is_eye_open and @ending is none {
+    @sights == old @sights + old @next_sights()
+  } else {
+    @sights == old @sights
+  }
 
   beat = @beats.get(@passed) else {
     @ending = :in_bed
@@ -78,5 +106,8 @@ pub fn Ride.advance(edit self, is_eye_open: Bool) {
 }
 
 pub fn Ride.giggles_hidden(self) -> Size {
+  // Every giggle that you've got past counts, and no other.
+  claim result == @beats[..@passed].count(beat => beat.giggle is not none)
+
   @beats[..@passed].count(beat => beat.cover() is not none)
 }

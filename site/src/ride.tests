@@ -42,3 +42,10 @@ test "with both eyes shut, the ride ends where the forecast says" (taps: List<(u
   while ride.ending is none { ride.advance(false) }
   expect ride.passed == (first_trouble(cottage, journey.beats(cottage, tune)) else 24)
 }
+
+test "when several things give you away at once, a giggle comes first and a peek last" {
+  // Suspicion reaches its limit at step 9, which is also the step of the glance.
+  (text, how) = each(("ooooooooog-ooo-ooo", Giveaway.giggle), ("ooo-ooo-ooo", Giveaway.no_snore))
+  ride = ride_with(text, peeks: [9])
+  expect (ride.ending, ride.passed) == (some(:caught(how)), 9)
+}
