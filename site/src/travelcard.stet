@@ -20,15 +20,34 @@ pub fn Travelcard.record(edit self, trip: Ride) {
   claim @most_giggles >= old @most_giggles
   claim every sight in old @sights { @sights.has(sight) }
 
+  // It gains just what the ride had.
+  claim if trip.ending == some(:in_bed) {
+    @most_giggles == max(old @most_giggles, trip.giggles_hidden()) and every sight: Sight {
+      @sights.has(sight) == ((old @sights).has(sight) or trip.sights.has(sight))
+    }
+  }
+
+  // Seeing the same thing again never gets you nearer to a stamp.
+  claim every sight: Sight {
+    @sights.count_of(sight) <= max((old @sights).count_of(sight), 1)
+  }
+
   if trip.ending != :in_bed { return }
   @has_reached_bed = true
   @most_giggles = max(@most_giggles, trip.giggles_hidden())
-  @sights += trip.sights.filter(sight => not @sights.has(sight))
+  for sight in trip.sights {
+    if not @sights.has(sight) { @sights.push(sight) }
+  }
 }
 
 pub data Stamp { key name: Text, progress: Text, is_earned: Bool }
 
 pub fn Travelcard.stamps(self, played: Level) -> List<Stamp> {
+  claim result.size == 3
+  claim result[0].name == "Tucked in" and result[0].is_earned == @has_reached_bed
+  claim result[1].name == "Nosy" and result[1].is_earned == (@sights.size >= 3)
+  claim result[2].name == "Cheeky" and result[2].is_earned == (@most_giggles >= played.cheek)
+
   [
     Stamp { name: "Tucked in", progress: "Reach Bed", is_earned: @has_reached_bed },
     Stamp {
