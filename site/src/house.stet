@@ -36,17 +36,30 @@ pub data Tune { loops: List<Loop> } where loops.size >= 1
 
 pub fn Tune.own(self) -> read Loop { @loops[0] }
 
-pub fn House.steps(self) -> Size { @stops.size * steps_per_stop }
+pub fn House.steps(self) -> Size {
+  claim result == 8 * @stops.size
+
+  @stops.size * steps_per_stop
+}
 
 pub fn House.stop_at(self, step: Size) -> read Stop { @stops[step / steps_per_stop] }
 
 pub fn House.event_at(self, step: Size) -> Event? {
+  require step < @steps()
+  spec listed = @stops[step / steps_per_stop].events
+  claim (result is none) == every (offset, _) in listed { offset != step % steps_per_stop }
+  claim if result is some(found) {
+    any (offset, event) in listed { offset == step % steps_per_stop and event == found }
+  }
+
   found = try @stop_at(step).events.first_where(((offset, _)) => offset == step % steps_per_stop)
   found.1
 }
 
 // Both ends count, and either may be off the route.
 pub fn House.has_event(self, wanted: Event, from: Int, to: Int) -> Bool {
+  claim result == any step in 0..@steps() { from <= step <= to and @event_at(step) == some(wanted) }
+
   for step in max(from, 0)..min(to + 1, @steps()) {
     if @event_at(step) == wanted { return true }
   }
@@ -54,4 +67,10 @@ pub fn House.has_event(self, wanted: Event, from: Int, to: Int) -> Bool {
   false
 }
 
-pub fn House.accepts(self, tune: Tune) -> Bool { tune.loops.map(each => each.line) == @lines }
+pub fn House.accepts(self, tune: Tune) -> Bool {
+  claim result
+    == (tune.loops.size == @lines.size
+      and every index, each in tune.loops { each.line == @lines[index] })
+
+  tune.loops.map(each => each.line) == @lines
+}

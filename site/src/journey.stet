@@ -91,6 +91,8 @@ fn beat_at(house: House, tune: Tune, step: Size, held: Int, doubt: Int) -> Beat 
 }
 
 pub fn beats(house: House, tune: Tune) -> List<Beat> {
+  claim never panics
+  claim terminates
   claim result.size == house.steps()
 
   // The noises on a step are just those that are marked there.
@@ -101,15 +103,16 @@ pub fn beats(house: House, tune: Tune) -> List<Beat> {
   }
 
   // You giggle and snore where your line says so, except that a burst can't be helped.
+  spec yours = tune.loops[0].marks
   claim every step, beat in result {
-    (beat.giggle is not none) == (tune.own().mark_at(step) == :giggle or beat.is_burst())
-      and beat.is_snore == (tune.own().mark_at(step) == :snore and not beat.is_burst())
+    (beat.giggle is not none) == (yours[step % yours.size] == :giggle or beat.is_burst())
+      and beat.is_snore == (yours[step % yours.size] == :snore and not beat.is_burst())
   }
 
   // Giggles build up, and none goes away without being let out.
   claim every step, beat in result {
     beat.urge
-      == house.stop_at(step).tickle
+      == house.stops[step / steps_per_stop].tickle
         + (if step > 0 and result[step - 1].giggle is none { result[step - 1].urge } else { 0 })
   }
 

@@ -44,11 +44,24 @@ pub fn Loop.checked(line: Line, marks: [Mark]) -> Loop? {
   if line.allows(marks) { Loop { line, marks } } else { none }
 }
 
+// The limits in full, so that a slip in `allows` can't loosen the claims that call it.
+pub proof fn keeps_limits(arranged: Loop) {
+  claim arranged.line.shortest <= arranged.marks.size <= arranged.line.longest
+  claim arranged.marks.count(mark => mark != :silent) <= arranged.line.allowance
+  claim every mark in arranged.marks {
+    if arranged.line.sound == :giggle { mark != :noise } else { mark is :silent | :noise }
+  }
+}
+
 pub fn Loop.length(self) -> Size { @marks.size }
 
 pub fn Loop.sounding(self) -> Size { @marks.count(mark => mark != :silent) }
 
-pub fn Loop.is_full(self) -> Bool { @sounding() >= @line.allowance }
+pub fn Loop.is_full(self) -> Bool {
+  claim result == (@marks.count(mark => mark != :silent) == @line.allowance)
+
+  @sounding() >= @line.allowance
+}
 
 // Every train leaves its first station at step 0, and moves on by one station at each step.
 pub fn Loop.station_at(self, step: Size) -> Size { step % @marks.size }

@@ -6,6 +6,9 @@ import ./venue { Venue }
 pub fn write(venue: Venue, tune: Tune) -> Text { "{venue.name()}/{notation.write(tune)}" }
 
 pub fn parse(fragment: Str) -> (Venue, Tune)? {
+  // A link can't bring a tune from free play, or from another house, into a puzzle.
+  claim if result is some((place, tune)) { place.house().accepts(tune) }
+
   (name, letters) = fragment.cut('/')
   venue = try Venue.from_name(name)
   (venue, try notation.parse(venue.house(), try letters))

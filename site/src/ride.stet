@@ -69,6 +69,7 @@ spec fn Ride.next_sights(self) -> [Sight] {
 // Takes the next step, or arrives if there are none left.
 pub fn Ride.advance(edit self, is_eye_open: Bool) {
   require @ending is none
+  claim never panics
   claim @house == old @house and @beats == old @beats
 
   // Nobody is caught without a reason.

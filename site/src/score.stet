@@ -24,6 +24,8 @@ fn pitch_of(sound: Sound, house: House, tune: Tune, step: Size) -> Int {
 }
 
 pub fn notes(house: House, tune: Tune, step: Size, beat: Beat, is_eye_open: Bool) -> List<Note> {
+  claim never panics
+
   // Each thing on the beat is played once, at its own loudness, and nothing else is played.
   claim result.map(note => (note.sound, note.loudness)) == heard_on(beat)
   claim every note in result { note.is_muffled == not is_eye_open }
