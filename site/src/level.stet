@@ -55,6 +55,8 @@ pub fn opening(level: Level) -> Tune {
 }
 
 pub fn answer(level: Level) -> Tune {
+  claim house_of(level).accepts(result)
+
   notation.parse(house_of(level), answer_text(level)) else panic("the house refuses its answer")
 }
 
@@ -69,3 +71,26 @@ const solved = Level.all.filter(level => ride_asleep(level, answer(level)).endin
 
 // Every house has a rhythm that reaches Bed.
 claim every level: Level { solved.has(level) }
+
+// The grown-up's limit is 11 to 13, and a giggle builds by 1 at each step, or 2 at a ticklish stop.
+claim every level: Level { 11 <= house_of(level).patience <= 13 }
+
+claim every level: Level {
+  every stop in house_of(level).stops { 1 <= stop.tickle <= 2 }
+}
+
+// A step has room for only one event, so a second would be neither drawn nor heard.
+claim every level: Level {
+  every stop in house_of(level).stops {
+    every index in 1..stop.events.size { stop.events[index - 1].0 < stop.events[index].0 }
+  }
+}
+
+// The map tells noises apart by their sounds, so a house's own noise must be on none of its lines.
+claim every level: Level {
+  every stop in house_of(level).stops {
+    every (_, event) in stop.events {
+      every line in house_of(level).lines { event != :noise(line.sound) }
+    }
+  }
+}

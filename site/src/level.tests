@@ -28,7 +28,7 @@ test "every house has three sights, with two steps to spare on each side for ope
     ride.advance(nearby.any(near => house.event_at(near) is some(:sight(_))))
   }
 
-  expect ride.ending == :in_bed and ride.sights.size == 3
+  expect ride.ending == :in_bed and ride.sights.size == 3 and Set.of(ride.sights).size == 3
 }
 
 // The map finds a noise's lane by its sound.
