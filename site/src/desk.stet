@@ -77,6 +77,8 @@ fn enter(next: Venue) {
 }
 
 fn lay_out(next: Venue, first: Tune) {
+  claim not service.is_aboard
+
   service.stop()
   cancel_stretches()
   @venue = next
@@ -85,6 +87,8 @@ fn lay_out(next: Venue, first: Tune) {
 }
 
 fn settle(take next: Tune) {
+  claim if old service.is_aboard { @tune == old @tune }
+
   if service.is_aboard { return }
   cancel_stretches()
   if next == @settled { return }
@@ -93,10 +97,14 @@ fn settle(take next: Tune) {
 }
 
 pub fn step_back() {
+  claim if old service.is_aboard { @tune == old @tune }
+
   if not service.is_aboard and @history.undo(edit @settled) { save() }
 }
 
 pub fn step_forward() {
+  claim if old service.is_aboard { @tune == old @tune }
+
   if not service.is_aboard and @history.redo(edit @settled) { save() }
 }
 
@@ -133,6 +141,8 @@ pub fn resize(index: Size, length: Int) {
 }
 
 pub fn stretch(index: Size, length: Int) {
+  claim if old service.is_aboard { @tune == old @tune }
+
   if not service.is_aboard { @stretches[index] = length }
 }
 

@@ -1,6 +1,6 @@
-import test_tabs { css, open_tab, role, wait }
+import test_tabs { BrowserTab, css, open_tab, role, wait }
 import ./listening { Ear }
-import ./reading { solve_home, tune_on }
+import ./reading { open_with_saved, solve_home, tune_on }
 import ./speaker { Speaker }
 
 with test_tabs, Speaker = Ear {}
@@ -66,6 +66,65 @@ test "the tune can't be changed during a ride, but can once you've got down" {
   wait(20s)
   tab.click("Dog 1, silent")
   expect tune_on(tab) == "oogooo-ooxo-xoxoo-xooox"
+}
+
+type Meddling = undo | redo | tap_loop | tap_route | resize
+
+fn meddle(tab: BrowserTab, how: Meddling) {
+  match how {
+    :undo => tab.press("ctrl+z")
+    :redo => tab.press("ctrl+shift+z")
+    :tap_loop => tab.press_in("You 1, silent", "enter")
+    :tap_route => tab.click(css("[data-step='1'] .reach.sound-footsteps"))
+    :resize => tab.press_in("Dog length", "right")
+  }
+}
+
+test "no edit works while you're aboard, or once you're caught, though each does afterwards" {
+  how = Meddling.all[each(0..Meddling.all.size)]
+  tab = open_tab("/")
+  for target in ["Dog 1, silent", "Keys 2, silent", "Undo"] { tab.click(target) }
+  saved = tab.stored(:local, "tunes")
+  tab.click("Carry me in")
+  for headline in ["This is Gravel", "All change, please"] {
+    wait(1500ms)
+    expect tab.texts(css(".headline")) == [headline]
+    meddle(tab, how)
+    expect tune_on(tab) == "oogooo-ooxo-xoxoo-xooox" and tab.stored(:local, "tunes") == saved
+    expect ["Undo", "Redo", "Clear", "Ask Teddy"].all(tool => tab.is_disabled(tool))
+  }
+
+  tab.click("Put me down")
+  meddle(tab, how)
+  expect tune_on(tab) != "oogooo-ooxo-xoxoo-xooox" and tab.stored(:local, "tunes") != saved
+}
+
+test "a link that's opened in mid-ride puts you down, and doesn't take the ride over" {
+  tab = open_tab("/")
+  tab.click("Carry me in")
+  wait(1s)
+  tab.visit("/#home/gzgo-xoxo-xoxo-ooo")
+  wait(20s)
+  expect tune_on(tab) == "gzgo-xoxo-xoxo-ooo" and tab.is_visible("Carry me in")
+  expect tab.stored(:local, "travelcards") is none
+}
+
+test "getting down and straight back up starts again from the car" {
+  tab = open_tab("/")
+  tab.press("c")
+  wait(1500ms)
+  tab.press("c")
+  tab.press("c")
+  wait(300ms)
+  expect tab.attribute(css(".step.sounding"), "data-step") == "0"
+}
+
+test "an overdue snore ends the ride, and is given as the reason" {
+  tab = open_with_saved("ogoo-oxoo-ooo-ooo")
+  tab.click("Carry me in")
+  wait(20s)
+  expect tab.attribute(css(".step.sounding"), "data-step") == "11"
+  expect tab.is_visible("By Doormat, nobody had heard you snore for a suspiciously long time.")
 }
 
 test "setting off again at once cuts the announcer short" {

@@ -36,7 +36,7 @@ pub fn first_trouble(house: House, beats: [Beat]) -> Size? {
 
 pub type Ride {
   house: House,
-  beats: List<Beat>,
+  pub readonly beats: List<Beat>,
   // How many steps you've got away with, which makes it the step that you're caught on, if you are.
   pub readonly passed: Size = 0,
   pub readonly sights: List<Sight> = [],

@@ -19,6 +19,15 @@ pub var trip: Ride? = none
 // The ride is judged by the tune that it began with, so that can't change on the way.
 pub live is_aboard = @trip is not none
 
+// These are tried after each event of every page test, so they cover new handlers too.
+tested claim @is_aboard == (@mode is :riding | :terminated)
+tested claim if @trip is some(trip) { trip.beats == desk.beats }
+
+// The step that has just been judged is the one that's sounding.
+tested claim if @trip is some(trip) and @playing is some(step) {
+  trip.passed == if trip.ending is some(:caught(_)) { step } else { step + 1 }
+}
+
 // The step that's sounding, if any.
 pub var playing: Size? = none
 
@@ -40,6 +49,10 @@ fn rehearse() {
 }
 
 fn depart() {
+  // You set off from the car with both eyes shut, and are judged by the beats that are on the map.
+  claim not @is_eye_open
+  claim @trip is some(trip) and trip.passed == 0 and trip.beats == desk.beats
+
   Speaker.wake()
   desk.cancel_stretches()
   stop()

@@ -59,8 +59,11 @@ test "the trains wait at the first trouble, and the gauges read as they would th
 
 test "hiding the tab stops the trains" {
   tab = open_tab("/")
-  tab.click("Rehearse")
+  start = each("Rehearse", "Carry me in")
+  tab.click(start)
+  wait(300ms)
   tab.hide()
+  wait(5s)
   tab.show()
-  expect tab.is_visible("Rehearse")
+  expect tab.is_visible(start) and Speaker.play.calls.size == 1
 }
