@@ -15,6 +15,14 @@ import ./speaker { BrowserSpeaker, Speaker }
 
 with Speaker = BrowserSpeaker {}
 
+// Nothing is played but a step of the route, a station's sample and the announcer's chime.
+claim never uses Speaker.play except [service.sound_step, service.audition, service.announce]
+
+// Whichever of those it is, it's muffled unless your eye is open.
+claim before Speaker.play(notes, _) {
+  every note in notes { note.is_muffled == not service.is_eye_open }
+}
+
 view Page() {
   <div class="app dark" on.keydown={keys.press(event)}>
     <Masthead/>

@@ -73,6 +73,8 @@ pub fn blink() { @is_eye_open = not @is_eye_open }
 
 // Lets you hear a station that you've just switched on, unless that would be over a running tune.
 pub fn audition(sound: Sound) {
+  claim if old @mode != :stopped { Speaker.play never called }
+
   if @mode != :stopped { return }
   Speaker.wake()
   play_now(Note { sound, loudness: sound.loudness, pitch: 0, is_muffled: not @is_eye_open })
@@ -107,6 +109,13 @@ fn notes_at(step: Size) -> List<Note> {
 }
 
 fn sound_step(step: Size, due: Int) {
+  // The speaker gets the notes of the step that's lit on the map, once.
+  claim Speaker.play.calls.size == 1
+  claim before Speaker.play(notes, _) {
+    @playing == some(step)
+      and notes == score.notes(desk.house, desk.tune, step, desk.beats[step], @is_eye_open)
+  }
+
   @playing = step
   Speaker.play(notes_at(step), F64(due) / 1000.0)
 }

@@ -46,6 +46,30 @@ test "everything is muffled until you open one eye" {
   expect last_notes().map(note => note.is_muffled) == [false, false]
 }
 
+test "a station's sample is its own sound, and there's none while the trains run" {
+  tab = open_tab("/")
+  for target in [
+    "You 1, silent", "You 1, giggle", "Open one eye", "Dog 1, silent", "Dog 2, silent",
+  ] {
+    tab.click(target)
+  }
+
+  tab.click("Rehearse")
+  tab.click("Keys 2, silent")
+  played = Speaker.play.calls.flat_map(call => call.args.notes)
+  expect played.map(note => (note.sound, note.loudness, note.is_muffled))
+    == [(:giggle, 1, true), (:snore, 1, true), (:dog, 4, false)]
+}
+
+test "nobody is caught in a rehearsal, and nothing is earned" {
+  tab = open_tab(each("/", "/#home/gzgo-xoxo-xoxo-ooo"))
+  tab.click("Rehearse")
+  tab.click("Open one eye")
+  wait(300ms + 290ms * 50)
+  expect Speaker.play.calls.size == 51 and Speaker.say.calls.is_empty()
+  expect tab.is_visible("Stop") and tab.stored(:local, "travelcards") is none
+}
+
 test "the trains wait at the first trouble, and the gauges read as they would there" {
   tab = open_tab("/")
   expect tab.texts(css(".station[aria-current]")) == ["", "1", "4", "4"]

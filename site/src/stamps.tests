@@ -28,6 +28,7 @@ test "sights add up over rides, each counts once, and they outlast a reload" {
   expect tab.texts(css(".souvenirs li")) == ["You saw a snail, out past its bedtime."]
   expect tab.texts(css(".stamp small")) == ["Reach Bed", "1 of 3 sights", "8 of 24 giggles"]
   expect tab.texts(css(".earned b")) == ["Tucked in"]
+  expect tab.stored(:local, "travelcards") is not none
   tab.reload()
   ride(tab, [5, 20, 43])
   expect tab.texts(css(".earned small")) == ["Reach Bed", "3 of 3 sights"]
