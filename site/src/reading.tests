@@ -1,6 +1,10 @@
 // Ways for the page tests to read what's drawn, and steps that several of them take.
 import json
-import test_tabs { BrowserTab, css, open_blank_tab }
+import test_tabs { BrowserTab, css, open_blank_tab, open_tab }
+import ./level { Level }
+import ./link
+import ./notation
+import ./venue { Venue }
 
 // The steps of the route map that have something matching this selector.
 pub fn steps_with(tab: BrowserTab, selector: Str) -> List<Int> {
@@ -46,3 +50,14 @@ pub fn open_with_saved(text: Str) -> BrowserTab {
   tab.visit("/")
   tab
 }
+
+// Opens a house by a link, with a tune in which every line sounds.
+pub fn open_in_full_swing(venue: Venue) -> BrowserTab {
+  tune = if venue.is_free { venue.opening() } else { level.answer(venue.level) }
+  tab = open_tab("/#{link.write(venue, tune)}")
+  expect tune_on(tab) == notation.write(tune)
+  tab
+}
+
+// A test that calls this is run once for each house.
+pub fn each_level() -> Level { Level.all[each(0..Level.all.size)] }

@@ -1,7 +1,8 @@
-import test_tabs { css, open_tab }
+import test_tabs { BrowserTab, css, open_tab }
 import ./listening { Ear, last_notes }
-import ./reading { steps_with, tune_on }
+import ./reading { each_level, open_in_full_swing, steps_with, tune_on }
 import ./speaker { Speaker }
+import ./venue { Venue }
 
 with test_tabs, Speaker = Ear {}
 
@@ -56,4 +57,73 @@ test "the steps, the rails and the train are drawn in their places" {
   expect tab.attribute(css(".map .train > g:first-child"), "transform") == doormat
   expect tab.attribute(css(".map .rail.sound-dog"), "d")?.starts_with("M 542.0 673.0 ") == true
   expect tab.attribute(css(".map .rail.sound-keys"), "d")?.ends_with(" L 778.0 608.0") == true
+}
+
+fn figure(tab: BrowserTab, selector: Str, name: Str) -> F64 {
+  tab.attribute(css(selector), name)?.to_float() else panic("that isn't a number")
+}
+
+test "in every house, each line has a lane to itself, with its stations on its rail" {
+  set_time_limit(120s)
+  venue = Venue { level: each_level() }
+  tab = open_in_full_swing(venue)
+  var taken = List<(F64, F64)>()
+  for line in venue.house().lines {
+    own = ".sound-{line.sound.name}"
+    dot = if line.is_yours() { ".giggle circle" } else { ".noise{own}" }
+    step = "[data-step='{steps_with(tab, dot)[0]}']"
+    lane = figure(tab, "{step} .call{own}", "cy")
+    expect figure(tab, "{step} .reach{own}", "cy") == lane
+    expect tab.attribute(css(".map .rail{own}"), "d")
+      == plan_of(venue.level).track.path(line.first_stop, line.last_stop, lane)
+
+    // Its dots are wider than a rail, fit inside the carriage, and touch no other line's. A dot's
+    // dark outline covers the last unit of its radius.
+    radius = figure(tab, "{step} {dot}", "r") - 1.0
+    expect radius > 5.0 and lane.abs() + radius < 55.0
+    expect taken.all(((other, other_radius)) => (lane - other).abs() > radius + other_radius)
+    taken.push((lane, radius))
+  }
+}
+
+test "in every house, each hidden giggle is joined to a louder noise on its step" {
+  set_time_limit(120s)
+  venue = Venue { level: each_level() }
+  tab = open_in_full_swing(venue)
+  giggles = steps_with(tab, ".giggle")
+  expect steps_with(tab, ".interchange") == giggles and tab.count(css(".map .giggle.heard")) == 0
+  for step in giggles {
+    here = "[data-step='{step}']"
+    loudness = tab.texts(css("{here} .giggle"))[0].to_int() else panic("that isn't a number")
+    path = tab.attribute(css("{here} .interchange"), "d") else panic("it has no path")
+    lane = path.strip_prefix("M 0 0 V ")?.to_float() else panic("it doesn't cross the lanes")
+    verge_place = plan_of(venue.level).track.place_of(step).moved(aside: lane).upright()
+    expect Sound.all.any(sound => {
+      noise = ".noise.sound-{sound.name}"
+      sound.loudness > loudness
+        and tab.count(
+          css("{here} {noise}[cy='{lane}'], {here} [transform='{verge_place}'] {noise}")
+        ) == 1
+    })
+  }
+}
+
+test "in every house, a tap on the route reaches the station of that line and that step" {
+  set_time_limit(120s)
+  venue = Venue { level: each_level() }
+  tab = open_in_full_swing(venue)
+  tab.click("Clear")
+  for line in venue.house().lines[1..] {
+    here = "[data-step='{8 * line.last_stop + 3}']"
+    tab.click(css("{here} .reach.sound-{line.sound.name}"))
+    expect tab.count(css("{here} .noise.sound-{line.sound.name}")) == 1
+    expect last_notes().map(note => note.sound) == [line.sound]
+  }
+}
+
+test "the route shows a burst in advance, in place of the snore that it spoils" {
+  tab = open_tab("/#home/zzzz-oooo-ooo-ooo")
+  expect steps_with(tab, ".giggle.heard") == [16, 33]
+  expect tab.texts(css(".map .giggle")) == ["5", "5"] and tab.count(css(".map .snore")) == 46
+  expect tab.texts(css(".headline")) == ["A giggle will burst out at Coat Hooks"]
 }

@@ -1,6 +1,8 @@
 import test_tabs { BrowserTab, css, open_tab, role, wait }
 import ./listening { Ear, last_notes }
+import ./reading { each_level, open_in_full_swing }
 import ./sound { Sound }
+import ./venue { Venue }
 
 with test_tabs, Speaker = Ear {}
 
@@ -24,6 +26,34 @@ test "what sounds at each step is what's drawn there, even as the tune is change
     if step == 25 { tab.click("Footsteps 2, silent") }
     wait(290ms)
   }
+}
+
+test "in every house, each line is played, and each step sounds just as it's drawn" {
+  set_time_limit(120s)
+  venue = Venue { level: each_level(), is_free: each(false, true) }
+  tab = open_in_full_swing(venue)
+  tab.press("r")
+  wait(220ms)
+  var played = Set<Sound>()
+  for step in 0..venue.house().steps() {
+    lit = ".sounding[data-step='{step}']"
+    notes = last_notes()
+    expect tab.count(css("{lit} .noise, {lit} .giggle, {lit} .snore")) == notes.size
+    for note in notes {
+      played.add(note.sound)
+      symbol = match note.sound {
+        :giggle => css("{lit} .giggle", text: "{note.loudness}")
+        :snore => css("{lit} .snore")
+        else => css("{lit} .noise.sound-{note.sound.name}")
+      }
+
+      expect tab.count(symbol) == 1
+    }
+
+    wait(score.step_time(venue.level.step_time, step))
+  }
+
+  expect venue.house().lines.all(line => played.has(line.sound))
 }
 
 test "the steps shuffle, long and short, and stop when they're told to" {
