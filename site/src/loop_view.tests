@@ -1,6 +1,6 @@
 import test_tabs { css, open_blank_tab, open_tab }
 import ./listening { Ear }
-import ./reading { steps_with, tune_on }
+import ./reading { go_to, steps_with, tune_on }
 import ./speaker { Speaker }
 
 with test_tabs, Speaker = Ear {}
@@ -114,4 +114,17 @@ test "a drag that's still going when a ride begins is dropped" {
   tab.point_at(dog, 220.0, 45.0)
   tab.pointer_up()
   expect tab.is_visible("Put me down") and tune_on(tab) == "oogooo-ooxo-ooxoo-xooox"
+}
+
+test "each loop shows its line's loudness" {
+  (title, shown) = each(
+    ("The Cousins'", "Footsteps 3, Washing machine 5, Keys 3, Dog 4"),
+    ("Gran's Cottage", "Clock 2, Cat 3, Footsteps 3, Pipes 4"),
+    ("The Houseboat", "Dog 4, Dripping tap 2, Footsteps 3, Pipes 4"),
+  )
+
+  tab = open_tab("/")
+  go_to(tab, title)
+  (names, figures) = (tab.texts(css(".loop h3")), tab.texts(css(".loop header b")))
+  expect List.filled_by(4, index => "{names[index + 1]} {figures[index]}").join(", ") == shown
 }

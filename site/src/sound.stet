@@ -18,3 +18,6 @@ pub table Sound | label: Str        | loudness: Loudness {
   door          | "Door"            | 5
   bell          | "Bell"            | 4
 }
+
+// How to play gives these three in words.
+claim Sound.creak.loudness == 5 and Sound.door.loudness == 5 and Sound.bell.loudness == 4
