@@ -55,6 +55,15 @@ test "another tab can't change the tune under a ride, or lose this one's work in
   expect tune_on(first) == "oogooo-xoxo-ooxoo-xooox"
 }
 
+test "if two tabs edit the same house, the later edit's tune is kept" {
+  first = open_tab("/")
+  second = open_tab("/")
+  second.click("Dog 1, silent")
+  first.click("Keys 2, silent")
+  second.reload()
+  expect tune_on(second) == "oogooo-ooxo-ooxoo-xxoox"
+}
+
 test "free play lifts the limits, and keeps its tune apart from the puzzle's" {
   tab = open_tab("/")
   tab.click("Carry me in")

@@ -18,6 +18,7 @@ test "Teddy's hints, a line at a time, get you to Bed in every house" {
   tab.click("Carry me in")
   wait(20s)
   expect tab.is_visible("This is Bed. Please take all your teddies with you.")
+  expect tab.texts(css(".ending .earned b")) == ["Tucked in"]
 }
 
 test "Clear can be undone and redone, and doing it twice is one step" {
@@ -31,6 +32,13 @@ test "Clear can be undone and redone, and doing it twice is one step" {
   tab.click("Undo")
   tab.reload()
   expect tune_on(tab) == "oogooo-ooxo-ooxoo-xooox"
+}
+
+test "a step that's redone is saved" {
+  tab = open_tab("/")
+  for tool in ["Clear", "Undo", "Redo"] { tab.click(tool) }
+  tab.reload()
+  expect tune_on(tab) == "oooooo-oooo-ooooo-ooooo"
 }
 
 test "Undo doesn't reach back into another house, or into a ride" {

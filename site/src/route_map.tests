@@ -121,6 +121,21 @@ test "in every house, a tap on the route reaches the station of that line and th
   }
 }
 
+test "every house shows its glances, sights and ticklish stops, and where a snore is overdue" {
+  set_time_limit(120s)
+  venue = Venue { level: each_level() }
+  shown = venue.house()
+  tab = open_in_full_swing(venue)
+  tab.click("Clear")
+  steps = List.filled_by(shown.steps(), step => step)
+  expect steps_with(tab, ".glance") == steps.filter(step => shown.event_at(step) == :glance)
+  expect steps_with(tab, ".sight") == steps.filter(step => shown.event_at(step) is some(:sight(_)))
+  expect steps_with(tab, ".doubt") == [shown.patience - 1]
+  expect tab.texts(css(".stop.tickles"))
+    == shown.stops.filter(stop => stop.tickle == 2).map(stop => stop.name)
+  expect tab.attribute(css(".gauge-doubt"), "aria-valuemax") == "{shown.patience}"
+}
+
 test "the route shows a burst in advance, in place of the snore that it spoils" {
   tab = open_tab("/#home/zzzz-oooo-ooo-ooo")
   expect steps_with(tab, ".giggle.heard") == [16, 33]

@@ -42,6 +42,13 @@ test "a tune that's kept is yours, and so are the changes after that" {
   expect tune_on(tab) == "gzgo-xoxo-xoxo-xoo" and not tab.is_visible("Keep it")
 }
 
+test "keeping a tune saves it at once, along with its house" {
+  tab = open_tab("/#gran-free/goz-xoo-oxo-oox-xxx")
+  tab.click("Keep it")
+  tab.reload()
+  expect tune_on(tab) == "goz-xoo-oxo-oox-xxx" and not tab.is_visible("Keep it")
+}
+
 test "a broken link says so, and leaves your own tune" {
   tab = open_tab(each("/#home/gzgo-xoxo", "/#castle/{sent}", "/#home/gzgo-xxxx-xoxo-ooo", "/#%"))
   expect tab.is_visible("That link has no tune in it. It may have been cut short.")

@@ -53,6 +53,24 @@ test "exactly enough giggles earn the stamp for cheek" {
   expect tab.texts(css(".earned small")) == ["Reach Bed", "24 of 24 giggles"]
 }
 
+test "two tabs that ride at the same time both add to the travelcard" {
+  cheeky = open_tab("/#home/gzgo-xoxo-xoxo-ooo")
+  nosy = open_tab("/")
+  solve_home(nosy)
+  cheeky.click("Carry me in")
+  ride(nosy, [5, 20])
+  for tab in [cheeky, nosy] {
+    expect tab.texts(css(".stamp small")) == ["Reach Bed", "2 of 3 sights", "24 of 24 giggles"]
+  }
+}
+
+test "free play has no ride, even by its shortcut, and so earns nothing" {
+  tab = open_tab("/#home-free/zzz-ooo-ooo-ooo")
+  tab.press("c")
+  wait(20s)
+  expect Speaker.play.calls.is_empty() and tab.stored(:local, "travelcards") is none
+}
+
 test "a sight is announced as it's seen, and shown on the map" {
   tab = open_tab("/")
   tab.click("Carry me in")
