@@ -31,19 +31,34 @@ async function click(label) {
   await wait(0)
 }
 
-// A symbol's sound, and the loudness that the page shows for it.
+// A symbol's sound, and the loudness that the page shows for it, as in "dog 4".
 function read(symbol) {
-  if (symbol.matches(".giggle")) return { sound: "giggle", loudness: Number(symbol.textContent) }
-  if (symbol.matches(".snore")) return { sound: "snore", loudness: 1 }
-  const sound = [...symbol.classList].find(name => name.startsWith("sound-"))
-  const label = symbol.querySelector("title") ?? document.querySelector(`.loop.${sound} header b`)
-  return { sound, loudness: Number(label.textContent.at(-1)) }
+  if (symbol.matches(".giggle")) return `giggle ${symbol.textContent}`
+  if (symbol.matches(".snore")) return "snore 1"
+  const kind = [...symbol.classList].find(name => name.startsWith("sound-"))
+  const label = symbol.querySelector("title") ?? document.querySelector(`.loop.${kind} header b`)
+  return `${kind.replace("sound-", "")} ${label.textContent.at(-1)}`
 }
 
-// Loudness 1 measures 0.034, each level is 3 dB more, and muffling takes off three tenths.
-async function loudnessOf({ buffer }, isEyeOpen) {
+// The voices are told apart by how many milliseconds they last, which is the same at any pitch.
+const voiceLasting = {
+  185: "giggle",
+  240: "dog",
+  280: "keys",
+  285: "giggle",
+  300: "footsteps",
+  350: "door",
+  500: "washer",
+  520: "snore",
+  1100: "bell",
+}
+
+// Names a source as `read` does a symbol, but from its samples. Loudness 1 measures 0.034, each
+// level is 3 dB more, and muffling takes off three tenths.
+async function hear({ buffer }, isEyeOpen) {
   const level = (await levelAbove(buffer, 110)) / (isEyeOpen ? 1 : 0.7)
-  return Number((1 + 2 * Math.log2(level / 0.034)).toFixed(1))
+  const loudness = Number((1 + 2 * Math.log2(level / 0.034)).toFixed(1))
+  return `${voiceLasting[Math.round(buffer.duration * 1000)]} ${loudness}`
 }
 
 // Goes once along the route, and gives what was drawn and what was started at each step.
@@ -66,18 +81,9 @@ async function lap(button, isEyeOpenAt) {
 }
 
 async function expectAsDrawn(found) {
-  // The sounds that each buffer could be, going by all of the steps that it's been played on.
-  const candidates = new Map()
   for (const { step, isEyeOpen, drawn, sources } of found) {
-    const heard = await Promise.all(sources.map(source => loudnessOf(source, isEyeOpen)))
-    const shown = drawn.map(symbol => symbol.loudness)
-    expectSame(heard.toSorted(), shown.toSorted(), `the loudness of each sound at step ${step}`)
-    sources.forEach(({ buffer }, index) => {
-      const here = drawn.filter(each => each.loudness === heard[index]).map(each => each.sound)
-      const left = (candidates.get(buffer) ?? here).filter(sound => here.includes(sound))
-      expect(left.length > 0, `step ${step} plays another sound in place of ${here}`)
-      candidates.set(buffer, left)
-    })
+    const heard = await Promise.all(sources.map(source => hear(source, isEyeOpen)))
+    expectSame(heard.toSorted(), drawn.toSorted(), `the sounds at step ${step}`)
   }
 }
 
@@ -132,7 +138,7 @@ const checks = {
     await follow("home/oooo-oooo-ooo-ooo")
     await click("Dog 1, silent")
     expectSame(studio.sources.length, 1, "the number of sounds")
-    expectSame(await loudnessOf(studio.sources[0], false), 4, "the dog's loudness")
+    expectSame(await hear(studio.sources[0], false), "dog 4", "the sample")
   },
 
   async "while the sound is suspended, notes don't pile up"() {
@@ -153,8 +159,8 @@ const checks = {
       { name: "Sam", lang: "en-US", localService: true },
     ]
     await getCaught()
-    const heard = await Promise.all(studio.sources.map(source => loudnessOf(source, false)))
-    expectSame(heard, [1, 2, 2, 2], "the loudness of the giggle and of the chime")
+    const heard = await Promise.all(studio.sources.map(source => hear(source, false)))
+    expectSame(heard, ["giggle 1", "bell 2", "bell 2", "bell 2"], "the giggle and the chime")
     await click("Back to the car")
     const farewell = "Sam: This service terminates here. You can walk."
     expectSame(studio.speech, [farewell, "hushed"], "what's spoken")
