@@ -7,7 +7,7 @@ It's written in Stet, whose pages are experimental. It has been tried only in Ch
 
     stet run --watch    # serves the page, and prints its address
     stet prove
-    stet test
+    stet test --scripts # the script needs Python 3.10 and Chromium
     stet release        # writes site/dist, which has to be served at the top of a site
 
 ## How to play
@@ -50,34 +50,71 @@ kept. A tune from a link, with any changes to it, isn't saved until you press **
 These hold for every house and tune. The files are in site/src.
 
 - A step's noises are just those that the loops and the house mark there. You giggle and snore where
-  your line says, apart from bursts. Giggles and suspicion carry from step to step (journey.stet).
+  your line says, apart from bursts (journey.stet, house.stet).
 - The notes for a step are its sounds and no others, each at its own loudness, and marked as muffled
   exactly when the eye is shut (score.stet).
 - A giggle is hidden exactly when a louder noise is on its step (journey.stet).
+- A giggle builds up until it's let out, and every 4 makes it a level louder. Past 16 it bursts at
+  loudness 5, and is always heard. Suspicion grows by 1 at each step, and only a snore in the quiet
+  clears it (journey.stet).
 - A ride ends early exactly when a giggle is heard, a snore is overdue, or an eye is open at a
-  glance. It reaches Bed only by passing every step (ride.stet).
+  glance, and its reason is the first of those three that applies. It reaches Bed only by passing
+  every step. The first trouble is the earliest step with a heard giggle or an overdue snore
+  (ride.stet).
+- A ride collects a sight exactly when it gets past that step with an eye open, and counts just the
+  giggles that it has got past (ride.stet).
+- A ride that reaches Bed adds its own sights to a travelcard, each once, and its count of giggles if
+  that's a record. One that's caught adds nothing, and none takes anything off. A stamp is earned
+  exactly when the card has reached Bed, has three sights, or has enough giggles (travelcard.stet).
 - No loop is ever outside its line's limits, even one from a link or from storage. A tap changes only
-  its own station, and resizing keeps the stations that still fit (line.stet, notation.stet).
-- Recording a ride takes nothing off a travelcard, and one that's caught adds nothing
-  (travelcard.stet).
+  its own station, and resizing keeps the stations that still fit (line.stet, notation.stet,
+  link.stet).
+- Working out a journey, its notes and a ride's next step never panics.
 
-Each of the six houses is also proved to have a tune that reaches Bed. The build rides a known answer
-through the same code that the page uses (level.stet).
+Each of the six houses is also proved to have a tune, within its limits, that reaches Bed. The build
+rides a known answer through the same code that the page uses. Each house's limit on suspicion is 11
+to 13, each stop tickles by 1 or 2, and no two of its events share a step (level.stet).
+
+These are about the page itself. They rest on Stet's experimental model of a page, and they stop at
+the Speaker port, before Web Audio.
+
+- Notes are played only for a step, a station's sample or the announcer's chime, and each is marked
+  as muffled exactly when your eye is shut (app.stet).
+- Sounding a step lights it, and hands the speaker that step's notes, once. No sample is played
+  unless the trains are stopped (service.stet).
+- A ride starts at the car with both eyes shut, and is judged by the steps that the map is drawn from
+  (service.stet).
+- While you're aboard, settling an edit, stretching a loop, Undo and Redo all leave the tune as it
+  is. Laying out another house or a link's tune puts you down (desk.stet).
 
 ## What's only tested
 
-- That the page draws those steps, and hands the speaker those notes on time. Page tests read the map
-  back, and compare it with what a fake speaker is asked to play.
-- How loud a held giggle is, and when it bursts.
+- That nothing else changes a journey in mid-ride, and that the step being judged is the one that's
+  lit. These are `tested claim`s, which are tried after each event of every page test (service.stet).
+- That the page draws the steps, and sounds each in its turn. In every house, as a puzzle and in free
+  play, page tests read the map back and compare it with what a fake speaker is asked to play. They
+  also check each puzzle's lanes, interchanges, glances and sights.
+- What comes out of Web Audio (speaker.stet). site/test/web_audio.py records the built page in
+  Chromium, at the Cousins'. Each drawn sound has to come out on its step, at its loudness, muffled
+  or clear. No other may be started, and a tune with every station sounding mustn't clip.
 - The synthesizer. A noise measures louder than the giggles that it hides, muffled or not, and
   muffling removes treble.
-- That every stamp can be earned, and that a link reads back as the same tune.
-- Tapping, dragging, the keys, Undo, hints, saving, the announcer's words and the layout.
+- That How to play and each loop's legend give the figures that the rules use.
+- That every stamp can be earned and goes on the right house's card, that a rehearsal earns nothing,
+  and that a link reads back as the same tune.
+- Tapping, dragging, the keys, Undo, hints, saving, two tabs at once, the announcer's words and the
+  layout.
 
-The gate doesn't check what comes out of Web Audio (speaker.stet). Its timing and peak level were
-measured by hand in Chromium, but nobody has yet listened to it. The announcer's last words are
-spoken by the device's own English voice, if it has one, and aren't muffled. That hasn't been tried,
-for want of such a voice. The words are always shown too.
+No rule depends on a check at run time. The usual guards remain, such as that a tapped station exists.
+
+## What isn't checked
+
+Nobody has yet listened to the page. The recording is made on a simulated clock, so keeping time on a
+real device has only been measured by hand, in Chromium. No test looks at the map's colours.
+
+The announcer's last words are spoken by the device's own English voice, if it has one, and aren't
+muffled. The choice of voice is tested with stand-ins, but no real one has been tried. The words are
+always shown too.
 
 ## The code
 
