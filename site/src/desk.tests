@@ -1,6 +1,6 @@
 import test_tabs { css, open_tab, wait }
 import ./listening { Ear }
-import ./reading { go_to, open_with_saved, steps_with, tune_on }
+import ./reading { go_to, open_with_saved, solve_home, steps_with, tune_on }
 import ./speaker { Speaker }
 
 with test_tabs, Speaker = Ear {}
@@ -55,13 +55,13 @@ test "another tab can't change the tune under a ride, or lose this one's work in
   expect tune_on(first) == "oogooo-xoxo-ooxoo-xooox"
 }
 
-test "if two tabs edit the same house, the later edit's tune is kept" {
+test "a tap in a tab that was left open doesn't wipe out the tune that was made in another" {
   first = open_tab("/")
   second = open_tab("/")
-  second.click("Dog 1, silent")
+  solve_home(second)
   first.click("Keys 2, silent")
   second.reload()
-  expect tune_on(second) == "oogooo-ooxo-ooxoo-xxoox"
+  expect tune_on(second) == "oogooz-xoxo-ooxooo-xxoox"
 }
 
 test "free play lifts the limits, and keeps its tune apart from the puzzle's" {
