@@ -1,4 +1,5 @@
-import test_tabs { css, open_tab, wait }
+import random
+import test_tabs { BrowserTab, css, open_tab, wait }
 import ./listening { Ear }
 import ./reading { go_to, open_with_saved, solve_home, steps_with, tune_on }
 import ./speaker { Speaker }
@@ -76,4 +77,37 @@ test "free play lifts the limits, and keeps its tune apart from the puzzle's" {
   expect steps_with(tab, ".noise.sound-dog") == [0, 2, 6, 16, 18, 22, 32, 34, 38]
   tab.click("Free play")
   expect tune_on(tab) == "oogooo-ooxo-ooxoo-xooox"
+}
+
+type Move = tap | shorten | lengthen | undo | redo | ride | reload
+
+fn make_move(tab: BrowserTab, move: Move) {
+  match move {
+    :tap => tab.press_in(css("#station-0-1"), "enter")
+    :shorten => tab.press_in("Keys length", "left")
+    :lengthen => tab.press_in("Dog length", "right")
+    :undo => tab.press("ctrl+z")
+    :redo => tab.press("ctrl+shift+z")
+    :ride => tab.press("c")
+    :reload => tab.reload()
+  }
+}
+
+// Opening a tab is slow, so this takes a few long walks and not hundreds of short ones.
+test "whatever two tabs do, a saved tune that's replaced can be had back" {
+  set_time_limit(120s)
+  var dice = random.new(each(1, 2, 3, 4))
+  tabs = [open_with_saved("oogooo-ooxo-ooxoo-xooox"), open_tab("/")]
+  make_move(tabs[0], :tap)
+  for _ in 0..40 {
+    tab = tabs[dice.below(2)]
+    move = Move.all[dice.below(Move.all.size)]
+    before = tab.stored(:local, "tunes")
+    make_move(tab, move)
+    if tab.stored(:local, "tunes") == before { continue }
+    (back, again) = if move == :undo { (Move.redo, Move.undo) } else { (Move.undo, Move.redo) }
+    make_move(tab, back)
+    expect tab.stored(:local, "tunes") == before
+    make_move(tab, again)
+  }
 }
