@@ -42,8 +42,10 @@ There are six houses, each with three stamps to earn. **Free play** lifts a hous
 A ride starts with both eyes shut, and its tune can't be changed on the way. Only one that reaches
 Bed earns anything, and sights add up over such rides. Hiding the tab stops the trains.
 
-Tunes and stamps are saved in the browser. If two tabs edit the same house, the later edit's tune is
-kept. A tune from a link, with any changes to it, isn't saved until you press **Keep it**.
+Tunes and stamps are saved in the browser. Two tabs in the same house show the same tune. An edit in
+one reaches the other once any ride there is over, and clears its Undo.
+
+A tune from a link, with any changes to it, isn't saved until you press **Keep it**.
 
 ## What's proved
 

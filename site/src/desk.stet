@@ -18,7 +18,6 @@ Tunebook is Json
 live saved_house = storage.slot("house", "")
 live saved_tunes = storage.slot("tunes", Tunebook {})
 
-// What's saved is read only when a house is opened, so no other tab can change a tune in mid-ride.
 pub var venue = Venue.from_name(@saved_house.value) else Venue { level: :home }
 pub live chosen = @venue.level
 pub live is_free = @venue.is_free
@@ -53,6 +52,23 @@ fn save() {
   @saved_tunes.change(it => it.pages[name] = text)
 }
 
+// An edit has to start from what's saved, or it would wipe out another tab's work. Undo would too.
+task follow_other_tabs {
+  run while not (@is_borrowed or service.is_aboard)
+  restart on @saved_tunes.value
+
+  latest = saved_tune(@venue)
+  if latest != @settled { start_from(latest) }
+}
+
+// A tab that's frozen in the background isn't told what the others save.
+task catch_up_when_shown {
+  loop {
+    await Window.wait_for(["visibilitychange"])
+    @saved_tunes.read_again()
+  }
+}
+
 pub fn open(choice: Level) { enter(Venue { ..@venue, level: choice }) }
 
 pub fn set_free(is_wanted: Bool) { enter(Venue { ..@venue, is_free: is_wanted }) }
@@ -80,8 +96,12 @@ fn lay_out(next: Venue, first: Tune) {
   claim not service.is_aboard
 
   service.stop()
-  cancel_stretches()
   @venue = next
+  start_from(first)
+}
+
+fn start_from(first: Tune) {
+  cancel_stretches()
   @settled = first
   @history.clear()
 }

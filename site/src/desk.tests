@@ -65,6 +65,43 @@ test "a tap in a tab that was left open doesn't wipe out the tune that was made 
   expect tune_on(second) == "oogooz-xoxo-ooxooo-xxoox"
 }
 
+test "a tab catches up with the others once its ride is over" {
+  first = open_tab("/")
+  first.click("Carry me in")
+  open_tab("/").click("Dog 1, silent")
+  first.click("Put me down")
+  expect tune_on(first) == "oogooo-ooxo-xoxoo-xooox"
+}
+
+test "a tab that was frozen catches up when it's shown" {
+  tab = open_tab("/")
+  tab.hide()
+  tab.store(:local, "tunes", `{"pages": {"home": "gzgo-xoxo-xoxo-ooo"}}`, is_heard: false)
+  tab.show()
+  expect tune_on(tab) == "gzgo-xoxo-xoxo-ooo"
+}
+
+test "another tab's work in another house leaves this one's Undo alone" {
+  first = open_tab("/")
+  second = open_tab("/")
+  first.click("Clear")
+  go_to(second, "Flat 3C")
+  second.click("Cat 1, silent")
+  first.click("Undo")
+  expect tune_on(first) == "oogooo-ooxo-ooxoo-xooox"
+}
+
+test "a tune that couldn't be saved isn't swapped for the one that was" {
+  tab = open_with_saved("oogooo-ooxo-ooxoo-xooox")
+  tab.set_storage_full(true)
+  tab.click("Dog 1, silent")
+  tab.hide()
+  tab.show()
+  expect tune_on(tab) == "oogooo-ooxo-xoxoo-xooox"
+  tab.store(:local, "tunes", none)
+  expect tune_on(tab) == "oogooo-ooxo-xoxoo-xooox"
+}
+
 test "free play lifts the limits, and keeps its tune apart from the puzzle's" {
   tab = open_tab("/")
   tab.click("Carry me in")
