@@ -51,3 +51,11 @@ test "Undo doesn't reach back into another house, or into a ride" {
   go_to(tab, "Flat 3C")
   expect tab.is_disabled("Undo")
 }
+
+test "choosing the house that you're already in leaves a Clear undoable" {
+  tab = open_tab("/")
+  tab.click("Clear")
+  go_to(tab, "Home")
+  tab.press("ctrl+z")
+  expect tune_on(tab) == "oogooo-ooxo-ooxoo-xooox"
+}

@@ -1,6 +1,6 @@
 import test_tabs { open_tab }
 import ./listening { Ear }
-import ./reading { go_to, tune_on }
+import ./reading { go_to, solve_home, tune_on }
 import ./speaker { Speaker }
 
 with test_tabs, Speaker = Ear {}
@@ -47,6 +47,16 @@ test "keeping a tune saves it at once, along with its house" {
   tab.click("Keep it")
   tab.reload()
   expect tune_on(tab) == "goz-xoo-oxo-oox-xxx" and not tab.is_visible("Keep it")
+}
+
+test "Undo brings back the tune that Keep it replaced" {
+  tab = open_tab("/")
+  solve_home(tab)
+  tab.visit("/#home/{sent}")
+  tab.click("Keep it")
+  tab.press("ctrl+z")
+  tab.reload()
+  expect tune_on(tab) == "oogooz-xoxo-ooxooo-xooox"
 }
 
 test "a broken link says so, and leaves your own tune" {
