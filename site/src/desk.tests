@@ -116,7 +116,7 @@ test "free play lifts the limits, and keeps its tune apart from the puzzle's" {
   expect tune_on(tab) == "oogooo-ooxo-ooxoo-xooox"
 }
 
-type Move = tap | shorten | lengthen | undo | redo | ride | reload
+type Move = tap | shorten | lengthen | undo | redo | ride | reload | keep_link | stay_home
 
 fn make_move(tab: BrowserTab, move: Move) {
   match move {
@@ -127,6 +127,11 @@ fn make_move(tab: BrowserTab, move: Move) {
     :redo => tab.press("ctrl+shift+z")
     :ride => tab.press("c")
     :reload => tab.reload()
+    :keep_link => {
+      tab.visit("/#home/gzgo-xoxo-xoxo-oooooooo")
+      tab.click("Keep it")
+    }
+    :stay_home => go_to(tab, "Home")
   }
 }
 
@@ -147,4 +152,15 @@ test "whatever two tabs do, a saved tune that's replaced can be had back" {
     expect tab.stored(:local, "tunes") == before
     make_move(tab, again)
   }
+}
+
+test "after any move but a reload or a link, Undo still leads back to where you began" {
+  set_time_limit(120s)
+  moves = Move.all.filter(move => move is not (:reload | :keep_link))
+  tab = open_tab("/")
+  tab.click("Clear")
+  make_move(tab, moves[each(0..moves.size)])
+  if tab.is_visible("Put me down") { tab.click("Put me down") }
+  while tab.is_enabled("Undo") { tab.click("Undo") }
+  expect tune_on(tab) == "oogooo-ooxo-ooxoo-xooox"
 }
