@@ -69,7 +69,9 @@ task catch_up_when_shown {
   }
 }
 
-pub fn open(choice: Level) { enter(Venue { ..@venue, level: choice }) }
+pub fn open(choice: Level) {
+  if choice != @chosen { enter(Venue { ..@venue, level: choice }) }
+}
 
 pub fn set_free(is_wanted: Bool) { enter(Venue { ..@venue, is_free: is_wanted }) }
 
@@ -79,6 +81,8 @@ pub fn borrow(next: Venue, sent: Tune) {
 }
 
 pub fn keep() {
+  yours = saved_tune(@venue)
+  if yours != @settled { @history.record(yours) }
   @is_borrowed = false
   @saved_house.set(@venue.name())
   save()
