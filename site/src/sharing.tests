@@ -33,6 +33,13 @@ test "a tune that's sent doesn't replace yours, even if you play with it" {
   expect tune_on(tab) == "oogooo-ooxo-xoxoo-xooox"
 }
 
+test "changes to a tune that was sent outlast a reload" {
+  tab = open_tab("/#home/{sent}")
+  tab.click("Keys 1, silent")
+  tab.reload()
+  expect tune_on(tab) == "gzgo-xoxo-xoxo-xoo" and tab.is_visible("Keep it")
+}
+
 test "a tune that's kept is yours, and so are the changes after that" {
   tab = open_tab("/#home/{sent}")
   tab.reload()
