@@ -1,4 +1,4 @@
-import test_tabs { open_tab }
+import test_tabs { BrowserTab, open_tab, wait }
 import ./listening { Ear }
 import ./reading { go_to, solve_home, tune_on }
 import ./speaker { Speaker }
@@ -38,6 +38,35 @@ test "changes to a tune that was sent outlast a reload" {
   tab.click("Keys 1, silent")
   tab.reload()
   expect tune_on(tab) == "gzgo-xoxo-xoxo-xoo" and tab.is_visible("Keep it")
+}
+
+type Exit = back_to_mine | other_house | free_play | next_house | other_link | broken_link
+
+fn leave(tab: BrowserTab, exit: Exit) {
+  match exit {
+    :back_to_mine => tab.click("Back to mine")
+    :other_house => go_to(tab, "Flat 3C")
+    :free_play => tab.click("Free play")
+    :next_house => {
+      tab.click("Carry me in")
+      wait(20s)
+      tab.click("On to The Cousins'")
+    }
+    :other_link => tab.visit("/#gran-free/goz-xoo-oxo-oox-xxx")
+    :broken_link => tab.visit("/#home/gz")
+  }
+}
+
+test "however you leave a tune that was sent, Back returns to it as you left it" {
+  set_time_limit(120s)
+  tab = open_tab("/")
+  tab.visit("/#home/{sent}")
+  for target in ["Keys 1, silent", "Clear", "Undo"] { tab.click(target) }
+  tab.press_in("Keys length", "right")
+  leave(tab, Exit.all[each(0..Exit.all.size)])
+  expect tune_on(tab) != "gzgo-xoxo-xoxo-xooo"
+  tab.back()
+  expect tune_on(tab) == "gzgo-xoxo-xoxo-xooo" and tab.stored(:local, "tunes") is none
 }
 
 test "a tune that's kept is yours, and so are the changes after that" {
