@@ -45,8 +45,8 @@ Bed earns anything, and sights add up over such rides. Hiding the tab stops the 
 Tunes and stamps are saved in the browser. Two tabs in the same house show the same tune. An edit in
 one reaches the other once any ride there is over, and clears its Undo.
 
-A tune from a link, with any changes to it, isn't saved until you press **Keep it**. Undo then
-brings yours back.
+A tune from a link doesn't replace yours until you press **Keep it**, which Undo takes back. Until
+then your changes to it go in the address, so a reload keeps them, and Back returns to them.
 
 ## What's proved
 

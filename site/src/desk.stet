@@ -22,7 +22,7 @@ pub var venue = Venue.from_name(@saved_house.value) else Venue { level: :home }
 pub live chosen = @venue.level
 pub live is_free = @venue.is_free
 pub live house = @venue.house()
-var settled = saved_tune(@venue)
+pub var settled = saved_tune(@venue)
 pub var history = undo.History<Tune>.new()
 
 // A tune that came in a link isn't saved unless it's kept.

@@ -6,12 +6,16 @@ import widgets/dialog
 import widgets/toasts
 import ./desk
 import ./link
+import ./notation
 
 live fragment = router.fragment()
+live own_fragment = link.write(desk.venue, desk.settled)
 
 task follow_link {
   restart on @fragment
 
+  // This is the address catching up with an edit, and no new link.
+  if desk.is_borrowed and @fragment == @own_fragment { return }
   if link.parse(@fragment) is some((venue, tune)) { return desk.borrow(venue, tune) }
   if desk.is_borrowed { desk.give_back() }
   if not @fragment.is_empty() {
@@ -19,11 +23,24 @@ task follow_link {
   }
 }
 
+// A borrowed tune isn't saved, so its changes go in the address, for a reload or Back to find.
+task update_link {
+  restart on @own_fragment
+
+  if desk.is_borrowed {
+    router.replace("/#{desk.venue.name()}/{notation.write(desk.settled)}")
+  }
+}
+
 // Once a borrowed tune has been kept or left, a reload mustn't bring it back.
 task forget_link {
   restart on desk.is_borrowed
 
-  if not desk.is_borrowed and not @fragment.is_empty() { router.replace("/") }
+  if desk.is_borrowed or @fragment.is_empty() { return }
+  is_only_copy = link.parse(@fragment) is not none and @fragment != @own_fragment
+  if not is_only_copy { return router.replace("/") }
+  router.step("/")
+  toasts.show("That tune wasn't kept. Your browser's Back button returns to it.")
 }
 
 pub view BorrowedBanner() {

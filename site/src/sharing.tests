@@ -69,6 +69,15 @@ test "however you leave a tune that was sent, Back returns to it as you left it"
   expect tune_on(tab) == "gzgo-xoxo-xoxo-xooo" and tab.stored(:local, "tunes") is none
 }
 
+test "leaving a tune that was sent says how to get it back, unless it was kept" {
+  button = each("Back to mine", "Keep it")
+  tab = open_tab("/#home/{sent}")
+  tab.click(button)
+  expect tab.address() == "/"
+  expect tab.is_visible("That tune wasn't kept. Your browser's Back button returns to it.")
+    == (button == "Back to mine")
+}
+
 test "a tune that's kept is yours, and so are the changes after that" {
   tab = open_tab("/#home/{sent}")
   tab.reload()
