@@ -1,4 +1,4 @@
-import test_tabs { BrowserTab, open_tab, wait }
+import test_tabs { BrowserTab, css, open_tab, wait }
 import ./listening { Ear }
 import ./reading { go_to, solve_home, tune_on }
 import ./speaker { Speaker }
@@ -19,6 +19,15 @@ test "a copied link opens the same tune, in the same house and mode, in another 
   theirs = open_tab("/#{copied.cut('#').1 else ""}", browser: "friend")
   expect tune_on(theirs) == tune_on(mine)
   expect theirs.is_checked("Free play") and theirs.is_visible("Flat 3C: change house")
+}
+
+test "Back, with Share open, doesn't leave the last tune's link to be copied" {
+  tab = open_tab("/")
+  tab.visit("/#home/{sent}")
+  tab.click("Share")
+  tab.back()
+  tab.click("Copy link")
+  expect tab.copied()?.ends_with("#home/oogooo-ooxo-ooxoo-xooox") == true
 }
 
 test "a tune that's sent doesn't replace yours, even if you play with it" {
