@@ -30,6 +30,27 @@ test "Back, with Share open, doesn't leave the last tune's link to be copied" {
   expect tab.copied()?.ends_with("#home/oogooo-ooxo-ooxoo-xooox") == true
 }
 
+type Surprise = link | other_tab | ride_ends
+
+test "whatever changes the tune behind Share, it offers the new one, as yet uncopied" {
+  surprise = Surprise.all[each(0..Surprise.all.size)]
+  tab = open_tab("/")
+  solve_home(tab)
+  if surprise == :ride_ends { tab.click("Carry me in") }
+  for target in ["Share", "Copy link"] { tab.click(target) }
+  match surprise {
+    :link => tab.visit("/#home/{sent}")
+    :other_tab => open_tab("/").click("Clear")
+    :ride_ends => {
+      wait(20s)
+      tab.click("On to The Cousins'")
+    }
+  }
+
+  expect tab.value(css("dialog input")).ends_with("/{tune_on(tab)}")
+  expect not tab.is_visible("Copied.")
+}
+
 test "a tune that's sent doesn't replace yours, even if you play with it" {
   tab = open_tab("/")
   tab.click("Dog 1, silent")
