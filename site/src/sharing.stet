@@ -52,9 +52,15 @@ pub view BorrowedBanner() {
 }
 
 pub view ShareDialog(on.close) {
-  var address =
-    "{window.location.origin}{window.location.pathname}#{link.write(desk.venue, desk.tune)}"
+  var page = "{window.location.origin}{window.location.pathname}"
+  live address = "{@page}#{@own_fragment}"
   var outcome = ""
+
+  task forget_outcome {
+    restart on @address
+
+    @outcome = ""
+  }
 
   action copy_link() {
     skip if running
