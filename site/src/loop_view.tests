@@ -91,6 +91,30 @@ test "two fingers can drag two loops at once" {
   expect tune_on(tab) == "oogooo-ooxo-ooxooo-xooo"
 }
 
+test "lifting one finger doesn't cost the stations that another has pushed in" {
+  keys = css(".sound-keys .circuit")
+  tab = open_tab("/")
+  tab.finger_down(dog, 166.0, 45.0)
+  tab.finger_move(dog, 192.0, 45.0)
+  tab.finger_down(keys, 166.0, 45.0, finger: 2)
+  tab.finger_move(keys, 110.0, 45.0, finger: 2)
+  tab.finger_up()
+  tab.finger_move(keys, 166.0, 45.0, finger: 2)
+  tab.finger_up(finger: 2)
+  expect tune_on(tab) == "oogooo-ooxo-ooxooo-xooox"
+}
+
+test "a drag that began in the puzzle doesn't cut short the tune in free play" {
+  tab = open_tab("/")
+  tab.point_at(dog, 166.0, 45.0)
+  tab.pointer_down()
+  tab.point_at(dog, 192.0, 45.0)
+  tab.press_in("Free play", "space")
+  tab.point_at(dog, 166.0, 45.0)
+  tab.pointer_up()
+  expect tune_on(tab) == "ooogooozoogo-xoooxoox-ooxoooxooo-oxoxx"
+}
+
 test "the arrow keys resize a loop, as far as its limit" {
   tab = open_tab("/")
   tab.press_in("Dog length", "right")
