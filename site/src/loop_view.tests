@@ -1,4 +1,4 @@
-import test_tabs { css, open_blank_tab, open_tab }
+import test_tabs { BrowserTab, css, open_blank_tab, open_tab }
 import ./listening { Ear }
 import ./reading { go_to, steps_with, tune_on }
 import ./speaker { Speaker }
@@ -113,6 +113,36 @@ test "a drag that began in the puzzle doesn't cut short the tune in free play" {
   tab.point_at(dog, 166.0, 45.0)
   tab.pointer_up()
   expect tune_on(tab) == "ooogooozoogo-xoooxoox-ooxoooxooo-oxoxx"
+}
+
+type Interruption = tap | resize | undo | teddy | free_play | link | short_ride
+
+fn interrupt(tab: BrowserTab, how: Interruption) {
+  match how {
+    :tap => tab.press_in("You 1, silent", "enter")
+    :resize => tab.press_in("Keys length", "right")
+    :undo => tab.press("ctrl+z")
+    :teddy => tab.press_in("Ask Teddy", "enter")
+    :free_play => tab.press_in("Free play", "space")
+    :link => tab.visit("/#home/gzgo-xoxo-xoooooox-ooo")
+    :short_ride => for _ in 0..2 { tab.press("c") }
+  }
+}
+
+test "a drag that comes back to where it began changes nothing, whatever happens on the way" {
+  set_time_limit(120s)
+  how = Interruption.all[each(0..Interruption.all.size)]
+  (dragged, still) = (open_tab("/"), open_tab("/", browser: "other"))
+  for tab in [dragged, still] { tab.click("Dog 5, silent") }
+  interrupt(still, how)
+  dragged.point_at(dog, 166.0, 45.0)
+  dragged.pointer_down()
+  dragged.point_at(dog, 110.0, 45.0)
+  expect tune_on(dragged) == "oogooo-ooxo-oox-xooox"
+  interrupt(dragged, how)
+  dragged.point_at(dog, 166.0, 45.0)
+  dragged.pointer_up()
+  expect tune_on(dragged) == tune_on(still)
 }
 
 test "the arrow keys resize a loop, as far as its limit" {
