@@ -6,6 +6,7 @@ import widgets/toasts
 import ./house { Tune }
 import ./journey
 import ./level { Level, answer }
+import ./line { Loop }
 import ./notation
 import ./ride
 import ./service
@@ -113,27 +114,38 @@ fn start_from(first: Tune) {
 fn settle(take next: Tune) {
   claim if old service.is_aboard { @tune == old @tune }
 
-  if service.is_aboard { return }
-  cancel_stretches()
-  if next == @settled { return }
+  if service.is_aboard or next == @settled { return }
   @history.record(replace(edit @settled, next))
   save()
+}
+
+// This ends any drag of that loop. The other loops' drags go on.
+fn settle_loop(index: Size, take changed: Loop) {
+  cancel_stretch(index)
+  var next = @settled
+  next.loops[index] = changed
+  settle(next)
 }
 
 pub fn step_back() {
   claim if old service.is_aboard { @tune == old @tune }
 
-  if not service.is_aboard and @history.undo(edit @settled) { save() }
+  if service.is_aboard { return }
+  cancel_stretches()
+  if @history.undo(edit @settled) { save() }
 }
 
 pub fn step_forward() {
   claim if old service.is_aboard { @tune == old @tune }
 
-  if not service.is_aboard and @history.redo(edit @settled) { save() }
+  if service.is_aboard { return }
+  cancel_stretches()
+  if @history.redo(edit @settled) { save() }
 }
 
 pub fn clear() {
-  var next = @tune
+  cancel_stretches()
+  var next = @settled
   for edit each in next.loops { each.silence() }
   settle(next)
 }
@@ -142,9 +154,7 @@ pub fn clear() {
 pub fn ask_teddy() {
   for index, known in answer(@chosen).loops {
     if known == @tune.loops[index] { continue }
-    var next = @tune
-    next.loops[index] = known
-    settle(next)
+    settle_loop(index, known)
     name = if known.line.is_yours() { "your own" } else { "the {known.line.sound.label}" }
     return toasts.show("Teddy has rearranged {name} line.", duration: 3s)
   }
@@ -152,22 +162,29 @@ pub fn ask_teddy() {
 
 pub fn tap(index: Size, station: Size) {
   if service.is_aboard { return }
-  var next = @tune
-  if next.loops[index].tap(station) { return settle(next) }
+  var tapped = @tune.loops[index]
+  if tapped.tap(station) { return settle_loop(index, tapped) }
   name = @house.lines[index].sound.label
   toasts.show("The {name} line is full. Switch one of its stations off first.")
 }
 
 pub fn resize(index: Size, length: Int) {
-  var next = @tune
-  next.loops[index].resize(length)
-  settle(next)
+  var resized = @tune.loops[index]
+  resized.resize(length)
+  settle_loop(index, resized)
 }
 
+pub fn begin_stretch(index: Size) {
+  claim if old service.is_aboard { @tune == old @tune }
+
+  if not service.is_aboard { @stretches[index] = @tune.loops[index].length() }
+}
+
+// A drag that has been canceled stays so, though its pointer may still be moving.
 pub fn stretch(index: Size, length: Int) {
   claim if old service.is_aboard { @tune == old @tune }
 
-  if not service.is_aboard { @stretches[index] = length }
+  if not service.is_aboard and @stretches.has(index) { @stretches[index] = length }
 }
 
 pub fn finish_stretch(index: Size) { resize(index, @stretches.get(index) else return) }

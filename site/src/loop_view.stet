@@ -65,6 +65,7 @@ view Circuit(index: Size, shown: Loop) {
     if event.button != 0 { return }
     @pointers.press(event)
     @grip = Grip { length: shown.length(), part }
+    desk.begin_stretch(index)
   }
 
   fn pull(event: PointerEvent) {
