@@ -41,6 +41,15 @@ test "a station can be tapped on the route too, and is heard as it's switched on
   expect Speaker.play.calls.size == 1
 }
 
+// At the Cousins', step 12 is at x = 437. The washing machine runs at y = 673, and the dog at 692.
+test "a tap on the edge of a big dot switches it off, and leaves the next lane alone" {
+  tab = open_tab("/#cousins-free/ooo-ooo-xoo-ooo-ooo")
+  tab.point_at(css(".map"), 437.0, 681.0)
+  tab.pointer_down()
+  tab.pointer_up()
+  expect tune_on(tab) == "ooo-ooo-ooo-ooo-ooo"
+}
+
 test "pointing at a station lights up each of its laps" {
   tab = open_tab("/")
   tab.hover("Keys 2, silent")
