@@ -37,8 +37,8 @@ const home = Plan {
 
 const cousins = Plan {
   track: Track(70.0, 650.0, [
-    :stop(:east), :stop(:east), :stop(:east), :stop(:northeast), :link(:north, 56.0),
-    :stop(:northwest), :stop(:west),
+    :stop(:east), :stop(:east), :stop(:east), :link(:northeast, 14.0), :stop(:northeast),
+    :link(:north, 56.0), :stop(:northwest), :link(:west, 14.0), :stop(:west),
   ]),
   grounds: "M 0 748 H 1060 V 756 H 0 Z M 40 748 V 400 H 22 L 140 300 L 258 400 H 240 V 748 Z",
   walls: "M 306 748 V 500 H 450 V 155 H 1030 V 748 Z",
@@ -65,9 +65,9 @@ const gran = Plan {
 
 const boat = Plan {
   track: Track(70.0, 110.0, [
-    :stop(:east), :stop(:southeast), :link(:east, 60.0), :stop(:east), :link(:east, 80.0),
-    :link(:southeast, 120.0), :link(:south, 100.0), :link(:southwest, 120.0), :stop(:west),
-    :stop(:west), :stop(:west),
+    :stop(:east), :link(:east, 14.0), :stop(:southeast), :link(:east, 46.0), :stop(:east),
+    :link(:east, 80.0), :link(:southeast, 120.0), :link(:south, 100.0), :link(:southwest, 120.0),
+    :stop(:west), :stop(:west), :stop(:west),
   ]),
   name_side: -1.0,
   grounds: "M 0 215 H 230 L 400 420 H 0 Z M 0 640 q 53 -24 106 0 t 106 0 t 106 0 t 106 0 t 106 0"

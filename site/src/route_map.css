@@ -6,8 +6,9 @@ text { text-anchor: middle; dominant-baseline: central; font-weight: 700; font-s
 .line-end { fill: var(--night); color: var(--line); }
 .line-end :global(.disc) { stroke: currentColor; stroke-width: 2; }
 .reach { fill: transparent; cursor: pointer; }
-.reach.pointed { fill: var(--line); fill-opacity: 0.35; stroke: var(--line); stroke-width: 2; }
-.call { pointer-events: none; fill: var(--night); }
+.pointed { fill: var(--line); fill-opacity: 0.35; stroke: var(--line); stroke-width: 2; }
+.pointed, .call { pointer-events: none; }
+.call { fill: var(--night); }
 .call.noise { fill: var(--line); stroke: var(--night); stroke-width: 2; }
 
 .stop rect { fill: var(--enamel); }

@@ -18,6 +18,9 @@ import ./track { Place }
 // How far each line runs from the middle of the track, where your own line is.
 const lanes = [0.0, -23.0, 23.0, -42.0, 42.0]
 
+// Where each line's tap targets are. The outer lanes are close in, so theirs are set further out.
+const reach_lanes = [0.0, -23.0, 23.0, -45.5, 45.5]
+
 // How far from the middle the names and the badges are.
 const verge = 70.0
 
@@ -173,10 +176,12 @@ view Call(index: Size, step: Size, is_sounding: Bool) {
   live sound = desk.house.lines[index].sound
   live station = desk.tune.loops[index].station_at(step)
 
+  if stations.pointed == (index, @station) {
+    <circle class="pointed sound-{@sound.name}" cy={lanes[index]} r="13"/>
+  }
   <circle
     class="reach sound-{@sound.name}"
-    class.pointed={stations.pointed == (index, @station)}
-    cy={lanes[index]}
+    cy={reach_lanes[index]}
     r="13"
     // The keyboard and screen readers reach the same station on its loop.
     role="presentation"

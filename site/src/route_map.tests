@@ -82,7 +82,6 @@ test "in every house, each line has a lane to itself, with its stations on its r
     dot = if line.is_yours() { ".giggle circle" } else { ".noise{own}" }
     step = "[data-step='{steps_with(tab, dot)[0]}']"
     lane = figure(tab, "{step} .call{own}", "cy")
-    expect figure(tab, "{step} .reach{own}", "cy") == lane
     expect tab.attribute(css(".map .rail{own}"), "d")
       == plan_of(venue.level).track.path(line.first_stop, line.last_stop, lane)
 

@@ -90,6 +90,7 @@ pub fn Track.path(self, first_stop: Int, last_stop: Int, aside: F64) -> Text {
 }
 
 fn bend(before: Place, after: Place, aside: F64) -> Text {
+  if before.heading == after.heading { return "" }
   turn = F64(after.heading.degrees - before.heading.degrees) * tau / 360.0
 
   // A lane on the inside of a bend reaches its corner early, and one on the outside late.
