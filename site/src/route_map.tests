@@ -150,3 +150,12 @@ test "the route shows a burst in advance, in place of the snore that it spoils" 
   expect tab.texts(css(".map .giggle")) == ["5", "5"] and tab.count(css(".map .snore")) == 46
   expect tab.texts(css(".headline")) == ["A giggle will burst out at Coat Hooks"]
 }
+
+test "on a phone, the mark for an overdue snore doesn't hide the bark on its step" {
+  tab = open_tab("/#boat/oogoooooo-oxooo-ooo-oooo-ooooo")
+  tab.resize(390, 800)
+  mark = tab.bounding_box(css("[data-step='11'] .doubt circle"))
+  bark = tab.bounding_box(css("[data-step='11'] .noise.sound-dog"))
+  (x, y) = (bark.x + bark.width / 2.0, bark.y + bark.height / 2.0)
+  expect not (mark.x < x < mark.x + mark.width and mark.y < y < mark.y + mark.height)
+}
