@@ -1,4 +1,4 @@
-const all = (selector, within = document) => [...within.querySelectorAll(selector)]
+const all = selector => [...document.querySelectorAll(selector)]
 const nextFrame = () => new Promise(requestAnimationFrame)
 
 const lineCounts = { home: 4, cousins: 5, gran: 5, boat: 5, flat: 5, hotel: 5 }
@@ -33,6 +33,31 @@ function ringAround(shape, radius) {
   })
 }
 
+let seed = 1
+const below = limit => (seed = (seed * 48271) % 2147483647) % limit
+
+// Any tune that keeps to the limits of the loops on the page.
+function randomTune() {
+  return all(".loop").map(loop => {
+    const { ariaValueMin, ariaValueMax } = loop.querySelector(".handle")
+    const marks = Array(Number(ariaValueMin) + below(ariaValueMax - ariaValueMin + 1)).fill("o")
+    const allowance = loop.querySelector(".allowance")?.textContent.match(/of (\d+)/)[1]
+    if (!allowance) return marks.map(() => "oooggz"[below(6)]).join("")
+    for (let count = 0; count < allowance; count++) marks[below(marks.length)] = "x"
+    return marks.join("")
+  }).join("-")
+}
+
+// After this, elementFromPoint finds what's seen at a point, and not what would take a tap there.
+function hitWhatIsPainted() {
+  const sheet = new CSSStyleSheet()
+  sheet.replaceSync(`
+    .map * { pointer-events: visiblePainted !important; transition: none !important }
+    .map .reach, .toasts { display: none !important }
+  `)
+  document.adoptedStyleSheets.push(sheet)
+}
+
 const checks = {
   // Free play has every line at every step, so it has all of a puzzle's stations and more.
   async "a tap anywhere on a dot goes to that dot's station"() {
@@ -45,6 +70,24 @@ const checks = {
         for (const { x, y } of ringAround(dot, dot.r.baseVal.value - 1.1)) {
           const [wanted, found] = [stationOf(dot), stationOf(document.elementFromPoint(x, y))]
           expect(found === wanted, `a tap on ${wanted} goes to ${found}`)
+        }
+      }
+    }
+  },
+
+  async "the middle of every sound and every warning can be seen, whatever the tune"() {
+    hitWhatIsPainted()
+    for (const [house, lines] of Object.entries(lineCounts)) {
+      await follow(`${house}-free/ooo${"-ooo".repeat(lines - 1)}`)
+      document.querySelector("[role=switch]").click()
+      await nextFrame()
+      for (let round = 0; round < 25; round++) {
+        await follow(`${house}/${randomTune()}`)
+        for (const symbol of all(".map :is(.noise, .giggle, .snore, .doubt)")) {
+          const points = ringAround(symbol.querySelector("circle, path") ?? symbol, 3)
+          const seen = points.filter(({ x, y }) => symbol.contains(document.elementFromPoint(x, y)))
+          const step = symbol.closest(".step").dataset.step
+          expect(seen.length > points.length / 2, `the ${symbol.classList} at step ${step} is hidden`)
         }
       }
     }
