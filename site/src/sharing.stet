@@ -27,7 +27,7 @@ task follow_link {
 task update_link {
   restart on @own_fragment
 
-  if desk.is_borrowed {
+  if desk.is_borrowed and @fragment != @own_fragment {
     router.replace("/#{desk.venue.name()}/{notation.write(desk.settled)}")
   }
 }

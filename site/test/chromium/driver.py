@@ -27,6 +27,8 @@ class Chromium:
     def __init__(self, profile):
         flags = ["--headless", "--remote-debugging-pipe", "--disable-background-networking"]
         flags.append("--log-level=3")
+        # Without this, Chromium ignores changes of address after 200 in ten seconds.
+        flags.append("--disable-ipc-flooding-protection")
         # This is the same setting that Stet's own page tests go by.
         if os.environ.get("STET_NO_BROWSER_SANDBOX") == "1":
             flags.append("--no-sandbox")
