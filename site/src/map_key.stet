@@ -10,7 +10,7 @@ pub view MapKey() {
     <Entry label="Heard"><Giggle loudness={2} is_heard={true}/></Entry>
     <Entry label="Snore"><Snore is_heard={true}/></Entry>
     <Entry label="Drowned out"><Snore is_heard={false}/></Entry>
-    <Entry label="Snore overdue"><Doubt is_aside={false}/></Entry>
+    <Entry label="Snore overdue"><Doubt is_small={false}/></Entry>
     <Entry label="Sight"><Sighting seen={none}/></Entry>
     <Entry label="Glance"><Glance/></Entry>
     if desk.house.stops.any(stop => stop.tickle > 1) {

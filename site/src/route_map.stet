@@ -163,6 +163,7 @@ view Step(step: Size, beat: Beat) {
       }
     </g>
     <g transform={@place.upright()}><Breath beat={beat}/></g>
+    if beat.doubt == desk.house.patience { <Overdue beat={beat} place={@place}/> }
     if @happening is some(happening) {
       <g transform={@place.moved(aside: @event_lane).upright()}>
         <Happening happening={happening}/>
@@ -203,9 +204,18 @@ view Breath(beat: Beat) {
     <Giggle loudness={loudness} is_heard={beat.is_giggle_heard() and not desk.is_free}/>
   }
   if beat.is_snore { <Snore is_heard={beat.is_snore_heard()}/> }
-  if beat.doubt == desk.house.patience {
-    <Doubt is_aside={beat.is_snore or beat.giggle is not none}/>
+}
+
+// If your own station is taken, this goes in the gap between four stations, where it hides none.
+view Overdue(beat: Beat, place: Place) {
+  is_crowded = beat.is_snore or beat.giggle is not none
+  spot = if is_crowded {
+    place.moved(along: -track.step_length / 2.0, aside: lanes[1] / 2.0)
+  } else {
+    place
   }
+
+  <g transform={spot.upright()}><Doubt is_small={is_crowded}/></g>
 }
 
 fn is_seen(thing: Sight) -> Bool {

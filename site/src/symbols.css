@@ -15,7 +15,7 @@ text { text-anchor: middle; dominant-baseline: central; font-weight: 700; font-s
 }
 
 .giggle.heard text, .doubt text { fill: white; }
-.doubt.aside { translate: 10px -13px; scale: 0.85; }
+.doubt.small { scale: 0.85; }
 
 .snore circle { fill: var(--night); stroke: #8089b8; stroke-width: 1.5; stroke-dasharray: 3 3; }
 .snore text { fill: #8089b8; translate: 0 -1px; }
@@ -36,4 +36,7 @@ text { text-anchor: middle; dominant-baseline: central; font-weight: 700; font-s
 
 .giggle, .snore, .doubt { pointer-events: none; }
 
-@media (max-width: 600px) { :global(.map) :is(.giggle.heard, .doubt) { scale: 1.35; } }
+@media (max-width: 600px) {
+  :global(.map) :is(.giggle.heard, .doubt:not(.small)) { scale: 1.35; }
+  .doubt.small { scale: 1; }
+}

@@ -24,9 +24,8 @@ pub view Snore(is_heard: Bool) {
   <g class="snore" class.heard={is_heard}><circle r="9.5"/><text>"z"</text></g>
 }
 
-// It moves aside if something else is drawn on the same station.
-pub view Doubt(is_aside: Bool) {
-  <g class="doubt" class.aside={is_aside}><circle r="11"/><text>"?"</text></g>
+pub view Doubt(is_small: Bool) {
+  <g class="doubt" class.small={is_small}><circle r="11"/><text>"?"</text></g>
 }
 
 pub view Fixture(made: Sound) {

@@ -35,7 +35,7 @@ pub fn Place.along_track(self) -> Text { "{@upright()} rotate({@heading.degrees}
 pub fn Place.readable(self) -> Text { "{@upright()} rotate({(@heading.degrees + 90) % 180 - 90})" }
 
 const stop_length = 236.0
-const step_length = 26.0
+pub const step_length = 26.0
 
 // A bend begins this far before its corner.
 const bend_length = 25.0
