@@ -58,6 +58,14 @@ test "pointing at a station lights up each of its laps" {
   expect tab.count(css(".pointed")) == 0
 }
 
+test "the keyboard's focus lights up a station's laps too" {
+  tab = open_tab("/")
+  tab.press_in("Keys 1, sounding", "right")
+  expect steps_with(tab, ".pointed.sound-keys") == [1, 6, 11, 16, 21]
+  tab.focus("Rehearse")
+  expect tab.count(css(".pointed")) == 0
+}
+
 // Home's track starts at x = 70. A stop is 236 long, and its first step is 27 along it.
 test "the steps, the rails and the train are drawn in their places" {
   tab = open_tab("/")
