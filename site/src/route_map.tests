@@ -66,6 +66,19 @@ test "the keyboard's focus lights up a station's laps too" {
   expect tab.count(css(".pointed")) == 0
 }
 
+test "on every line, the focus lights just what the pointer does" {
+  set_time_limit(120s)
+  tab = open_tab("/")
+  for index in 0..tab.count(css(".loop")) {
+    station = css("#station-{index}-{index}")
+    tab.hover(station)
+    pointed = steps_with(tab, ".pointed")
+    tab.hover("Rehearse")
+    tab.focus(station)
+    expect not pointed.is_empty() and steps_with(tab, ".pointed") == pointed
+  }
+}
+
 // Home's track starts at x = 70. A stop is 236 long, and its first step is 27 along it.
 test "the steps, the rails and the train are drawn in their places" {
   tab = open_tab("/")
