@@ -190,6 +190,8 @@ view Station(index: Size, shown: Loop, station: Size, mark: Mark, on.press) {
     aria-current={if shown.station_at(service.position) == station { "step" } else { none }}
     on.pointerenter={stations.point_at(index, station)}
     on.pointerleave={stations.point_away()}
+    on.focus={stations.point_at(index, station)}
+    on.blur={if stations.pointed == (index, station) { stations.point_away() }}
     on.pointerdown={on.press()}
     // A screen reader's click comes with no pointer. A real one goes to the <svg>, which holds it.
     on.click={if event.click_count == 0 { stations.tap(index, station) }}

@@ -1,5 +1,5 @@
 // A station is drawn once on its loop, and once for each lap along the route. Pointing at any of
-// those lights up the rest, and tapping any of them does the same thing.
+// those lights up the rest, as the focus does, and tapping any of them does the same thing.
 import ./desk
 import ./service
 
