@@ -152,6 +152,12 @@ test "the arrow keys resize a loop, as far as its limit" {
   expect tune_on(tab) == "oogooo-ooxo-ooxooo-xooox"
 }
 
+test "Alt+Left, the browser's Back, doesn't shorten a loop" {
+  tab = open_tab("/")
+  tab.press_in("Keys length", "alt+left")
+  expect tune_on(tab) == "oogooo-ooxo-ooxoo-xooox"
+}
+
 test "the arrows on a loop's handle can be tapped" {
   tab = open_tab("/")
   tab.click(css(".sound-dog .longer"))
