@@ -158,6 +158,18 @@ test "Alt+Left, the browser's Back, doesn't shorten a loop" {
   expect tune_on(tab) == "oogooo-ooxo-ooxoo-xooox"
 }
 
+test "a loop leaves the browser's chords alone" {
+  set_time_limit(120s)
+  target = each("Dog length", "Dog 2, silent")
+  tab = open_tab("/")
+  for modifier in ["alt", "ctrl", "meta"] {
+    for key in ["left", "right", "up", "down", "home", "end"] {
+      tab.press_in(target, "{modifier}+{key}")
+      expect tab.is_focused(target) and tab.stored(:local, "tunes") is none
+    }
+  }
+}
+
 test "the arrows on a loop's handle can be tapped" {
   tab = open_tab("/")
   tab.click(css(".sound-dog .longer"))
