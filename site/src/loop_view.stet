@@ -123,8 +123,12 @@ view Circuit(index: Size, shown: Loop) {
   </svg>
 }
 
+// These belong to the browser, as Alt+Left does.
+fn is_chord(event: KeyEvent) -> Bool { event.alt or event.ctrl or event.meta }
+
 view Handle(index: Size, shown: Loop, on.press: Int) {
   fn press_key(event: KeyEvent) {
+    if is_chord(event) { return }
     length = match event.key {
       "ArrowRight" | "ArrowUp" => shown.length() + 1
       "ArrowLeft" | "ArrowDown" => shown.length() - 1
@@ -168,6 +172,7 @@ table state_label(mark: Mark) -> Str {
 
 view Station(index: Size, shown: Loop, station: Size, mark: Mark, on.press) {
   fn press_key(event: KeyEvent) {
+    if is_chord(event) { return }
     if event.key == "Enter" or event.key == " " {
       if not event.repeat { stations.tap(index, station) }
     } else {
