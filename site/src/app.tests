@@ -42,6 +42,13 @@ test "on a laptop, all five loops are in view" with Speaker = Ear {} {
   expect last.y + last.height <= tab.bounding_box(css(".tools")).y
 }
 
+test "in a narrow window, Tab doesn't put the focus behind the buttons" with Speaker = Ear {} {
+  tab = open_tab("/")
+  tab.resize(700, 900)
+  tab.press_in("Footsteps 1, silent", "tab")
+  expect not tab.bounding_box("Dog length").overlaps(tab.bounding_box(css(".controls")))
+}
+
 // This one has the real speaker.
 test "nothing that's done at random breaks the page" {
   set_time_limit(120s)
