@@ -49,6 +49,22 @@ test "in a narrow window, Tab doesn't put the focus behind the buttons" with Spe
   expect not tab.bounding_box("Dog length").overlaps(tab.bounding_box(css(".controls")))
 }
 
+test "in any window, the focus can be seen all through the loops and back" with Speaker = Ear {} {
+  set_time_limit(120s)
+  (width, height) = each((390, 800), (700, 900), (860, 480), (1366, 650))
+  tab = open_tab("/")
+  tab.resize(width, height)
+  tab.focus("Open one eye")
+  for key in List.filled(10, "tab") + List.filled(9, "shift+tab") {
+    tab.press(key)
+    focused = tab.bounding_box(css(".panel :focus"))
+    expect 0.0 <= focused.y and focused.y + focused.height <= F64(height)
+    for cover in [".controls", ".map-frame"] {
+      expect not focused.overlaps(tab.bounding_box(css(cover)))
+    }
+  }
+}
+
 // This one has the real speaker.
 test "nothing that's done at random breaks the page" {
   set_time_limit(120s)
