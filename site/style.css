@@ -25,6 +25,10 @@
 
 body { background: none; }
 
+/* In one column the loops scroll under the buttons and the map, which mustn't hide the focus. */
+@media (max-width: 900px) { :root { scroll-padding-bottom: 96px; } }
+@media (max-width: 900px) and (orientation: portrait) { :root { scroll-padding-top: 45dvh; } }
+
 /* The look's widgets take their colors from these. */
 .app {
   --background: var(--night);
