@@ -141,6 +141,15 @@ const checks = {
     expectSame(await hear(studio.sources[0], false), "dog 4", "the sample")
   },
 
+  async "a tap is heard after the browser has suspended the sound"() {
+    await follow("home/oooo-oooo-ooo-ooo")
+    await click("Dog 1, silent")
+    await wait(1000)
+    studio.context.state = "suspended"
+    await click("Keys 1, silent")
+    expectSame(studio.sources.length, 2, "the number of sounds")
+  },
+
   async "while the sound is suspended, notes don't pile up"() {
     await follow(alibi)
     await click("Rehearse")
