@@ -150,6 +150,26 @@ const checks = {
     expectSame(studio.sources.length, 2, "the number of sounds")
   },
 
+  async "however the sound is woken, and however slowly, just its first notes wait for it"() {
+    await follow("home/oooo-xxoo-ooo-ooo")
+    studio.wakingMs = 700
+    const ways = [
+      [["Dog 1, silent"], "dog 4"],
+      [["Rehearse"], "footsteps 3", "Stop"],
+      [["Carry me in"], "footsteps 3", "Put me down"],
+      [["Keys 1, silent", "Keys 2, silent", "Dog 2, silent"], "keys 3"],
+    ]
+    for (const [presses, first, stop] of ways) {
+      for (const label of presses) await click(label)
+      await wait(750)
+      const heard = await Promise.all(studio.sources.splice(0).map(source => hear(source, false)))
+      expectSame(heard, [first], `the sounds after ${presses[0]}`)
+      if (stop) await click(stop)
+      await wait(1000)
+      studio.context.state = "suspended"
+    }
+  },
+
   async "while the sound is suspended, notes don't pile up"() {
     await follow(alibi)
     await click("Rehearse")

@@ -2,7 +2,7 @@
 // into a recording, and its clock moves only when a check waits. So a slow machine hears the same.
 
 const sampleRate = 32000
-const studio = { ms: 0, context: null, sources: [], voices: [], speech: [] }
+const studio = { ms: 0, wakingMs: 20, context: null, sources: [], voices: [], speech: [] }
 
 const realTimeout = setTimeout.bind(window)
 const timers = new Map()
@@ -41,7 +41,7 @@ window.AudioContext = class extends OfflineAudioContext {
   get currentTime() { return (studio.ms - this.madeAt) / 1000 }
 
   async resume() {
-    await new Promise(resume => setTimeout(resume, 20))
+    await new Promise(resume => setTimeout(resume, studio.wakingMs))
     this.state = "running"
   }
 }
