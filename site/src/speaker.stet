@@ -27,6 +27,7 @@ type Mixer {
   context: AudioContext,
   input: AudioNode,
   rendered: Map<Note, AudioBuffer> = Map(),
+  // Whether it has been given a note since it was last woken.
   has_played: Bool = false,
   // What to add to the page's clock to get the time to play at.
   offset: F64 = 0.0,
@@ -80,7 +81,12 @@ fn Mixer.keep_time(edit self, due: F64) {
 
 var mixer: Mixer? = none
 
-action wake_mixer() {
+fn wake_mixer() {
+  if not resume.running and edit @mixer is some(mixer) { mixer.has_played = false }
+  resume()
+}
+
+action resume() {
   overlap if running
 
   // Some browsers only begin to load their voices when they're first asked for them.
