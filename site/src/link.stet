@@ -13,3 +13,9 @@ pub fn parse(fragment: Str) -> (Venue, Tune)? {
   venue = try Venue.from_name(name)
   (venue, try notation.parse(venue.house(), try letters))
 }
+
+// A link opens the very tune that was shared, in the same house and mode.
+pub proof fn reads_back(venue: Venue, tune: Tune) {
+  require venue.house().accepts(tune)
+  claim parse(write(venue, tune)) == some((venue, tune))
+}

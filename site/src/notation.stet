@@ -17,11 +17,33 @@ table mark_for(byte: u8) -> Mark? {
   else => none
 }
 
+spec fn spells(letters: [u8], marks: [Mark]) -> Bool {
+  letters.size == marks.size and every at, mark in marks { mark_for(letters[at]) == mark }
+}
+
+// The text has a part for each loop, and each part has the letter for each of that loop's stations.
+pub spec fn stands_for(text: Str, tune: Tune) -> Bool {
+  parts = text.parts('-')
+  parts.size == tune.loops.size and every at, each in tune.loops { spells(parts[at], each.marks) }
+}
+
+fn write_loop(marks: [Mark]) -> Text {
+  claim spells(result, marks) and not result.has('-')
+
+  marks.map(mark => letter(mark)).join("")
+}
+
 pub fn write(tune: Tune) -> Text {
-  tune.loops.map(each => each.marks.map(mark => letter(mark)).join("")).join("-")
+  claim stands_for(result, tune)
+
+  tune.loops.map(each => write_loop(each.marks)).join("-")
 }
 
 fn parse_loop(line: Line, letters: Str) -> Loop? {
+  claim every meant: Loop {
+    if meant.line == line and spells(letters, meant.marks) { result == meant }
+  }
+
   var marks = List<Mark>()
   for byte in letters.bytes { marks.push(try mark_for(byte)) }
   Loop.checked(line, marks)
@@ -30,6 +52,9 @@ fn parse_loop(line: Line, letters: Str) -> Loop? {
 // The text may come from a link or from storage, so it can't be trusted to keep the house's limits.
 pub fn parse(house: House, text: Str) -> Tune? {
   claim if result is some(tune) { house.accepts(tune) }
+  claim every meant: Tune {
+    if house.accepts(meant) and stands_for(text, meant) { result == meant }
+  }
 
   parts = text.split('-').list()
   if parts.size != house.lines.size or parts.is_empty() { return none }
