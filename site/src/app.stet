@@ -18,7 +18,10 @@ with Speaker = BrowserSpeaker {}
 // Nothing is played but a step of the route, a station's sample and the announcer's chime.
 claim never uses Speaker.play except [service.sound_step, service.audition, service.announce]
 
-// Whichever of those it is, it's muffled unless your eye is open.
+// Speech can't be muffled, so it's kept to the announcer's last words.
+claim never uses Speaker.say except [service.announce]
+
+// Whatever is played is muffled unless your eye is open.
 claim before Speaker.play(notes, _) {
   every note in notes { note.is_muffled == not service.is_eye_open }
 }

@@ -37,6 +37,9 @@ pub live tune = stretched(@settled, @stretches)
 pub live beats = journey.beats(@house, @tune)
 pub live trouble = if @is_free { none } else { ride.first_trouble(@house, @beats) }
 
+// A loop keeps to its own line's limits, which is no use if that line is from another house.
+tested claim @house.accepts(@tune)
+
 fn stretched(take base: Tune, lengths: Map<Int, Int>) -> Tune {
   for index, length in lengths { base.loops[index].resize(length) }
   base

@@ -81,6 +81,12 @@ pub fn Loop.tap(edit self, station: Size) -> Bool {
   claim result == not (old @is_full() and old @marks[station] == :silent)
   claim result == (@marks[station] != old @marks[station])
   claim @line == old @line and @marks.size == old @marks.size
+
+  // On your own line, one tap is a giggle and a second is a snore.
+  claim (@marks[station] == :giggle)
+    == (result and @line.sound == :giggle and old @marks[station] == :silent)
+  claim (@marks[station] == :snore) == (old @marks[station] == :giggle)
+
   claim every other in 0..@marks.size { other == station or @marks[other] == (old @marks)[other] }
 
   if @is_full() and @marks[station] == :silent { return false }

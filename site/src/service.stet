@@ -21,6 +21,7 @@ pub live is_aboard = @trip is not none
 
 // These are tried after each event of every page test, so they cover new handlers too.
 tested claim @is_aboard == (@mode is :riding | :terminated)
+tested claim not (@is_aboard and desk.is_free)
 tested claim if @trip is some(trip) { trip.beats == desk.beats }
 
 // The step that has just been judged is the one that's sounding.
