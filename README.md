@@ -7,13 +7,25 @@ It's written in Stet, whose pages are experimental. It has been tried only in Ch
 
     stet run --watch    # serves the page, and prints its address
     stet prove
-    stet test --scripts # the script needs Python 3.10 and Chromium
+    stet test --scripts # the scripts need Python 3.10 and Chromium
     stet release        # writes site/dist, which has to be served at the top of a site
+
+## Questions for the owner
+
+- **Should the announcer be muffled?** The spec says that everything is, and that the page
+  synthesizes its own sound. The last words are spoken by the device, whose voice can't be filtered.
+  The alternative is just the chime, with the words on the screen.
+- **Should Undo outlast leaving a house?** Clear and Ask Teddy are saved at once, and Undo ends at a
+  reload, a link, a change of house or Free play, or another tab's edit. After that the old tune is
+  gone. The alternative is to save each house's history too.
+- **Should a tune from a link, or from Teddy, earn stamps?** Both do.
+- **Should the loops go on drifting from one lap of a rehearsal to the next?** They all start again
+  at the Car, in free play too, so that the map holds still.
 
 ## How to play
 
 - **Tap a station,** on its loop or on the route, to make it sound. On your own line, tap once to
-  giggle and twice to snore.
+  giggle and twice to snore. Pointing at a station, or giving it the focus, lights up all its laps.
 - **Drag a loop's track** to lengthen or shorten it. The map shows where every lap then falls.
 - **Rehearse** goes round and round while you edit. **Carry me in** is for real.
 - **Open one eye** to hear clearly and collect the sights, and shut it before the grown-up's glance.
@@ -47,6 +59,7 @@ one reaches the other once any ride there is over, and clears its Undo.
 
 A tune from a link doesn't replace yours until you press **Keep it**, which Undo takes back. Until
 then your changes to it go in the address, so a reload keeps them, and Back returns to them.
+**Back to mine** opens your own tune for the link's house.
 
 ## What's proved
 
@@ -70,8 +83,10 @@ These hold for every house and tune. The files are in site/src.
   that's a record. One that's caught adds nothing, and none takes anything off. A stamp is earned
   exactly when the card has reached Bed, has three sights, or has enough giggles (travelcard.stet).
 - No loop is ever outside its line's limits, even one from a link or from storage. A tap changes only
-  its own station, and resizing keeps the stations that still fit (line.stet, notation.stet,
-  link.stet).
+  its own station, on your line to a giggle and then a snore. Resizing keeps the stations that still
+  fit (line.stet, notation.stet, link.stet).
+- The text that's written for a link reads back as the same tune, house and mode (link.stet,
+  notation.stet).
 - Working out a journey, its notes and a ride's next step never panics.
 
 Each of the six houses is also proved to have a tune, within its limits, that reaches Bed. The build
@@ -82,7 +97,7 @@ These are about the page itself. They rest on Stet's experimental model of a pag
 the Speaker port, before Web Audio.
 
 - Notes are played only for a step, a station's sample or the announcer's chime, and each is marked
-  as muffled exactly when your eye is shut (app.stet).
+  as muffled exactly when your eye is shut. Only the announcer speaks (app.stet).
 - Sounding a step lights it, and hands the speaker that step's notes, once. No sample is played
   unless the trains are stopped (service.stet).
 - A ride starts at the car with both eyes shut, and is judged by the steps that the map is drawn from
@@ -92,11 +107,14 @@ the Speaker port, before Web Audio.
 
 ## What's only tested
 
-- That nothing else changes a journey in mid-ride, and that the step being judged is the one that's
-  lit. These are `tested claim`s, which are tried after each event of every page test (service.stet).
+- That nothing else changes a journey in mid-ride, that the step being judged is the one that's lit,
+  that free play has no rides, and that the tune belongs to the open house. These are `tested claim`s,
+  which are tried after each event of every page test (service.stet, desk.stet).
 - That the page draws the steps, and sounds each in its turn. In every house, as a puzzle and in free
   play, page tests read the map back and compare it with what a fake speaker is asked to play. They
   also check each puzzle's lanes, interchanges, glances and sights.
+- That a tap anywhere on a dot of the route goes to its station, and that no sound or warning is
+  hidden behind another symbol. site/test/map.py asks Chromium, at a laptop's size and a phone's.
 - What comes out of Web Audio (speaker.stet). site/test/web_audio.py records the built page in
   Chromium, at the Cousins'. Each drawn sound has to come out on its step, at its loudness, muffled
   or clear. No other may be started, and a tune with every station sounding mustn't clip.
@@ -104,9 +122,9 @@ the Speaker port, before Web Audio.
   muffling removes treble.
 - That How to play and each loop's legend give the figures that the rules use.
 - That every stamp can be earned and goes on the right house's card, that a rehearsal earns nothing,
-  and that a link reads back as the same tune.
-- Tapping, dragging, the keys, Undo, hints, saving, two tabs at once, the announcer's words and the
-  layout.
+  and that a link's text gets to and from the address and the clipboard.
+- That work isn't lost between two tabs, in an interrupted drag, or on leaving a link's tune.
+- Tapping, dragging, the keys, the focus, Undo, hints, saving, the announcer's words and the layout.
 
 No rule depends on a check at run time. The usual guards remain, such as that a tapped station exists.
 
@@ -114,6 +132,9 @@ No rule depends on a check at run time. The usual guards remain, such as that a 
 
 Nobody has yet listened to the page. The recording is made on a simulated clock, so keeping time on a
 real device has only been measured by hand, in Chromium. No test looks at the map's colours.
+
+A browser has no lock on its storage, so if two tabs save within a few milliseconds, one edit may be
+lost.
 
 The announcer's last words are spoken by the device's own English voice, if it has one, and aren't
 muffled. The choice of voice is tested with stand-ins, but no real one has been tried. The words are

@@ -87,7 +87,7 @@ const checks = {
           const points = ringAround(symbol.querySelector("circle, path") ?? symbol, 3)
           const seen = points.filter(({ x, y }) => symbol.contains(document.elementFromPoint(x, y)))
           const step = symbol.closest(".step").dataset.step
-          expect(seen.length > points.length / 2, `the ${symbol.classList} at step ${step} is hidden`)
+          expect(seen.length > points.length / 2, `${symbol.classList} at step ${step} is hidden`)
         }
       }
     }
