@@ -12,15 +12,10 @@ It's written in Stet, whose pages are experimental. It has been tried only in Ch
 
 ## Questions for the owner
 
-- **Should the announcer be muffled?** The spec says that everything is, and that the page
-  synthesizes its own sound. The last words are spoken by the device, whose voice can't be filtered.
-  The alternative is just the chime, with the words on the screen.
-- **Should Undo outlast leaving a house?** Clear and Ask Teddy are saved at once, and Undo ends at a
-  reload, a link, a change of house or Free play, or another tab's edit. After that the old tune is
-  gone. The alternative is to save each house's history too.
-- **Should a tune from a link, or from Teddy, earn stamps?** Both do.
-- **Should the loops go on drifting from one lap of a rehearsal to the next?** They all start again
-  at the Car, in free play too, so that the map holds still.
+- **Are two built houses identical if they differ only in Teddy's answer?** They're taken to be
+  different, since Teddy's hints and Cheeky's figure come from the answer. So both are listed.
+- **Is a line whose noise is swapped a new line?** It's taken to be the same line, and keeps its
+  stations. Only one that's added starts silent.
 
 ## How to play
 
@@ -37,29 +32,67 @@ There are six houses, each with three stamps to earn. **Free play** lifts a hous
 
 ## The rules
 
-1. What sounds matches the map. Off the route, the only sounds are the announcer at the end of a
-   ride, and a sample of a station that's switched on while the trains are stopped.
+1. What sounds matches the map, in a draft too. Off the route, the only sounds are the announcer at
+   the end of a ride, and a sample of a station that's switched on while the trains are stopped.
 2. A giggle is hidden exactly when something louder lands on its step. A tie isn't enough, and
    noises don't add up.
-3. Every house has a rhythm that reaches Bed.
+3. Every house that can be ridden, whether built, saved or sent, has a rhythm that reaches Bed, and
+   Teddy knows it.
 4. A giggle builds by 1 at each step, or 2 at a ticklish stop, and every 4 makes it a level louder.
    Past 16 it bursts out at loudness 5, which nothing hides. The route shows a burst in advance.
 5. Suspicion grows at each step, and only a snore with no other sound on its step clears it. You're
    caught when it reaches the house's limit, which is 11 to 13.
 6. Every synthesized sound is muffled unless your eye is open. If it's open on the step of a glance,
-   you're caught.
+   you're caught. The announcer, who speaks once the ride is over, isn't muffled.
 7. Each line has a range of lengths, a number of stations that may sound, and stops where it can be
    heard.
+8. A link opens exactly the house that was sent.
+9. No name or badge on the map covers another, or a station.
 
 A ride starts with both eyes shut, and its tune can't be changed on the way. Only one that reaches
-Bed earns anything, and sights add up over such rides. Hiding the tab stops the trains.
+Bed earns anything, and sights add up over such rides. Any tune earns stamps, even one from a link or
+from Teddy. Each lap of a rehearsal starts every loop again at the Car, in free play too. Hiding the
+tab stops the trains.
 
 Tunes and stamps are saved in the browser. Two tabs in the same house show the same tune. An edit in
-one reaches the other once any ride there is over, and clears its Undo.
+one reaches the other once any ride there is over, and clears its Undo. Undo isn't saved, so it also
+ends at a reload, a link, or a change of house or Free play.
 
 A tune from a link doesn't replace yours until you press **Keep it**, which Undo takes back. Until
 then your changes to it go in the address, so a reload keeps them, and Back returns to them.
 **Back to mine** opens your own tune for the link's house.
+
+A link that's damaged, breaks a limit, or has no answer that reaches Bed is refused with a message,
+and changes nothing.
+
+### Building a house
+
+**Build a house,** in the picker, starts a draft from the present house as a puzzle, with your own
+puzzle tune there. It keeps that house's drawing, pace and number of stops. You can change:
+
+- The title and the stops' names, which have 1 to 16 characters and aren't blank. A character is what
+  a reader sees as one, such as a letter with its accents, or an emoji. Spaces at the ends are dropped.
+- Which stops are ticklish, the limit on suspicion (11 to 13), and each step's one event.
+- The noise lines: one to four different ones, each with its stops, and 1 to 16 stations that may sound.
+- Every line's shortest and longest length, within 3 to 16. Moving one end of a range past the other
+  takes that along too.
+
+A new line starts silent, at its shortest. A loop that no longer fits takes the nearest allowed
+length, and then keeps its lowest-numbered sounding stations. One Undo takes back the change and that
+effect, or all of a name that you've typed.
+
+There's one draft, which is saved, and replacing it asks first. It has no rides, Teddy, Free play or
+Share. Building from inside it starts again from whichever of the six it's drawn as.
+
+**Open the house** works exactly when the draft has just three sights, all different, and its tune
+reaches Bed. That tune becomes Teddy's answer and your own, and Cheeky asks for as many giggles as it
+hides. The draft is then gone, and the house is listed after the six, once. It never changes, and can
+be deleted with its tunes and stamps. A tab that's in a deleted house goes Home.
+
+**Send as a puzzle** gives a link whose loops are silent and at their shortest. Every link from a
+built house has the whole house in it. A visitor's stamps stay in their tab until **Keep it** adds
+the house to their picker, with those and the tune. Until then, **Back to mine** returns to where
+they last were.
 
 ## What's proved
 
