@@ -23,8 +23,8 @@ fn stairs(x: Int, tread: Int) -> Text { " M {x} 748" + " v -30 h {tread}".repeat
 
 const home = Plan {
   track: Track(70.0, 650.0, [
-    :stop(:east), :stop(:east), :stop(:east), :link(:northeast, 26.0), :stop(:northeast),
-    :link(:north, 72.0), :link(:northwest, 110.0), :stop(:west), :stop(:west),
+    :stop(:east), :stop(:east), :stop(:east), :link(:east, 14.0), :link(:northeast, 14.0),
+    :stop(:northeast), :link(:north, 80.0), :link(:northwest, 110.0), :stop(:west), :stop(:west),
   ]),
   grounds: "M 0 748 H 1060 V 756 H 0 Z M 142 748 V 500 A 62 62 0 0 1 88 402 A 66 66 0 1 1 212 402"
     + " A 62 62 0 0 1 158 500 V 748 Z",
@@ -37,21 +37,22 @@ const home = Plan {
 
 const cousins = Plan {
   track: Track(70.0, 650.0, [
-    :stop(:east), :stop(:east), :stop(:east), :link(:northeast, 14.0), :stop(:northeast),
-    :link(:north, 56.0), :stop(:northwest), :link(:west, 14.0), :stop(:west),
+    :stop(:east), :stop(:east), :stop(:east), :link(:east, 14.0), :link(:northeast, 14.0),
+    :stop(:northeast), :link(:north, 84.0), :stop(:northwest), :link(:northwest, 14.0),
+    :link(:west, 14.0), :stop(:west),
   ]),
   grounds: "M 0 748 H 1060 V 756 H 0 Z M 40 748 V 400 H 22 L 140 300 L 258 400 H 240 V 748 Z",
-  walls: "M 306 748 V 500 H 450 V 155 H 1030 V 748 Z",
-  roof: "M 424 155 L 740 12 L 1056 155 Z M 282 500 L 450 410 V 500 Z",
+  walls: "M 306 748 V 500 H 450 V 116 H 1030 V 748 Z",
+  roof: "M 424 116 L 740 6 L 1056 116 Z M 282 500 L 450 410 V 500 Z",
   floors: "M 450 420 H 760" + stairs(850, 30),
-  windows: [(740.0, 100.0), (610.0, 490.0)],
+  windows: [(740.0, 72.0), (610.0, 490.0)],
   moon: (190.0, 140.0),
 }
 
 const gran = Plan {
   track: Track(990.0, 650.0, [
-    :stop(:west), :stop(:west), :stop(:west), :link(:northwest, 26.0), :stop(:northwest),
-    :link(:north, 62.0), :link(:northeast, 100.0), :stop(:east), :stop(:east),
+    :stop(:west), :stop(:west), :stop(:west), :link(:west, 14.0), :link(:northwest, 14.0),
+    :stop(:northwest), :link(:north, 70.0), :link(:northeast, 100.0), :stop(:east), :stop(:east),
   ]),
   name_side: -1.0,
   grounds: "M 0 748 H 1060 V 756 H 0 Z M 912 748 V 510 H 830 L 880 430 H 850 L 920 300 L 990 430"
@@ -65,9 +66,9 @@ const gran = Plan {
 
 const boat = Plan {
   track: Track(70.0, 110.0, [
-    :stop(:east), :link(:east, 14.0), :stop(:southeast), :link(:east, 46.0), :stop(:east),
-    :link(:east, 80.0), :link(:southeast, 120.0), :link(:south, 100.0), :link(:southwest, 120.0),
-    :stop(:west), :stop(:west), :stop(:west),
+    :stop(:east), :link(:east, 14.0), :link(:southeast, 14.0), :stop(:southeast),
+    :link(:southeast, 24.0), :link(:east, 24.0), :stop(:east), :link(:east, 75.0), :link(:southeast, 120.0),
+    :link(:south, 80.0), :link(:southwest, 120.0), :stop(:west), :stop(:west), :stop(:west),
   ]),
   name_side: -1.0,
   grounds: "M 0 215 H 230 L 400 420 H 0 Z M 0 640 q 53 -24 106 0 t 106 0 t 106 0 t 106 0 t 106 0"
@@ -81,9 +82,10 @@ const boat = Plan {
 
 const flat = Plan {
   track: Track(330.0, 655.0, [
-    :stop(:east), :stop(:east), :link(:northeast, 70.0), :stop(:north), :link(:northwest, 70.0),
-    :stop(:west), :stop(:west), :link(:west, 60.0), :link(:northwest, 80.0), :link(:north, 86.0),
-    :link(:northeast, 80.0), :link(:east, 60.0), :stop(:east), :stop(:east),
+    :stop(:east), :stop(:east), :link(:east, 15.0), :link(:northeast, 70.0), :stop(:north),
+    :link(:northwest, 70.0), :link(:west, 15.0), :stop(:west), :stop(:west), :link(:west, 60.0),
+    :link(:northwest, 80.0), :link(:north, 86.0), :link(:northeast, 80.0), :link(:east, 60.0),
+    :stop(:east), :stop(:east),
   ]),
   grounds: "M 0 748 H 1060 V 756 H 0 Z M 150 440 H 172 V 748 H 150 Z M 990 748 V 380 H 1054 V 748 Z"
     + " M 10 748 V 520 H 90 V 748 Z",

@@ -33,7 +33,7 @@ text { text-anchor: middle; dominant-baseline: central; font-weight: 700; font-s
 .sightline { stroke: var(--lamp); stroke-width: 2; stroke-dasharray: 2 4; }
 
 .train { pointer-events: none; }
-.train g { transition: transform 0.11s ease-out; }
+:is(.train, .rider) g { transition: transform 0.11s ease-out; }
 .train rect { fill: none; stroke: var(--carriage, white); stroke-width: 2.5; }
 
 .sounding .call.noise, .sounding :global(.giggle), .sounding :global(.snore) {

@@ -1,11 +1,12 @@
 // The map of the whole journey. Each loop is unrolled along the route, a station to a step.
 import icons
+import ./badges { Disc }
 import ./desk
-import ./house { Event, steps_per_stop }
+import ./house { Event, House, steps_per_stop }
 import ./journey { Beat }
 import ./passenger { Expression, Passenger }
 import ./pictures { Badge }
-import ./plans { plan_of }
+import ./plans { Plan, plan_of }
 import ./scenery { Scenery }
 import ./service
 import ./sight { Sight }
@@ -18,7 +19,8 @@ import ./track { Place }
 // How far each line runs from the middle of the track, where your own line is.
 const lanes = [0.0, -23.0, 23.0, -42.0, 42.0]
 
-// Where each line's tap targets are. The outer lanes are close in, so theirs are set further out.
+// Where each line's tap targets and badges are. The outer lanes are close in, so theirs are set
+// further out.
 const reach_lanes = [0.0, -23.0, 23.0, -45.5, 45.5]
 
 // How far from the middle the names and the badges are.
@@ -27,6 +29,32 @@ const verge = 70.0
 live plan = plan_of(desk.chosen)
 live last_stop = desk.house.stops.size - 1
 live event_lane = -@plan.name_side * verge
+live line_ends = ends_of_lines(@plan, desk.house)
+live discs = @line_ends.map(((_, disc)) => disc) + event_discs(@plan, desk.house)
+
+// The badges for where each line comes into earshot, and goes out of it.
+fn ends_of_lines(drawn: Plan, shown: House) -> List<(Sound, Disc)> {
+  var ends = List<(Sound, Disc)>()
+  for index, line in shown.lines {
+    var places = List<Place>()
+    if line.first_stop > 0 { places.push(drawn.track.start_of(line.first_stop)) }
+    if line.last_stop < shown.stops.size - 1 { places.push(drawn.track.end_of(line.last_stop)) }
+    for place in places {
+      ends.push((line.sound, Disc { place: place.moved(aside: reach_lanes[index]), radius: 13.0 }))
+    }
+  }
+
+  ends
+}
+
+fn event_disc(drawn: Plan, step: Int) -> Disc {
+  Disc { place: drawn.track.place_of(step).moved(aside: -drawn.name_side * verge), radius: 16.0 }
+}
+
+fn event_discs(drawn: Plan, shown: House) -> List<Disc> {
+  steps = List.filled_by(shown.steps(), step => step)
+  steps.filter(step => shown.event_at(step) is not none).map(step => event_disc(drawn, step))
+}
 
 // A noise that's on no line is the house's own, and is drawn with the events.
 fn lane_of(sound: Sound) -> F64 {
@@ -43,6 +71,7 @@ pub view RouteMap() {
     aria-label="The route from Car to Bed"
   >
     <Scenery plan={@plan}/>
+    <Rider/>
     <Stops/>
     <Lines/>
     <Termini/>
@@ -84,27 +113,19 @@ view Lines() {
       d={@plan.track.path(line.first_stop, line.last_stop, lanes[index])}
     />
   }
-  for index, line in desk.house.lines key index {
-    if line.first_stop > 0 {
-      <LineEnd
-        sound={line.sound}
-        place={@plan.track.start_of(line.first_stop).moved(aside: lanes[index])}
-      />
-    }
-    if line.last_stop < @last_stop {
-      <LineEnd
-        sound={line.sound}
-        place={@plan.track.end_of(line.last_stop).moved(aside: lanes[index])}
-      />
-    }
+  for index, (sound, disc) in @line_ends key index {
+    <Fitted disc={disc}>
+      <g class="line-end sound-{sound.name}">
+        <title>{sound.label}</title>
+        <Badge icon={pictures.of_sound(sound)} radius={12.0}/>
+      </g>
+    </Fitted>
   }
 }
 
-// Where a line comes into earshot, or goes out of it.
-view LineEnd(sound: Sound, place: Place) {
-  <g class="line-end sound-{sound.name}" transform={place.upright()}>
-    <title>{sound.label}</title>
-    <Badge icon={pictures.of_sound(sound)} radius={12.0}/>
+view Fitted(disc: Disc, children: view()) {
+  <g transform={disc.place.upright()}>
+    <g transform="scale({disc.scale_among(@discs).to_fixed(3)})">children()</g>
   </g>
 }
 
@@ -128,15 +149,21 @@ fn expression_at(beat: Beat) -> Expression {
   if beat.urge > 4 { :straining } else { :innocent }
 }
 
-// One carriage spans all the lines, and you ride beside it, in somebody's arms.
-view Train() {
-  live place = @plan.track.place_of(service.position)
+live train_place = @plan.track.place_of(service.position)
 
+// One carriage spans all the lines.
+view Train() {
   <g class="train">
-    <g transform={@place.along_track()}>
+    <g transform={@train_place.along_track()}>
       <rect x="-15" y="-55" width="30" height="110" rx="15"/>
     </g>
-    <g transform={@place.moved(aside: 1.55 * @event_lane).upright()}>
+  </g>
+}
+
+// You ride beside it, in somebody's arms, and pass behind the badges on the inside of a bend.
+view Rider() {
+  <g class="rider">
+    <g transform={@train_place.moved(aside: 1.55 * @event_lane).upright()}>
       <Passenger
         expression={expression_at(desk.beats[service.position])}
         is_eye_open={service.is_eye_open}
@@ -165,9 +192,7 @@ view Step(step: Size, beat: Beat) {
     <g transform={@place.upright()}><Breath beat={beat}/></g>
     if beat.doubt == desk.house.patience { <Overdue beat={beat} place={@place}/> }
     if @happening is some(happening) {
-      <g transform={@place.moved(aside: @event_lane).upright()}>
-        <Happening happening={happening}/>
-      </g>
+      <Fitted disc={event_disc(@plan, step)}><Happening happening={happening}/></Fitted>
     }
   </g>
 }

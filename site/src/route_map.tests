@@ -1,4 +1,6 @@
 import test_tabs { BrowserTab, css, open_tab }
+import ./level
+import ./line { Line }
 import ./listening { Ear, last_notes }
 import ./reading { each_level, open_in_full_swing, steps_with, tune_on }
 import ./speaker { Speaker }
@@ -179,4 +181,23 @@ test "on a phone, the mark for an overdue snore doesn't hide the bark on its ste
   bark = tab.bounding_box(css("[data-step='11'] .noise.sound-dog"))
   (x, y) = (bark.x + bark.width / 2.0, bark.y + bark.height / 2.0)
   expect not (mark.x < x < mark.x + mark.width and mark.y < y < mark.y + mark.height)
+}
+
+test "however crowded a house is, every badge is still 20 across" {
+  chosen = each_level()
+  (drawn, shown) = (plan_of(chosen), level.house_of(chosen))
+  events = List.filled_by(shown.steps(), step => event_disc(drawn, step))
+  for boundary in 1..shown.stops.size {
+    // Each of the four noise lines either ends before this boundary, or starts after it.
+    for choices in 0..16 {
+      lines = List.filled_by(4, index => {
+        stop = boundary - ((choices >> index) & 1)
+        Line { ..shown.lines[1], first_stop: stop, last_stop: stop }
+      })
+
+      ends = ends_of_lines(drawn, House { ..shown, lines: shown.lines[..1] + lines })
+      all = events + ends.map(((_, disc)) => disc)
+      for disc in all { expect 2.0 * disc.radius * disc.scale_among(all) >= 20.0 }
+    }
+  }
 }

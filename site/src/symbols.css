@@ -24,13 +24,13 @@ text { text-anchor: middle; dominant-baseline: central; font-weight: 700; font-s
 
 .fixture { fill: #c5cbe8; color: var(--night); }
 .glance { fill: var(--night); color: #ff8a80; }
-.sight { fill: var(--night); color: var(--lamp); }
+.sight { fill: var(--night); color: var(--lamp); scale: 0.88; }
 :is(.glance, .sight, .fixture) :global(.disc) { stroke: currentColor; stroke-width: 2; }
 
 .sight.seen {
   fill: var(--lamp);
   color: var(--night);
-  scale: 1.2;
+  scale: 1;
   transition: scale 0.6s cubic-bezier(0.2, 9, 0.5, 1);
 }
 
