@@ -112,3 +112,35 @@ pub fn Loop.silence(edit self) {
 
   @marks.fill(:silent)
 }
+
+pub fn Loop.silent(line: Line) -> Loop {
+  claim result.line == line and result.marks.size == line.shortest and result.sounding() == 0
+
+  Loop { line, marks: List.filled(line.shortest, Mark.silent) }
+}
+
+// The same loop under new limits. It takes the nearest length that they allow, and then keeps its
+// lowest-numbered sounding stations, as many as may sound.
+pub fn Loop.fitted_to(self, line: Line) -> Loop {
+  require line.is_yours() == @line.is_yours()
+  claim result.line == line and result.marks.size == @marks.size.clamp(line.shortest, line.longest)
+  claim every station, mark in result.marks {
+    is_kept =
+      station < @marks.size and @marks[..station].count(each => each != :silent) < line.allowance
+    mark == if is_kept { @marks[station] } else { :silent }
+  }
+
+  var marks = List<Mark>(), sounding = 0
+  for station in 0..@marks.size.clamp(line.shortest, line.longest) {
+    mark: Mark = if station < @marks.size and sounding < line.allowance {
+      @marks[station]
+    } else {
+      :silent
+    }
+
+    if mark != :silent { sounding += 1 }
+    marks.push(mark)
+  }
+
+  Loop { line, marks }
+}

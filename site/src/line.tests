@@ -33,3 +33,11 @@ test "the dog can't giggle, and you can't bark" {
   expect Loop.checked(dog, [:giggle, :silent, :silent]) is none
   expect Loop.checked(yours, [:noise, :silent, :silent]) is none
 }
+
+test "under new limits, a loop takes the nearest length, and keeps its first sounding stations" {
+  barks = loop_of(dog, [:silent, :noise, :silent, :noise])
+  expect barks.fitted_to(Line { ..dog, longest: 3 }).marks == [:silent, :noise, :silent]
+  expect barks.fitted_to(Line { ..dog, shortest: 5, allowance: 1 }).marks
+    == [:silent, :noise, :silent, :silent, :silent]
+  expect barks.fitted_to(Line { ..dog, sound: :cat, allowance: 9 }).marks == barks.marks
+}

@@ -67,8 +67,9 @@ const gran = Plan {
 const boat = Plan {
   track: Track(70.0, 110.0, [
     :stop(:east), :link(:east, 14.0), :link(:southeast, 14.0), :stop(:southeast),
-    :link(:southeast, 24.0), :link(:east, 24.0), :stop(:east), :link(:east, 75.0), :link(:southeast, 120.0),
-    :link(:south, 80.0), :link(:southwest, 120.0), :stop(:west), :stop(:west), :stop(:west),
+    :link(:southeast, 24.0), :link(:east, 24.0), :stop(:east), :link(:east, 75.0),
+    :link(:southeast, 120.0), :link(:south, 80.0), :link(:southwest, 120.0), :stop(:west),
+    :stop(:west), :stop(:west),
   ]),
   name_side: -1.0,
   grounds: "M 0 215 H 230 L 400 420 H 0 Z M 0 640 q 53 -24 106 0 t 106 0 t 106 0 t 106 0 t 106 0"

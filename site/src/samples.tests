@@ -1,5 +1,8 @@
-// A small house for the tests of the rules.
+// Houses for the tests of the rules.
+import ./blueprint { Blueprint }
+import ./draft { Change, Draft }
 import ./house { House, Stop, Tune }
+import ./level { Level }
 import ./line { Line }
 import ./notation
 
@@ -29,4 +32,19 @@ pub const cottage = House {
 
 pub fn tune_of(text: Str) -> Tune {
   notation.parse(cottage, text) else panic("the cottage doesn't allow that tune")
+}
+
+// One of the six as a draft, with Teddy's answer. Home's is "oogooz-xoxooooo-xoxo-xooxx".
+pub fn draft_of(chosen: Level) -> Draft {
+  copied = Blueprint { title: chosen.title, level: chosen, house: level.house_of(chosen) }
+  Draft.checked(copied, level.answer(chosen)) else panic("that house breaks a limit")
+}
+
+pub fn home_with(changes: [Change]) -> Draft {
+  var built = draft_of(:home)
+  for change in changes {
+    built = built.changed(change) else panic("that change is refused")
+  }
+
+  built
 }
