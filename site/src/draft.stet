@@ -7,7 +7,7 @@ import ./line { Line, Loop }
 pub type Draft { pub readonly blueprint: Blueprint, pub readonly tune: Tune }
   claim @blueprint.is_allowed() and @blueprint.house.accepts(@tune)
 
-pub fn Draft.checked(take blueprint: Blueprint, take tune: Tune) -> Draft? {
+pub fn Draft.checked(blueprint: Blueprint, tune: Tune) -> Draft? {
   claim (result is not none) == (blueprint.is_allowed() and blueprint.house.accepts(tune))
   claim if result is some(made) { made.blueprint == blueprint and made.tune == tune }
 

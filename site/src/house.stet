@@ -4,6 +4,7 @@ import ./sight { Sight }
 import ./sound { Sound }
 
 pub const steps_per_stop = 8
+pub const sights_per_house = 3
 
 // A step's place within its stop.
 pub type Offset = Int where 0 <= it < steps_per_stop

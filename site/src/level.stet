@@ -60,11 +60,7 @@ pub fn answer(level: Level) -> Tune {
   notation.parse(house_of(level), answer_text(level)) else panic("the house refuses its answer")
 }
 
-fn ride_asleep(level: Level, tune: Tune) -> Ride {
-  var ride = Ride(house_of(level), tune)
-  while ride.ending is none { ride.advance(false) }
-  ride
-}
+fn ride_asleep(level: Level, tune: Tune) -> Ride { ride.asleep(house_of(level), tune) }
 
 // The build takes each answer for a ride, by the same code as the page does.
 const solved = Level.all.filter(level => ride_asleep(level, answer(level)).ending == :in_bed)

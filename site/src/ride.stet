@@ -34,6 +34,10 @@ pub fn first_trouble(house: House, beats: [Beat]) -> Size? {
   beats.find_where(beat => giveaway(house, beat) is not none)
 }
 
+pub fn reaches_bed(house: House, tune: Tune) -> Bool {
+  first_trouble(house, journey.beats(house, tune)) is none
+}
+
 pub type Ride {
   house: House,
   pub readonly beats: List<Beat>,
@@ -111,4 +115,13 @@ pub fn Ride.giggles_hidden(self) -> Size {
   claim result == @beats[..@passed].count(beat => beat.giggle is not none)
 
   @beats[..@passed].count(beat => beat.cover() is not none)
+}
+
+// A whole ride with both eyes shut.
+pub fn asleep(house: House, tune: Tune) -> Ride {
+  claim (result.ending == some(:in_bed)) == reaches_bed(house, tune)
+
+  var trip = Ride(house, tune)
+  while trip.ending is none { trip.advance(false) }
+  trip
 }

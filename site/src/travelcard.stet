@@ -1,10 +1,9 @@
 // The stamps that someone has earned in one house.
 import json { Json }
+import ./house { sights_per_house }
 import ./level { Level }
 import ./ride { Ride }
 import ./sight { Sight }
-
-pub const sights_per_house = 3
 
 pub data Travelcard {
   has_reached_bed: Bool = false,

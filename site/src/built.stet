@@ -1,0 +1,67 @@
+// A draft that has been opened. Its tune is Teddy's answer, and it never changes.
+import ./blueprint { Blueprint }
+import ./draft { Draft }
+import ./house { House, Tune, sights_per_house }
+import ./journey
+import ./line { Loop }
+import ./ride { reaches_bed }
+import ./sight { Sight }
+
+// Whether it was built here, saved or sent, it has three sights and an answer that reaches Bed.
+pub type Built { pub readonly draft: Draft }
+  claim has_its_sights(@draft.blueprint.house)
+  claim reaches_bed(@draft.blueprint.house, @draft.tune)
+
+pub fn Built.opened(draft: Draft) -> Built? {
+  spec shown = draft.blueprint.house
+  claim (result is not none) == (has_its_sights(shown) and reaches_bed(shown, draft.tune))
+  claim if result is some(made) { made.draft == draft }
+
+  is_ready =
+    has_its_sights(draft.blueprint.house) and reaches_bed(draft.blueprint.house, draft.tune)
+  if is_ready { Built { draft } } else { none }
+}
+
+pub fn sights_in(shown: House) -> List<Sight> {
+  claim never panics
+  claim terminates
+  claim result.size
+    == range_list(0, shown.steps()).count(step => shown.event_at(step) is some(:sight(_)))
+  claim every thing: Sight {
+    result.has(thing)
+      == any step in 0..shown.steps() { shown.event_at(step) == some(:sight(thing)) }
+  }
+
+  var found = List<Sight>()
+  for step in 0..shown.steps() {
+    if shown.event_at(step) is some(:sight(thing)) { found.push(thing) }
+  }
+
+  found
+}
+
+pub fn has_its_sights(shown: House) -> Bool {
+  found = sights_in(shown)
+  found.size == sights_per_house
+    and found[0] != found[1]
+    and found[0] != found[2]
+    and found[1] != found[2]
+}
+
+// How many giggles the stamp for cheek asks for.
+pub fn Built.cheek(self) -> Int {
+  claim result
+    == journey.beats(@draft.blueprint.house, @draft.tune).count(beat => beat.giggle is not none)
+
+  journey.beats(@draft.blueprint.house, @draft.tune).count(beat => beat.cover() is not none)
+}
+
+// The tune that a puzzle starts from.
+pub fn Built.blank(self) -> Tune {
+  claim @draft.blueprint.house.accepts(result)
+  claim every each in result.loops {
+    each.marks.size == each.line.shortest and each.sounding() == 0
+  }
+
+  Tune { loops: @draft.blueprint.house.lines.map(each => Loop.silent(each)) }
+}
