@@ -5,8 +5,8 @@ import extra/undo
 import widgets/toasts
 import ./house { Tune }
 import ./journey
-import ./level { Level, answer }
 import ./line { Loop }
+import ./lodging { Lodging }
 import ./notation
 import ./ride
 import ./service
@@ -19,8 +19,8 @@ Tunebook is Json
 live saved_house = storage.slot("house", "")
 live saved_tunes = storage.slot("tunes", Tunebook {})
 
-pub var venue = Venue.from_name(@saved_house.value) else Venue { level: :home }
-pub live chosen = @venue.level
+pub var venue = Venue.from_name(@saved_house.value) else Venue { lodging: :stock(:home) }
+pub live chosen = @venue.lodging
 pub live is_free = @venue.is_free
 pub live house = @venue.house()
 pub var settled = saved_tune(@venue)
@@ -73,8 +73,8 @@ task catch_up_when_shown {
   }
 }
 
-pub fn open(choice: Level) {
-  if choice != @chosen { enter(Venue { ..@venue, level: choice }) }
+pub fn open(choice: Lodging) {
+  if choice != @chosen { enter(Venue { ..@venue, lodging: choice }) }
 }
 
 pub fn set_free(is_wanted: Bool) { enter(Venue { ..@venue, is_free: is_wanted }) }
@@ -155,7 +155,7 @@ pub fn clear() {
 
 // Teddy knows one answer, and gives away the first line of it that you haven't got.
 pub fn ask_teddy() {
-  for index, known in answer(@chosen).loops {
+  for index, known in @chosen.answer().loops {
     if known == @tune.loops[index] { continue }
     settle_loop(index, known)
     name = if known.line.is_yours() { "your own" } else { "the {known.line.sound.label}" }

@@ -1,7 +1,8 @@
 // The dialog in which a house is chosen.
 import widgets/dialog
 import ./desk
-import ./level { Level, story }
+import ./level { Level }
+import ./lodging { Lodging }
 import ./plans { plan_of }
 import ./scenery { Scenery }
 import ./stamps { Stamps }
@@ -13,11 +14,11 @@ pub view HousePicker(on.close) {
       <button class="ghost" on.click={on.close()}>"Close"</button>
     </header>
     <ul>
-      for choice in Level.all {
+      for choice in Level.all.map(each => Lodging.stock(each)) key choice.name() {
         <li>
           <button
             class="plain"
-            aria-label="Go to {choice.title}"
+            aria-label="Go to {choice.title()}"
             aria-current={choice == desk.chosen}
             autofocus={choice == desk.chosen}
             on.click={
@@ -25,9 +26,9 @@ pub view HousePicker(on.close) {
               on.close()
             }
           >
-            <Thumbnail choice={choice}/>
-            <strong>{choice.title}</strong>
-            <small>{story(choice)}</small>
+            <Thumbnail choice={choice.level()}/>
+            <strong>{choice.title()}</strong>
+            <small>{choice.story()}</small>
           </button>
           <Stamps played={choice} is_small={true}/>
         </li>

@@ -55,7 +55,7 @@ pub fn opening(level: Level) -> Tune {
 }
 
 pub fn answer(level: Level) -> Tune {
-  claim house_of(level).accepts(result)
+  claim house_of(level).accepts(result) and ride.reaches_bed(house_of(level), result)
 
   notation.parse(house_of(level), answer_text(level)) else panic("the house refuses its answer")
 }

@@ -6,7 +6,7 @@ import ./service
 
 pub view LoopsPanel() {
   <section class="panel" aria-label="The loops">
-    <div class="loops" key={desk.chosen}>
+    <div class="loops" key={desk.chosen.name()}>
       for index, shown in desk.tune.loops key index { <LoopView index={index} shown={shown}/> }
     </div>
     <Tools/>

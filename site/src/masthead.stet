@@ -18,10 +18,10 @@ pub view Masthead() {
     </hgroup>
     <button
       class="house"
-      aria-label="{desk.chosen.title}: change house"
+      aria-label="{desk.chosen.title()}: change house"
       on.click={@panel = :houses}
     >
-      <Icon name={icons.house}/>{desk.chosen.title}<Icon name={icons.chevron_down}/>
+      <Icon name={icons.house}/>{desk.chosen.title()}<Icon name={icons.chevron_down}/>
     </button>
     <label>
       <input

@@ -3,7 +3,9 @@ import json
 import test_tabs { BrowserTab, css, open_blank_tab, open_tab }
 import ./level { Level }
 import ./link
+import ./lodging { Lodging }
 import ./notation
+import ./samples
 import ./venue { Venue }
 
 // The steps of the route map that have something matching this selector.
@@ -53,7 +55,7 @@ pub fn open_with_saved(text: Str) -> BrowserTab {
 
 // Opens a house by a link, with a tune in which every line sounds.
 pub fn open_in_full_swing(venue: Venue) -> BrowserTab {
-  tune = if venue.is_free { venue.opening() } else { level.answer(venue.level) }
+  tune = if venue.is_free { venue.opening() } else { venue.lodging.answer() }
   tab = open_tab("/#{link.write(venue, tune)}")
   expect tune_on(tab) == notation.write(tune)
   tab
@@ -61,3 +63,8 @@ pub fn open_in_full_swing(venue: Venue) -> BrowserTab {
 
 // A test that calls this is run once for each house.
 pub fn each_level() -> Level { Level.all[each(0..Level.all.size)] }
+
+// A test that calls this is run once for each of the six, and once for a built house.
+pub fn each_lodging() -> Lodging {
+  Level.all.get(each(0..=Level.all.size)).map(found => Lodging.stock(found)) else samples.annex()
+}

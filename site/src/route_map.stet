@@ -26,7 +26,7 @@ const reach_lanes = [0.0, -23.0, 23.0, -45.5, 45.5]
 // How far from the middle the names and the badges are.
 const verge = 70.0
 
-live plan = plan_of(desk.chosen)
+live plan = plan_of(desk.chosen.level())
 live last_stop = desk.house.stops.size - 1
 live event_lane = -@plan.name_side * verge
 live line_ends = ends_of_lines(@plan, desk.house)

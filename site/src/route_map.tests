@@ -2,7 +2,7 @@ import test_tabs { BrowserTab, css, open_tab }
 import ./level
 import ./line { Line }
 import ./listening { Ear, last_notes }
-import ./reading { each_level, open_in_full_swing, steps_with, tune_on }
+import ./reading { each_level, each_lodging, open_in_full_swing, steps_with, tune_on }
 import ./speaker { Speaker }
 import ./venue { Venue }
 
@@ -97,7 +97,7 @@ fn figure(tab: BrowserTab, selector: Str, name: Str) -> F64 {
 
 test "in every house, each line has a lane to itself, with its stations on its rail" {
   set_time_limit(120s)
-  venue = Venue { level: each_level() }
+  venue = Venue { lodging: each_lodging() }
   tab = open_in_full_swing(venue)
   var taken = List<(F64, F64)>()
   for line in venue.house().lines {
@@ -106,7 +106,7 @@ test "in every house, each line has a lane to itself, with its stations on its r
     step = "[data-step='{steps_with(tab, dot)[0]}']"
     lane = figure(tab, "{step} .call{own}", "cy")
     expect tab.attribute(css(".map .rail{own}"), "d")
-      == plan_of(venue.level).track.path(line.first_stop, line.last_stop, lane)
+      == plan_of(venue.lodging.level()).track.path(line.first_stop, line.last_stop, lane)
 
     // Its dots are wider than a rail, fit inside the carriage, and touch no other line's. A dot's
     // dark outline covers the last unit of its radius.
@@ -119,7 +119,7 @@ test "in every house, each line has a lane to itself, with its stations on its r
 
 test "in every house, each hidden giggle is joined to a louder noise on its step" {
   set_time_limit(120s)
-  venue = Venue { level: each_level() }
+  venue = Venue { lodging: each_lodging() }
   tab = open_in_full_swing(venue)
   giggles = steps_with(tab, ".giggle")
   expect steps_with(tab, ".interchange") == giggles and tab.count(css(".map .giggle.heard")) == 0
@@ -128,7 +128,7 @@ test "in every house, each hidden giggle is joined to a louder noise on its step
     loudness = tab.texts(css("{here} .giggle"))[0].to_int() else panic("that isn't a number")
     path = tab.attribute(css("{here} .interchange"), "d") else panic("it has no path")
     lane = path.strip_prefix("M 0 0 V ")?.to_float() else panic("it doesn't cross the lanes")
-    verge_place = plan_of(venue.level).track.place_of(step).moved(aside: lane).upright()
+    verge_place = plan_of(venue.lodging.level()).track.place_of(step).moved(aside: lane).upright()
     expect Sound.all.any(sound => {
       noise = ".noise.sound-{sound.name}"
       sound.loudness > loudness
@@ -141,7 +141,7 @@ test "in every house, each hidden giggle is joined to a louder noise on its step
 
 test "in every house, a tap on the route reaches the station of that line and that step" {
   set_time_limit(120s)
-  venue = Venue { level: each_level() }
+  venue = Venue { lodging: each_lodging() }
   tab = open_in_full_swing(venue)
   tab.click("Clear")
   for line in venue.house().lines[1..] {
@@ -154,7 +154,7 @@ test "in every house, a tap on the route reaches the station of that line and th
 
 test "every house shows its glances, sights and ticklish stops, and where a snore is overdue" {
   set_time_limit(120s)
-  venue = Venue { level: each_level() }
+  venue = Venue { lodging: each_lodging() }
   shown = venue.house()
   tab = open_in_full_swing(venue)
   tab.click("Clear")

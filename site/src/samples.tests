@@ -1,9 +1,11 @@
 // Houses for the tests of the rules.
 import ./blueprint { Blueprint }
+import ./built { Built }
 import ./draft { Change, Draft }
 import ./house { House, Stop, Tune }
 import ./level { Level }
 import ./line { Line }
+import ./lodging { Lodging }
 import ./notation
 
 const yours = Line {
@@ -47,4 +49,28 @@ pub fn home_with(changes: [Change]) -> Draft {
   }
 
   built
+}
+
+// The house of the ticket's first case, with any further changes.
+pub fn our_house(changes: [Change] = []) -> Lodging {
+  renames: List<Change> = [:title("Our House"), :name(0, "Zoë's Gate #2/3")]
+  :built(Built.opened(home_with(renames + changes)) else panic("that house won't open"))
+}
+
+// This has Home's drawing, but other lines, events and limits.
+pub fn annex() -> Lodging {
+  pipes = Line { ..level.house_of(:home).lines[2], sound: :pipes, first_stop: 1 }
+  changes: List<Change> = [
+    :title("The Annex"),
+    :patience(13),
+    :tickle(1, true),
+    :line(2, pipes),
+    :add_line,
+    :event(5, 4, :noise(:door)),
+    :event(5, 5, :glance),
+  ]
+  changed = home_with(changes).blueprint
+  tune = notation.parse(changed.house, "oogooz-xoxooooo-xoxo-xooxx-xoo") else panic("it won't fit")
+  opened = Built.opened(Draft.checked(changed, tune) else panic("it breaks a limit"))
+  :built(opened else panic("it won't open"))
 }

@@ -100,7 +100,7 @@ task keep_time {
     // After a stall, the tune carries on from here and doesn't rush to catch up.
     if clock_ms() - due > 100 { due = clock_ms() }
     if @mode == :riding { ride_step(step, due) } else { sound_step(step % desk.beats.size, due) }
-    due += score.step_time(desk.chosen.step_time, step).ms()
+    due += score.step_time(desk.chosen.level().step_time, step).ms()
     step += 1
   }
 }

@@ -1,6 +1,6 @@
 import test_tabs { BrowserTab, css, open_tab, role, wait }
 import ./listening { Ear, last_notes }
-import ./reading { each_level, open_in_full_swing }
+import ./reading { each_lodging, open_in_full_swing }
 import ./sound { Sound }
 import ./venue { Venue }
 
@@ -30,7 +30,7 @@ test "what sounds at each step is what's drawn there, even as the tune is change
 
 test "in every house, each line is played, and each step sounds just as it's drawn" {
   set_time_limit(120s)
-  venue = Venue { level: each_level(), is_free: each(false, true) }
+  venue = Venue { lodging: each_lodging(), is_free: each(false, true) }
   tab = open_in_full_swing(venue)
   tab.press("r")
   wait(220ms)
@@ -50,7 +50,7 @@ test "in every house, each line is played, and each step sounds just as it's dra
       expect tab.count(symbol) == 1
     }
 
-    wait(score.step_time(venue.level.step_time, step))
+    wait(score.step_time(venue.lodging.level().step_time, step))
   }
 
   expect venue.house().lines.all(line => played.has(line.sound))

@@ -6,10 +6,13 @@ import widgets/dialog
 import widgets/toasts
 import ./desk
 import ./link
-import ./notation
 
 live fragment = router.fragment()
 live own_fragment = link.write(desk.venue, desk.settled)
+
+fn own_address() -> Href {
+  Href.on_this_site("/#{@own_fragment}") else panic("a link isn't an address")
+}
 
 task follow_link {
   restart on @fragment
@@ -27,9 +30,7 @@ task follow_link {
 task update_link {
   restart on @own_fragment
 
-  if desk.is_borrowed and @fragment != @own_fragment {
-    router.replace("/#{desk.venue.name()}/{notation.write(desk.settled)}")
-  }
+  if desk.is_borrowed and @fragment != @own_fragment { router.replace(own_address()) }
 }
 
 // Once a borrowed tune has been kept or left, a reload mustn't bring it back.

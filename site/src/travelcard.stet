@@ -1,7 +1,7 @@
 // The stamps that someone has earned in one house.
 import json { Json }
 import ./house { sights_per_house }
-import ./level { Level }
+import ./lodging { Lodging }
 import ./ride { Ride }
 import ./sight { Sight }
 
@@ -41,11 +41,11 @@ pub fn Travelcard.record(edit self, trip: Ride) {
 
 pub data Stamp { key name: Text, progress: Text, is_earned: Bool }
 
-pub fn Travelcard.stamps(self, played: Level) -> List<Stamp> {
+pub fn Travelcard.stamps(self, played: Lodging) -> List<Stamp> {
   claim result.size == 3
   claim result[0].name == "Tucked in" and result[0].is_earned == @has_reached_bed
   claim result[1].name == "Nosy" and result[1].is_earned == (@sights.size >= 3)
-  claim result[2].name == "Cheeky" and result[2].is_earned == (@most_giggles >= played.cheek)
+  claim result[2].name == "Cheeky" and result[2].is_earned == (@most_giggles >= played.cheek())
 
   [
     Stamp { name: "Tucked in", progress: "Reach Bed", is_earned: @has_reached_bed },
@@ -56,8 +56,8 @@ pub fn Travelcard.stamps(self, played: Level) -> List<Stamp> {
     },
     Stamp {
       name: "Cheeky",
-      progress: "{@most_giggles} of {played.cheek} giggles",
-      is_earned: @most_giggles >= played.cheek,
+      progress: "{@most_giggles} of {played.cheek()} giggles",
+      is_earned: @most_giggles >= played.cheek(),
     },
   ]
 }

@@ -1,23 +1,24 @@
 // Where a tune is played: in one of the houses, either as a puzzle or in free play.
 import ./house { House, Stop, Tune }
-import ./level { Level, house_of }
+import ./level { Level }
 import ./line { Line, longest_loop, shortest_loop }
+import ./lodging { Lodging }
 import ./notation
 
-pub data Venue { level: Level, is_free: Bool = false }
+pub data Venue { lodging: Lodging, is_free: Bool = false }
 
 // This names the venue in storage and in links.
 pub fn Venue.name(self) -> Text {
-  if @is_free { "{@level.name}-free" } else { "{@level.name}" }
+  if @is_free { "{@lodging.name()}-free" } else { @lodging.name() }
 }
 
 pub fn Venue.from_name(name: Str) -> Venue? {
   stem = name.strip_suffix("-free")
-  Venue { level: try Level.from_name(stem else name), is_free: stem is not none }
+  Venue { lodging: try Lodging.from_name(stem else name), is_free: stem is not none }
 }
 
 pub fn Venue.house(self) -> House {
-  if @is_free { unlimited(house_of(@level)) } else { house_of(@level) }
+  if @is_free { unlimited(@lodging.house()) } else { @lodging.house() }
 }
 
 // In free play every line runs all the way, nothing tickles, and nobody is listening.
@@ -45,6 +46,11 @@ table groove(played: Level) -> Str {
 }
 
 pub fn Venue.opening(self) -> Tune {
-  if not @is_free { return level.opening(@level) }
-  notation.parse(@house(), groove(@level)) else panic("free play refuses its groove")
+  if not @is_free { return @lodging.opening() }
+
+  // A built house may have fewer lines than the groove, or one more. Any noise can play any part.
+  free = @house()
+  parts = "{groove(@lodging.level())}-ooooxoo"
+  notation.parse(free, parts.split('-').list()[..free.lines.size].join("-"))
+    else panic("free play refuses its groove")
 }
