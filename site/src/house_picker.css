@@ -9,6 +9,7 @@ header {
 }
 
 h2 { margin: 0; }
+.terms { margin: 6px 0 0; color: var(--muted-foreground); font-size: 0.85rem; }
 
 ul {
   display: grid;

@@ -13,6 +13,10 @@ pub view HousePicker(on.close) {
       <h2>"Where are you sleeping tonight?"</h2>
       <button class="ghost" on.click={on.close()}>"Close"</button>
     </header>
+    <p class="terms">
+      "Only a ride that reaches Bed earns stamps. Sights, seen with an eye open, add up over "
+      "rides, but Cheeky's giggles must all be hidden on one."
+    </p>
     <ul>
       for choice in Level.all.map(each => Lodging.stock(each)) key choice.name() {
         <li>

@@ -29,4 +29,5 @@
 small { color: inherit; }
 
 .small { flex-wrap: wrap; gap: 4px; margin: 0 10px 10px; }
-.small .stamp { padding: 0 4px; font-size: 0.7rem; white-space: nowrap; }
+.small .stamp { padding: 2px 3px; font-size: 0.7rem; line-height: 1.3; white-space: nowrap; }
+.small small { font-size: 0.66rem; }

@@ -20,7 +20,9 @@ pub view Stamps(played: Lodging, is_small: Bool = false) {
     for stamp in card_for(played).stamps(played) {
       <li class="stamp" class.earned={stamp.is_earned}>
         <b>{stamp.name}</b>
-        if not is_small { <small>{stamp.progress}</small> }
+        <small>
+          {if is_small { stamp.goal } else { stamp.progress }}
+        </small>
         <span class="sr-only">
           if stamp.is_earned { "earned" } else { "not earned" }
         </span>

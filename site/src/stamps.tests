@@ -80,3 +80,11 @@ test "a sight is announced as it's seen, and shown on the map" {
   expect tab.texts(css(".board .detail")) == ["You saw a snail, out past its bedtime."]
   expect tab.count(css(".sight.seen")) == 1
 }
+
+test "the picker says what earns each stamp, with each house's own figure" {
+  tab = open_tab("/")
+  tab.click("Home: change house")
+  expect tab.texts(css("[aria-label='Stamps for Home'] small"))
+    == ["Reach Bed", "See 3 sights", "Hide 24 giggles"]
+  expect tab.texts(css("[aria-label='Stamps for Flat 3C'] small"))[2] == "Hide 28 giggles"
+}

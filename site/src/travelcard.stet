@@ -39,7 +39,7 @@ pub fn Travelcard.record(edit self, trip: Ride) {
   }
 }
 
-pub data Stamp { key name: Text, progress: Text, is_earned: Bool }
+pub data Stamp { key name: Text, goal: Text, progress: Text, is_earned: Bool }
 
 pub fn Travelcard.stamps(self, played: Lodging) -> List<Stamp> {
   claim result.size == 3
@@ -47,17 +47,25 @@ pub fn Travelcard.stamps(self, played: Lodging) -> List<Stamp> {
   claim result[1].name == "Nosy" and result[1].is_earned == (@sights.size >= 3)
   claim result[2].name == "Cheeky" and result[2].is_earned == (@most_giggles >= played.cheek())
 
+  cheek = played.cheek()
   [
-    Stamp { name: "Tucked in", progress: "Reach Bed", is_earned: @has_reached_bed },
+    Stamp {
+      name: "Tucked in",
+      goal: "Reach Bed",
+      progress: "Reach Bed",
+      is_earned: @has_reached_bed,
+    },
     Stamp {
       name: "Nosy",
+      goal: "See {sights_per_house} sights",
       progress: "{@sights.size} of {sights_per_house} sights",
       is_earned: @sights.size >= sights_per_house,
     },
     Stamp {
       name: "Cheeky",
-      progress: "{@most_giggles} of {played.cheek()} giggles",
-      is_earned: @most_giggles >= played.cheek(),
+      goal: "Hide {cheek} giggles",
+      progress: "{@most_giggles} of {cheek} giggles",
+      is_earned: @most_giggles >= cheek,
     },
   ]
 }
