@@ -6,10 +6,13 @@ import widgets/toasts
 import ./house { Tune }
 import ./journey
 import ./line { Loop }
+import ./link
 import ./lodging { Lodging }
 import ./notation
 import ./ride
 import ./service
+import ./shelf
+import ./stamps
 import ./venue { Venue }
 
 // Each venue's name, and its tune in notation.
@@ -19,7 +22,11 @@ Tunebook is Json
 live saved_house = storage.slot("house", "")
 live saved_tunes = storage.slot("tunes", Tunebook {})
 
-pub var venue = Venue.from_name(@saved_house.value) else Venue { lodging: :stock(:home) }
+// A visitor has only one tune in the address, so this has a link to the one that Free play
+// replaced.
+live set_aside = storage.slot("visitor-tune", "", area: :session)
+
+pub var venue = last_venue()
 pub live chosen = @venue.lodging
 pub live is_free = @venue.is_free
 pub live house = @venue.house()
@@ -28,6 +35,9 @@ pub var history = undo.History<Tune>.new()
 
 // A tune that came in a link isn't saved unless it's kept.
 pub var is_borrowed = false
+
+// Nor is a house.
+pub live is_visiting = @is_borrowed and not shelf.has(@chosen)
 
 // The length that each loop is being dragged to. Nothing is settled until it's let go, so track
 // that's pushed in and pulled out again still has its stations.
@@ -45,14 +55,22 @@ fn stretched(take base: Tune, lengths: Map<Int, Int>) -> Tune {
   base
 }
 
+fn last_venue() -> Venue {
+  if Venue.from_name(@saved_house.value) is some(last) and shelf.has(last.lodging) { return last }
+  Venue { lodging: :stock(:home) }
+}
+
 fn saved_tune(place: Venue) -> Tune {
   text = @saved_tunes.value.pages.get(place.name()) else ""
   notation.parse(place.house(), text) else place.opening()
 }
 
 fn save() {
-  if @is_borrowed { return }
-  (name, text) = (@venue.name(), notation.write(@settled))
+  if not @is_borrowed { save_tune(@venue, @settled) }
+}
+
+fn save_tune(place: Venue, yours: Tune) {
+  (name, text) = (place.name(), notation.write(yours))
   @saved_tunes.change(it => it.pages[name] = text)
 }
 
@@ -69,6 +87,7 @@ task follow_other_tabs {
 task catch_up_when_shown {
   loop {
     await Window.wait_for(["visibilitychange"])
+    shelf.read_again()
     @saved_tunes.read_again()
   }
 }
@@ -77,7 +96,18 @@ pub fn open(choice: Lodging) {
   if choice != @chosen { enter(Venue { ..@venue, lodging: choice }) }
 }
 
-pub fn set_free(is_wanted: Bool) { enter(Venue { ..@venue, is_free: is_wanted }) }
+pub fn set_free(is_wanted: Bool) {
+  next = Venue { ..@venue, is_free: is_wanted }
+  if not @is_visiting { return enter(next) }
+  first = tune_set_aside(next) else next.opening()
+  @set_aside.set(link.write(@venue, @settled))
+  borrow(next, first)
+}
+
+fn tune_set_aside(wanted: Venue) -> Tune? {
+  (place, left) = try link.parse(@set_aside.value)
+  if place == wanted { left } else { none }
+}
 
 pub fn borrow(next: Venue, sent: Tune) {
   lay_out(next, sent)
@@ -85,6 +115,15 @@ pub fn borrow(next: Venue, sent: Tune) {
 }
 
 pub fn keep() {
+  was_visiting = @is_visiting
+  if not shelf.add(@chosen) { return }
+  stamps.keep(@chosen)
+  other_mode = Venue { ..@venue, is_free: not @is_free }
+  if was_visiting and tune_set_aside(other_mode) is some(left) {
+    save_tune(other_mode, left)
+    @set_aside.set("")
+  }
+
   yours = saved_tune(@venue)
   if yours != @settled { @history.record(yours) }
   @is_borrowed = false
@@ -92,7 +131,9 @@ pub fn keep() {
   save()
 }
 
-pub fn give_back() { enter(@venue) }
+pub fn give_back() {
+  enter(if @is_visiting { last_venue() } else { @venue })
+}
 
 fn enter(next: Venue) {
   lay_out(next, saved_tune(next))

@@ -8,6 +8,7 @@ import ./passenger { Passenger }
 import ./pictures
 import ./ride { Ending, Ride }
 import ./service
+import ./shelf
 import ./stamps { Stamps }
 
 pub view EndingDialog(finished: Ride, ending: Ending) {
@@ -25,10 +26,8 @@ pub view EndingDialog(finished: Ride, ending: Ending) {
     }
     <footer>
       <button autofocus on.click={service.stop()}>"Back to the car"</button>
-      if ending == :in_bed
-          and desk.chosen is :stock(played)
-          and Level.all.get(Int(played) + 1) is some(next) {
-        <button class="primary" on.click={desk.open(:stock(next))}>"On to {next.title}"</button>
+      if ending == :in_bed and shelf.after(desk.chosen) is some(next) {
+        <button class="primary" on.click={desk.open(next)}>"On to {next.title()}"</button>
       }
     </footer>
   </dialog.Dialog>

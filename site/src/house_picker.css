@@ -41,6 +41,7 @@ li > button {
   gap: 3px;
   padding: 12px;
   white-space: normal;
+  overflow-wrap: anywhere;
   text-align: start;
 }
 

@@ -5,6 +5,7 @@ import ./level { Level }
 import ./lodging { Lodging }
 import ./plans { plan_of }
 import ./scenery { Scenery }
+import ./shelf
 import ./stamps { Stamps }
 
 pub view HousePicker(on.close) {
@@ -18,7 +19,7 @@ pub view HousePicker(on.close) {
       "rides, but Cheeky's giggles must all be hidden on one."
     </p>
     <ul>
-      for choice in Level.all.map(each => Lodging.stock(each)) key choice.name() {
+      for choice in shelf.all key choice.name() {
         <li>
           <button
             class="plain"

@@ -1,6 +1,6 @@
 // Ways for the page tests to read what's drawn, and steps that several of them take.
 import json
-import test_tabs { BrowserTab, css, open_blank_tab, open_tab }
+import test_tabs { BrowserTab, css, open_blank_tab, open_tab, wait }
 import ./level { Level }
 import ./link
 import ./lodging { Lodging }
@@ -67,4 +67,29 @@ pub fn each_level() -> Level { Level.all[each(0..Level.all.size)] }
 // A test that calls this is run once for each of the six, and once for a built house.
 pub fn each_lodging() -> Lodging {
   Level.all.get(each(0..=Level.all.size)).map(found => Lodging.stock(found)) else samples.annex()
+}
+
+pub fn puzzle_link(sent: Lodging) -> Text {
+  "/#{link.write(Venue { lodging: sent }, sent.opening())}"
+}
+
+pub fn ride_to_bed(tab: BrowserTab) {
+  tab.click("Carry me in")
+  wait(20s)
+  expect tab.is_visible("This is Bed. Please take all your teddies with you.")
+  tab.click("Back to the car")
+}
+
+fn picker_texts(tab: BrowserTab, selector: Str) -> List<Text> {
+  tab.click(css("button.house"))
+  found = tab.texts(css(".houses > ul > {selector}"))
+  tab.click("Close")
+  found
+}
+
+pub fn listed_houses(tab: BrowserTab) -> List<Text> { picker_texts(tab, "li strong") }
+
+// The stamps that have been earned in the house at this place in the picker, counting from 1.
+pub fn stamps_at(tab: BrowserTab, place: Int) -> List<Text> {
+  picker_texts(tab, "li:nth-child({place}) .earned b")
 }

@@ -6,6 +6,7 @@ import widgets/dialog
 import widgets/toasts
 import ./desk
 import ./link
+import ./lodging
 
 live fragment = router.fragment()
 live own_fragment = link.write(desk.venue, desk.settled)
@@ -20,10 +21,20 @@ task follow_link {
   // This is the address catching up with an edit, and no new link.
   if desk.is_borrowed and @fragment == @own_fragment { return }
   if link.parse(@fragment) is some((venue, tune)) { return desk.borrow(venue, tune) }
+  if not @fragment.is_empty() { return refuse_link() }
   if desk.is_borrowed { desk.give_back() }
-  if not @fragment.is_empty() {
-    toasts.show("That link has no tune in it. It may have been cut short.", kind: :warning)
+}
+
+// Whatever is on the map stays there, and gets its address back.
+fn refuse_link() {
+  why = if @fragment.starts_with(lodging.built_prefix) {
+    "That link's house can't be opened. It's damaged, cut short, or breaks the building rules."
+  } else {
+    "That link has no tune in it. It may have been cut short."
   }
+
+  toasts.show(why, kind: :warning)
+  router.replace(if desk.is_borrowed { own_address() } else { "/" })
 }
 
 // A borrowed tune isn't saved, so its changes go in the address, for a reload or Back to find.
@@ -46,7 +57,11 @@ task forget_link {
 
 pub view BorrowedBanner() {
   <div class="borrowed">
-    <p>"Someone sent you this tune. Keeping it replaces yours."</p>
+    if desk.is_visiting {
+      <p>"You're a guest in this house. Keeping it adds it to yours, with your tune and stamps."</p>
+    } else {
+      <p>"Someone sent you this tune. Keeping it replaces yours."</p>
+    }
     <button class="small" on.click={desk.keep()}>"Keep it"</button>
     <button class="small" on.click={desk.give_back()}>"Back to mine"</button>
   </div>

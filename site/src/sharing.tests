@@ -70,7 +70,7 @@ test "changes to a tune that was sent outlast a reload" {
   expect tune_on(tab) == "gzgo-xoxo-xoxo-xoo" and tab.is_visible("Keep it")
 }
 
-type Exit = back_to_mine | other_house | free_play | next_house | other_link | broken_link
+type Exit = back_to_mine | other_house | free_play | next_house | other_link
 
 fn leave(tab: BrowserTab, exit: Exit) {
   match exit {
@@ -83,7 +83,6 @@ fn leave(tab: BrowserTab, exit: Exit) {
       tab.click("On to The Cousins'")
     }
     :other_link => tab.visit("/#gran-free/goz-xoo-oxo-oox-xxx")
-    :broken_link => tab.visit("/#home/gz")
   }
 }
 
@@ -138,4 +137,14 @@ test "a broken link says so, and leaves your own tune" {
   tab = open_tab(each("/#home/gzgo-xoxo", "/#castle/{sent}", "/#home/gzgo-xxxx-xoxo-ooo", "/#%"))
   expect tab.is_visible("That link has no tune in it. It may have been cut short.")
   expect tune_on(tab) == "oogooo-ooxo-ooxoo-xooox"
+}
+
+test "a broken link leaves a tune that was sent where it is, with its changes" {
+  tab = open_tab("/#home/{sent}")
+  tab.click("Keys 1, silent")
+  tab.visit("/#home/gz")
+  expect tab.is_visible("That link has no tune in it. It may have been cut short.")
+  expect tune_on(tab) == "gzgo-xoxo-xoxo-xoo"
+  if each(true, false) { tab.reload() } else { tab.back() }
+  expect tune_on(tab) == "gzgo-xoxo-xoxo-xoo" and tab.stored_keys(:local).is_empty()
 }

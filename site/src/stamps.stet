@@ -2,17 +2,35 @@
 import storage
 import ./lodging { Lodging }
 import ./ride { Ride }
+import ./shelf
 import ./travelcard { Travelcard }
 
 live saved = storage.slot("travelcards", Map<Text, Travelcard>())
 
+// What's earned in a house that hasn't been kept stays in this tab.
+live visiting = storage.slot("visitor-travelcards", Map<Text, Travelcard>(), area: :session)
+
 pub fn card_for(played: Lodging) -> Travelcard {
-  @saved.value.get(played.name()) else Travelcard {}
+  name = played.name()
+  var card = @saved.value.get(name) else Travelcard {}
+  if @visiting.value.get(name) is some(earned) { card.merge(earned) }
+  card
 }
 
 pub fn record(played: Lodging, trip: Ride) {
   name = played.name()
-  @saved.change(it => it.get_or_insert(name, Travelcard {}).record(trip))
+  if shelf.has(played) {
+    @saved.change(it => it.get_or_insert(name, Travelcard {}).record(trip))
+  } else {
+    @visiting.change(it => it.get_or_insert(name, Travelcard {}).record(trip))
+  }
+}
+
+pub fn keep(played: Lodging) {
+  name = played.name()
+  earned = copy (@visiting.value.get(name) else return)
+  @saved.change(it => it.get_or_insert(name, Travelcard {}).merge(earned))
+  @visiting.change(it => it.retain((other, _) => other != name))
 }
 
 pub view Stamps(played: Lodging, is_small: Bool = false) {

@@ -32,9 +32,25 @@ pub fn Travelcard.record(edit self, trip: Ride) {
   }
 
   if trip.ending != :in_bed { return }
-  @has_reached_bed = true
-  @most_giggles = max(@most_giggles, trip.giggles_hidden())
-  for sight in trip.sights {
+  @merge(Travelcard {
+    has_reached_bed: true,
+    most_giggles: trip.giggles_hidden(),
+    sights: trip.sights,
+  })
+}
+
+// Adds what was earned on another card for the same house.
+pub fn Travelcard.merge(edit self, other: Travelcard) {
+  claim @has_reached_bed == (old @has_reached_bed or other.has_reached_bed)
+  claim @most_giggles == max(old @most_giggles, other.most_giggles)
+  claim every sight: Sight {
+    @sights.has(sight) == ((old @sights).has(sight) or other.sights.has(sight))
+      and @sights.count_of(sight) <= max((old @sights).count_of(sight), 1)
+  }
+
+  @has_reached_bed = @has_reached_bed or other.has_reached_bed
+  @most_giggles = max(@most_giggles, other.most_giggles)
+  for sight in other.sights {
     if not @sights.has(sight) { @sights.push(sight) }
   }
 }

@@ -1,0 +1,139 @@
+import test_tabs { BrowserTab, css, open_blank_tab, open_tab }
+import ./link { forged }
+import ./listening { Ear }
+import ./reading { go_to, listed_houses, puzzle_link, ride_to_bed, stamps_at, tune_on }
+import ./samples { annex, our_house }
+import ./speaker { Speaker }
+
+with test_tabs, Speaker = Ear {}
+
+const answer = "oogooz-xoxooooo-xoxo-xooxx"
+const blank = "oooo-oooo-ooo-ooo"
+
+fn all_saved(tab: BrowserTab) -> List<(Text, Text?)> {
+  tab.stored_keys(:local).map(key => (key, tab.stored(:local, key)))
+}
+
+fn solve_and_ride(tab: BrowserTab) {
+  for _ in 0..4 { tab.click("Ask Teddy") }
+  expect tab.has_text(css(".board"), "All 8 giggles are hidden.")
+  ride_to_bed(tab)
+}
+
+fn keep(tab: BrowserTab, sent: Lodging) {
+  tab.visit(puzzle_link(sent))
+  tab.click("Keep it")
+}
+
+test "a visitor solves a puzzle, and keeps the house with its tune and stamps" {
+  tab = open_tab(puzzle_link(our_house()))
+  expect tab.is_visible("Our House: change house") and tab.is_visible("Zoë's Gate #2/3")
+  expect tune_on(tab) == blank
+  expect tab.texts(css(".headline")) == ["Too long without a snore at Doormat"]
+  solve_and_ride(tab)
+  expect all_saved(tab).is_empty() and listed_houses(tab).size == 6
+  if each(false, true) { tab.reload() }
+  tab.click("Keep it")
+  tab.reload()
+  for each in [tab, open_tab("/")] {
+    expect listed_houses(each)[6..] == ["Our House"] and tune_on(each) == answer
+    expect stamps_at(each, 7) == ["Tucked in", "Cheeky"] and stamps_at(each, 1).is_empty()
+  }
+}
+
+test "an identical house is listed once, and one that differs is listed beside it" {
+  tab = open_tab(puzzle_link(our_house()))
+  solve_and_ride(tab)
+  tab.click("Keep it")
+  keep(tab, our_house())
+  expect listed_houses(tab).size == 7 and tune_on(tab) == blank
+  tab.click("Undo")
+  expect tune_on(tab) == answer
+  keep(tab, our_house([:patience(13)]))
+  expect listed_houses(tab)[6..] == ["Our House", "Our House"]
+  expect stamps_at(tab, 7) == ["Tucked in", "Cheeky"] and stamps_at(tab, 8).is_empty()
+}
+
+test "a visitor can try free play, which saves nothing, and keeps both tunes" {
+  tab = open_tab(puzzle_link(our_house()))
+  for target in ["Dog 1, silent", "Free play", "Clear", "Free play"] { tab.click(target) }
+  tab.reload()
+  expect tune_on(tab) == "oooo-oooo-xoo-ooo" and all_saved(tab).is_empty()
+  for target in ["Keep it", "Free play"] { tab.click(target) }
+  expect tune_on(tab) == "oooooooooooo-oooooooo-oooooooooo-ooooo"
+}
+
+test "a visitor who doesn't keep a house goes back to where they were, and Back returns to it" {
+  tab = open_tab("/")
+  go_to(tab, "Flat 3C")
+  before = all_saved(tab)
+  tab.visit(puzzle_link(our_house()))
+  for target in ["Dog 1, silent", "Back to mine"] { tab.click(target) }
+  expect tab.is_visible("Flat 3C: change house") and all_saved(tab) == before
+  tab.back()
+  expect tune_on(tab) == "oooo-oooo-xoo-ooo"
+}
+
+test "a bad house's link is refused with a message, and changes nothing" {
+  set_time_limit(120s)
+  good = puzzle_link(our_house())
+  tab = open_tab("/")
+  keep(tab, our_house())
+  tab.visit(each("/", "/#home/gzgo-xoxo-xoxo-ooo", puzzle_link(annex())))
+  before = (all_saved(tab), tune_on(tab), tab.address())
+  tab.visit(
+    each(
+      "/#{forged(it => it.house.patience = 11)}",
+      "/#{forged(it => it.house.patience = 14)}",
+      "/#{forged(it => it.house.lines[1].sound = :dog)}",
+      "{good.first_bytes(good.size / 2)}",
+    )
+  )
+  expect tab.has_text(css(".toasts"), "That link's house can't be opened.")
+  expect (all_saved(tab), tune_on(tab), tab.address()) == before
+}
+
+test "a bad house in storage is left out, and the others still open" {
+  unsolved = forged(it => it.house.patience = 11)
+  bad = unsolved.cut('/').0
+  respelled = our_house().name().replace(".house", "\n.house")
+  tab = open_blank_tab()
+  for name in [bad, "built.!.house", "home", respelled, our_house().name()] {
+    tab.store(:local, "kept/{name}", "1")
+  }
+
+  tab.store(:local, "house", "\"{bad}\"")
+  tab.visit("/")
+  expect tab.is_visible("Home: change house") and listed_houses(tab)[6..] == ["Our House"]
+  go_to(tab, "Our House")
+  expect tune_on(tab) == blank
+}
+
+test "two tabs keep each other's houses, even one that they haven't heard about" {
+  first = open_tab(puzzle_link(our_house()))
+  second = open_tab(puzzle_link(annex()))
+  first.store(:local, "kept/{our_house([:title("Unheard")]).name()}", "1", is_heard: false)
+  for tab in [first, second] { tab.click("Keep it") }
+  for tab in [first, second] {
+    expect listed_houses(tab)[6..] == ["Unheard", "Our House", "The Annex"]
+  }
+}
+
+test "keeping a house that another tab has kept loses neither tab's stamps" {
+  rider = open_tab(puzzle_link(our_house()))
+  idler = open_tab(puzzle_link(our_house()))
+  solve_and_ride(rider)
+  for tab in each([rider, idler], [idler, rider]) { tab.click("Keep it") }
+  expect stamps_at(idler, 7) == ["Tucked in", "Cheeky"] and listed_houses(idler).size == 7
+}
+
+test "a house that can't be saved stays in the address, and can be kept later" {
+  tab = open_tab(puzzle_link(our_house()))
+  tab.set_storage_full(true)
+  tab.click("Keep it")
+  expect tab.is_visible("This browser couldn't save the house. Its link still opens it.")
+  expect tab.address() == puzzle_link(our_house())
+  tab.set_storage_full(false)
+  tab.click("Keep it")
+  expect listed_houses(tab).size == 7
+}
