@@ -1,3 +1,4 @@
+import widgets/dialog
 import widgets/toasts
 import widgets/tooltips
 import ./board { Board }
@@ -12,6 +13,8 @@ import ./route_map { RouteMap }
 import ./service
 import ./sharing { BorrowedBanner }
 import ./speaker { BrowserSpeaker, Speaker }
+import ./shelf
+import ./stamps
 
 with Speaker = BrowserSpeaker {}
 
@@ -25,6 +28,11 @@ claim never uses Speaker.say except [service.announce]
 claim before Speaker.play(notes, _) {
   every note in notes { note.is_muffled == not service.is_eye_open }
 }
+
+// A house, with its tunes and stamps, is deleted only after you've said yes.
+claim before desk.delete(_) { dialog.confirm returned true }
+claim never uses shelf.remove except [desk.delete]
+claim never uses stamps.forget except [desk.delete]
 
 view Page() {
   <div class="app dark" on.keydown={keys.press(event)}>
@@ -42,6 +50,7 @@ view Page() {
     if service.trip is some(trip) and trip.ending is some(ending) and not service.announce.running {
       <EndingDialog finished={trip} ending={ending}/>
     }
+    <dialog.ConfirmDialog/>
     <tooltips.Tooltips/>
     <toasts.ToastList/>
   </div>

@@ -3,6 +3,7 @@ import json { Json }
 import storage
 import extra/undo
 import widgets/toasts
+import ./built { Built }
 import ./house { Tune }
 import ./journey
 import ./line { Loop }
@@ -18,6 +19,8 @@ import ./venue { Venue }
 // Each venue's name, and its tune in notation.
 data Tunebook { pages: Map<Text, Text> = Map() }
 Tunebook is Json
+
+const home = Venue { lodging: :stock(:home) }
 
 live saved_house = storage.slot("house", "")
 live saved_tunes = storage.slot("tunes", Tunebook {})
@@ -57,7 +60,7 @@ fn stretched(take base: Tune, lengths: Map<Int, Int>) -> Tune {
 
 fn last_venue() -> Venue {
   if Venue.from_name(@saved_house.value) is some(last) and shelf.has(last.lodging) { return last }
-  Venue { lodging: :stock(:home) }
+  home
 }
 
 fn saved_tune(place: Venue) -> Tune {
@@ -77,7 +80,12 @@ fn save_tune(place: Venue, yours: Tune) {
 // An edit has to start from what's saved, or it would wipe out another tab's work. Undo would too.
 task follow_other_tabs {
   run while not (@is_borrowed or service.is_aboard)
-  restart on @saved_tunes.value
+  restart on @saved_tunes.value, shelf.all
+
+  if not shelf.has(@chosen) {
+    toasts.show("{@chosen.title()} has been deleted in another tab.")
+    return lay_out(home, saved_tune(home))
+  }
 
   latest = saved_tune(@venue)
   if latest != @settled { start_from(latest) }
@@ -133,6 +141,16 @@ pub fn keep() {
 
 pub fn give_back() {
   enter(if @is_visiting { last_venue() } else { @venue })
+}
+
+pub fn delete(deleted: Built) {
+  gone = Lodging.built(deleted)
+  if @chosen == gone { enter(home) }
+  if last_venue().lodging == gone { @saved_house.set(home.name()) }
+  shelf.remove(deleted)
+  stamps.forget(deleted)
+  names = [false, true].map(mode => Venue { lodging: copy gone, is_free: mode }.name())
+  @saved_tunes.change(it => it.pages.retain((name, _) => not names.has(name)))
 }
 
 fn enter(next: Venue) {

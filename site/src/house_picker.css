@@ -18,9 +18,11 @@ ul {
   margin: 14px 0 0;
   padding: 0;
   list-style: none;
+  outline: none;
 }
 
 li {
+  position: relative;
   display: flex;
   flex-direction: column;
   margin: 0;
@@ -32,7 +34,9 @@ li {
 li:hover { border-color: var(--masonry); }
 li:has([aria-current="true"]) { border-color: var(--lamp); }
 
-li > button {
+.delete { position: absolute; inset: 6px 6px auto auto; background: var(--night); }
+
+li > .plain {
   display: flex;
   flex: 1;
   flex-direction: column;
@@ -45,6 +49,6 @@ li > button {
   text-align: start;
 }
 
-svg { width: 100%; height: auto; max-height: 140px; margin-bottom: 6px; }
+.plain > svg { width: 100%; height: auto; max-height: 140px; margin-bottom: 6px; }
 small { font-size: 0.8rem; line-height: 1.35; color: var(--muted-foreground); }
 .route { fill: none; stroke: var(--you); stroke-width: 22; stroke-linecap: round; }

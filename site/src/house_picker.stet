@@ -1,5 +1,7 @@
 // The dialog in which a house is chosen.
+import icons { Icon }
 import widgets/dialog
+import ./built { Built }
 import ./desk
 import ./level { Level }
 import ./lodging { Lodging }
@@ -18,7 +20,7 @@ pub view HousePicker(on.close) {
       "Only a ride that reaches Bed earns stamps. Sights, seen with an eye open, add up over "
       "rides, but Cheeky's giggles must all be hidden on one."
     </p>
-    <ul>
+    <ul tabindex="-1">
       for choice in shelf.all key choice.name() {
         <li>
           <button
@@ -36,10 +38,35 @@ pub view HousePicker(on.close) {
             <small>{choice.story()}</small>
           </button>
           <Stamps played={choice} is_small={true}/>
+          if choice is :built(made) { <DeleteButton made={made}/> }
         </li>
       }
     </ul>
   </dialog.Dialog>
+}
+
+view DeleteButton(made: Built) {
+  <button
+    class="ghost icon delete"
+    aria-label="Delete {made.draft.blueprint.title}"
+    data-tip="Delete"
+    on.click={ask_to_delete(made)}
+  >
+    <Icon name={icons.trash_2}/>
+  </button>
+}
+
+action ask_to_delete(made: Built) {
+  skip if running
+
+  is_sure = await dialog.confirm(
+    "Delete {made.draft.blueprint.title}?",
+    detail: "Its tunes and stamps go too, and that can't be undone. Links to it will still work.",
+    accept: "Delete",
+    is_destructive: true,
+  )
+
+  if is_sure { desk.delete(made) }
 }
 
 view Thumbnail(choice: Level) {

@@ -2,6 +2,7 @@
 // can undo another's, and a bad one spoils no other.
 import storage
 import widgets/toasts
+import ./built { Built }
 import ./level { Level }
 import ./lodging { Lodging }
 
@@ -46,4 +47,9 @@ pub fn add(added: Lodging) -> Bool {
 
   read_again()
   true
+}
+
+pub fn remove(removed: Built) {
+  _ = Storage.set(:local, key_for(:built(removed)), none)
+  read_again()
 }

@@ -1,4 +1,4 @@
-import test_tabs { BrowserTab, css, open_blank_tab, open_tab }
+import test_tabs { BrowserTab, css, open_blank_tab, open_tab, wait }
 import ./link { forged }
 import ./listening { Ear }
 import ./reading { go_to, listed_houses, puzzle_link, ride_to_bed, stamps_at, tune_on }
@@ -136,4 +136,52 @@ test "a house that can't be saved stays in the address, and can be kept later" {
   tab.set_storage_full(false)
   tab.click("Keep it")
   expect listed_houses(tab).size == 7
+}
+
+fn delete_first(tab: BrowserTab, reply: Str) {
+  tab.click(css("button.house"))
+  tab.click(css(".houses li:nth-child(7) .delete"))
+  tab.click(reply)
+  tab.click("Close")
+}
+
+test "deleting asks first, and takes a house's tunes and stamps, but not its namesake's" {
+  tab = open_tab(puzzle_link(our_house()))
+  solve_and_ride(tab)
+  for target in ["Keep it", "Free play", "Clear"] { tab.click(target) }
+  keep(tab, our_house([:patience(13)]))
+  tab.click("Dog 1, silent")
+  before = all_saved(tab)
+  delete_first(tab, "Cancel")
+  expect all_saved(tab) == before
+  delete_first(tab, "Delete")
+  tab.reload()
+  expect listed_houses(tab).size == 7 and tune_on(tab) == "oooo-oooo-xoo-ooo"
+  expect tab.attribute(css(".gauge-doubt"), "aria-valuemax") == "13"
+  for (key, text) in all_saved(tab) {
+    expect not "{key}{text else ""}".contains(our_house().name())
+  }
+}
+
+test "every tab that's in a deleted house goes Home, and a ride there saves nothing" {
+  first = open_tab(puzzle_link(our_house()))
+  solve_and_ride(first)
+  first.click("Keep it")
+  (second, third) = (open_tab("/"), open_tab("/"))
+  third.click("Carry me in")
+  delete_first(first, "Delete")
+  wait(20s)
+  third.click("Back to the car")
+  for tab in [first, second, third] {
+    expect tab.is_visible("Home: change house") and listed_houses(tab).size == 6
+  }
+
+  expect first.stored(:local, "travelcards") == "\{}"
+}
+
+test "the six can't be deleted" {
+  tab = open_tab("/")
+  keep(tab, annex())
+  tab.click("The Annex: change house")
+  expect tab.count(css(".delete")) == 1 and tab.is_visible("Delete The Annex")
 }

@@ -1,5 +1,6 @@
 // Keeps each house's travelcard, and shows its stamps.
 import storage
+import ./built { Built }
 import ./lodging { Lodging }
 import ./ride { Ride }
 import ./shelf
@@ -30,6 +31,12 @@ pub fn keep(played: Lodging) {
   name = played.name()
   earned = copy (@visiting.value.get(name) else return)
   @saved.change(it => it.get_or_insert(name, Travelcard {}).merge(earned))
+  @visiting.change(it => it.retain((other, _) => other != name))
+}
+
+pub fn forget(deleted: Built) {
+  name = Lodging.built(deleted).name()
+  @saved.change(it => it.retain((other, _) => other != name))
   @visiting.change(it => it.retain((other, _) => other != name))
 }
 
