@@ -1,5 +1,6 @@
 // What the announcer has to say, before, during and after a ride.
-import ./house { House, Tune, steps_per_stop }
+import ./built
+import ./house { House, Tune, sights_per_house, steps_per_stop }
 import ./journey { Beat }
 import ./ride { Ending, Giveaway }
 import ./sight { Sight }
@@ -36,7 +37,8 @@ pub const free_play = Notice {
 }
 
 pub fn forecast(house: House, tune: Tune, beats: [Beat]) -> Notice {
-  step = ride.first_trouble(house, beats) else return good_service(beats)
+  step = ride.first_trouble(house, beats)
+    else return good_service(beats, "Go floppy, and press Carry me in.")
   stop = house.stop_at(step).name
   beat = beats[step]
   if beat.is_burst() {
@@ -48,14 +50,29 @@ pub fn forecast(house: House, tune: Tune, beats: [Beat]) -> Notice {
   }
 }
 
+pub fn draft_forecast(house: House, tune: Tune, beats: [Beat]) -> Notice {
+  if ride.first_trouble(house, beats) is not none { return forecast(house, tune, beats) }
+  good_service(beats, sights_needed(house) else "The house is ready to open.")
+}
+
+fn sights_needed(house: House) -> Text? {
+  if built.has_its_sights(house) { return none }
+  count = built.sights_in(house).size
+  if count == sights_per_house {
+    return "The house needs three sights that are all different."
+  }
+
+  "The house needs three sights, and has {count}."
+}
+
 fn warning(headline: Str, detail: Str) -> Notice { Notice { tone: :warning, headline, detail } }
 
-fn good_service(beats: [Beat]) -> Notice {
+fn good_service(beats: [Beat], next: Str) -> Notice {
   giggles = beats.count(beat => beat.cover() is not none)
   Notice {
     tone: :good,
     headline: "Good service all the way to Bed",
-    detail: "All {giggles} giggles are hidden. Go floppy, and press Carry me in.",
+    detail: "All {giggles} giggles are hidden. {next}",
   }
 }
 

@@ -9,6 +9,8 @@ live notice = if service.trip?.ending is some(ending) {
   announcer.commentary(desk.house, service.position, trip.sights)
 } else if desk.is_free {
   announcer.free_play
+} else if desk.is_drafting {
+  announcer.draft_forecast(desk.house, desk.tune, desk.beats)
 } else {
   announcer.forecast(desk.house, desk.tune, desk.beats)
 }

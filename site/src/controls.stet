@@ -8,7 +8,7 @@ pub view Controls() {
   live beat = desk.beats[service.position]
 
   <div class="controls">
-    if not desk.is_free { <RideButton/> }
+    if desk.is_puzzle { <RideButton/> }
     <RehearseButton/>
     <button class="eye" class.open={service.is_eye_open} on.click={service.blink()}>
       <Icon name={if service.is_eye_open { icons.eye } else { icons.eye_closed }}/>

@@ -3,13 +3,16 @@ import json { Json }
 import storage
 import extra/undo
 import widgets/toasts
+import ./blueprint { Blueprint }
 import ./built { Built }
+import ./draft { Draft }
 import ./house { Tune }
 import ./journey
 import ./line { Loop }
 import ./link
 import ./lodging { Lodging }
 import ./notation
+import ./packing
 import ./ride
 import ./service
 import ./shelf
@@ -22,18 +25,30 @@ Tunebook is Json
 
 const home = Venue { lodging: :stock(:home) }
 
+// This is saved in place of a venue's name while you're in the draft.
+const draft_name = "draft"
+
 live saved_house = storage.slot("house", "")
+live packed_draft = storage.slot("draft", "")
+pub live saved_draft = packing.unpack(@packed_draft.value)
 live saved_tunes = storage.slot("tunes", Tunebook {})
 
 // A visitor has only one tune in the address, so this has a link to the one that Free play
 // replaced.
 live set_aside = storage.slot("visitor-tune", "", area: :session)
 
+// In the draft, this is the one of the six that it's drawn as, and the blueprint has the rest.
 pub var venue = last_venue()
+var drafted: Blueprint? = last_draft()?.blueprint
+pub live is_drafting = @drafted is not none
 pub live chosen = @venue.lodging
 pub live is_free = @venue.is_free
-pub live house = @venue.house()
-pub var settled = saved_tune(@venue)
+
+// Only a puzzle has rides, and Teddy.
+pub live is_puzzle = not (@is_free or @is_drafting)
+pub live title: Text = @drafted?.title else @chosen.title()
+pub live house = @drafted?.house else @venue.house()
+pub var settled = last_draft()?.tune else saved_tune(@venue)
 pub var history = undo.History<Tune>.new()
 
 // A tune that came in a link isn't saved unless it's kept.
@@ -53,12 +68,25 @@ pub live trouble = if @is_free { none } else { ride.first_trouble(@house, @beats
 // A loop keeps to its own line's limits, which is no use if that line is from another house.
 tested claim @house.accepts(@tune)
 
+tested claim if @drafted is some(shown) {
+  present_draft() is not none and @venue == venue_under(shown) and not @is_borrowed
+}
+
 fn stretched(take base: Tune, lengths: Map<Int, Int>) -> Tune {
   for index, length in lengths { base.loops[index].resize(length) }
   base
 }
 
+fn venue_under(shown: Blueprint) -> Venue { Venue { lodging: :stock(shown.level) } }
+
+fn present_draft() -> Draft? { Draft.checked(try @drafted, @settled) }
+
+fn last_draft() -> Draft? {
+  if @saved_house.value == draft_name { @saved_draft } else { none }
+}
+
 fn last_venue() -> Venue {
+  if last_draft() is some(last) { return venue_under(last.blueprint) }
   if Venue.from_name(@saved_house.value) is some(last) and shelf.has(last.lodging) { return last }
   home
 }
@@ -69,6 +97,7 @@ fn saved_tune(place: Venue) -> Tune {
 }
 
 fn save() {
+  if present_draft() is some(latest) { return @packed_draft.set(packing.pack(latest)) }
   if not @is_borrowed { save_tune(@venue, @settled) }
 }
 
@@ -79,7 +108,7 @@ fn save_tune(place: Venue, yours: Tune) {
 
 // An edit has to start from what's saved, or it would wipe out another tab's work. Undo would too.
 task follow_other_tabs {
-  run while not (@is_borrowed or service.is_aboard)
+  run while not (@is_borrowed or @is_drafting or service.is_aboard)
   restart on @saved_tunes.value, shelf.all
 
   if not shelf.has(@chosen) {
@@ -91,17 +120,30 @@ task follow_other_tabs {
   if latest != @settled { start_from(latest) }
 }
 
+task follow_other_tabs_draft {
+  run while @is_drafting
+  restart on @saved_draft
+
+  latest = @saved_draft else return enter(last_venue())
+  if latest == present_draft() { return }
+  if venue_under(latest.blueprint) != @venue { return lay_out_draft(latest) }
+  @drafted = latest.blueprint
+  start_from(latest.tune)
+}
+
 // A tab that's frozen in the background isn't told what the others save.
 task catch_up_when_shown {
   loop {
     await Window.wait_for(["visibilitychange"])
     shelf.read_again()
+    @saved_house.read_again()
+    @packed_draft.read_again()
     @saved_tunes.read_again()
   }
 }
 
 pub fn open(choice: Lodging) {
-  if choice != @chosen { enter(Venue { ..@venue, lodging: choice }) }
+  if @is_drafting or choice != @chosen { enter(Venue { ..@venue, lodging: choice }) }
 }
 
 pub fn set_free(is_wanted: Bool) {
@@ -140,7 +182,43 @@ pub fn keep() {
 }
 
 pub fn give_back() {
-  enter(if @is_visiting { last_venue() } else { @venue })
+  if not @is_visiting { return enter(@venue) }
+  if last_draft() is not none { resume_draft() } else { enter(last_venue()) }
+}
+
+// The present house as a puzzle, with your puzzle tune there.
+pub fn copy_of_house() -> Draft {
+  puzzle = Venue { lodging: @chosen }
+  yours = if not @is_visiting {
+    saved_tune(puzzle)
+  } else if @is_free {
+    tune_set_aside(puzzle) else puzzle.opening()
+  } else {
+    @settled
+  }
+
+  copied = Blueprint { title: @chosen.title(), level: @chosen.level(), house: @chosen.house() }
+  Draft.checked(copied, yours) else panic("a house breaks the builder's limits")
+}
+
+pub fn start_draft(first: Draft) {
+  @packed_draft.set(packing.pack(first))
+  enter_draft(first)
+}
+
+pub fn resume_draft() {
+  if not @is_drafting and @saved_draft is some(latest) { enter_draft(latest) }
+}
+
+fn enter_draft(first: Draft) {
+  lay_out_draft(first)
+  @is_borrowed = false
+  @saved_house.set(draft_name)
+}
+
+fn lay_out_draft(first: Draft) {
+  lay_out(venue_under(first.blueprint), first.tune)
+  @drafted = first.blueprint
 }
 
 pub fn delete(deleted: Built) {
@@ -164,6 +242,7 @@ fn lay_out(next: Venue, first: Tune) {
 
   service.stop()
   @venue = next
+  @drafted = none
   start_from(first)
 }
 

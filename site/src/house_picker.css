@@ -9,7 +9,10 @@ header {
 }
 
 h2 { margin: 0; }
-.terms { margin: 6px 0 0; color: var(--muted-foreground); font-size: 0.85rem; }
+.building { display: flex; flex-wrap: wrap; align-items: center; gap: 6px 10px; margin-top: 10px; }
+.building small { flex: 1 1 8em; overflow-wrap: anywhere; }
+.building button { max-width: 100%; white-space: normal; overflow-wrap: anywhere; }
+.terms { margin: 10px 0 0; color: var(--muted-foreground); font-size: 0.85rem; }
 
 ul {
   display: grid;

@@ -16,6 +16,7 @@ pub view HousePicker(on.close) {
       <h2>"Where are you sleeping tonight?"</h2>
       <button class="ghost" on.click={on.close()}>"Close"</button>
     </header>
+    <BuildButtons on.enter={on.close()}/>
     <p class="terms">
       "Only a ride that reaches Bed earns stamps. Sights, seen with an eye open, add up over "
       "rides, but Cheeky's giggles must all be hidden on one."
@@ -26,8 +27,8 @@ pub view HousePicker(on.close) {
           <button
             class="plain"
             aria-label="Go to {choice.title()}"
-            aria-current={choice == desk.chosen}
-            autofocus={choice == desk.chosen}
+            aria-current={choice == desk.chosen and not desk.is_drafting}
+            autofocus={choice == desk.chosen and not desk.is_drafting}
             on.click={
               desk.open(choice)
               on.close()
@@ -43,6 +44,44 @@ pub view HousePicker(on.close) {
       }
     </ul>
   </dialog.Dialog>
+}
+
+view BuildButtons(on.enter) {
+  action build() {
+    skip if running
+
+    (first, source) = (desk.copy_of_house(), desk.chosen.title())
+    if desk.saved_draft is some(earlier) {
+      is_sure = await dialog.confirm(
+        "Replace your draft?",
+        detail: "There's room for one. {earlier.blueprint.title} will make way for a new copy of {source}.",
+        accept: "Replace",
+        is_destructive: true,
+      )
+
+      if not is_sure { return }
+    }
+
+    desk.start_draft(first)
+    await on.enter()
+  }
+
+  <div class="building">
+    <button class="primary" on.click={build()}><Icon name={icons.hammer}/>"Build a house"</button>
+    <small>"It starts as a copy of {desk.chosen.title()}."</small>
+    if desk.saved_draft is some(unfinished) {
+      <button
+        aria-current={desk.is_drafting}
+        autofocus={desk.is_drafting}
+        on.click={
+          desk.resume_draft()
+          on.enter()
+        }
+      >
+        <Icon name={icons.pencil}/>"Your draft: {unfinished.blueprint.title}"
+      </button>
+    }
+  </div>
 }
 
 view DeleteButton(made: Built) {

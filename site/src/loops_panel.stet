@@ -34,7 +34,7 @@ view Tools() {
       <Icon name={icons.redo_2}/>
     </button>
     <button class="ghost" on.click={desk.clear()}><Icon name={icons.eraser}/>"Clear"</button>
-    if not desk.is_free {
+    if desk.is_puzzle {
       <button
         class="ghost"
         data-tip="Teddy sets one line of a tune that works"

@@ -4,6 +4,7 @@ hgroup { display: block; flex: 1; }
 h1 { margin: 0; font-size: 1.3rem; }
 p { margin: 0; color: var(--muted-foreground); font-size: 0.82rem; line-height: 1.3; }
 label { margin-inline: 8px; white-space: nowrap; }
+.house span { max-width: 16em; overflow: hidden; text-overflow: ellipsis; }
 
 @media (max-width: 1150px) {
   .ghost span { display: none; }
@@ -15,5 +16,7 @@ label { margin-inline: 8px; white-space: nowrap; }
   button, label { font-size: 0.88rem; }
   button { padding-inline: 8px; }
   label { margin-inline: auto 0; }
+  .badge { margin-inline: 6px auto; }
+  .house span { max-width: calc(100vw - 240px); }
   .house :global(svg:first-child) { display: none; }
 }

@@ -10,31 +10,38 @@ type Panel = houses | sharing | help
 pub view Masthead() {
   var panel: Panel? = none
 
+  // Back can lead to the draft while Share is open.
+  task close_sharing {
+    run while desk.is_drafting and @panel == :sharing
+
+    @panel = none
+  }
+
   <header>
     <img src="/icon.svg" alt=""/>
     <hgroup>
       <h1>"Night Service to Bed"</h1>
       <p>"You're being carried in from the car, wide awake, and you intend to ride all the way."</p>
     </hgroup>
-    <button
-      class="house"
-      aria-label="{desk.chosen.title()}: change house"
-      on.click={@panel = :houses}
-    >
-      <Icon name={icons.house}/>{desk.chosen.title()}<Icon name={icons.chevron_down}/>
+    <button class="house" aria-label="{desk.title}: change house" on.click={@panel = :houses}>
+      <Icon name={icons.house}/><span>{desk.title}</span><Icon name={icons.chevron_down}/>
     </button>
-    <label>
-      <input
-        type="checkbox"
-        role="switch"
-        checked={desk.is_free}
-        on.change={desk.set_free(checked)}
-      />
-      "Free play"
-    </label>
-    <button class="ghost" aria-label="Share" on.click={@panel = :sharing}>
-      <Icon name={icons.share_2}/><span>"Share"</span>
-    </button>
+    if desk.is_drafting {
+      <span class="badge primary">"Draft"</span>
+    } else {
+      <label>
+        <input
+          type="checkbox"
+          role="switch"
+          checked={desk.is_free}
+          on.change={desk.set_free(checked)}
+        />
+        "Free play"
+      </label>
+      <button class="ghost" aria-label="Share" on.click={@panel = :sharing}>
+        <Icon name={icons.share_2}/><span>"Share"</span>
+      </button>
+    }
     <button class="ghost" aria-label="How to play" on.click={@panel = :help}>
       <Icon name={icons.circle_question_mark}/><span>"How to play"</span>
     </button>

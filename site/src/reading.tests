@@ -93,3 +93,16 @@ pub fn listed_houses(tab: BrowserTab) -> List<Text> { picker_texts(tab, "li stro
 pub fn stamps_at(tab: BrowserTab, place: Int) -> List<Text> {
   picker_texts(tab, "li:nth-child({place}) .earned b")
 }
+
+pub fn build_here(tab: BrowserTab) {
+  tab.click(css("button.house"))
+  tab.click("Build a house")
+}
+
+// The ticket's draft, which is built from Home with Teddy's answer kept as your tune.
+pub fn open_draft() -> BrowserTab {
+  tab = open_tab("/#home/oogooz-xoxooooo-xoxo-xooxx")
+  tab.click("Keep it")
+  build_here(tab)
+  tab
+}

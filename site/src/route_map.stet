@@ -244,6 +244,7 @@ view Overdue(beat: Beat, place: Place) {
 }
 
 fn is_seen(thing: Sight) -> Bool {
+  if desk.is_drafting { return true }
   stamps.card_for(desk.chosen).sights.has(thing) or service.trip?.sights.has(thing) == true
 }
 

@@ -21,7 +21,7 @@ pub live is_aboard = @trip is not none
 
 // These are tried after each event of every page test, so they cover new handlers too.
 tested claim @is_aboard == (@mode is :riding | :terminated)
-tested claim not (@is_aboard and desk.is_free)
+tested claim not (@is_aboard and (desk.is_free or desk.is_drafting))
 tested claim if @trip is some(trip) { trip.beats == desk.beats }
 
 // The step that has just been judged is the one that's sounding.
@@ -40,7 +40,7 @@ pub fn toggle_rehearsal() {
 }
 
 pub fn toggle_ride() {
-  if @is_aboard { stop() } else if not desk.is_free { depart() }
+  if @is_aboard { stop() } else if desk.is_puzzle { depart() }
 }
 
 fn rehearse() {

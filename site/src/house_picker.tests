@@ -1,0 +1,97 @@
+import test_tabs { BrowserTab, css, open_blank_tab, open_tab, wait }
+import ./listening { Ear }
+import ./reading { build_here, go_to, listed_houses, open_draft, puzzle_link, tune_on }
+import ./samples { annex }
+import ./speaker { Speaker }
+
+with test_tabs, Speaker = Ear {}
+
+fn resume(tab: BrowserTab) {
+  tab.click(css("button.house"))
+  tab.click("Your draft: Home")
+}
+
+test "a draft starts from the puzzle and your own tune, even from free play or a link" {
+  tab = open_tab("/")
+  go_to(tab, "Flat 3C")
+  tab.click("Cat 1, silent")
+  if each(true, false) {
+    tab.click("Free play")
+  } else {
+    tab.visit("/#flat/ooooooo-oooo-ooo-oooooooooo-ooooo")
+  }
+
+  build_here(tab)
+  tab.reload()
+  expect tab.is_visible("Draft") and tune_on(tab) == "ogooogoo-oxooo-ooxo-oxoooooooooo-xoooxo"
+  expect tab.texts(css(".stop.tickles")) == ["The Lift", "Shoes Off"]
+}
+
+test "a visitor's draft starts from the tune that they've made" {
+  tab = open_tab(puzzle_link(annex()))
+  tab.click("Pipes 1, silent")
+  if each(true, false) { tab.click("Free play") }
+  build_here(tab)
+  expect tab.is_visible("The Annex: change house") and tune_on(tab) == "oooo-oooo-xoo-ooo-ooo"
+}
+
+test "the draft outlasts a reload and a visit to its own original, whose tune it leaves alone" {
+  tab = open_draft()
+  tab.click("Clear")
+  go_to(tab, "Home")
+  expect tune_on(tab) == "oogooz-xoxooooo-xoxo-xooxx" and not tab.is_visible("Draft")
+  tab.click("Free play")
+  tab.reload()
+  resume(tab)
+  expect tune_on(tab) == "oooooo-oooooooo-oooo-ooooo" and listed_houses(tab).size == 6
+}
+
+test "replacing the draft asks first" {
+  (reply, left) =
+    each(("Cancel", "oooooo-oooooooo-oooo-ooooo"), ("Replace", "oogooz-xoxooooo-xoxo-xooxx"))
+  tab = open_draft()
+  tab.click("Clear")
+  build_here(tab)
+  tab.click(reply)
+  tab.reload()
+  expect tab.is_visible("Draft") and tune_on(tab) == left
+}
+
+test "the draft has no rides, Teddy, Free play or Share" {
+  tab = open_draft()
+  tab.press("c")
+  wait(1s)
+  expect Speaker.play.calls.is_empty()
+  lacking = ["Carry me in", "Ask Teddy", "Free play", "Share"]
+  expect not lacking.any(label => tab.is_visible(label))
+  tab.visit(puzzle_link(annex()))
+  expect lacking.all(label => tab.is_visible(label))
+  tab.click("Share")
+  tab.back()
+  expect tab.is_visible("Draft") and tab.count(css("dialog")) == 0
+}
+
+test "two tabs work on the same draft, even if one replaces it in mid-rehearsal" {
+  first = open_tab("/")
+  go_to(first, "The Grand Hotel")
+  build_here(first)
+  second = open_tab("/")
+  first.click("Clear")
+  second.click("Clock 1, silent")
+  expect tune_on(first) == "oooooooooooo-ooooooo-oooooo-xoo-ooooo" and first.is_disabled("Undo")
+  first.click("Rehearse")
+  wait(14s)
+  go_to(second, "Home")
+  build_here(second)
+  second.click("Replace")
+  wait(1s)
+  expect first.count(css(".step")) == 48 and tune_on(first) == tune_on(second)
+}
+
+test "a draft that can't be read is left out" {
+  tab = open_blank_tab()
+  tab.store(:local, "house", `"draft"`)
+  tab.store(:local, "draft", `"guNX0myD"`)
+  tab.visit("/")
+  expect tab.is_visible("Carry me in") and tune_on(tab) == "oogooo-ooxo-ooxoo-xooox"
+}
