@@ -15,6 +15,7 @@ import ./sharing { BorrowedBanner }
 import ./speaker { BrowserSpeaker, Speaker }
 import ./shelf
 import ./stamps
+import ./workshop { Workshop }
 
 with Speaker = BrowserSpeaker {}
 
@@ -45,7 +46,7 @@ view Page() {
         if not desk.is_free { <MapKey/> }
         <Controls/>
       </section>
-      <LoopsPanel/>
+      if desk.is_drafting { <Workshop/> } else { <LoopsPanel/> }
     </main>
     if service.trip is some(trip) and trip.ending is some(ending) and not service.announce.running {
       <EndingDialog finished={trip} ending={ending}/>

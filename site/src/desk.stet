@@ -5,7 +5,7 @@ import extra/undo
 import widgets/toasts
 import ./blueprint { Blueprint }
 import ./built { Built }
-import ./draft { Draft }
+import ./draft { Change, Draft }
 import ./house { Tune }
 import ./journey
 import ./line { Loop }
@@ -49,7 +49,14 @@ pub live is_puzzle = not (@is_free or @is_drafting)
 pub live title: Text = @drafted?.title else @chosen.title()
 pub live house = @drafted?.house else @venue.house()
 pub var settled = last_draft()?.tune else saved_tune(@venue)
-pub var history = undo.History<Tune>.new()
+
+// What Undo goes back to.
+pub data Version { drafted: Blueprint?, tune: Tune }
+
+pub var history = undo.History<Version>.new()
+
+// Whether the latest step in the history is a name that's still being typed.
+var is_typing = false
 
 // A tune that came in a link isn't saved unless it's kept.
 pub var is_borrowed = false
@@ -175,7 +182,10 @@ pub fn keep() {
   }
 
   yours = saved_tune(@venue)
-  if yours != @settled { @history.record(yours) }
+  if not was_visiting and yours != @settled {
+    @history.record(Version { drafted: none, tune: yours })
+  }
+
   @is_borrowed = false
   @saved_house.set(@venue.name())
   save()
@@ -250,15 +260,39 @@ fn start_from(first: Tune) {
   cancel_stretches()
   @settled = first
   @history.clear()
+  finish_typing()
 }
 
 fn settle(take next: Tune) {
   claim if old service.is_aboard { @tune == old @tune }
 
   if service.is_aboard or next == @settled { return }
-  @history.record(replace(edit @settled, next))
+  @history.record(present_version())
+  switch_to(Version { drafted: @drafted, tune: next })
+}
+
+fn present_version() -> Version { Version { drafted: @drafted, tune: @settled } }
+
+fn switch_to(next: Version) {
+  @drafted = next.drafted
+  @settled = next.tune
+  finish_typing()
   save()
 }
+
+// A change to the draft, and what it does to the tune, are one step for Undo. So is all of a name.
+pub fn rebuild(change: Change) {
+  before = present_draft() else return
+  next = before.changed(change) else panic("the page offered a change that breaks a limit")
+  if next == before { return }
+  cancel_stretches()
+  is_name = change is :title(_) | :name(_, _)
+  if not (@is_typing and is_name) { @history.record(present_version()) }
+  switch_to(Version { drafted: next.blueprint, tune: next.tune })
+  @is_typing = is_name
+}
+
+pub fn finish_typing() { @is_typing = false }
 
 // This ends any drag of that loop. The other loops' drags go on.
 fn settle_loop(index: Size, take changed: Loop) {
@@ -273,7 +307,12 @@ pub fn step_back() {
 
   if service.is_aboard { return }
   cancel_stretches()
-  if @history.undo(edit @settled) { save() }
+  var version = present_version()
+
+  // A name that was refused leaves a step that changes nothing.
+  while @history.undo(edit version) {
+    if version != present_version() { return switch_to(version) }
+  }
 }
 
 pub fn step_forward() {
@@ -281,7 +320,10 @@ pub fn step_forward() {
 
   if service.is_aboard { return }
   cancel_stretches()
-  if @history.redo(edit @settled) { save() }
+  var version = present_version()
+  while @history.redo(edit version) {
+    if version != present_version() { return switch_to(version) }
+  }
 }
 
 pub fn clear() {

@@ -15,6 +15,9 @@ pub const commands: List<Command<Shortcut>> = [
 
 var listener = shortcuts.Listener()
 
+// These belong to the browser, as Alt+Left does.
+pub fn is_chord(event: KeyEvent) -> Bool { event.alt or event.ctrl or event.meta }
+
 pub fn press(event: KeyEvent) {
   // A key that's held down would make the eye flutter.
   if event.repeat { return }

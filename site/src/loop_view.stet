@@ -4,6 +4,7 @@ import extra/gestures
 import widgets/list_keys
 import ./desk
 import ./house { steps_per_stop }
+import ./keys { is_chord }
 import ./line { Loop, Mark }
 import ./oval
 import ./pictures { Badge }
@@ -122,9 +123,6 @@ view Circuit(index: Size, shown: Loop) {
     />
   </svg>
 }
-
-// These belong to the browser, as Alt+Left does.
-fn is_chord(event: KeyEvent) -> Bool { event.alt or event.ctrl or event.meta }
 
 view Handle(index: Size, shown: Loop, on.press: Int) {
   fn press_key(event: KeyEvent) {

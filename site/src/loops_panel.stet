@@ -6,14 +6,18 @@ import ./service
 
 pub view LoopsPanel() {
   <section class="panel" aria-label="The loops">
-    <div class="loops" key={desk.chosen.name()}>
-      for index, shown in desk.tune.loops key index { <LoopView index={index} shown={shown}/> }
-    </div>
+    <Loops/>
     <Tools/>
   </section>
 }
 
-view Tools() {
+pub view Loops() {
+  <div class="loops" key={desk.chosen.name()}>
+    for index, shown in desk.tune.loops key index { <LoopView index={index} shown={shown}/> }
+  </div>
+}
+
+pub view Tools() {
   <fieldset class="tools" aria-label="Tools" disabled={service.is_aboard}>
     <button
       class="ghost icon"

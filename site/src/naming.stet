@@ -10,7 +10,7 @@ fn is_unseen(letter: Char) -> Bool {
     or letter is '\u{0}'..='\u{1f}' | '\u{7f}'..='\u{9f}' | '\u{2800}'
 }
 
-pub fn is_blank(text: Str) -> Bool {
+fn is_blank(text: Str) -> Bool {
   for letter in text.chars {
     if not is_unseen(letter) { return false }
   }

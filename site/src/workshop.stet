@@ -1,0 +1,32 @@
+// What goes beside the draft's map, in place of the loops alone.
+import widgets/tabs
+import ./house_editor { HouseEditor }
+import ./loops_panel { Loops, Tools }
+
+table Bench | label: Str {
+  house     | "House"
+  tune      | "Tune"
+}
+
+pub view Workshop() {
+  var bench = Bench.house
+
+  <section class="workshop" aria-label="The draft">
+    <tabs.Tabs
+      id="benches"
+      aria-label="What to change"
+      items={Bench.all}
+      selected={@bench}
+      on.select={@bench = value}
+    >
+      view label(each) { {each.label} }
+    </tabs.Tabs>
+    <tabs.Panel id="benches" class="bench" key={@bench}>
+      match @bench {
+        :house => <HouseEditor/>
+        :tune => <Loops/>
+      }
+    </tabs.Panel>
+    <Tools/>
+  </section>
+}
