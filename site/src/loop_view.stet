@@ -51,7 +51,7 @@ data Grip { length: Int, part: Part?, distance: F64 = 0.0 }
 // A house's loops share one scale, which is as large as their lengths and their number allow.
 live width = max(
   oval.width_for(desk.house.lines.map(each => each.longest).max() else line.longest_loop),
-  80.0 * F64(desk.house.lines.size),
+  80.0 * F64(max(desk.house.lines.size, 4)),
 )
 
 view Circuit(index: Size, shown: Loop) {

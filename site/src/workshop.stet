@@ -1,10 +1,12 @@
 // What goes beside the draft's map, in place of the loops alone.
 import widgets/tabs
 import ./house_editor { HouseEditor }
+import ./lines_editor { LinesEditor }
 import ./loops_panel { Loops, Tools }
 
 table Bench | label: Str {
   house     | "House"
+  lines     | "Lines"
   tune      | "Tune"
 }
 
@@ -24,6 +26,7 @@ pub view Workshop() {
     <tabs.Panel id="benches" class="bench" key={@bench}>
       match @bench {
         :house => <HouseEditor/>
+        :lines => <LinesEditor/>
         :tune => <Loops/>
       }
     </tabs.Panel>
