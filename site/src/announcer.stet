@@ -55,6 +55,20 @@ pub fn draft_forecast(house: House, tune: Tune, beats: [Beat]) -> Notice {
   good_service(beats, sights_needed(house) else "The house is ready to open.")
 }
 
+// Why a draft won't open, in a sentence for each reason.
+pub fn snags(house: House, beats: [Beat]) -> List<Text> {
+  claim result.is_empty()
+    == (built.has_its_sights(house) and ride.first_trouble(house, beats) is none)
+
+  var found = List<Text>()
+  if sights_needed(house) is some(need) { found.push(need) }
+  if ride.first_trouble(house, beats) is some(step) {
+    found.push("The tune has to reach Bed, and you'd be caught at {house.stop_at(step).name}.")
+  }
+
+  found
+}
+
 fn sights_needed(house: House) -> Text? {
   if built.has_its_sights(house) { return none }
   count = built.sights_in(house).size

@@ -9,6 +9,11 @@ pub view Controls() {
 
   <div class="controls">
     if desk.is_puzzle { <RideButton/> }
+    if desk.is_drafting {
+      <button class="primary depart" on.click={desk.open_house()}>
+        <Icon name={icons.key_round}/>"Open the house"
+      </button>
+    }
     <RehearseButton/>
     <button class="eye" class.open={service.is_eye_open} on.click={service.blink()}>
       <Icon name={if service.is_eye_open { icons.eye } else { icons.eye_closed }}/>

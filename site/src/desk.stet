@@ -3,6 +3,7 @@ import json { Json }
 import storage
 import extra/undo
 import widgets/toasts
+import ./announcer
 import ./blueprint { Blueprint }
 import ./built { Built }
 import ./draft { Change, Draft }
@@ -218,6 +219,21 @@ pub fn start_draft(first: Draft) {
 
 pub fn resume_draft() {
   if not @is_drafting and @saved_draft is some(latest) { enter_draft(latest) }
+}
+
+// If the house can't be saved, you're a visitor there, and the draft stays.
+pub fn open_house() {
+  cancel_stretches()
+  made = Built.opened(present_draft() else return) else {
+    why = announcer.snags(@house, @beats).join(" ")
+    return toasts.show("It can't open yet. {why}", kind: :warning, duration: 8s)
+  }
+
+  borrow(Venue { lodging: :built(made) }, made.draft.tune)
+  keep()
+  if @is_borrowed { return }
+  @packed_draft.set("")
+  toasts.show("{@title} is open. Share can send it as a puzzle.", kind: :success)
 }
 
 fn enter_draft(first: Draft) {
