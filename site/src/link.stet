@@ -2,6 +2,7 @@
 // on with a checksum, or one wrong letter could open another house.
 import crc
 import ./house { Tune }
+import ./lodging { Lodging }
 import ./notation
 import ./venue { Venue }
 
@@ -13,6 +14,8 @@ pub fn write(venue: Venue, tune: Tune) -> Text {
   (name, letters) = (venue.name(), notation.write(tune))
   if venue.lodging is :built(_) { sealed(name, letters) } else { "{name}/{letters}" }
 }
+
+pub fn puzzle(sent: Lodging) -> Text { write(Venue { lodging: sent }, sent.opening()) }
 
 pub fn parse(fragment: Str) -> (Venue, Tune)? {
   // A link can't bring a tune from free play, or from another house, into a puzzle.

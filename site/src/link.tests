@@ -23,8 +23,6 @@ test "a tune from free play can't be passed off as a puzzle's" {
   expect parse("home-free/{tune}") is not none and parse("home/{tune}") is none
 }
 
-fn our_puzzle() -> Text { write(Venue { lodging: our_house() }, our_house().opening()) }
-
 test "a link that has been sent goes on opening the same house" {
   sent = "built.guNX0myDbC2gSUR8SU91ciBIb3VzZYPjiM6j2McMpgPfMK6nXPFQWm_DqydzIEdhdGUgIzIvMwFhYg"
     + "XBdNfAsTJHRG9vcm1hdAFhYgXAy6hKQ29hdCBIb29rcwFhYgTBdNfARONLVGhpcmQgU3RhaXIBYWICwZWGwD"
@@ -32,7 +30,7 @@ test "a link that has been sent goes on opening the same house" {
     + "4DAgMIAsBhWwUAAwgDwIfxAsBGEFgab29nb296LXhveG9vb29vLXhveG8teG9veHg.house/oooo-oooo-oo"
     + "o-ooo/2913591938"
   expect parse(sent) == (Venue { lodging: our_house() }, our_house().opening())
-  expect our_puzzle() == sent
+  expect puzzle(our_house()) == sent
 }
 
 test "a built house's link is refused if it's cut short anywhere, or any letter is wrong" {

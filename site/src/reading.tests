@@ -69,9 +69,7 @@ pub fn each_lodging() -> Lodging {
   Level.all.get(each(0..=Level.all.size)).map(found => Lodging.stock(found)) else samples.annex()
 }
 
-pub fn puzzle_link(sent: Lodging) -> Text {
-  "/#{link.write(Venue { lodging: sent }, sent.opening())}"
-}
+pub fn puzzle_link(sent: Lodging) -> Text { "/#{link.puzzle(sent)}" }
 
 pub fn ride_to_bed(tab: BrowserTab) {
   tab.click("Carry me in")

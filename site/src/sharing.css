@@ -11,3 +11,4 @@
 
 p { margin: 0 auto 0 0; }
 footer { display: flex; align-items: center; gap: 8px; margin-top: 16px; }
+.puzzle { margin-block: 12px; }

@@ -69,7 +69,10 @@ pub view BorrowedBanner() {
 
 pub view ShareDialog(on.close) {
   var page = "{window.location.origin}{window.location.pathname}"
-  live address = "{@page}#{@own_fragment}"
+  var wants_puzzle = false
+  live is_built = desk.chosen is :built(_)
+  live is_puzzle = @is_built and @wants_puzzle
+  live address = "{@page}#{if @is_puzzle { link.puzzle(desk.chosen) } else { @own_fragment }}"
   var outcome = ""
 
   task forget_outcome {
@@ -91,8 +94,20 @@ pub view ShareDialog(on.close) {
 
   <dialog.Dialog aria-label="Share this tune" on.close={on.close()}>
     <h2>"Share this tune"</h2>
+    if @is_built {
+      <label class="puzzle">
+        <input type="checkbox" role="switch" checked={edit @wants_puzzle}/>
+        "Send as a puzzle"
+      </label>
+    }
     <label>
-      "The whole tune is in this link"
+      if @is_puzzle {
+        "This link has the house with silent loops. Teddy knows the answer."
+      } else if @is_built {
+        "The whole house and your tune are in this link"
+      } else {
+        "The whole tune is in this link"
+      }
       <input readonly value={@address}/>
     </label>
     <footer>

@@ -1,6 +1,7 @@
 import test_tabs { BrowserTab, css, open_tab, wait }
 import ./listening { Ear }
-import ./reading { go_to, solve_home, tune_on }
+import ./reading { go_to, open_draft, puzzle_link, solve_home, tune_on }
+import ./samples { our_house }
 import ./speaker { Speaker }
 
 with test_tabs, Speaker = Ear {}
@@ -147,4 +148,30 @@ test "a broken link leaves a tune that was sent where it is, with its changes" {
   expect tune_on(tab) == "gzgo-xoxo-xoxo-xoo"
   if each(true, false) { tab.reload() } else { tab.back() }
   expect tune_on(tab) == "gzgo-xoxo-xoxo-xoo" and tab.stored_keys(:local).is_empty()
+}
+
+test "each of a built house's links works in a browser that has never seen it" {
+  set_time_limit(120s)
+  (is_free, is_puzzle) = (each(false, true), each(false, true))
+  mine = open_draft()
+  mine.type("Title", "Our House")
+  mine.type("Stop 1", "Zoë's Gate #2/3")
+  mine.click("Open the house")
+  if is_free { mine.click("Free play") }
+  mine.click("Share")
+  if is_puzzle { mine.click("Send as a puzzle") }
+  mine.click("Copy link")
+  copied = mine.copied() else ""
+  theirs = open_tab("/#{copied.cut('#').1 else ""}", browser: "friend")
+  expect theirs.is_visible("Our House: change house") and theirs.is_visible("Zoë's Gate #2/3")
+  expect theirs.is_checked("Free play") == (is_free and not is_puzzle)
+  expect tune_on(theirs) == if is_puzzle { "oooo-oooo-ooo-ooo" } else { tune_on(mine) }
+  expect (theirs.address() == puzzle_link(our_house())) == is_puzzle
+}
+
+test "one of the six isn't offered as a puzzle, even if Share was already open" {
+  tab = open_tab(puzzle_link(our_house()))
+  for target in ["Share", "Send as a puzzle"] { tab.click(target) }
+  tab.visit("/#home/{sent}")
+  expect not tab.is_visible("Send as a puzzle") and tab.value(css("dialog input")).ends_with(sent)
 }
