@@ -29,6 +29,10 @@ body { background: none; }
 @media (max-width: 900px) { :root { scroll-padding-bottom: 96px; } }
 @media (max-width: 900px) and (orientation: portrait) { :root { scroll-padding-top: 45dvh; } }
 
+@media (max-width: 900px) and (orientation: portrait) {
+  :root:has(.workshop) { scroll-padding-bottom: 140px; }
+}
+
 /* The look's widgets take their colors from these. */
 .app {
   --background: var(--night);

@@ -10,9 +10,7 @@ pub view Controls() {
   <div class="controls">
     if desk.is_puzzle { <RideButton/> }
     if desk.is_drafting {
-      <button class="primary depart" on.click={desk.open_house()}>
-        <Icon name={icons.key_round}/>"Open the house"
-      </button>
+      <button class="primary depart" on.click={desk.open_house()}>"Open the house"</button>
     }
     <RehearseButton/>
     <button class="eye" class.open={service.is_eye_open} on.click={service.blink()}>

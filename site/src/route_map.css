@@ -12,8 +12,17 @@ text { text-anchor: middle; dominant-baseline: central; font-weight: 700; font-s
 .call.noise { fill: var(--line); stroke: var(--night); stroke-width: 2; }
 
 .stop rect { fill: var(--enamel); }
-.stop text { fill: white; font-size: 18px; font-weight: 600; }
-@media (max-width: 600px) { .stop > * { scale: 1.3; } }
+
+/* A letter can have any number of accents piled on it, so they're cut off at the sign's edge. */
+.stop text {
+  fill: white;
+  font-size: 18px;
+  font-weight: 600;
+  white-space: pre;
+  clip-path: polygon(-103px -14px, 103px -14px, 103px 14px, -103px 14px) view-box;
+}
+
+@media (max-width: 600px) { .stop > * { scale: min(1.3, var(--most-stretch)) 1.3; } }
 .stop.tickles rect { fill: var(--ticklish); }
 
 .ticklish {

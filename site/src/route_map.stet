@@ -4,6 +4,7 @@ import ./badges { Disc }
 import ./desk
 import ./house { Event, House, steps_per_stop }
 import ./journey { Beat }
+import ./lettering
 import ./passenger { Expression, Passenger }
 import ./pictures { Badge }
 import ./plans { Plan, plan_of }
@@ -25,6 +26,9 @@ const reach_lanes = [0.0, -23.0, 23.0, -45.5, 45.5]
 
 // How far from the middle the names and the badges are.
 const verge = 70.0
+
+// A stop's sign leaves room for the lines' badges at each end.
+const widest_sign = 206.0
 
 live plan = plan_of(desk.chosen.level())
 live last_stop = desk.house.stops.size - 1
@@ -76,13 +80,15 @@ pub view RouteMap() {
     <Lines/>
     <Termini/>
     for step, beat in desk.beats key step { <Step step={step} beat={beat}/> }
+    <LineEnds/>
     <Train/>
   </svg>
 }
 
 view Stops() {
   for index, stop in desk.house.stops key index {
-    half_width = 14.0 + F64(stop.name.size) * 5.2
+    text_width = lettering.width_of(stop.name, widest_sign - 20.0)
+    half_width = text_width / 2.0 + 10.0
     place = @plan.track.middle_of(index)
     if stop.tickle > 1 {
       <rect
@@ -98,10 +104,11 @@ view Stops() {
     <g
       class="stop"
       class.tickles={stop.tickle > 1}
+      style.--most-stretch="{widest_sign / (2.0 * half_width)}"
       transform={place.moved(aside: @plan.name_side * (verge + 2.0)).readable()}
     >
       <rect x={-half_width} y="-14" width={2.0 * half_width} height="28" rx="4"/>
-      <text>{stop.name}</text>
+      <text textLength={text_width} lengthAdjust="spacingAndGlyphs">{stop.name}</text>
     </g>
   }
 }
@@ -113,6 +120,9 @@ view Lines() {
       d={@plan.track.path(line.first_stop, line.last_stop, lanes[index])}
     />
   }
+}
+
+view LineEnds() {
   for index, (sound, disc) in @line_ends key index {
     <Fitted disc={disc}>
       <g class="line-end sound-{sound.name}">

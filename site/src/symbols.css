@@ -27,11 +27,12 @@ text { text-anchor: middle; dominant-baseline: central; font-weight: 700; font-s
 .sight { fill: var(--night); color: var(--lamp); scale: 0.88; }
 :is(.glance, .sight, .fixture) :global(.disc) { stroke: currentColor; stroke-width: 2; }
 
+/* It ducks as it's seen, since a bounce would cover its neighbours. */
 .sight.seen {
   fill: var(--lamp);
   color: var(--night);
   scale: 1;
-  transition: scale 0.6s cubic-bezier(0.2, 9, 0.5, 1);
+  transition: scale 0.6s cubic-bezier(0.2, -9, 0.5, 1);
 }
 
 .giggle, .snore, .doubt { pointer-events: none; }

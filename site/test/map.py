@@ -5,4 +5,4 @@ from chromium.driver import run_checks
 
 PARTS = pathlib.Path(__file__).with_suffix("")
 
-run_checks([PARTS / "checks.js"], windows=[(1400, 900), (390, 800)])
+run_checks([PARTS / "looking.js", PARTS / "checks.js"], windows=[(1400, 900), (390, 800)])
