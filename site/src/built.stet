@@ -41,6 +41,11 @@ pub fn sights_in(shown: House) -> List<Sight> {
 }
 
 pub fn has_its_sights(shown: House) -> Bool {
+  claim result
+    == (sights_in(shown).size == 3 and every later in 1..3 {
+      every earlier in 0..later { sights_in(shown)[earlier] != sights_in(shown)[later] }
+    })
+
   found = sights_in(shown)
   found.size == sights_per_house
     and found[0] != found[1]

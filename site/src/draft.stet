@@ -43,6 +43,15 @@ pub fn Draft.changed(self, change: Change) -> Draft? {
     }
   }
 
+  claim if result is some(next) and change is :line(index, limits) {
+    next.tune.loops[index] == @tune.loops[index].fitted_to(limits)
+  }
+
+  claim if result is some(next) and change is :add_line {
+    added = next.tune.loops[@tune.loops.size]
+    added.marks.size == added.line.shortest and added.sounding() == 0
+  }
+
   var next = @blueprint, loops = @tune.loops
   match change {
     :title(title) => next.title = title

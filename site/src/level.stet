@@ -54,10 +54,24 @@ pub fn opening(level: Level) -> Tune {
   notation.parse(house_of(level), opening_text(level)) else panic("the house refuses its opening")
 }
 
+type Solution { house: House, tune: Tune }
+  claim @house.accepts(@tune) and ride.reaches_bed(@house, @tune)
+
+fn solution(level: Level) -> Solution {
+  solved_house = house_of(level)
+  tune = notation.parse(solved_house, answer_text(level)) else panic("the house refuses its answer")
+  if not ride.reaches_bed(solved_house, tune) { panic("the answer doesn't reach Bed") }
+  Solution { house: solved_house, tune }
+}
+
+// The build works these out, so a wrong answer stops it.
+const solutions = Level.all.map(level => solution(level))
+
 pub fn answer(level: Level) -> Tune {
   claim house_of(level).accepts(result) and ride.reaches_bed(house_of(level), result)
 
-  notation.parse(house_of(level), answer_text(level)) else panic("the house refuses its answer")
+  prove solutions[Int(level)].house == house_of(level) by { cases level }
+  solutions[Int(level)].tune
 }
 
 fn ride_asleep(level: Level, tune: Tune) -> Ride { ride.asleep(house_of(level), tune) }

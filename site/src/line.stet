@@ -132,6 +132,10 @@ pub fn Loop.fitted_to(self, line: Line) -> Loop {
 
   var marks = List<Mark>(), sounding = 0
   for station in 0..@marks.size.clamp(line.shortest, line.longest) {
+    invariant sounding == marks.count(each => each != :silent)
+    invariant sounding
+      == min(@marks[..min(station, @marks.size)].count(each => each != :silent), line.allowance)
+
     mark: Mark = if station < @marks.size and sounding < line.allowance {
       @marks[station]
     } else {

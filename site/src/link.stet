@@ -4,7 +4,7 @@ import crc
 import ./house { Tune }
 import ./lodging { Lodging }
 import ./notation
-import ./venue { Venue }
+import ./venue { Venue, name_reads_back }
 
 fn checksum(name: Str, letters: Str) -> Text { "{crc.crc32(crc.crc32(0, name), letters)}" }
 
@@ -21,21 +21,40 @@ pub fn parse(fragment: Str) -> (Venue, Tune)? {
   // A link can't bring a tune from free play, or from another house, into a puzzle.
   claim if result is some((place, tune)) { place.house().accepts(tune) }
 
-  (name, rest) = fragment.cut('/')
-  (letters, seal) = (try rest).cut('/')
-  venue = try Venue.from_name(name)
-  is_intact = if venue.lodging is :built(_) {
-    seal == checksum(name, letters)
-  } else {
-    seal is none
-  }
-
-  if not is_intact { return none }
+  venue = try Venue.from_name(fragment.cut('/').0)
+  letters = try unsealed(fragment, venue.lodging is :built(_))
   (venue, try notation.parse(venue.house(), letters))
+}
+
+// The tune's letters, if the link has the checksum that it should.
+fn unsealed(fragment: Str, is_sealed: Bool) -> Text? {
+  (name, rest) = fragment.cut('/')
+  if not is_sealed { return "{try rest}" }
+  (letters, seal) = (try rest).cut('/')
+  if try seal == checksum(name, letters) { "{letters}" } else { none }
+}
+
+proof fn seal_opens(name: Str, letters: Str) {
+  require not name.has('/') and not letters.has('/')
+  claim sealed(name, letters).cut('/').0 == name
+  claim unsealed(sealed(name, letters), true) is some(found) and found == letters
+
+  prove sealed(name, letters).cut('/').1 is some(rest)
+    and rest == "{letters}/{checksum(name, letters)}"
 }
 
 // A link opens the very tune that was shared, in the same house and mode.
 pub proof fn reads_back(venue: Venue, tune: Tune) {
   require venue.house().accepts(tune)
   claim parse(write(venue, tune)) == some((venue, tune))
+
+  name_reads_back(venue)
+  spec name = venue.name()
+  spec letters = notation.write(tune)
+  prove not letters.has('/')
+  seal_opens(name, letters)
+  prove notation.parse(venue.house(), letters) == some(tune)
+  prove write(venue, tune).cut('/').0 == name
+  if venue.lodging is :built(_) { prove write(venue, tune) == sealed(name, letters) }
+  prove unsealed(write(venue, tune), venue.lodging is :built(_)) == some(letters)
 }

@@ -29,7 +29,12 @@ pub fn Lodging.from_name(name: Str) -> Lodging? {
 pub proof fn reads_back(named: Lodging) { claim Lodging.from_name(named.name()) == some(named) }
 
 pub proof fn has_own_name(one: Lodging, other: Lodging) {
-  claim (one.name() == other.name()) == (one == other)
+  claim if one.name() == other.name() {
+    Lodging.from_name(one.name()) == some(one) and one == other
+  }
+
+  reads_back(one)
+  reads_back(other)
 }
 
 // Whose drawing and pace it has.

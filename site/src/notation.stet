@@ -28,13 +28,14 @@ pub spec fn stands_for(text: Str, tune: Tune) -> Bool {
 }
 
 fn write_loop(marks: [Mark]) -> Text {
-  claim spells(result, marks) and not result.has('-')
+  claim spells(result, marks) and not result.has('-') and not result.has('/')
 
   marks.map(mark => letter(mark)).join("")
 }
 
 pub fn write(tune: Tune) -> Text {
   claim stands_for(result, tune)
+  claim not result.has('/')
 
   tune.loops.map(each => write_loop(each.marks)).join("-")
 }

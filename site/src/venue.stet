@@ -17,6 +17,15 @@ pub fn Venue.from_name(name: Str) -> Venue? {
   Venue { lodging: try Lodging.from_name(stem else name), is_free: stem is not none }
 }
 
+pub proof fn name_reads_back(place: Venue) {
+  claim Venue.from_name(place.name()) == some(place)
+  claim not place.name().has('/')
+
+  lodging.reads_back(place.lodging)
+  prove place.lodging.name().strip_suffix("-free") is none
+  prove not place.lodging.name().has('/')
+}
+
 pub fn Venue.house(self) -> House {
   if @is_free { unlimited(@lodging.house()) } else { @lodging.house() }
 }
