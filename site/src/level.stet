@@ -70,7 +70,6 @@ const solutions = Level.all.map(level => solution(level))
 pub fn answer(level: Level) -> Tune {
   claim house_of(level).accepts(result) and ride.reaches_bed(house_of(level), result)
 
-  prove solutions[Int(level)].house == house_of(level) by { cases level }
   solutions[Int(level)].tune
 }
 

@@ -34,7 +34,6 @@ pub proof fn has_own_name(one: Lodging, other: Lodging) {
   }
 
   reads_back(one)
-  reads_back(other)
 }
 
 // Whose drawing and pace it has.

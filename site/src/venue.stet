@@ -22,7 +22,6 @@ pub proof fn name_reads_back(place: Venue) {
   claim not place.name().has('/')
 
   lodging.reads_back(place.lodging)
-  prove place.lodging.name().strip_suffix("-free") is none
   prove not place.lodging.name().has('/')
 }
 
