@@ -31,6 +31,13 @@ async function click(label) {
   await wait(0)
 }
 
+async function pick(label, start) {
+  const select = document.querySelector(`select[aria-label="${label}"]`)
+  select.value = [...select.options].find(option => option.text.startsWith(start)).value
+  select.dispatchEvent(new Event("change", { bubbles: true }))
+  await wait(0)
+}
+
 // A symbol's sound, and the loudness that the page shows for it, as in "dog 4".
 function read(symbol) {
   if (symbol.matches(".giggle")) return `giggle ${symbol.textContent}`
@@ -131,6 +138,29 @@ const checks = {
     const found = await lap("Play", () => true)
     await expectAsDrawn(found)
     expect(found.every(({ sources }) => sources.length === 5), "a step hasn't five sounds")
+    for (const channel of await recording()) expectNoClipping(channel)
+  },
+
+  async "the loudest draft, with a door on every step as well, isn't clipped"() {
+    await follow("cousins/gggggg-xxoo-xxooo-xxo-xxooo")
+    await click("Keep it")
+    for (const label of ["The Cousins': change house", "Build a house"]) await click(label)
+    for (const slot of document.querySelectorAll(".slot select")) await pick(slot.ariaLabel, "Door")
+    await click("Lines")
+    await pick("Keys: Noise", "Pipes")
+    for (const line of ["Footsteps", "Washing machine", "Pipes", "Dog"]) {
+      await pick(`${line}: First stop`, "Wheelie Bins")
+      await pick(`${line}: Last stop`, "Bunk Ladder")
+      await pick(`${line}: Longest`, "3")
+      await pick(`${line}: May sound`, "3")
+      await click(`${line} 3, silent`)
+    }
+    await wait(1000)
+    studio.sources.splice(0)
+    const found = await lap("Rehearse", () => true)
+    for (const { step, drawn, sources } of found) {
+      expectSame([drawn.length, sources.length], [6, 6], `the sounds at step ${step} (${drawn})`)
+    }
     for (const channel of await recording()) expectNoClipping(channel)
   },
 
