@@ -3,6 +3,7 @@ import widgets/tabs
 import ./house_editor { HouseEditor }
 import ./lines_editor { LinesEditor }
 import ./loops_panel { Loops, Tools }
+import ./desk
 
 table Bench | label: Str {
   house     | "House"
@@ -19,7 +20,10 @@ pub view Workshop() {
       aria-label="What to change"
       items={Bench.all}
       selected={@bench}
-      on.select={@bench = value}
+      on.select={
+        desk.cancel_stretches()
+        @bench = value
+      }
     >
       view label(each) { {each.label} }
     </tabs.Tabs>

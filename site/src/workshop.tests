@@ -123,3 +123,16 @@ test "nothing that's done at random breaks a draft" {
   tab.click(each("House", "Lines"))
   tab.run_random_steps(60)
 }
+
+test "a drag whose loop is taken out of view doesn't stay on the map" {
+  tab = open_draft()
+  tab.click("Tune")
+  barks = tab.count(css(".noise.sound-dog"))
+  tab.point_at(css(".sound-dog .circuit"), 140.0, 45.0)
+  tab.pointer_down()
+  tab.point_at(css(".sound-dog .circuit"), 240.0, 45.0)
+  expect tab.count(css(".noise.sound-dog")) < barks
+  tab.press_in("Tune", "home")
+  tab.pointer_up()
+  expect tab.count(css(".noise.sound-dog")) == barks
+}
