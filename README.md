@@ -28,7 +28,8 @@ It's written in Stet, whose pages are experimental. It has been tried only in Ch
   a tune that works.
 
 There are six houses, each with three stamps to earn. **Free play** lifts a house's limits, and
-**Share** puts a tune in a link. It can all be played from the keyboard.
+**Share** puts a tune in a link. **Build a house** makes one of your own, to send as a puzzle. It can
+all be played from the keyboard.
 
 ## The rules
 
@@ -75,11 +76,11 @@ puzzle tune there. It keeps that house's drawing, pace and number of stops. You 
 - Which stops are ticklish, the limit on suspicion (11 to 13), and each step's one event.
 - The noise lines: one to four different ones, each with its stops, and 1 to 16 stations that may sound.
 - Every line's shortest and longest length, within 3 to 16. Moving one end of a range past the other
-  takes that along too.
+  takes that along too, and so it is with a line's stops.
 
 A new line starts silent, at its shortest. A loop that no longer fits takes the nearest allowed
 length, and then keeps its lowest-numbered sounding stations. One Undo takes back the change and that
-effect, or all of a name that you've typed.
+effect, or all of a name that you've typed. A name that's refused leaves the old one.
 
 There's one draft, which is saved, and replacing it asks first. It has no rides, Teddy, Free play or
 Share. Building from inside it starts again from whichever of the six it's drawn as.
@@ -118,13 +119,24 @@ These hold for every house and tune. The files are in site/src.
 - No loop is ever outside its line's limits, even one from a link or from storage. A tap changes only
   its own station, on your line to a giggle and then a snore. Resizing keeps the stations that still
   fit (line.stet, notation.stet, link.stet).
-- The text that's written for a link reads back as the same tune, house and mode (link.stet,
-  notation.stet).
+- The text that's written for a link reads back as the same tune, house and mode, and a saved
+  draft's as the same draft. Two houses have the same name in storage only if they're identical
+  (link.stet, notation.stet, packing.stet, lodging.stet).
+- No draft or built house is ever outside the builder's limits, even one from a link or from storage.
+  Counting a name's characters, and finding it blank, are only tested (draft.stet, blueprint.stet).
+- Under new limits, a loop takes the nearest allowed length and keeps its lowest-numbered sounding
+  stations. No other loop changes, and a new line is silent and at its shortest (line.stet,
+  draft.stet).
+- A draft can become a house exactly when it has three sights, all different, and its tune reaches
+  Bed, and otherwise there's a reason to give. Cheeky asks for that tune's giggles, and a puzzle's
+  loops start silent and at their shortest (built.stet, announcer.stet).
+- Every house but a draft, whether one of the six, built, saved or sent, has an answer within its
+  limits that reaches Bed with both eyes shut (lodging.stet, ride.stet).
 - Working out a journey, its notes and a ride's next step never panics.
 
-Each of the six houses is also proved to have a tune, within its limits, that reaches Bed. The build
-rides a known answer through the same code that the page uses. Each house's limit on suspicion is 11
-to 13, each stop tickles by 1 or 2, and no two of its events share a step (level.stet).
+For each of the six, the build rides a known answer through the same code that the page uses. Its
+limit on suspicion is 11 to 13, each stop tickles by 1 or 2, and no two of its events share a step
+(level.stet).
 
 These are about the page itself. They rest on Stet's experimental model of a page, and they stop at
 the Speaker port, before Web Audio.
@@ -137,20 +149,31 @@ the Speaker port, before Web Audio.
   (service.stet).
 - While you're aboard, settling an edit, stretching a loop, Undo and Redo all leave the tune as it
   is. Laying out another house or a link's tune puts you down (desk.stet).
+- The code that deletes a house runs only after a question has been answered with a yes (app.stet).
 
 ## What's only tested
 
 - That nothing else changes a journey in mid-ride, that the step being judged is the one that's lit,
-  that free play has no rides, and that the tune belongs to the open house. These are `tested claim`s,
-  which are tried after each event of every page test (service.stet, desk.stet).
-- That the page draws the steps, and sounds each in its turn. In every house, as a puzzle and in free
-  play, page tests read the map back and compare it with what a fake speaker is asked to play. They
-  also check each puzzle's lanes, interchanges, glances and sights.
+  that free play and the draft have no rides, and that the tune belongs to the open house or draft.
+  These are `tested claim`s, which are tried after each event of every page test (service.stet,
+  desk.stet).
+- That the page draws the steps, and sounds each in its turn. In the six and one built house, as
+  puzzles and in free play, and in a draft while it's changed, page tests read the map back and
+  compare it with what a fake speaker is asked to play. They also check each puzzle's lanes,
+  interchanges, glances and sights.
 - That a tap anywhere on a dot of the route goes to its station, and that no sound or warning is
   hidden behind another symbol. site/test/map.py asks Chromium, at a laptop's size and a phone's.
+- That no name or badge covers another, or a station. That script checks the six, and
+  site/test/drafts.py checks each drawing with the widest names, an event on every step, and lines
+  that start and end between each two stops.
+- That each of the builder's fields makes its change, and that no allowed change is refused.
+- That a damaged link is refused, that a refused one changes nothing, and that a bad house in storage
+  is left out. That Keep it, Delete and opening a draft save and remove the right things, that
+  replacing the draft asks first, and that Teddy's hints come from the house's answer.
 - What comes out of Web Audio (speaker.stet). site/test/web_audio.py records the built page in
   Chromium, at the Cousins'. Each drawn sound has to come out on its step, at its loudness, muffled
-  or clear. No other may be started, and a tune with every station sounding mustn't clip.
+  or clear. No other may be started, and neither a tune with every station sounding nor the loudest
+  draft may clip.
 - The synthesizer. A noise measures louder than the giggles that it hides, muffled or not, and
   muffling removes treble.
 - That How to play and each loop's legend give the figures that the rules use.
@@ -159,15 +182,17 @@ the Speaker port, before Web Audio.
 - That work isn't lost between two tabs, in an interrupted drag, or on leaving a link's tune.
 - Tapping, dragging, the keys, the focus, Undo, hints, saving, the announcer's words and the layout.
 
-No rule depends on a check at run time. The usual guards remain, such as that a tapped station exists.
+The builder's limits and a built house's answer are checked each time that one is made or read, and
+what fails is refused. The proofs show that there's no way round those checks. The usual guards
+remain, such as that a tapped station exists.
 
 ## What isn't checked
 
 Nobody has yet listened to the page. The recording is made on a simulated clock, so keeping time on a
 real device has only been measured by hand, in Chromium. No test looks at the map's colours.
 
-A browser has no lock on its storage, so if two tabs save within a few milliseconds, one edit may be
-lost.
+A browser has no lock on its storage, so if two tabs save within a few milliseconds, one edit to a tune
+or the draft may be lost. A house can't be, since each has a key of its own.
 
 The announcer's last words are spoken by the device's own English voice, if it has one, and aren't
 muffled. The choice of voice is tested with stand-ins, but no real one has been tried. The words are
@@ -178,12 +203,20 @@ always shown too.
 | Files | What they have |
 |-|-|
 | sound, sight, line, house, journey, ride, travelcard | The rules |
-| houses, level, venue, notation, link, announcer | The houses, free play, and tunes and events as text |
+| naming, blueprint, draft, built | The rules for building |
+| houses, level, lodging, venue | The six houses, built ones, and free play |
+| notation, packing, link, announcer | Tunes, houses and events as text |
 | score, voices, wave, speaker | From a step to notes, to samples, to the browser |
-| track, plans, oval | Where things are drawn |
-| desk, service, stations, stamps, keys | The state: the tune, the trains and what's saved |
+| track, plans, oval, badges, lettering | Where things are drawn |
+| desk, shelf, service, stations, stamps, keys | The state: the tune, the trains and what's saved |
 | The rest | The views, with their style sheets beside them |
 
-It uses Stet's look, icons, dialog, toasts, tooltips, shortcuts, list_keys, extra/gestures and
-extra/undo. Two parts that might have fitted were left. extra/zoomable zooms on a double click, which
-here makes a snore. widgets/tabs would put six houses in a row that a phone hasn't room for.
+A built house's name, in links and in storage, is `built.PARCEL.house`, where PARCEL is the whole
+house and its answer (packing.stet). Its link is `#NAME/TUNE/CHECKSUM`. So the answer isn't on show,
+but it's no secret.
+
+It uses Stet's look, icons, dialog, tabs, toasts, tooltips, shortcuts, list_keys, extra/gestures and
+extra/undo. Some parts that might have fitted were left. extra/zoomable zooms on a double click, which
+here makes a snore. In the picker, widgets/tabs would put the houses in a row that a phone hasn't room
+for. widgets/range_slider would take a loop's stations at each value that it was dragged past, so a
+line's limits are selects.
