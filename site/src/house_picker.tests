@@ -11,6 +11,11 @@ fn resume(tab: BrowserTab) {
   tab.click("Your draft: Home")
 }
 
+fn draft_tune(tab: BrowserTab) -> Text {
+  tab.click("Tune")
+  tune_on(tab)
+}
+
 test "a draft starts from the puzzle and your own tune, even from free play or a link" {
   tab = open_tab("/")
   go_to(tab, "Flat 3C")
@@ -23,7 +28,7 @@ test "a draft starts from the puzzle and your own tune, even from free play or a
 
   build_here(tab)
   tab.reload()
-  expect tab.is_visible("Draft") and tune_on(tab) == "ogooogoo-oxooo-ooxo-oxoooooooooo-xoooxo"
+  expect tab.is_visible("Draft") and draft_tune(tab) == "ogooogoo-oxooo-ooxo-oxoooooooooo-xoooxo"
   expect tab.texts(css(".stop.tickles")) == ["The Lift", "Shoes Off"]
 }
 
@@ -32,7 +37,7 @@ test "a visitor's draft starts from the tune that they've made" {
   tab.click("Pipes 1, silent")
   if each(true, false) { tab.click("Free play") }
   build_here(tab)
-  expect tab.is_visible("The Annex: change house") and tune_on(tab) == "oooo-oooo-xoo-ooo-ooo"
+  expect tab.is_visible("The Annex: change house") and draft_tune(tab) == "oooo-oooo-xoo-ooo-ooo"
 }
 
 test "the draft outlasts a reload and a visit to its own original, whose tune it leaves alone" {
@@ -43,7 +48,7 @@ test "the draft outlasts a reload and a visit to its own original, whose tune it
   tab.click("Free play")
   tab.reload()
   resume(tab)
-  expect tune_on(tab) == "oooooo-oooooooo-oooo-ooooo" and listed_houses(tab).size == 6
+  expect draft_tune(tab) == "oooooo-oooooooo-oooo-ooooo" and listed_houses(tab).size == 6
 }
 
 test "replacing the draft asks first" {
@@ -54,7 +59,7 @@ test "replacing the draft asks first" {
   build_here(tab)
   tab.click(reply)
   tab.reload()
-  expect tab.is_visible("Draft") and tune_on(tab) == left
+  expect tab.is_visible("Draft") and draft_tune(tab) == left
 }
 
 test "the draft has no rides, Teddy, Free play or Share" {
@@ -76,6 +81,7 @@ test "two tabs work on the same draft, even if one replaces it in mid-rehearsal"
   go_to(first, "The Grand Hotel")
   build_here(first)
   second = open_tab("/")
+  for tab in [first, second] { tab.click("Tune") }
   first.click("Clear")
   second.click("Clock 1, silent")
   expect tune_on(first) == "oooooooooooo-ooooooo-oooooo-xoo-ooooo" and first.is_disabled("Undo")
@@ -85,7 +91,7 @@ test "two tabs work on the same draft, even if one replaces it in mid-rehearsal"
   build_here(second)
   second.click("Replace")
   wait(1s)
-  expect first.count(css(".step")) == 48 and tune_on(first) == tune_on(second)
+  expect first.count(css(".step")) == 48 and tune_on(first) == draft_tune(second)
 }
 
 test "a draft that can't be read is left out" {
