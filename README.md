@@ -12,10 +12,9 @@ It's written in Stet, whose pages are experimental. It has been tried only in Ch
 
 ## Questions for the owner
 
-- **Are two built houses identical if they differ only in Teddy's answer?** They're taken to be
-  different, since Teddy's hints and Cheeky's figure come from the answer. So both are listed.
-- **Is a line whose noise is swapped a new line?** It's taken to be the same line, and keeps its
-  stations. Only one that's added starts silent.
+- **What should Wary grown-up do in a built house where Teddy has no tune for it?** The ticket gives
+  every puzzle the switch, but a house can be built so that nothing reaches Bed at the lower limit,
+  and that would break rule 3. So there the switch stays off, and a message says why.
 
 ## How to play
 
@@ -28,8 +27,8 @@ It's written in Stet, whose pages are experimental. It has been tried only in Ch
   a tune that works.
 
 There are six houses, each with three stamps to earn. **Free play** lifts a house's limits, and
-**Share** puts a tune in a link. **Build a house** makes one of your own, to send as a puzzle. It can
-all be played from the keyboard.
+**Wary grown-up** makes it a little harder. **Share** puts a tune in a link. **Build a house** makes
+one of your own, to send as a puzzle. It can all be played from the keyboard.
 
 ## The rules
 
@@ -38,11 +37,12 @@ all be played from the keyboard.
 2. A giggle is hidden exactly when something louder lands on its step. A tie isn't enough, and
    noises don't add up.
 3. Every house that can be ridden, whether built, saved or sent, has a rhythm that reaches Bed, and
-   Teddy knows it.
+   Teddy knows it. That holds with a wary grown-up too.
 4. A giggle builds by 1 at each step, or 2 at a ticklish stop, and every 4 makes it a level louder.
    Past 16 it bursts out at loudness 5, which nothing hides. The route shows a burst in advance.
 5. Suspicion grows at each step, and only a snore with no other sound on its step clears it. You're
-   caught when it reaches the house's limit, which is 11 to 13.
+   caught when it reaches the house's limit, which is 11 to 13, or 2 less if the grown-up is wary.
+   That's exactly where the map marks a snore as overdue.
 6. Every synthesized sound is muffled unless your eye is open. If it's open on the step of a glance,
    you're caught. The announcer, who speaks once the ride is over, isn't muffled.
 7. Each line has a range of lengths, a number of stations that may sound, and stops where it can be
@@ -66,6 +66,21 @@ then your changes to it go in the address, so a reload keeps them, and Back retu
 A link that's damaged, breaks a limit, or has no answer that reaches Bed is refused with a message,
 and changes nothing.
 
+### A wary grown-up
+
+Every puzzle has the switch, even one that you're only visiting. Free play and the draft don't. While
+it's on, the map, the board, the Suspicion gauge, rehearsals and rides all go by the lower limit. The
+house, your tune and your stamps are the same, and a wary ride earns stamps as any other does. If it
+reaches Bed, its ending adds "And the grown-up was wary, too."
+
+Switching takes effect at once in a rehearsal, isn't a step for Undo, and can't be done during a ride.
+The switch isn't saved or put in links. It starts off, and is off again after a reload, a link, Back
+to mine, or a change of house or Free play. Keep it, a refused link and another tab's edit leave it on.
+
+While it's on, Teddy's hints come from a tune that reaches Bed at the lower limit. That's his usual
+answer if it's good enough. If not, he knows another for each of the six, and in a built house he
+searches for one as you switch on. If he finds none, the switch stays off.
+
 ### Building a house
 
 **Build a house,** in the picker, starts a draft from the present house as a puzzle, with your own
@@ -78,9 +93,10 @@ puzzle tune there. It keeps that house's drawing, pace and number of stops. You 
 - Every line's shortest and longest length, within 3 to 16. Moving one end of a range past the other
   takes that along too, and so it is with a line's stops.
 
-A new line starts silent, at its shortest. A loop that no longer fits takes the nearest allowed
-length, and then keeps its lowest-numbered sounding stations. One Undo takes back the change and that
-effect, or all of a name that you've typed. A name that's refused leaves the old one.
+A new line starts silent, at its shortest. A line whose noise is swapped keeps its stations. A loop
+that no longer fits takes the nearest allowed length, and then keeps its lowest-numbered sounding
+stations. One Undo takes back the change and that effect, or all of a name that you've typed. A name
+that's refused leaves the old one.
 
 There's one draft, which is saved, and replacing it asks first. It has no rides, Teddy, Free play or
 Share. Building from inside it starts again from whichever of the six it's drawn as.
@@ -88,7 +104,8 @@ Share. Building from inside it starts again from whichever of the six it's drawn
 **Open the house** works exactly when the draft has just three sights, all different, and its tune
 reaches Bed. That tune becomes Teddy's answer and your own, and Cheeky asks for as many giggles as it
 hides. The draft is then gone, and the house is listed after the six, once. It never changes, and can
-be deleted with its tunes and stamps. A tab that's in a deleted house goes Home.
+be deleted with its tunes and stamps. A tab that's in a deleted house goes Home. Built houses that
+differ only in their answer are different houses.
 
 **Send as a puzzle** gives a link whose loops are silent and at their shortest. Every link from a
 built house has the whole house in it. A visitor's stamps stay in their tab until **Keep it** adds
