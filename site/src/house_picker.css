@@ -37,6 +37,10 @@ li {
 li:hover { border-color: var(--masonry); }
 li:has([aria-current="true"]) { border-color: var(--lamp); }
 
+/* The stamps are outside the button, so its focus ring is drawn on the card that holds them both. */
+li > .plain:focus-visible { outline: none; }
+li:has(> .plain:focus-visible) { outline: 3px solid var(--foreground); outline-offset: 2px; }
+
 .delete { position: absolute; inset: 6px 6px auto auto; background: var(--night); }
 
 li > .plain {
@@ -50,6 +54,8 @@ li > .plain {
   white-space: normal;
   overflow-wrap: anywhere;
   text-align: start;
+  /* The focus brings the stamps into view too, and the ring below them. */
+  scroll-margin-block: 8px 130px;
 }
 
 .plain > svg { width: 100%; height: auto; max-height: 140px; margin-bottom: 6px; }
