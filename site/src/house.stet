@@ -6,6 +6,9 @@ import ./sound { Sound }
 pub const steps_per_stop = 8
 pub const sights_per_house = 3
 
+// How many steps sooner a wary grown-up catches on.
+pub const wariness = 2
+
 // A step's place within its stop.
 pub type Offset = Int where 0 <= it < steps_per_stop
 
@@ -41,6 +44,13 @@ pub fn House.steps(self) -> Size {
   claim result == 8 * @stops.size
 
   @stops.size * steps_per_stop
+}
+
+pub fn House.wary(self) -> House {
+  require @patience >= wariness
+  claim result.patience == @patience - 2 and result.stops == @stops and result.lines == @lines
+
+  House { ..self, patience: @patience - wariness }
 }
 
 pub fn House.stop_at(self, step: Size) -> read Stop { @stops[step / steps_per_stop] }

@@ -50,6 +50,14 @@ table answer_text(level: Level) -> Str {
   :hotel   => "gzozoogoogo-oxoooxo-ooooxoox-oox-xooxox"
 }
 
+// Three of the answers need one more snore to get past a wary grown-up.
+table wary_answer_text(level: Level) -> Str {
+  :home    => "ozgooz-xoxooooo-xoxo-xooxx"
+  :cousins => "zogozzg-xoxo-ooxxo-oxoxoo-oxoooxooo"
+  :hotel   => "gzozoogzogo-oxoooxo-ooooxoox-oox-xooxox"
+  else     => answer_text(level)
+}
+
 pub fn opening(level: Level) -> Tune {
   notation.parse(house_of(level), opening_text(level)) else panic("the house refuses its opening")
 }
@@ -57,20 +65,28 @@ pub fn opening(level: Level) -> Tune {
 type Solution { house: House, tune: Tune }
   claim @house.accepts(@tune) and ride.reaches_bed(@house, @tune)
 
-fn solution(level: Level) -> Solution {
-  solved_house = house_of(level)
-  tune = notation.parse(solved_house, answer_text(level)) else panic("the house refuses its answer")
+fn solution(solved_house: House, text: Str) -> Solution {
+  tune = notation.parse(solved_house, text) else panic("the house refuses its answer")
   if not ride.reaches_bed(solved_house, tune) { panic("the answer doesn't reach Bed") }
   Solution { house: solved_house, tune }
 }
 
 // The build works these out, so a wrong answer stops it.
-const solutions = Level.all.map(level => solution(level))
+const solutions = Level.all.map(level => solution(house_of(level), answer_text(level)))
+
+const wary_solutions =
+  Level.all.map(level => solution(house_of(level).wary(), wary_answer_text(level)))
 
 pub fn answer(level: Level) -> Tune {
   claim house_of(level).accepts(result) and ride.reaches_bed(house_of(level), result)
 
   solutions[Int(level)].tune
+}
+
+pub fn wary_answer(level: Level) -> Tune {
+  claim house_of(level).accepts(result) and ride.reaches_bed(house_of(level).wary(), result)
+
+  wary_solutions[Int(level)].tune
 }
 
 fn ride_asleep(level: Level, tune: Tune) -> Ride { ride.asleep(house_of(level), tune) }

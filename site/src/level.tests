@@ -38,3 +38,10 @@ test "your line comes first and runs all the way, and no two lines share a sound
   expect house.lines[0].serves(0) and house.lines[0].serves(house.stops.size - 1)
   expect Set.of(house.lines.map(line => line.sound)).size == house.lines.size
 }
+
+test "Teddy has another answer for a wary grown-up just where his usual one would be caught" {
+  level = Level.all[each(0..Level.all.size)]
+  harder = house_of(level).wary()
+  expect ride.asleep(harder, wary_answer(level)).ending == :in_bed
+  expect (wary_answer(level) == answer(level)) == ride.reaches_bed(harder, answer(level))
+}

@@ -89,3 +89,15 @@ pub fn Lodging.answer(self) -> Tune {
     :built(made) => made.draft.tune
   }
 }
+
+// A house can be built so that nothing gets past a wary grown-up, and then there's no such answer.
+pub fn Lodging.wary_answer(self) -> Tune? {
+  spec harder = @house().wary()
+  claim if result is some(known) { harder.accepts(known) and reaches_bed(harder, known) }
+  claim if self is :stock(_) or reaches_bed(harder, @answer()) { result is not none }
+
+  match self {
+    :stock(chosen) => level.wary_answer(chosen)
+    :built(_) => if reaches_bed(@house().wary(), @answer()) { @answer() } else { none }
+  }
+}
