@@ -45,10 +45,16 @@ pub live is_drafting = @drafted is not none
 pub live chosen = @venue.lodging
 pub live is_free = @venue.is_free
 
-// Only a puzzle has rides, and Teddy.
+// Only a puzzle has rides, Teddy and a wary grown-up.
 pub live is_puzzle = not (@is_free or @is_drafting)
+
+// The grown-up is wary only while Teddy has a tune that still reaches Bed, and this is that tune.
+var wary_answer: Tune? = none
+pub live is_wary = @wary_answer is not none
+live answer = @wary_answer else @chosen.answer()
+
 pub live title: Text = @drafted?.title else @chosen.title()
-pub live house = @drafted?.house else @venue.house()
+pub live house = if @is_wary { @venue.house().wary() } else { @drafted?.house else @venue.house() }
 pub var settled = last_draft()?.tune else saved_tune(@venue)
 
 // What Undo goes back to.
@@ -75,6 +81,10 @@ pub live trouble = if @is_free { none } else { ride.first_trouble(@house, @beats
 
 // A loop keeps to its own line's limits, which is no use if that line is from another house.
 tested claim @house.accepts(@tune)
+
+// Wary or not, the puzzle that's on the map can be solved, by the tune that Teddy gives away.
+tested claim if @is_puzzle { @house.accepts(@answer) and ride.reaches_bed(@house, @answer) }
+tested claim if @is_wary { @is_puzzle }
 
 tested claim if @drafted is some(shown) {
   present_draft() is not none and @venue == venue_under(shown) and not @is_borrowed
@@ -160,6 +170,18 @@ pub fn set_free(is_wanted: Bool) {
   first = tune_set_aside(next) else next.opening()
   @set_aside.set(link.write(@venue, @settled))
   borrow(next, first)
+}
+
+pub fn set_wary(is_wanted: Bool) {
+  if service.is_aboard or not @is_puzzle { return }
+  @wary_answer = if is_wanted { @chosen.wary_answer() } else { none }
+  if is_wanted and not @is_wary {
+    toasts.show(
+      "Teddy can't find a tune that gets past a wary grown-up in this house, so the switch stays off.",
+      kind: :warning,
+      duration: 8s,
+    )
+  }
 }
 
 fn tune_set_aside(wanted: Venue) -> Tune? {
@@ -269,6 +291,7 @@ fn lay_out(next: Venue, first: Tune) {
   service.stop()
   @venue = next
   @drafted = none
+  @wary_answer = none
   start_from(first)
 }
 
@@ -351,7 +374,7 @@ pub fn clear() {
 
 // Teddy knows one answer, and gives away the first line of it that you haven't got.
 pub fn ask_teddy() {
-  for index, known in @chosen.answer().loops {
+  for index, known in @answer.loops {
     if known == @tune.loops[index] { continue }
     settle_loop(index, known)
     name = if known.line.is_yours() { "your own" } else { "the {known.line.sound.label}" }

@@ -37,6 +37,7 @@ view Souvenirs(finished: Ride) {
   <p>
     "You got away with {finished.giggles_hidden()} giggles, and your feet never touched the floor."
   </p>
+  if desk.is_wary { <p>"And the grown-up was wary, too."</p> }
   <ul class="souvenirs">
     for seen in finished.sights {
       <li><Icon name={pictures.of_sight(seen)}/>{announcer.sighting(seen)}</li>

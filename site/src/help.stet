@@ -1,6 +1,7 @@
 // How to play.
 import widgets/dialog
 import widgets/shortcuts
+import ./house { wariness }
 import ./keys
 
 pub view HelpDialog(on.close) {
@@ -23,7 +24,8 @@ pub view HelpDialog(on.close) {
         "or a door has loudness 5, and a bell has 4."
       </Condition>
       <Condition title="Snore in the quiet stretches.">
-        "Suspicion grows with every step. Only a snore with no other sound on its step clears it."
+        "Suspicion grows with every step. Only a snore with no other sound on its step clears it. "
+        "With Wary grown-up switched on, the limit on suspicion is {wariness} lower."
       </Condition>
       <Condition title="Peek at your own risk.">
         "Open one eye to hear clearly and collect the sights, but have it shut as you pass a glance. "

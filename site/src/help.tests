@@ -27,3 +27,9 @@ test "the help says how long a giggle really takes to grow, and how loud it is b
   expect tab.has_text(css(".help"), "louder for every {giggles.count(each => each == 2)} steps")
   expect tab.has_text(css(".help"), "Past loudness {giggles[giggles.size - 1]} it bursts")
 }
+
+test "the help says what a wary grown-up does" {
+  tab = open_tab("/")
+  tab.click("How to play")
+  expect tab.has_text(css(".help"), "Wary grown-up switched on, the limit on suspicion is 2 lower.")
+}

@@ -6,17 +6,23 @@ p { margin: 0; color: var(--muted-foreground); font-size: 0.82rem; line-height: 
 label { margin-inline: 8px; white-space: nowrap; }
 .house span { max-width: 16em; overflow: hidden; text-overflow: ellipsis; }
 
-@media (max-width: 1150px) {
+@media (max-width: 1300px) {
   .ghost span { display: none; }
 }
 
-@media (max-width: 700px) {
+@media (max-width: 1000px) {
   header { flex-wrap: wrap; gap: 8px 2px; padding-inline: 10px; }
   hgroup { flex-basis: calc(100% - 60px); margin-inline-start: 6px; }
   button, label { font-size: 0.88rem; }
   button { padding-inline: 8px; }
   label { margin-inline: auto 0; }
+  .wary { margin-inline: 12px 0; }
   .badge { margin-inline: 6px auto; }
-  .house span { max-width: calc(100vw - 240px); }
+  .house span { max-width: min(16em, 100vw - 240px); }
   .house :global(svg:first-child) { display: none; }
+}
+
+/* A phone hasn't room for both switches beside a house's name. */
+@media (max-width: 620px) {
+  .wary { order: 1; flex-basis: 100%; margin-inline: 0; }
 }

@@ -3,6 +3,7 @@ import icons { Icon }
 import ./desk
 import ./help { HelpDialog }
 import ./house_picker { HousePicker }
+import ./service
 import ./sharing { ShareDialog }
 
 type Panel = houses | sharing | help
@@ -26,6 +27,18 @@ pub view Masthead() {
     <button class="house" aria-label="{desk.title}: change house" on.click={@panel = :houses}>
       <Icon name={icons.house}/><span>{desk.title}</span><Icon name={icons.chevron_down}/>
     </button>
+    if desk.is_puzzle {
+      <label class="wary">
+        <input
+          type="checkbox"
+          role="switch"
+          checked={desk.is_wary}
+          disabled={service.is_aboard}
+          on.change={desk.set_wary(checked)}
+        />
+        "Wary grown-up"
+      </label>
+    }
     if desk.is_drafting {
       <span class="badge primary">"Draft"</span>
     } else {

@@ -39,7 +39,7 @@ pub fn reaches_bed(house: House, tune: Tune) -> Bool {
 }
 
 pub type Ride {
-  house: House,
+  pub readonly house: House,
   pub readonly beats: List<Beat>,
   // How many steps you've got away with, which makes it the step that you're caught on, if you are.
   pub readonly passed: Size = 0,

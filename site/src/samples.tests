@@ -57,6 +57,12 @@ pub fn our_house(changes: [Change] = []) -> Lodging {
   :built(Built.opened(home_with(renames + changes)) else panic("that house won't open"))
 }
 
+// Bells ring on its first ten steps, so no snore can be heard before a wary grown-up catches on.
+pub fn belfry() -> Lodging {
+  bells = List.filled_by(10, step => Change.event(step / 8, step % 8, :noise(:bell)))
+  our_house(bells + [Change.event(5, 7, :sight(:snail))])
+}
+
 // This has Home's drawing, but other lines, events and limits.
 pub fn annex() -> Lodging {
   pipes = Line { ..level.house_of(:home).lines[2], sound: :pipes, first_stop: 1 }

@@ -22,7 +22,7 @@ pub live is_aboard = @trip is not none
 // These are tried after each event of every page test, so they cover new handlers too.
 tested claim @is_aboard == (@mode is :riding | :terminated)
 tested claim not (@is_aboard and (desk.is_free or desk.is_drafting))
-tested claim if @trip is some(trip) { trip.beats == desk.beats }
+tested claim if @trip is some(trip) { trip.beats == desk.beats and trip.house == desk.house }
 
 // The step that has just been judged is the one that's sounding.
 tested claim if @trip is some(trip) and @playing is some(step) {
@@ -50,9 +50,11 @@ fn rehearse() {
 }
 
 fn depart() {
-  // You set off from the car with both eyes shut, and are judged by the beats that are on the map.
+  // You set off from the car with both eyes shut, and are judged by the beats that are on the map,
+  // and by its limit on suspicion.
   claim not @is_eye_open
   claim @trip is some(trip) and trip.passed == 0 and trip.beats == desk.beats
+  claim @trip is some(trip) and trip.house == desk.house
 
   Speaker.wake()
   desk.cancel_stretches()
