@@ -4,6 +4,7 @@ import ./house { House, Tune }
 import ./level { Level, house_of }
 import ./packing
 import ./ride { reaches_bed }
+import ./search
 
 pub type Lodging = stock(Level) | built(Built)
 
@@ -98,6 +99,14 @@ pub fn Lodging.wary_answer(self) -> Tune? {
 
   match self {
     :stock(chosen) => level.wary_answer(chosen)
-    :built(_) => if reaches_bed(@house().wary(), @answer()) { @answer() } else { none }
+    :built(_) => answer_for(@house().wary(), @answer())
   }
+}
+
+// The search isn't proved, so whatever it finds is checked.
+fn answer_for(shown: House, usual: Tune) -> Tune? {
+  if reaches_bed(shown, usual) { return usual }
+  found = try search.find(shown, usual)
+  if not (shown.accepts(found) and reaches_bed(shown, found)) { panic("the search found a bad tune") }
+  found
 }

@@ -1,7 +1,7 @@
 import test_tabs { css, open_tab, wait }
 import ./level { Level }
 import ./listening { Ear }
-import ./reading { each_level, go_to, puzzle_link, tune_on }
+import ./reading { each_lodging, go_to, puzzle_link, tune_on }
 import ./speaker { Speaker }
 
 with test_tabs, Speaker = Ear {}
@@ -21,9 +21,9 @@ test "Teddy's hints, a line at a time, get you to Bed in every house" {
   expect tab.texts(css(".ending .earned b")) == ["Tucked in"]
 }
 
-test "Teddy's hints get you past a wary grown-up too" {
+test "Teddy's hints get you past a wary grown-up too, in the six and as a visitor" {
   set_time_limit(120s)
-  tab = open_tab(puzzle_link(:stock(each_level())))
+  tab = open_tab(puzzle_link(each_lodging()))
   tab.click("Wary grown-up")
   for _ in 0..tab.count(css(".loop")) {
     if tab.is_enabled("Ask Teddy") { tab.click("Ask Teddy") }
