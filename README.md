@@ -14,7 +14,8 @@ It's written in Stet, whose pages are experimental. It has been tried only in Ch
 
 - **What should Wary grown-up do in a built house where Teddy has no tune for it?** The ticket gives
   every puzzle the switch, but a house can be built so that nothing reaches Bed at the lower limit,
-  and that would break rule 3. So there the switch stays off, and a message says why.
+  and that would break rule 3. So there the switch stays off, and a message says why. Teddy's
+  search gives up after 30,000 tries, so that also happens in a rare house that could be solved.
 
 ## How to play
 
@@ -128,6 +129,8 @@ These hold for every house and tune. The files are in site/src.
   glance, and its reason is the first of those three that applies. It reaches Bed only by passing
   every step. The first trouble is the earliest step with a heard giggle or an overdue snore
   (ride.stet).
+- Whatever the limit, no ride gets past a step that the map's rule marks as overdue, and a ride is
+  caught for want of a snore exactly on such a step, unless a giggle is heard there (ride.stet).
 - A ride collects a sight exactly when it gets past that step with an eye open, and counts just the
   giggles that it has got past (ride.stet).
 - A ride that reaches Bed adds its own sights to a travelcard, each once, and its count of giggles if
@@ -149,6 +152,9 @@ These hold for every house and tune. The files are in site/src.
   loops start silent and at their shortest (built.stet, announcer.stet).
 - Every house but a draft, whether one of the six, built, saved or sent, has an answer within its
   limits that reaches Bed with both eyes shut (lodging.stet, ride.stet).
+- A wary house has the same stops and lines, and a limit that's 2 lower. Any answer that Teddy has for
+  one is within its limits and reaches Bed. He has one for each of the six, and for a built house whose
+  own answer is good enough (house.stet, lodging.stet).
 - Working out a journey, its notes and a ride's next step never panics.
 
 For each of the six, the build rides a known answer through the same code that the page uses. Its
@@ -162,17 +168,20 @@ the Speaker port, before Web Audio.
   as muffled exactly when your eye is shut. Only the announcer speaks (app.stet).
 - Sounding a step lights it, and hands the speaker that step's notes, once. No sample is played
   unless the trains are stopped (service.stet).
-- A ride starts at the car with both eyes shut, and is judged by the steps that the map is drawn from
-  (service.stet).
+- A ride starts at the car with both eyes shut, and is judged by the steps and the limit that the map
+  is drawn from (service.stet).
 - While you're aboard, settling an edit, stretching a loop, Undo and Redo all leave the tune as it
   is. Laying out another house or a link's tune puts you down (desk.stet).
+- Setting the grown-up's wariness changes neither the tune nor Undo, saves nothing, and does nothing
+  while you're aboard. Laying out another house or a link's tune switches it off (desk.stet).
 - The code that deletes a house runs only after a question has been answered with a yes (app.stet).
 
 ## What's only tested
 
 - That nothing else changes a journey in mid-ride, that the step being judged is the one that's lit,
-  that free play and the draft have no rides, and that the tune belongs to the open house or draft.
-  These are `tested claim`s, which are tried after each event of every page test (service.stet,
+  that free play and the draft have no rides and no wary grown-up, that Teddy's tune solves the
+  puzzle that's on the map, wary or not, and that the tune belongs to the open house or draft. These
+  are `tested claim`s, which are tried after each event of every page test (service.stet,
   desk.stet).
 - That the page draws the steps, and sounds each in its turn. In the six and one built house, as
   puzzles and in free play, and in a draft while it's changed, page tests read the map back and
@@ -183,6 +192,10 @@ the Speaker port, before Web Audio.
 - That no name or badge covers another, or a station. That script checks the six, and
   site/test/drafts.py checks each drawing with the widest names, an event on every step, and lines
   that start and end between each two stops.
+- That the map, the board, the gauge and the ending follow the Wary grown-up switch, and that a
+  rehearsal plays on through it.
+- That Teddy's search finds a wary tune where there is one. It's compared with trying every tune in
+  small houses (search.stet). What it finds is checked on every call.
 - That each of the builder's fields makes its change, and that no allowed change is refused.
 - That a damaged link is refused, that a refused one changes nothing, and that a bad house in storage
   is left out. That Keep it, Delete and opening a draft save and remove the right things, that
@@ -198,6 +211,7 @@ the Speaker port, before Web Audio.
   and that a link's text gets to and from the address and the clipboard.
 - That work isn't lost between two tabs, in an interrupted drag, or on leaving a link's tune.
 - Tapping, dragging, the keys, the focus, Undo, hints, saving, the announcer's words and the layout.
+  site/test/picker.py checks the picker's focus ring.
 
 The builder's limits and a built house's answer are checked each time that one is made or read, and
 what fails is refused. The proofs show that there's no way round those checks. The usual guards
@@ -222,6 +236,7 @@ always shown too.
 | sound, sight, line, house, journey, ride, travelcard | The rules |
 | naming, blueprint, draft, built | The rules for building |
 | houses, level, lodging, venue | The six houses, built ones, and free play |
+| search | How Teddy looks for a tune that gets past a wary grown-up |
 | notation, packing, link, announcer | Tunes, houses and events as text |
 | score, voices, wave, speaker | From a step to notes, to samples, to the browser |
 | track, plans, oval, badges, lettering | Where things are drawn |

@@ -83,7 +83,10 @@ pub live trouble = if @is_free { none } else { ride.first_trouble(@house, @beats
 tested claim @house.accepts(@tune)
 
 // Wary or not, the puzzle that's on the map can be solved, by the tune that Teddy gives away.
-tested claim if @is_puzzle { @house.accepts(@answer) and ride.reaches_bed(@house, @answer) }
+tested claim if @is_puzzle {
+  @house.accepts(@answer) and ride.reaches_bed(@house, @answer)
+}
+
 tested claim if @is_wary { @is_puzzle }
 
 tested claim if @drafted is some(shown) {
@@ -173,15 +176,12 @@ pub fn set_free(is_wanted: Bool) {
 }
 
 pub fn set_wary(is_wanted: Bool) {
+  claim if old service.is_aboard { @is_wary == old @is_wary }
+  claim @settled == old @settled and @venue == old @venue and identical(@history, old @history)
+  claim never uses Storage.set
+
   if service.is_aboard or not @is_puzzle { return }
   @wary_answer = if is_wanted { @chosen.wary_answer() } else { none }
-  if is_wanted and not @is_wary {
-    toasts.show(
-      "Teddy can't find a tune that gets past a wary grown-up in this house, so the switch stays off.",
-      kind: :warning,
-      duration: 8s,
-    )
-  }
 }
 
 fn tune_set_aside(wanted: Venue) -> Tune? {
@@ -286,7 +286,7 @@ fn enter(next: Venue) {
 }
 
 fn lay_out(next: Venue, first: Tune) {
-  claim not service.is_aboard
+  claim not service.is_aboard and not @is_wary
 
   service.stop()
   @venue = next

@@ -107,6 +107,9 @@ pub fn Lodging.wary_answer(self) -> Tune? {
 fn answer_for(shown: House, usual: Tune) -> Tune? {
   if reaches_bed(shown, usual) { return usual }
   found = try search.find(shown, usual)
-  if not (shown.accepts(found) and reaches_bed(shown, found)) { panic("the search found a bad tune") }
+  if not (shown.accepts(found) and reaches_bed(shown, found)) {
+    panic("the search found a bad tune")
+  }
+
   found
 }

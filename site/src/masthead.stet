@@ -1,5 +1,6 @@
 // The bar along the top of the page.
 import icons { Icon }
+import widgets/toasts
 import ./desk
 import ./help { HelpDialog }
 import ./house_picker { HousePicker }
@@ -7,6 +8,17 @@ import ./service
 import ./sharing { ShareDialog }
 
 type Panel = houses | sharing | help
+
+fn switch_wary(is_wanted: Bool) {
+  desk.set_wary(is_wanted)
+  if is_wanted and not desk.is_wary {
+    toasts.show(
+      "Teddy can't find a tune that gets past a wary grown-up here, so the switch stays off.",
+      kind: :warning,
+      duration: 8s,
+    )
+  }
+}
 
 pub view Masthead() {
   var panel: Panel? = none
@@ -34,7 +46,7 @@ pub view Masthead() {
           role="switch"
           checked={desk.is_wary}
           disabled={service.is_aboard}
-          on.change={desk.set_wary(checked)}
+          on.change={switch_wary(checked)}
         />
         "Wary grown-up"
       </label>

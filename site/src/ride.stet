@@ -34,6 +34,9 @@ pub fn first_trouble(house: House, beats: [Beat]) -> Size? {
   beats.find_where(beat => giveaway(house, beat) is not none)
 }
 
+// The map marks these beats, and not the ones after them on which a snore is still overdue.
+pub fn falls_overdue(house: House, beat: Beat) -> Bool { beat.doubt == house.patience }
+
 pub fn reaches_bed(house: House, tune: Tune) -> Bool {
   first_trouble(house, journey.beats(house, tune)) is none
 }
@@ -124,4 +127,15 @@ pub fn asleep(house: House, tune: Tune) -> Ride {
   var trip = Ride(house, tune)
   while trip.ending is none { trip.advance(false) }
   trip
+}
+
+// Whatever the limit, you're caught for want of a snore exactly where the map says: no ride gets
+// past a mark, and the next step lacks a snore just if it's marked and no giggle is heard first.
+pub proof fn is_caught_where_marked(trip: Ride, tune: Tune) {
+  require trip.house.patience >= 1 and trip.beats == journey.beats(trip.house, tune)
+  claim every step in 0..trip.passed { not falls_overdue(trip.house, trip.beats[step]) }
+  claim if trip.beats.get(trip.passed) is some(next) {
+    (giveaway(trip.house, next) == some(:no_snore))
+      == (falls_overdue(trip.house, next) and not next.is_giggle_heard())
+  }
 }

@@ -8,6 +8,7 @@ import ./lettering
 import ./passenger { Expression, Passenger }
 import ./pictures { Badge }
 import ./plans { Plan, plan_of }
+import ./ride
 import ./scenery { Scenery }
 import ./service
 import ./sight { Sight }
@@ -200,7 +201,7 @@ view Step(step: Size, beat: Beat) {
       }
     </g>
     <g transform={@place.upright()}><Breath beat={beat}/></g>
-    if beat.doubt == desk.house.patience { <Overdue beat={beat} place={@place}/> }
+    if ride.falls_overdue(desk.house, beat) { <Overdue beat={beat} place={@place}/> }
     if @happening is some(happening) {
       <Fitted disc={event_disc(@plan, step)}><Happening happening={happening}/></Fitted>
     }
