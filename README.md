@@ -76,7 +76,8 @@ reaches Bed, its ending adds "And the grown-up was wary, too."
 
 Switching takes effect at once in a rehearsal, isn't a step for Undo, and can't be done during a ride.
 The switch isn't saved or put in links. It starts off, and is off again after a reload, a link, Back
-to mine, or a change of house or Free play. Keep it, a refused link and another tab's edit leave it on.
+to mine, or a change of house or Free play. Keep it, a refused link and another tab's edit leave
+it on.
 
 While it's on, Teddy's hints come from a tune that reaches Bed at the lower limit. That's his usual
 answer if it's good enough. If not, he knows another for each of the six, and in a built house he
@@ -153,8 +154,8 @@ These hold for every house and tune. The files are in site/src.
 - Every house but a draft, whether one of the six, built, saved or sent, has an answer within its
   limits that reaches Bed with both eyes shut (lodging.stet, ride.stet).
 - A wary house has the same stops and lines, and a limit that's 2 lower. Any answer that Teddy has for
-  one is within its limits and reaches Bed. He has one for each of the six, and for a built house whose
-  own answer is good enough (house.stet, lodging.stet).
+  one is within its limits and reaches Bed. He has one for each of the six, and for a built house
+  whose own answer is good enough (house.stet, lodging.stet).
 - Working out a journey, its notes and a ride's next step never panics.
 
 For each of the six, the build rides a known answer through the same code that the page uses. Its
