@@ -116,7 +116,9 @@ they last were.
 
 ## What's proved
 
-These hold for every house and tune. The files are in site/src.
+These hold for every house and tune. They're about the code for the rules. That the page calls that
+code and shows its answers is only tested, apart from the second list below. The files are in
+site/src.
 
 - A step's noises are just those that the loops and the house mark there. You giggle and snore where
   your line says, apart from bursts (journey.stet, house.stet).
@@ -130,8 +132,9 @@ These hold for every house and tune. The files are in site/src.
   glance, and its reason is the first of those three that applies. It reaches Bed only by passing
   every step. The first trouble is the earliest step with a heard giggle or an overdue snore
   (ride.stet).
-- Whatever the limit, no ride gets past a step that the map's rule marks as overdue, and a ride is
-  caught for want of a snore exactly on such a step, unless a giggle is heard there (ride.stet).
+- Wary or not, you're caught for want of a snore exactly on a step where suspicion reaches the limit,
+  unless a giggle is heard there too. No ride gets past such a step. That the map marks it is only
+  tested (ride.stet).
 - A ride collects a sight exactly when it gets past that step with an eye open, and counts just the
   giggles that it has got past (ride.stet).
 - A ride that reaches Bed adds its own sights to a travelcard, each once, and its count of giggles if
@@ -149,13 +152,17 @@ These hold for every house and tune. The files are in site/src.
   stations. No other loop changes, and a new line is silent and at its shortest (line.stet,
   draft.stet).
 - A draft can become a house exactly when it has three sights, all different, and its tune reaches
-  Bed, and otherwise there's a reason to give. Cheeky asks for that tune's giggles, and a puzzle's
-  loops start silent and at their shortest (built.stet, announcer.stet).
+  Bed. Otherwise there's a reason to give (built.stet, announcer.stet).
+- A built house counts its answer's giggles correctly, and its blank tune is silent, with every loop
+  at its shortest. That Cheeky asks for that count, and that Send as a puzzle sends the blank tune,
+  are only tested (built.stet).
 - Every house but a draft, whether one of the six, built, saved or sent, has an answer within its
   limits that reaches Bed with both eyes shut (lodging.stet, ride.stet).
-- A wary house has the same stops and lines, and a limit that's 2 lower. Any answer that Teddy has for
-  one is within its limits and reaches Bed. He has one for each of the six, and for a built house
-  whose own answer is good enough (house.stet, lodging.stet).
+- A wary house has the same stops and lines, and a limit that's 2 lower (house.stet).
+- Teddy has a tune that gets past a wary grown-up in each of the six, and in a built house whose own
+  answer does so. In any other built house he searches, and what he finds is checked on every call.
+  He may find nothing, even where there's a tune. So there, rule 3 holds for a wary grown-up only
+  because the switch stays off unless he has one (lodging.stet).
 - Working out a journey, its notes and a ride's next step never panics.
 
 For each of the six, the build rides a known answer through the same code that the page uses. Its
@@ -171,10 +178,12 @@ the Speaker port, before Web Audio.
   unless the trains are stopped (service.stet).
 - A ride starts at the car with both eyes shut, and is judged by the steps and the limit that the map
   is drawn from (service.stet).
-- While you're aboard, settling an edit, stretching a loop, Undo and Redo all leave the tune as it
-  is. Laying out another house or a link's tune puts you down (desk.stet).
-- Setting the grown-up's wariness changes neither the tune nor Undo, saves nothing, and does nothing
-  while you're aboard. Laying out another house or a link's tune switches it off (desk.stet).
+- During a ride, making an edit, dragging a loop, Undo and Redo all leave the tune as it is
+  (desk.stet).
+- The Wary grown-up switch changes neither the tune nor Undo, saves nothing, and can't be changed
+  during a ride. That it lowers the limit on the page is only tested (desk.stet).
+- The code that puts another house or tune on the map ends any ride, and switches Wary grown-up off.
+  That each link and change of house goes through that code is only tested (desk.stet).
 - The code that deletes a house runs only after a question has been answered with a yes (app.stet).
 
 ## What's only tested
@@ -195,8 +204,8 @@ the Speaker port, before Web Audio.
   that start and end between each two stops.
 - That the map, the board, the gauge and the ending follow the Wary grown-up switch, and that a
   rehearsal plays on through it.
-- That Teddy's search finds a wary tune where there is one. It's compared with trying every tune in
-  small houses (search.stet). What it finds is checked on every call.
+- That Teddy's search finds a wary tune in the six, and in small houses wherever trying every tune
+  does (search.stet). It can miss one in a built house where your own loop has to be long.
 - That each of the builder's fields makes its change, and that no allowed change is refused.
 - That a damaged link is refused, that a refused one changes nothing, and that a bad house in storage
   is left out. That Keep it, Delete and opening a draft save and remove the right things, that
