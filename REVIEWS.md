@@ -38,8 +38,8 @@ a solution on the map.**
 - What it did: both times it stayed off, with "Teddy can't find a tune that gets past a wary grown-up
   here". A built house never changes, so nobody who is sent this one can ever use the switch.
 - README calls this rare. But of 854 random tunes that would open that draft, Teddy's search fails
-  from 251. It also fails from 13 to 27% of them with your line fixed at 15, and in The Grand Hotel
-  at 15 or 16.
+  from 251. With a limit of 11 or 12, it also fails from 13 to 27% of such tunes when your line is
+  fixed at 15 there, or at 15 or 16 in The Grand Hotel.
 
 **3. On a phone, a wide title pushes the ending's button out of its dialog.** This is only a blemish.
 
