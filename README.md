@@ -116,9 +116,10 @@ they last were.
 
 ## What's proved
 
-These hold for every house and tune. They're about the code for the rules. That the page calls that
-code and shows its answers is only tested, apart from the second list below. The files are in
-site/src.
+These rules hold for every house and tune. That the page uses them is only tested, except where the
+second list says more. So it's tests that show that the map marks an overdue snore, that the switch
+lowers the limit, that Cheeky asks for the right count, and that Send as a puzzle sends silent loops.
+The files are in site/src.
 
 - A step's noises are just those that the loops and the house mark there. You giggle and snore where
   your line says, apart from bursts (journey.stet, house.stet).
@@ -133,8 +134,7 @@ site/src.
   every step. The first trouble is the earliest step with a heard giggle or an overdue snore
   (ride.stet).
 - Wary or not, you're caught for want of a snore exactly on a step where suspicion reaches the limit,
-  unless a giggle is heard there too. No ride gets past such a step. That the map marks it is only
-  tested (ride.stet).
+  unless a giggle is heard there too. No ride gets past such a step (ride.stet).
 - A ride collects a sight exactly when it gets past that step with an eye open, and counts just the
   giggles that it has got past (ride.stet).
 - A ride that reaches Bed adds its own sights to a travelcard, each once, and its count of giggles if
@@ -153,9 +153,8 @@ site/src.
   draft.stet).
 - A draft can become a house exactly when it has three sights, all different, and its tune reaches
   Bed. Otherwise there's a reason to give (built.stet, announcer.stet).
-- A built house counts its answer's giggles correctly, and its blank tune is silent, with every loop
-  at its shortest. That Cheeky asks for that count, and that Send as a puzzle sends the blank tune,
-  are only tested (built.stet).
+- A built house's count for Cheeky is the number of giggles in its answer. Its tune for Send as a
+  puzzle has every loop silent and at its shortest (built.stet).
 - Every house but a draft, whether one of the six, built, saved or sent, has an answer within its
   limits that reaches Bed with both eyes shut (lodging.stet, ride.stet).
 - A wary house has the same stops and lines, and a limit that's 2 lower (house.stet).
@@ -178,10 +177,10 @@ the Speaker port, before Web Audio.
   unless the trains are stopped (service.stet).
 - A ride starts at the car with both eyes shut, and is judged by the steps and the limit that the map
   is drawn from (service.stet).
-- During a ride, making an edit, dragging a loop, Undo and Redo all leave the tune as it is
-  (desk.stet).
+- During a ride, dragging a loop, Undo and Redo leave the tune as it is. So does the code that makes
+  the change for a tap, Clear or a hint (desk.stet).
 - The Wary grown-up switch changes neither the tune nor Undo, saves nothing, and can't be changed
-  during a ride. That it lowers the limit on the page is only tested (desk.stet).
+  during a ride (desk.stet).
 - The code that puts another house or tune on the map ends any ride, and switches Wary grown-up off.
   That each link and change of house goes through that code is only tested (desk.stet).
 - The code that deletes a house runs only after a question has been answered with a yes (app.stet).
