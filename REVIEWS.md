@@ -60,3 +60,63 @@ a solution on the map.**
 - **Two tabs that save at the same instant lose one edit,** as README says, even in different houses.
   It happened in 6 tries of 6 at the same millisecond, and in none of 3 at 100 ms apart, so a person
   is unlikely to meet it.
+
+## 2027-01-08, second review, at 0691725
+
+I looked where the first review didn't, on the released page in Chromium. I tried the builder by
+keyboard, double clicks, and emulated touch (taps, drags, two fingers, scrolling, a phone on its
+side). I also tried an input method, right-to-left names, 60 built houses, blocked storage, a frozen
+tab, leaving the site and coming Back, and a ride that ends behind a dialog.
+
+I rode Teddy's answer in all six on a real clock, and compared what reached Web Audio with a separate
+model of the rules. Each step had the right number of sounds, on the beat and while it was lit. With
+the processor slowed six times, The Grand Hotel ran 1.6 s late but still matched its map. I measured
+the sound, and didn't listen to it. I didn't try the first review's bugs again, and the code hasn't
+changed since.
+
+### Bugs, worst first
+
+**1. Typing a limit in the builder wipes out stations that the limit allows.**
+
+- Input: open `/#home/oogooz-xoxooooo-xoxo-xooxx`, press Keep it, and Build a house. Under Lines, set
+  Keys' May sound to 16. Then, with the focus on that field and its list closed, type `12`.
+- Right answer: the limit is 12, and Keys is still `xooxx`. README says that a loop loses stations
+  when it no longer fits, and three fit in 12. That's what happens if you open the list first.
+- What it did: the limit is 12, but Keys is `xoooo`, and a tune that reached Bed is now caught at
+  Doormat. One Undo doesn't bring the stations back, though README says that it takes back a change
+  and its effect. It gives a limit of 1, and it takes a second Undo. After a reload they're gone.
+- Lengths do it too. Give Dog a Shortest of 13 and a Longest of 16, with 16 stations and the 12th
+  sounding, and type `14` in Longest. The loop should have 14 stations and keep the 12th. It has 10,
+  and Shortest has become 10.
+
+**2. A kept house can show stamps as earned that vanish when the tab is closed.**
+
+- Input: start bug 1's draft, call it Our House, and open it. Take its Share link to a browser that
+  hasn't kept it. In tab A, open the link and ride to Bed. Open the link in tab B too, and press Keep
+  it there. In A, press Back to mine, and look at the picker. Close A, and look in a new tab.
+- Right answer: the house still has Tucked in and Cheeky. It's one of yours, its card showed them, and
+  README says that stamps are saved in the browser and that work isn't lost between two tabs.
+- What it did: A's picker shows both stamps on the kept house, even after a reload. The new tab shows
+  none. Nothing warns of it: once B has kept the house, A's banner says only "Someone sent you this
+  tune. Keeping it replaces yours", and no longer mentions stamps.
+
+**3. The board gives advice that can't be followed where no line runs.** This is a small one.
+
+- Input: in bug 1's draft, set the First stop of both Footsteps and Keys to Doormat.
+- Right answer: advice that could work, such as moving the giggle, since none is quieter than 1.
+- What it did: "Nothing there is louder than 1. Giggle more often, and each will be smaller."
+
+### For the owner to decide
+
+- **Footsteps may not sound louder than the giggles that they hide.** README's test of that has its
+  own measure of loudness. By the usual one for quiet sounds (A-weighted, over 125 ms), 17 of the 80
+  giggles in Teddy's six answers are louder than every noise on their step, with eyes shut. The worst
+  is by 5.4 dB, under Footsteps, as on the 21st step at the Cousins'. Somebody should listen to that.
+- **A sight on a house's very first step leaves 200 ms to open an eye,** since a ride starts with
+  both shut. I got it by clicking 150 ms after Carry me in, and missed it at 250 ms. So Nosy is all
+  but out of reach there with a mouse alone, and whoever builds the house isn't told.
+- **A double click on a line's Remove removes the next line too,** which has moved under the pointer.
+  In bug 1's draft, one on Remove Dog also took Keys. Each takes an Undo to bring back.
+- **A built house's lines can be hard to tell apart.** README says that no test looks at the colours.
+  Dripping tap, Washing machine and Keys are three close blues, and a line that runs the whole way
+  has no badge on the map.
