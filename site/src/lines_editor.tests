@@ -1,6 +1,6 @@
 import test_tabs { css, open_tab, wait }
 import ./listening { Ear, last_notes }
-import ./reading { build_here, go_to, open_draft, steps_with, tune_on }
+import ./reading { build_here, go_to, open_draft, steps_with, tune_on, type_in_list }
 import ./score
 import ./speaker { Speaker }
 
@@ -68,4 +68,32 @@ test "once a rehearsal's clock is swapped for a cat, each step sounds just as it
 
   expect ticks == [1, 4] and mews.size == 19
   expect steps_with(tab, ".noise.sound-cat") == ticks + mews
+}
+
+test "a limit that's typed keeps the stations that it allows, and one Undo takes it back" {
+  tab = open_draft()
+  tab.click("Lines")
+  tab.type("Keys: May sound", "16")
+  type_in_list(tab, "Keys: May sound", "12")
+  expect tab.value("Keys: May sound") == "12" and tune_on(tab) == "oogooz-xoxooooo-xoxo-xooxx"
+  expect tab.texts(css(".headline")) == ["Good service all the way to Bed"]
+  tab.click("Undo")
+  expect tab.value("Keys: May sound") == "16" and tune_on(tab) == "oogooz-xoxooooo-xoxo-xooxx"
+}
+
+test "a length that's typed cuts the loop no shorter, and leaves the other end of its range" {
+  tab = open_draft()
+  tab.click("Lines")
+  tab.type("Dog: Longest", "16")
+  tab.type("Dog: Shortest", "13")
+  tab.press_in("Dog length", "end")
+  for station in ["Dog 1, sounding", "Dog 12, silent"] { tab.click(station) }
+  expect tune_on(tab) == "oogooz-xoxooooo-ooxooooooooxoooo-xooxx"
+  type_in_list(tab, "Dog: Longest", "14")
+  for _ in 0..2 {
+    expect (tab.value("Dog: Shortest"), tab.value("Dog: Longest")) == ("13", "14")
+    expect tune_on(tab) == "oogooz-xoxooooo-ooxooooooooxoo-xooxx"
+    tab.reload()
+    tab.click("Lines")
+  }
 }
