@@ -100,6 +100,10 @@ that no longer fits takes the nearest allowed length, and then keeps its lowest-
 stations. One Undo takes back the change and that effect, or all of a name that you've typed. A name
 that's refused leaves the old one.
 
+Typing a value in any of the builder's lists, with no pause of over a second, gives the same draft as
+picking it, and one Undo takes it back. Typing one that the list hasn't got changes nothing. Each
+press of an arrow key is a change of its own.
+
 There's one draft, which is saved, and replacing it asks first. It has no rides, Teddy, Free play or
 Share. Building from inside it starts again from whichever of the six it's drawn as.
 
@@ -205,7 +209,8 @@ the Speaker port, before Web Audio.
   rehearsal plays on through it.
 - That Teddy's search finds a wary tune in the six, and in small houses wherever trying every tune
   does (search.stet). It can miss one in a built house where your own loop has to be long.
-- That each of the builder's fields makes its change, and that no allowed change is refused.
+- That each of the builder's fields makes its change, and that no allowed change is refused. In each
+  kind of list, every value is both typed and picked, and the drafts are compared (fields.tests).
 - That a damaged link is refused, that a refused one changes nothing, and that a bad house in storage
   is left out. That Keep it, Delete and opening a draft save and remove the right things, that
   replacing the draft asks first, and that Teddy's hints come from the house's answer.
@@ -243,7 +248,7 @@ always shown too.
 | Files | What they have |
 |-|-|
 | sound, sight, line, house, journey, ride, travelcard | The rules |
-| naming, blueprint, draft, built | The rules for building |
+| naming, typing, blueprint, draft, built | The rules for building |
 | houses, level, lodging, venue | The six houses, built ones, and free play |
 | search | How Teddy looks for a tune that gets past a wary grown-up |
 | notation, packing, link, announcer | Tunes, houses and events as text |
@@ -260,4 +265,5 @@ It uses Stet's look, icons, dialog, tabs, toasts, tooltips, shortcuts, list_keys
 extra/undo. Some parts that might have fitted were left. extra/zoomable zooms on a double click, which
 here makes a snore. In the picker, widgets/tabs would put the houses in a row that a phone hasn't room
 for. widgets/range_slider would take a loop's stations at each value that it was dragged past, so a
-line's limits are selects.
+line's limits are selects. list_keys' Typeahead reads 11 as 1, and waits less than a browser's second
+for the next key, so typing.stet does that job.

@@ -65,6 +65,10 @@ pub var history = undo.History<Version>.new()
 // Whether the latest step in the history is a name that's still being typed.
 var is_typing = false
 
+// While a value is being typed in a list, this is how things stood before its first key.
+var before_keys: (Version, undo.History<Version>)? = none
+pub live is_typing_choice = @before_keys is not none
+
 // A tune that came in a link isn't saved unless it's kept.
 pub var is_borrowed = false
 
@@ -331,7 +335,21 @@ pub fn rebuild(change: Change) {
   @is_typing = is_name
 }
 
-pub fn finish_typing() { @is_typing = false }
+// Each key of a value that's typed in a list starts again from before the first, so the values on
+// the way, such as the 1 of 12, cost no stations and leave no steps for Undo.
+pub fn retype_choice(choose: fn()) {
+  (version, steps) = copy (@before_keys else (present_version(), @history))
+  cancel_stretches()
+  @history = steps
+  if version != present_version() { switch_to(version) }
+  choose()
+  @before_keys = (version, steps)
+}
+
+pub fn finish_typing() {
+  @is_typing = false
+  @before_keys = none
+}
 
 // This ends any drag of that loop. The other loops' drags go on.
 fn settle_loop(index: Size, take changed: Loop) {

@@ -2,7 +2,9 @@
 import unicode
 import widgets/toasts
 import ./desk
+import ./keys { is_chord }
 import ./naming { is_name, longest_name }
+import ./typing
 
 const name_rule = "A name has 1 to {longest_name} characters, and isn't blank."
 
@@ -46,7 +48,43 @@ pub view NameField(label: Str, name: Str, on.rename: Text) {
   </div>
 }
 
+// Chromium's own lists take this long a gap between keys as the start of another value.
+const pause_ms = 1000.0
+
+// Every list in the builder. A browser would take each key that's typed in a closed one as a choice
+// of its own, and 11 as the second number that starts with 1, so this reads the keys itself.
 // The first label stands for the number `first`, and the rest count up from there.
+pub view OptionList(options: [Text], chosen: Int, first: Int, on.choose: Int, ...select) {
+  var typed = ""
+  var typed_at = 0.0
+
+  fn press_key(event: KeyEvent) {
+    if is_chord(event) or event.key.char_count() != 1 { return }
+    if not desk.is_typing_choice or event.time_stamp - @typed_at > pause_ms {
+      desk.finish_typing()
+      @typed = ""
+    }
+
+    // A space opens the list, unless it's in the middle of a name.
+    if event.key == " " and @typed.is_empty() { return }
+    event.prevent_default()
+    @typed += event.key
+    @typed_at = event.time_stamp
+    meant = typing.option_for(@typed, options, chosen - first)
+    desk.retype_choice(() => if meant is some(index) { on.choose(first + index) })
+  }
+
+  <select
+    ...
+    value={chosen}
+    on.change={on.choose(value)}
+    on.keydown={press_key(event)}
+    on.blur={desk.finish_typing()}
+  >
+    for index, option in options key index { <option value="{first + index}">{option}</option> }
+  </select>
+}
+
 pub view Choice(
   label: Str,
   options: [Text],
@@ -57,13 +95,13 @@ pub view Choice(
 ) {
   <label>
     {label}
-    <select
+    <OptionList
       aria-label={owner.map(whose => "{whose}: {label}")}
-      value={chosen}
-      on.change={on.choose(value)}
-    >
-      for index, option in options key index { <option value="{first + index}">{option}</option> }
-    </select>
+      options={options}
+      first={first}
+      chosen={chosen}
+      on.choose={on.choose(value)}
+    />
   </label>
 }
 

@@ -1,4 +1,4 @@
-import test_tabs { BrowserTab, css }
+import test_tabs { BrowserTab, css, open_tab, wait }
 import ./listening { Ear }
 import ./reading { open_draft, type_in_list }
 import ./speaker { Speaker }
@@ -53,4 +53,47 @@ test "in each kind of list, typing any value does what picking it does, and is o
     tab.click("Undo")
     expect (option, saved_draft(tab)) == (option, before)
   }
+}
+
+type Gap = pause | arrow | leaving | undo
+
+test "a key starts another value after a pause, an arrow, leaving the list, or Undo" {
+  set_time_limit(120s)
+  tab = open_draft()
+  tab.click("Lines")
+  type_in_list(tab, "Keys: May sound", "1")
+  (gap, left) = each((Gap.pause, "1"), (Gap.arrow, "2"), (Gap.leaving, "1"), (Gap.undo, "3"))
+  match gap {
+    :pause => wait(1100ms)
+    :arrow => tab.press("down")
+    :leaving => tab.press("shift+tab")
+    :undo => tab.press("ctrl+z")
+  }
+
+  type_in_list(tab, "Keys: May sound", "4")
+  expect tab.value("Keys: May sound") == "4"
+  tab.click("Undo")
+  expect tab.value("Keys: May sound") == left
+}
+
+test "slowly typing the value that's there, or one that isn't offered, leaves the draft and Redo" {
+  tab = open_fragile_draft()
+  for target in ["Clear", "Undo"] { tab.click(target) }
+  before = saved_draft(tab)
+  tab.press_in("Dog: May sound", "1")
+  wait(900ms)
+  tab.press(each("6", "7"))
+  expect saved_draft(tab) == before and tab.is_enabled("Redo")
+  tab.click("Undo")
+  expect tab.is_visible("Dog 16, silent") and tab.value("Dog: May sound") == "16"
+}
+
+test "another tab's edit in the middle of a typed value isn't wiped out" {
+  tab = open_draft()
+  other = open_tab("/")
+  tab.click("Lines")
+  type_in_list(tab, "Dog: Longest", "1")
+  other.type("Title", "Ours")
+  tab.press("4")
+  expect tab.is_visible("Ours: change house") and other.is_visible("Ours: change house")
 }

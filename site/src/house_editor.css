@@ -19,7 +19,7 @@ p { margin: 0 10px; color: var(--muted-foreground); font-size: 0.82rem; }
 .slot span { display: grid; place-items: center; font-size: 0.8rem; pointer-events: none; }
 .slot :global(svg) { width: 22px; height: 22px; }
 
-select {
+.slot .events {
   width: 100%;
   min-width: 0;
   height: 100%;
@@ -31,4 +31,4 @@ select {
   cursor: pointer;
 }
 
-option { color: var(--foreground); }
+.slot :global(option) { color: var(--foreground); }

@@ -3,7 +3,7 @@ import icons { Drawing, Icon }
 import widgets/list_keys
 import ./blueprint { house_noises, least_patience, most_patience }
 import ./desk
-import ./fields { NameField, NumberChoice }
+import ./fields { NameField, NumberChoice, OptionList }
 import ./house { Event, Offset, Stop, steps_per_stop }
 import ./keys { is_chord }
 import ./pictures
@@ -12,6 +12,8 @@ import ./sight { Sight }
 const events = [Event.glance]
   + house_noises.map(sound => Event.noise(sound))
   + Sight.all.map(thing => Event.sight(thing))
+
+const event_labels: List<Text> = ["Nothing"] + events.map(each => label_of(each))
 
 pub view HouseEditor() {
   <div class="part">
@@ -92,18 +94,18 @@ view Slot(index: Size, stop: Stop, offset: Offset) {
     class.watched={@happening is some(:glance)}
     class.noisy={@happening is some(:noise(_))}
     class.scenic={@happening is some(:sight(_))}
+    on.keydown={press_key(event)}
   >
-    <select
+    <OptionList
+      class="events"
       id="slot-{index}-{offset}"
       aria-label="{stop.name}: step {offset + 1}"
       tabindex={if offset == 0 { 0 } else { -1 }}
-      value={@chosen}
-      on.change={desk.rebuild(:event(index, offset, events.get(value)))}
-      on.keydown={press_key(event)}
-    >
-      <option value="-1">"Nothing"</option>
-      for number, each in events key number { <option value="{number}">{label_of(each)}</option> }
-    </select>
+      options={event_labels}
+      first={-1}
+      chosen={@chosen}
+      on.choose={desk.rebuild(:event(index, offset, events.get(value)))}
+    />
     <span aria-hidden="true">
       if @happening is some(happening) { <Icon name={icon_of(happening)}/> } else { "{offset + 1}" }
     </span>
