@@ -75,8 +75,18 @@ pub fn annex() -> Lodging {
     :event(5, 4, :noise(:door)),
     :event(5, 5, :glance),
   ]
-  changed = home_with(changes).blueprint
-  tune = notation.parse(changed.house, "oogooz-xoxooooo-xoxo-xooxx-xoo") else panic("it won't fit")
-  opened = Built.opened(Draft.checked(changed, tune) else panic("it breaks a limit"))
+  opened_with(home_with(changes).blueprint, "oogooz-xoxooooo-xoxo-xooxx-xoo")
+}
+
+// Your own line has 16 stations here, which is too many for Teddy's search.
+pub fn long_boat() -> Lodging {
+  longer = Line { ..level.house_of(:boat).lines[0], shortest: 16, longest: 16 }
+  changed = draft_of(:boat).changed(:line(0, longer)) else panic("that change is refused")
+  opened_with(changed.blueprint, "zzzgzzzggzzgzgzz-oxoooooo-xxo-xxox-xxooxoo")
+}
+
+fn opened_with(chosen: Blueprint, answer: Str) -> Lodging {
+  tune = notation.parse(chosen.house, answer) else panic("it won't fit")
+  opened = Built.opened(Draft.checked(chosen, tune) else panic("it breaks a limit"))
   :built(opened else panic("it won't open"))
 }

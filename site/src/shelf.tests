@@ -2,7 +2,7 @@ import test_tabs { BrowserTab, css, open_blank_tab, open_tab, wait }
 import ./link { forged }
 import ./listening { Ear }
 import ./reading { go_to, listed_houses, puzzle_link, ride_to_bed, stamps_at, tune_on }
-import ./samples { annex, our_house }
+import ./samples { annex, long_boat, our_house }
 import ./speaker { Speaker }
 
 with test_tabs, Speaker = Ear {}
@@ -61,6 +61,34 @@ test "a visitor can try free play, which saves nothing, and keeps both tunes" {
   expect tune_on(tab) == "oooo-oooo-xoo-ooo" and all_saved(tab).is_empty()
   for target in ["Keep it", "Free play"] { tab.click(target) }
   expect tune_on(tab) == "oooooooooooo-oooooooo-oooooooooo-ooooo"
+}
+
+const half_solved = "oogooz-xoxooooo-ooo-ooo"
+
+fn leave_half_solved() -> BrowserTab {
+  tab = open_tab(puzzle_link(our_house()))
+  for target in ["Ask Teddy", "Ask Teddy", "Free play"] { tab.click(target) }
+  tab
+}
+
+test "a visitor's puzzle tune outlasts free play in a second house" {
+  tab = leave_half_solved()
+  tab.visit(puzzle_link(long_boat()))
+  tab.click("Free play")
+  tab.back()
+  tab.click("Free play")
+  expect tab.is_visible("Our House: change house") and tune_on(tab) == half_solved
+}
+
+test "a visitor's puzzle tune outlasts another tab's keeping the house, and is saved by Keep it" {
+  first = leave_half_solved()
+  second = open_tab(puzzle_link(our_house()))
+  second.click("Keep it")
+  is_kept = each(false, true)
+  if is_kept { first.click("Keep it") }
+  first.click("Free play")
+  expect tune_on(first) == half_solved and first.is_visible("Keep it") == not is_kept
+  expect tune_on(second) == if is_kept { half_solved } else { blank }
 }
 
 test "a visitor who doesn't keep a house goes back to where they were, and Back returns to it" {
