@@ -91,6 +91,46 @@ test "a visitor's puzzle tune outlasts another tab's keeping the house, and is s
   expect tune_on(second) == if is_kept { half_solved } else { blank }
 }
 
+type Detour = other_house | same_link | one_of_the_six | back_to_mine | reload | kept_elsewhere
+
+// Each of these ends where it began, in free play.
+fn make_detour(tab: BrowserTab, detour: Detour) {
+  address = tab.address()
+  match detour {
+    :other_house => free_play_at(tab, puzzle_link(annex()))
+    :same_link => free_play_at(tab, puzzle_link(our_house()))
+    :one_of_the_six => free_play_at(tab, "/#home/{answer}")
+    :back_to_mine => tab.click("Back to mine")
+    :reload => tab.reload()
+    :kept_elsewhere => {
+      other = open_tab(puzzle_link(our_house()))
+      for target in ["Dog 1, silent", "Keep it"] { other.click(target) }
+      other.close()
+    }
+  }
+
+  while tab.address() != address { tab.back() }
+}
+
+fn free_play_at(tab: BrowserTab, address: Str) {
+  tab.visit(address)
+  tab.click("Free play")
+}
+
+test "whatever happens in free play, the puzzle tune comes back, and replaces no saved one" {
+  set_time_limit(240s)
+  tab = leave_half_solved()
+  detours = [each(0..Detour.all.size), each(0..Detour.all.size)].map(index => Detour.all[index])
+  for detour in detours { make_detour(tab, detour) }
+  before = tab.stored(:local, "tunes")
+  tab.click("Free play")
+  expect tune_on(tab) == half_solved and tab.stored(:local, "tunes") == before
+  if detours.has(:kept_elsewhere) {
+    for target in ["Keep it", "Undo"] { tab.click(target) }
+    expect tune_on(tab) == "oooo-oooo-xoo-ooo"
+  }
+}
+
 test "a visitor who doesn't keep a house goes back to where they were, and Back returns to it" {
   tab = open_tab("/")
   go_to(tab, "Flat 3C")
