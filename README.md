@@ -115,8 +115,14 @@ differ only in their answer are different houses.
 
 **Send as a puzzle** gives a link whose loops are silent and at their shortest. Every link from a
 built house has the whole house in it. A visitor's stamps stay in their tab until **Keep it** adds
-the house to their picker, with those and the tune. Until then, **Back to mine** returns to where
-they last were.
+the house to their picker, with those and the tune. Until then, **Back to mine** goes to the house
+that any tab last entered.
+
+In a built house, **Free play** sets a link's tune aside in the tab. Switching back brings the tune
+that you last left in that house, whichever links have been opened meanwhile, and whether or not
+another tab has kept the house. Silent loops from a fresh link don't count as a tune that you left.
+It replaces a saved tune only by Keep it. That also saves the tune that's set aside, unless one of
+your own is saved there, in which case it's offered when you switch.
 
 ## What's proved
 
@@ -254,7 +260,7 @@ always shown too.
 | notation, packing, link, announcer | Tunes, houses and events as text |
 | score, voices, wave, speaker | From a step to notes, to samples, to the browser |
 | track, plans, oval, badges, lettering | Where things are drawn |
-| desk, shelf, service, stations, stamps, keys | The state: the tune, the trains and what's saved |
+| desk, shelf, aside, service, stations, stamps, keys | The state: the tune, the trains and what's saved |
 | The rest | The views, with their style sheets beside them |
 
 A built house's name, in links and in storage, is `built.PARCEL.house`, where PARCEL is the whole

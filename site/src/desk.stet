@@ -4,13 +4,13 @@ import storage
 import extra/undo
 import widgets/toasts
 import ./announcer
+import ./aside
 import ./blueprint { Blueprint }
 import ./built { Built }
 import ./draft { Change, Draft }
 import ./house { Tune }
 import ./journey
 import ./line { Loop }
-import ./link
 import ./lodging { Lodging }
 import ./notation
 import ./packing
@@ -33,10 +33,6 @@ live saved_house = storage.slot("house", "")
 live packed_draft = storage.slot("draft", "")
 pub live saved_draft = packing.unpack(@packed_draft.value)
 live saved_tunes = storage.slot("tunes", Tunebook {})
-
-// A visitor has only one tune in the address, so this has a link to the one that Free play
-// replaced.
-live set_aside = storage.slot("visitor-tune", "", area: :session)
 
 // In the draft, this is the one of the six that it's drawn as, and the blueprint has the rest.
 pub var venue = last_venue()
@@ -129,6 +125,9 @@ fn save() {
 fn save_tune(place: Venue, yours: Tune) {
   (name, text) = (place.name(), notation.write(yours))
   @saved_tunes.change(it => it.pages[name] = text)
+
+  // Keeping a house from a fresh link doesn't cost you the tune that you'd set aside there.
+  if yours != place.opening() { aside.set(place, none) }
 }
 
 // An edit has to start from what's saved, or it would wipe out another tab's work. Undo would too.
@@ -173,10 +172,16 @@ pub fn open(choice: Lodging) {
 
 pub fn set_free(is_wanted: Bool) {
   next = Venue { ..@venue, is_free: is_wanted }
-  if not @is_visiting { return enter(next) }
-  first = tune_set_aside(next) else next.opening()
-  @set_aside.set(link.write(@venue, @settled))
-  borrow(next, first)
+  if @chosen is :built(_) { set_tune_aside() }
+  if aside.tune_in(next) is some(left) { return borrow(next, left) }
+  if @is_visiting { borrow(next, next.opening()) } else { enter(next) }
+}
+
+// Switching back brings the tune that was left last. But a fresh link's opening is nobody's work,
+// so it doesn't take the place of one that was left earlier.
+fn set_tune_aside() {
+  if @is_borrowed and @settled != @venue.opening() { return aside.set(@venue, @settled) }
+  if not @is_borrowed or @history.can_undo() { aside.set(@venue, none) }
 }
 
 pub fn set_wary(is_wanted: Bool) {
@@ -188,11 +193,6 @@ pub fn set_wary(is_wanted: Bool) {
   @wary_answer = if is_wanted { @chosen.wary_answer() } else { none }
 }
 
-fn tune_set_aside(wanted: Venue) -> Tune? {
-  (place, left) = try link.parse(@set_aside.value)
-  if place == wanted { left } else { none }
-}
-
 pub fn borrow(next: Venue, sent: Tune) {
   lay_out(next, sent)
   @is_borrowed = true
@@ -202,10 +202,12 @@ pub fn keep() {
   was_visiting = @is_visiting
   if not shelf.add(@chosen) { return }
   stamps.keep(@chosen)
+
+  // Undo couldn't bring back a tune that was replaced in the other mode, so if there's one saved,
+  // yours stays aside until it's kept there.
   other_mode = Venue { ..@venue, is_free: not @is_free }
-  if was_visiting and tune_set_aside(other_mode) is some(left) {
+  if aside.tune_in(other_mode) is some(left) and saved_tune(other_mode) == other_mode.opening() {
     save_tune(other_mode, left)
-    @set_aside.set("")
   }
 
   yours = saved_tune(@venue)
@@ -229,7 +231,7 @@ pub fn copy_of_house() -> Draft {
   yours = if not @is_visiting {
     saved_tune(puzzle)
   } else if @is_free {
-    tune_set_aside(puzzle) else puzzle.opening()
+    aside.tune_in(puzzle) else puzzle.opening()
   } else {
     @settled
   }
@@ -279,7 +281,9 @@ pub fn delete(deleted: Built) {
   if last_venue().lodging == gone { @saved_house.set(home.name()) }
   shelf.remove(deleted)
   stamps.forget(deleted)
-  names = [false, true].map(mode => Venue { lodging: copy gone, is_free: mode }.name())
+  places = [false, true].map(mode => Venue { lodging: copy gone, is_free: mode })
+  for place in places { aside.set(place, none) }
+  names = places.map(place => place.name())
   @saved_tunes.change(it => it.pages.retain((name, _) => not names.has(name)))
 }
 

@@ -93,9 +93,8 @@ test "a visitor's puzzle tune outlasts another tab's keeping the house, and is s
 
 type Detour = other_house | same_link | one_of_the_six | back_to_mine | reload | kept_elsewhere
 
-// Each of these ends where it began, in free play.
+// Each of these ends where it began, in free play at Our House.
 fn make_detour(tab: BrowserTab, detour: Detour) {
-  address = tab.address()
   match detour {
     :other_house => free_play_at(tab, puzzle_link(annex()))
     :same_link => free_play_at(tab, puzzle_link(our_house()))
@@ -109,7 +108,7 @@ fn make_detour(tab: BrowserTab, detour: Detour) {
     }
   }
 
-  while tab.address() != address { tab.back() }
+  while not tab.is_visible("Our House: change house") { tab.back() }
 }
 
 fn free_play_at(tab: BrowserTab, address: Str) {
@@ -131,6 +130,49 @@ test "whatever happens in free play, the puzzle tune comes back, and replaces no
   }
 }
 
+test "the puzzle tune comes back if the house was kept first, or after Back to mine in it" {
+  tab = open_tab(puzzle_link(our_house()))
+  for _ in 0..2 { tab.click("Ask Teddy") }
+  is_kept_first = each(true, false)
+  if not is_kept_first { tab.click("Free play") }
+  open_tab(puzzle_link(our_house())).click("Keep it")
+  tab.click(if is_kept_first { "Free play" } else { "Back to mine" })
+  tab.click("Free play")
+  expect tune_on(tab) == half_solved
+
+  // Once it has been turned down, it doesn't come back in place of your own.
+  for target in ["Back to mine", "Free play", "Free play"] { tab.click(target) }
+  expect tune_on(tab) == blank and not tab.is_visible("Keep it")
+}
+
+test "Keep it in free play leaves another tab's puzzle tune, and still brings back yours" {
+  first = leave_half_solved()
+  second = open_tab(puzzle_link(our_house()))
+  for target in ["Keep it", "Dog 1, silent"] { second.click(target) }
+  for target in ["Keep it", "Free play"] { first.click(target) }
+  expect tune_on(first) == half_solved and tune_on(second) == "oooo-oooo-xoo-ooo"
+  first.click("Keep it")
+  expect tune_on(second) == half_solved
+}
+
+test "an older tune doesn't come back in place of one that has been emptied, or kept" {
+  tab = open_tab(puzzle_link(our_house()))
+  for target in ["Dog 1, silent", "Free play", "Free play", "Clear", "Free play", "Free play"] {
+    tab.click(target)
+  }
+
+  expect tune_on(tab) == blank
+  for target in ["Dog 1, silent", "Free play", "Free play", "Dog 2, silent", "Keep it"] {
+    tab.click(target)
+  }
+
+  go_to(tab, "Home")
+  tab.click("Free play")
+  go_to(tab, "Our House")
+  tab.click("Free play")
+  expect tune_on(tab) == "oooo-oooo-xxo-ooo" and not tab.is_visible("Keep it")
+}
+
 test "a visitor who doesn't keep a house goes back to where they were, and Back returns to it" {
   tab = open_tab("/")
   go_to(tab, "Flat 3C")
@@ -140,6 +182,15 @@ test "a visitor who doesn't keep a house goes back to where they were, and Back 
   expect tab.is_visible("Flat 3C: change house") and all_saved(tab) == before
   tab.back()
   expect tune_on(tab) == "oooo-oooo-xoo-ooo"
+}
+
+test "from a house that isn't yours, Back to mine goes to the one that any tab last entered" {
+  tab = open_tab("/")
+  go_to(tab, "Flat 3C")
+  tab.visit(puzzle_link(our_house()))
+  go_to(open_tab("/"), "The Cousins'")
+  tab.click("Back to mine")
+  expect tab.is_visible("The Cousins': change house")
 }
 
 test "a bad house's link is refused with a message, and changes nothing" {
