@@ -1,3 +1,7 @@
+import ./journey
+import ./level { Level }
+import ./meter { decibels }
+import ./score
 import ./sound { Sound }
 
 fn peak(rendered: Wave) -> F64 {
@@ -31,6 +35,23 @@ test "a noise really is louder than the biggest giggle that it hides" {
   noise = render(Note { sound, loudness: sound.loudness, pitch: 0, is_muffled })
   hidden = render(Note { sound: :giggle, loudness: sound.loudness - 1, pitch: 0, is_muffled })
   expect noise.level() > 1.35 * hidden.level()
+}
+
+// This takes in the fifth step of Hanging Socks at the Cousins', and the third of the Wrong Room.
+test "each of the 80 giggles in Teddy's answers is quieter than a noise on its step" {
+  set_time_limit(120s)
+  var giggles = 0, audible = List<(Level, Int)>()
+  for played in Level.all {
+    (shown, tune) = (level.house_of(played), level.answer(played))
+    for step, beat in journey.beats(shown, tune) {
+      notes = score.notes(shown, tune, step, beat, false)
+      laugh = decibels(render(notes.first_where(note => note.sound == :giggle) else continue))
+      giggles += 1
+      if not notes.any(note => decibels(render(note)) > laugh) { audible.push((played, step)) }
+    }
+  }
+
+  expect (giggles, audible) == (80, [])
 }
 
 test "muffling takes the treble out of every sound" {
