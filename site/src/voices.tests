@@ -37,6 +37,30 @@ test "a noise really is louder than the biggest giggle that it hides" {
   expect noise.level() > 1.35 * hidden.level()
 }
 
+// The quietest and the loudest that a sound is, over all the pitches of the chords.
+fn range_of(sound: Sound, loudness: Loudness, is_muffled: Bool) -> (F64, F64) {
+  var least = 1000.0, most = -1000.0
+  for pitch in -5..=10 {
+    measured = decibels(render(Note { sound, loudness, pitch, is_muffled }))
+    least = min(least, measured)
+    most = max(most, measured)
+  }
+
+  (least, most)
+}
+
+test "at any two pitches, a noise is at least 2 dB louder than any giggle that it can hide" {
+  set_time_limit(120s)
+  is_muffled = each(true, false)
+  giggles = List.filled_by(4, index => range_of(:giggle, index + 1, is_muffled).1)
+  for sound in Sound.all {
+    quietest = range_of(sound, sound.loudness, is_muffled).0
+    for index, hidden in giggles[..sound.loudness - 1] {
+      expect (sound, index + 1, quietest >= hidden + 2.0) == (sound, index + 1, true)
+    }
+  }
+}
+
 // This takes in the fifth step of Hanging Socks at the Cousins', and the third of the Wrong Room.
 test "each of the 80 giggles in Teddy's answers is quieter than a noise on its step" {
   set_time_limit(120s)
