@@ -36,7 +36,8 @@ one of your own, to send as a puzzle. It can all be played from the keyboard.
 1. What sounds matches the map, in a draft too. Off the route, the only sounds are the announcer at
    the end of a ride, and a sample of a station that's switched on while the trains are stopped.
 2. A giggle is hidden exactly when something louder lands on its step. A tie isn't enough, and
-   noises don't add up.
+   noises don't add up. What's louder on the map is louder to hear, at every pitch, muffled or not.
+   The measure is a sound's loudest 125 ms, A-weighted, and each level is about 3 dB.
 3. Every house that can be ridden, whether built, saved or sent, has a rhythm that reaches Bed, and
    Teddy knows it. That holds with a wary grown-up too.
 4. A giggle builds by 1 at each step, or 2 at a ticklish stop, and every 4 makes it a level louder.
@@ -224,8 +225,9 @@ the Speaker port, before Web Audio.
   Chromium, at the Cousins'. Each drawn sound has to come out on its step, at its loudness, muffled
   or clear. No other may be started, and neither a tune with every station sounding nor the loudest
   draft may clip.
-- The synthesizer. A noise measures louder than the giggles that it hides, muffled or not, and
-  muffling removes treble.
+- The synthesizer. By rule 2's measure, on a meter that shares none of its code (meter.tests), every
+  noise is at least 2 dB louder than any giggle that it can hide, at any two pitches, muffled or
+  not. No sound clips, and muffling removes treble.
 - That How to play and each loop's legend give the figures that the rules use.
 - That every stamp can be earned and goes on the right house's card, that a rehearsal earns nothing,
   and that a link's text gets to and from the address and the clipboard.

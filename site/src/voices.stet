@@ -4,13 +4,13 @@ import ./score { Note }
 import ./sound { Loudness }
 import ./wave { Wave, hiss, ping, tone }
 
-// Each step of loudness is about 3 dB.
+// Each step of loudness is about 3 dB. Much more, and the washing machine's bass would clip.
 table level_for(loudness: Loudness) -> F64 {
-  1    => 0.034
-  2    => 0.048
-  3    => 0.068
-  4    => 0.096
-  else => 0.135
+  1    => 0.018
+  2    => 0.0255
+  3    => 0.036
+  4    => 0.051
+  else => 0.072
 }
 
 // The level is set last, so what's louder on the map is louder to hear, muffled or not.

@@ -29,6 +29,16 @@ test "every sound is finite, doesn't clip, and begins and ends without a click" 
   expect rendered.samples[0].abs() < 0.003 and (rendered.samples.last() else 1.0).abs() < 0.003
 }
 
+// The lower a sound is, the more it's turned up to reach its level.
+test "no sound clips at any pitch between those" {
+  sound = Sound.all[each(0..Sound.all.size)]
+  loudness = if sound == :giggle { 5 } else { sound.loudness }
+  is_muffled = each(true, false)
+  for pitch in -5..=10 {
+    expect peak(render(Note { sound, loudness, pitch, is_muffled })) < 0.9
+  }
+}
+
 test "a noise really is louder than the biggest giggle that it hides" {
   sound = Sound.all[each(2..Sound.all.size)]
   is_muffled = each(true, false)

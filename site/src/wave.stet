@@ -79,10 +79,19 @@ pub fn Wave.filtered(self, pass: Pass, sharpness: F64, pitch_at: fn(F64) -> F64)
   Wave { samples }
 }
 
-// How loud the loudest 50 ms seem. Deep bass counts for less, as it does to an ear.
+// As an ear hears quiet sounds, with far less bass. Each filter is two of the standard's poles: at
+// 20.6 Hz, at 107.7 and 737.9, and at 12,194. The gain leaves 1,000 Hz as it was.
+fn Wave.a_weighted(self) -> Wave {
+  @filtered(:high, 0.5, _ => 20.6)
+    .filtered(:high, 0.3334, _ => 281.9)
+    .filtered(:low, 0.5, _ => 12194.0)
+    .shaped(_ => 1.25)
+}
+
+// How loud it seems: the root mean square of its loudest 125 ms, A-weighted.
 pub fn Wave.level(self) -> F64 {
-  window = samples_in(0.05)
-  heard = @filtered(:high, 0.5, _ => 110.0).samples
+  window = samples_in(0.125)
+  heard = @a_weighted().samples
   var energy = 0.0, most = 0.0
   for index, sample in heard {
     energy += sample * sample

@@ -60,11 +60,11 @@ const voiceLasting = {
   1100: "bell",
 }
 
-// Names a source as `read` does a symbol, but from its samples. Loudness 1 measures 0.034, each
+// Names a source as `read` does a symbol, but from its samples. Loudness 1 measures 0.018, each
 // level is 3 dB more, and muffling takes off three tenths.
 async function hear({ buffer }, isEyeOpen) {
-  const level = (await levelAbove(buffer, 110)) / (isEyeOpen ? 1 : 0.7)
-  const loudness = Number((1 + 2 * Math.log2(level / 0.034)).toFixed(1))
+  const level = (await levelOf(buffer)) / (isEyeOpen ? 1 : 0.7)
+  const loudness = Number((1 + 2 * Math.log2(level / 0.018)).toFixed(1))
   return `${voiceLasting[Math.round(buffer.duration * 1000)]} ${loudness}`
 }
 

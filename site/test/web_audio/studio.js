@@ -63,18 +63,27 @@ async function recording() {
   return [stereo.getChannelData(0), stereo.getChannelData(1)]
 }
 
-async function highPass(buffer, frequency) {
+// Each filter is two of the standard's poles. Web Audio takes their Q in decibels.
+async function aWeighted(buffer) {
   const context = new OfflineAudioContext(1, buffer.length, buffer.sampleRate)
   const source = new AudioBufferSourceNode(context, { buffer })
-  const filter = new BiquadFilterNode(context, { type: "highpass", frequency, Q: -6 })
-  source.connect(filter).connect(context.destination)
+  const filter = (type, one, other) => {
+    const frequency = Math.sqrt(one * other), Q = 20 * Math.log10(frequency / (one + other))
+    return new BiquadFilterNode(context, { type, frequency, Q })
+  }
+  source
+    .connect(filter("highpass", 20.6, 20.6))
+    .connect(filter("highpass", 107.7, 737.9))
+    .connect(filter("lowpass", 12194, 12194))
+    .connect(new GainNode(context, { gain: 1.25 }))
+    .connect(context.destination)
   realStart.call(source)
   return (await context.startRendering()).getChannelData(0)
 }
 
-// The root mean square of the loudest 50 ms, leaving out what's below this frequency.
-async function levelAbove(buffer, frequency) {
-  const samples = await highPass(buffer, frequency), span = buffer.sampleRate / 20
+// The root mean square of the loudest 125 ms, A-weighted.
+async function levelOf(buffer) {
+  const samples = await aWeighted(buffer), span = buffer.sampleRate / 8
   let energy = 0, most = 0
   samples.forEach((sample, index) => {
     energy += sample ** 2 - (samples[index - span] ?? 0) ** 2
