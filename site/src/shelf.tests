@@ -1,9 +1,12 @@
 import test_tabs { BrowserTab, css, open_blank_tab, open_tab, wait }
 import ./link { forged }
 import ./listening { Ear }
-import ./reading { go_to, listed_houses, puzzle_link, ride_to_bed, stamps_at, tune_on }
+import ./reading {
+  go_to, listed_houses, open_in_full_swing, puzzle_link, ride_to_bed, stamps_at, tune_on,
+}
 import ./samples { annex, long_boat, our_house }
 import ./speaker { Speaker }
+import ./venue { Venue }
 
 with test_tabs, Speaker = Ear {}
 
@@ -244,6 +247,16 @@ test "keeping a house that another tab has kept loses neither tab's stamps" {
   solve_and_ride(rider)
   for tab in each([rider, idler], [idler, rider]) { tab.click("Keep it") }
   expect stamps_at(idler, 7) == ["Tucked in", "Cheeky"] and listed_houses(idler).size == 7
+}
+
+test "a visitor's stamps are saved when another tab keeps the house" {
+  rider = open_in_full_swing(Venue { lodging: our_house() })
+  ride_to_bed(rider)
+  keeper = open_in_full_swing(Venue { lodging: our_house() })
+  keeper.click("Keep it")
+  rider.click("Back to mine")
+  rider.close()
+  for tab in [keeper, open_tab("/")] { expect stamps_at(tab, 7) == ["Tucked in", "Cheeky"] }
 }
 
 test "a house that can't be saved stays in the address, and can be kept later" {
