@@ -11,10 +11,14 @@ live saved = storage.slot("travelcards", Map<Text, Travelcard>())
 // What's earned in a house that hasn't been kept stays in this tab.
 live visiting = storage.slot("visitor-travelcards", Map<Text, Travelcard>(), area: :session)
 
+// Whatever is shown on one of your own houses is saved, so it doesn't go when the tab does.
+tested claim every kept in shelf.all { card_for(kept) == saved_card(kept) }
+
+fn saved_card(played: Lodging) -> Travelcard { @saved.value.get(played.name()) else Travelcard {} }
+
 pub fn card_for(played: Lodging) -> Travelcard {
-  name = played.name()
-  var card = @saved.value.get(name) else Travelcard {}
-  if @visiting.value.get(name) is some(earned) { card.merge(earned) }
+  var card = saved_card(played)
+  if @visiting.value.get(played.name()) is some(earned) { card.merge(earned) }
   card
 }
 
