@@ -115,9 +115,10 @@ be deleted with its tunes and stamps. A tab that's in a deleted house goes Home.
 differ only in their answer are different houses.
 
 **Send as a puzzle** gives a link whose loops are silent and at their shortest. Every link from a
-built house has the whole house in it. A visitor's stamps stay in their tab until **Keep it** adds
-the house to their picker, with those and the tune. Until then, **Back to mine** goes to the house
-that any tab last entered.
+built house has the whole house in it. **Keep it** adds the house to a visitor's picker, with the
+tune. Until then, their stamps and sights stay in their tab, and **Back to mine** goes to the house
+that any tab last entered. Once any tab keeps the house, every open tab adds what it earned there to
+the saved stamps. One that the browser has frozen does so when it's next shown.
 
 In a built house, **Free play** sets a link's tune aside in the tab. Switching back brings the tune
 that you last left in that house, whichever links have been opened meanwhile, and whether or not
@@ -200,9 +201,9 @@ the Speaker port, before Web Audio.
 
 - That nothing else changes a journey in mid-ride, that the step being judged is the one that's lit,
   that free play and the draft have no rides and no wary grown-up, that Teddy's tune solves the
-  puzzle that's on the map, wary or not, and that the tune belongs to the open house or draft. These
-  are `tested claim`s, which are tried after each event of every page test (service.stet,
-  desk.stet).
+  puzzle that's on the map, wary or not, that the tune belongs to the open house or draft, and that
+  the stamps shown on one of your own houses are the saved ones. These are `tested claim`s, which
+  are tried after each event of every page test (service.stet, desk.stet, stamps.stet).
 - That the page draws the steps, and sounds each in its turn. In the six and one built house, as
   puzzles and in free play, and in a draft while it's changed, page tests read the map back and
   compare it with what a fake speaker is asked to play. They also check each puzzle's lanes,
@@ -231,7 +232,8 @@ the Speaker port, before Web Audio.
 - That How to play and each loop's legend give the figures that the rules use.
 - That every stamp can be earned and goes on the right house's card, that a rehearsal earns nothing,
   and that a link's text gets to and from the address and the clipboard.
-- That work isn't lost between two tabs, in an interrupted drag, or on leaving a link's tune.
+- That work isn't lost between two tabs, in an interrupted drag, on leaving a link's tune, or while
+  a visitor is in Free play. That several visitors' stamps add up when their house is kept.
 - Tapping, dragging, the keys, the focus, Undo, hints, saving, the announcer's words and the layout.
   site/test/picker.py checks the picker's focus ring.
 

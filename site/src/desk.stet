@@ -201,7 +201,6 @@ pub fn borrow(next: Venue, sent: Tune) {
 pub fn keep() {
   was_visiting = @is_visiting
   if not shelf.add(@chosen) { return }
-  stamps.keep(@chosen)
 
   // Undo couldn't bring back a tune that was replaced in the other mode, so if there's one saved,
   // yours stays aside until it's kept there.

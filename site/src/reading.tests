@@ -108,5 +108,7 @@ pub fn open_draft() -> BrowserTab {
 // Types a key at a time while the list is closed, where `tab.type` would pick from it.
 pub fn type_in_list(tab: BrowserTab, list: Str, text: Str) {
   tab.focus(list)
-  for letter in text.chars { tab.press(if letter == ' ' { "space" } else { "{letter}" }) }
+  for letter in text.chars {
+    tab.press(if letter == ' ' { "space" } else { "{letter}" })
+  }
 }
