@@ -1,10 +1,11 @@
 // The switch for a wary grown-up.
 import test_tabs { BrowserTab, css, open_tab, role, wait }
+import ./link
 import ./listening { Ear }
 import ./reading {
   build_here, go_to, open_in_full_swing, ride_to_bed, stamps_at, steps_with, tune_on,
 }
-import ./samples { belfry }
+import ./samples { belfry, long_boat }
 import ./speaker { Speaker }
 import ./venue { Venue }
 
@@ -143,6 +144,26 @@ test "it stays off, and says why, in a house where nothing could get past a wary
   expect tab.has_text(css(".toasts"), "Teddy can't find a tune that gets past a wary grown-up")
   expect not tab.is_checked(wary) and limit_on(tab) == 12
   ride_to_bed(tab)
+}
+
+test "a tune on the map that gets past lets it go on, and Teddy's hints then lead back to one" {
+  set_time_limit(120s)
+  tab = open_in_full_swing(Venue { lodging: long_boat() })
+  tab.click(wary)
+  expect not tab.is_checked(wary)
+  tab.visit("/#{link.sealed(long_boat().name(), "gzzgzzzzzzgzzzzz-ooooxo-ooo-xoox-xxxoo")}")
+  tab.click(wary)
+  expect tab.is_checked(wary) and limit_on(tab) == 10
+  ride(tab)
+  expect tab.has_text(css(".ending"), "You got away with 9 giggles") and tab.is_visible(boast)
+  for target in ["Back to the car", "Clear"] { tab.click(target) }
+  for _ in 0..5 {
+    if tab.is_enabled("Ask Teddy") { tab.click("Ask Teddy") }
+  }
+
+  expect tab.texts(css(".headline")) == ["Good service all the way to Bed"]
+  ride(tab)
+  expect tab.is_visible(in_bed) and tab.is_visible(boast)
 }
 
 type Leaving = link | back_to_mine | other_house
