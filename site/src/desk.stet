@@ -189,6 +189,12 @@ pub fn set_wary(is_wanted: Bool) {
   claim @settled == old @settled and @venue == old @venue and identical(@history, old @history)
   claim never uses Storage.set
 
+  // It's never refused with a solution on the map.
+  spec harder = (old @venue).house().wary()
+  claim if is_wanted and @is_puzzle and not service.is_aboard {
+    if harder.accepts(@tune) and ride.reaches_bed(harder, @tune) { @is_wary }
+  }
+
   if service.is_aboard or not @is_puzzle { return }
   @wary_answer = if is_wanted { @chosen.wary_answer() } else { none }
 }
