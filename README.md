@@ -10,13 +10,6 @@ It's written in Stet, whose pages are experimental. It has been tried only in Ch
     stet test --scripts # the scripts need Python 3.10 and Chromium
     stet release        # writes site/dist, which has to be served at the top of a site
 
-## Questions for the owner
-
-- **What should Wary grown-up do in a built house where Teddy has no tune for it?** The ticket gives
-  every puzzle the switch, but a house can be built so that nothing reaches Bed at the lower limit,
-  and that would break rule 3. So there the switch stays off, and a message says why. Teddy's
-  search gives up after 30,000 tries, so that also happens in a rare house that could be solved.
-
 ## How to play
 
 - **Tap a station,** on its loop or on the route, to make it sound. On your own line, tap once to
@@ -82,7 +75,12 @@ it on.
 
 While it's on, Teddy's hints come from a tune that reaches Bed at the lower limit. That's his usual
 answer if it's good enough. If not, he knows another for each of the six, and in a built house he
-searches for one as you switch on. If he finds none, the switch stays off.
+searches for one as you switch on. His search gives up after 30,000 tries. If he finds none, he
+learns the tune that's on the map, provided that it gets past, and his hints lead back to it for as
+long as the switch stays on. So the switch always goes on with a solution on the map.
+
+Where neither Teddy nor the map has such a tune, the switch stays off, even if his search only gave
+up. A message says so, and that a tune of your own that gets past will let it go on.
 
 ### Building a house
 
@@ -172,8 +170,9 @@ The files are in site/src.
 - A wary house has the same stops and lines, and a limit that's 2 lower (house.stet).
 - Teddy has a tune that gets past a wary grown-up in each of the six, and in a built house whose own
   answer does so. In any other built house he searches, and what he finds is checked on every call.
-  He may find nothing, even where there's a tune. So there, rule 3 holds for a wary grown-up only
-  because the switch stays off unless he has one (lodging.stet).
+  He may find nothing, even where there's a tune, but he always has one if yours gets past. So
+  there, rule 3 holds for a wary grown-up only because the switch stays off unless he has one
+  (lodging.stet).
 - Working out a journey, its notes and a ride's next step never panics.
 
 For each of the six, the build rides a known answer through the same code that the page uses. Its
@@ -192,7 +191,8 @@ the Speaker port, before Web Audio.
 - During a ride, dragging a loop, Undo and Redo leave the tune as it is. So does the code that makes
   the change for a tap, Clear or a hint (desk.stet).
 - The Wary grown-up switch changes neither the tune nor Undo, saves nothing, and can't be changed
-  during a ride (desk.stet).
+  during a ride. In a puzzle, outside a ride, it always goes on if the tune on the map reaches Bed at
+  the lower limit (desk.stet).
 - The code that puts another house or tune on the map ends any ride, and switches Wary grown-up off.
   That each link and change of house goes through that code is only tested (desk.stet).
 - The code that deletes a house runs only after a question has been answered with a yes (app.stet).

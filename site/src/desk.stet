@@ -190,13 +190,14 @@ pub fn set_wary(is_wanted: Bool) {
   claim never uses Storage.set
 
   // It's never refused with a solution on the map.
-  spec harder = (old @venue).house().wary()
-  claim if is_wanted and @is_puzzle and not service.is_aboard {
-    if harder.accepts(@tune) and ride.reaches_bed(harder, @tune) { @is_wary }
+  spec harder = (old @venue).lodging.house().wary()
+  spec has_switch = not (old @venue).is_free and old @drafted is none
+  claim if is_wanted and has_switch and not old service.is_aboard {
+    if ride.reaches_bed(harder, old @tune) { @is_wary }
   }
 
   if service.is_aboard or not @is_puzzle { return }
-  @wary_answer = if is_wanted { @chosen.wary_answer() } else { none }
+  @wary_answer = if is_wanted { @chosen.wary_answer(@tune) } else { none }
 }
 
 pub fn borrow(next: Venue, sent: Tune) {

@@ -92,21 +92,28 @@ pub fn Lodging.answer(self) -> Tune {
 }
 
 // A house can be built so that nothing gets past a wary grown-up, and then there's no such answer.
-pub fn Lodging.wary_answer(self) -> Tune? {
+// Where Teddy finds none of his own, he learns yours if it's good enough.
+pub fn Lodging.wary_answer(self, yours: Tune) -> Tune? {
+  require @house().accepts(yours)
+
   spec harder = @house().wary()
   claim if result is some(known) { harder.accepts(known) and reaches_bed(harder, known) }
   claim if self is :stock(_) or reaches_bed(harder, @answer()) { result is not none }
+  claim if reaches_bed(harder, yours) { result is not none }
 
   match self {
     :stock(chosen) => level.wary_answer(chosen)
-    :built(_) => answer_for(@house().wary(), @answer())
+    :built(_) => answer_for(@house().wary(), @answer(), yours)
   }
 }
 
 // The search isn't proved, so whatever it finds is checked.
-fn answer_for(shown: House, usual: Tune) -> Tune? {
+fn answer_for(shown: House, usual: Tune, yours: Tune) -> Tune? {
   if reaches_bed(shown, usual) { return usual }
-  found = try search.find(shown, usual)
+  found = search.find(shown, usual) else {
+    return if reaches_bed(shown, yours) { yours } else { none }
+  }
+
   if not (shown.accepts(found) and reaches_bed(shown, found)) {
     panic("the search found a bad tune")
   }

@@ -13,7 +13,8 @@ fn switch_wary(is_wanted: Bool) {
   desk.set_wary(is_wanted)
   if is_wanted and not desk.is_wary {
     toasts.show(
-      "Teddy can't find a tune that gets past a wary grown-up here, so the switch stays off.",
+      "Teddy can't find a tune that gets past a wary grown-up here, so the switch stays off. "
+        + "A tune of your own that gets past will let it go on.",
       kind: :warning,
       duration: 8s,
     )

@@ -1,11 +1,12 @@
 // The switch for a wary grown-up.
 import test_tabs { BrowserTab, css, open_tab, role, wait }
+import ./draft { Change }
 import ./link
 import ./listening { Ear }
 import ./reading {
   build_here, go_to, open_in_full_swing, ride_to_bed, stamps_at, steps_with, tune_on,
 }
-import ./samples { belfry, long_boat }
+import ./samples { belfry, long_boat, our_house }
 import ./speaker { Speaker }
 import ./venue { Venue }
 
@@ -139,9 +140,12 @@ test "a draft copies the house's own limit and has no switch, and the house that
 }
 
 test "it stays off, and says why, in a house where nothing could get past a wary grown-up" {
-  tab = open_in_full_swing(Venue { lodging: belfry() })
+  creaks = List.filled_by(10, step => Change.event(step / 8, step % 8, :noise(:creak)))
+  creaky = our_house(creaks + [Change.event(1, 2, :sight(:snail))])
+  tab = open_in_full_swing(Venue { lodging: each(belfry(), creaky) })
   tab.click(wary)
   expect tab.has_text(css(".toasts"), "Teddy can't find a tune that gets past a wary grown-up")
+  expect tab.has_text(css(".toasts"), "A tune of your own that gets past will let it go on.")
   expect not tab.is_checked(wary) and limit_on(tab) == 12
   ride_to_bed(tab)
 }
