@@ -149,6 +149,16 @@ test "the puzzle tune comes back if the house was kept first, or after Back to m
   expect tune_on(tab) == blank and not tab.is_visible("Keep it")
 }
 
+test "the silent loops of a house that another tab has kept don't take the puzzle tune's place" {
+  tab = leave_half_solved()
+  open_tab(puzzle_link(our_house())).click("Keep it")
+  tab.visit(puzzle_link(annex()))
+  tab.click("Back to mine")
+  expect tab.is_visible("Our House: change house") and tune_on(tab) == blank
+  for _ in 0..2 { tab.click("Free play") }
+  expect tune_on(tab) == half_solved
+}
+
 test "Keep it in free play leaves another tab's puzzle tune, and still brings back yours" {
   first = leave_half_solved()
   second = open_tab(puzzle_link(our_house()))
