@@ -99,8 +99,8 @@ that no longer fits takes the nearest allowed length, and then keeps its lowest-
 stations. One Undo takes back the change and that effect, or all of a name that you've typed. A name
 that's refused leaves the old one.
 
-Typing a value in any of the builder's lists, with no pause of over a second, gives the same draft as
-picking it, and one Undo takes it back. Typing one that the list hasn't got changes nothing. Each
+Typing a value in any of the builder's lists, with no pause of over a second, gives the same draft
+as picking it, and one Undo takes it back. Typing one that the list hasn't got changes nothing. Each
 press of an arrow key is a change of its own.
 
 There's one draft, which is saved, and replacing it asks first. It has no rides, Teddy, Free play or
@@ -120,9 +120,10 @@ the saved stamps. One that the browser has frozen does so when it's next shown.
 
 In a built house, **Free play** sets a link's tune aside in the tab. Switching back brings the tune
 that you last left in that house, whichever links have been opened meanwhile, and whether or not
-another tab has kept the house. Silent loops from a fresh link don't count as a tune that you left.
-It replaces a saved tune only by Keep it. That also saves the tune that's set aside, unless one of
-your own is saved there, in which case it's offered when you switch.
+another tab has kept the house. So a second tune that you leave in the same house takes the first
+one's place, though silent loops that you haven't touched don't. A tune that's set aside replaces a
+saved one only by Keep it. Pressed in Free play, that saves the puzzle tune too, unless one of your
+own is saved there, in which case it's offered when you switch back.
 
 ## What's proved
 
@@ -191,8 +192,8 @@ the Speaker port, before Web Audio.
 - During a ride, dragging a loop, Undo and Redo leave the tune as it is. So does the code that makes
   the change for a tap, Clear or a hint (desk.stet).
 - The Wary grown-up switch changes neither the tune nor Undo, saves nothing, and can't be changed
-  during a ride. In a puzzle, outside a ride, it always goes on if the tune on the map reaches Bed at
-  the lower limit (desk.stet).
+  during a ride. In a puzzle, outside a ride, it always goes on if the tune on the map reaches Bed
+  at the lower limit (desk.stet).
 - The code that puts another house or tune on the map ends any ride, and switches Wary grown-up off.
   That each link and change of house goes through that code is only tested (desk.stet).
 - The code that deletes a house runs only after a question has been answered with a yes (app.stet).
@@ -275,5 +276,5 @@ It uses Stet's look, icons, dialog, tabs, toasts, tooltips, shortcuts, list_keys
 extra/undo. Some parts that might have fitted were left. extra/zoomable zooms on a double click, which
 here makes a snore. In the picker, widgets/tabs would put the houses in a row that a phone hasn't room
 for. widgets/range_slider would take a loop's stations at each value that it was dragged past, so a
-line's limits are selects. list_keys' Typeahead reads 11 as 1, and waits less than a browser's second
-for the next key, so typing.stet does that job.
+line's limits are selects. list_keys' Typeahead reads 11 as 1, and waits less than a browser's
+second for the next key, so typing.stet does that job.

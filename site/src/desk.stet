@@ -177,11 +177,12 @@ pub fn set_free(is_wanted: Bool) {
   if @is_visiting { borrow(next, next.opening()) } else { enter(next) }
 }
 
-// Switching back brings the tune that was left last. But a fresh link's opening is nobody's work,
-// so it doesn't take the place of one that was left earlier.
+// Switching back brings the tune that was left last. But an untouched opening is nobody's work, so
+// it doesn't take the place of one that was left earlier.
 fn set_tune_aside() {
-  if @is_borrowed and @settled != @venue.opening() { return aside.set(@venue, @settled) }
-  if not @is_borrowed or @history.can_undo() { aside.set(@venue, none) }
+  is_opening = @settled == @venue.opening()
+  if is_opening and not @history.can_undo() { return }
+  aside.set(@venue, if @is_borrowed and not is_opening { @settled } else { none })
 }
 
 pub fn set_wary(is_wanted: Bool) {
@@ -227,8 +228,14 @@ pub fn keep() {
 }
 
 pub fn give_back() {
-  if not @is_visiting { return enter(@venue) }
-  if last_draft() is not none { resume_draft() } else { enter(last_venue()) }
+  if @is_visiting {
+    if last_draft() is not none { resume_draft() } else { enter(last_venue()) }
+    return
+  }
+
+  // Free play shouldn't bring back a tune that you've turned down for your own.
+  if aside.tune_in(@venue) == @settled { aside.set(@venue, none) }
+  enter(@venue)
 }
 
 // The present house as a puzzle, with your puzzle tune there.
