@@ -1,6 +1,6 @@
 import test_tabs { BrowserTab, css, open_tab, wait }
 import ./listening { Ear }
-import ./reading { open_draft, type_in_list }
+import ./reading { open_draft, tune_on, type_in_list }
 import ./speaker { Speaker }
 
 with test_tabs, Speaker = Ear {}
@@ -96,4 +96,44 @@ test "another tab's edit in the middle of a typed value isn't wiped out" {
   other.type("Title", "Ours")
   tab.press("4")
   expect tab.is_visible("Ours: change house") and other.is_visible("Ours: change house")
+}
+
+fn title_and_limit(tab: BrowserTab) -> (Text, Text) {
+  (tab.value("Title"), tab.value("Limit on suspicion"))
+}
+
+test "a typed name and then a typed limit are a step each, for Undo and for Redo" {
+  tab = open_draft()
+  tab.type("Title", "Ours")
+  type_in_list(tab, "Limit on suspicion", "13")
+  for (tool, title, limit) in [
+    ("Undo", "Ours", "12"), ("Undo", "Home", "12"), ("Redo", "Ours", "12"), ("Redo", "Ours", "13"),
+  ] {
+    tab.click(tool)
+    expect title_and_limit(tab) == (title, limit)
+  }
+}
+
+test "a typed value that isn't offered leaves no step, and the next one leaves just one" {
+  tab = open_draft()
+  tab.click("Lines")
+  type_in_list(tab, "Keys: May sound", "17")
+  expect tab.value("Keys: May sound") == "3" and tune_on(tab) == "oogooz-xoxooooo-xoxo-xooxx"
+  expect tab.is_disabled("Undo")
+  wait(2s)
+  type_in_list(tab, "Keys: May sound", "11")
+  expect tab.value("Keys: May sound") == "11" and tune_on(tab) == "oogooz-xoxooooo-xoxo-xooxx"
+  tab.click("Undo")
+  expect tab.value("Keys: May sound") == "3" and tab.is_disabled("Undo")
+}
+
+test "a name that ends as it began still ends Redo, and leaves Undo with nothing to change" {
+  tab = open_draft()
+  for target in ["Clear", "Undo"] { tab.click(target) }
+  before = saved_draft(tab)
+  tab.type("Title", "H")
+  tab.type("Title", each("Home", ""))
+  expect tab.is_enabled("Undo") and tab.is_disabled("Redo")
+  tab.click("Undo")
+  expect saved_draft(tab) == before and tab.is_disabled("Undo") and tab.is_enabled("Redo")
 }

@@ -1,14 +1,14 @@
 import test_tabs { BrowserTab, css, open_blank_tab, open_tab, wait }
 import ./listening { Ear }
 import ./reading { build_here, go_to, listed_houses, open_draft, puzzle_link, tune_on }
-import ./samples { annex }
+import ./samples { annex, our_house }
 import ./speaker { Speaker }
 
 with test_tabs, Speaker = Ear {}
 
-fn resume(tab: BrowserTab) {
+fn resume(tab: BrowserTab, title: Str) {
   tab.click(css("button.house"))
-  tab.click("Your draft: Home")
+  tab.click("Your draft: {title}")
 }
 
 fn draft_tune(tab: BrowserTab) -> Text {
@@ -47,8 +47,38 @@ test "the draft outlasts a reload and a visit to its own original, whose tune it
   expect tune_on(tab) == "oogooz-xoxooooo-xoxo-xooxx" and not tab.is_visible("Draft")
   tab.click("Free play")
   tab.reload()
-  resume(tab)
+  resume(tab, "Home")
   expect draft_tune(tab) == "oooooo-oooooooo-oooo-ooooo" and listed_houses(tab).size == 6
+}
+
+fn open_cleared_draft() -> BrowserTab {
+  tab = open_draft()
+  tab.type("Title", "Ours")
+  tab.click("Clear")
+  tab
+}
+
+test "the draft brings no Free play with it, to the house that you go to next" {
+  tab = open_cleared_draft()
+  go_to(tab, "Flat 3C")
+  tab.click("Free play")
+  resume(tab, "Ours")
+  expect draft_tune(tab) == "oooooo-oooooooo-oooo-ooooo"
+  go_to(tab, "Home")
+  expect not tab.is_checked("Free play") and tune_on(tab) == "oogooz-xoxooooo-xoxo-xooxx"
+}
+
+test "Back to mine returns to the draft only from a house that isn't yours" {
+  tab = open_cleared_draft()
+  tab.visit("/#gran/zzgoogo-ooxox-xoooooxo-ooxoox-ooooxoxoo")
+  tab.click("Back to mine")
+  expect tab.is_visible("Gran's Cottage: change house")
+  expect tune_on(tab) == "oogoogoo-oxoo-ooxooo-ooxoo-ooooxoooo"
+  resume(tab, "Ours")
+  tab.visit(puzzle_link(our_house()))
+  tab.click("Back to mine")
+  expect tab.is_visible("Draft") and tab.value("Title") == "Ours"
+  expect draft_tune(tab) == "oooooo-oooooooo-oooo-ooooo"
 }
 
 test "replacing the draft asks first" {

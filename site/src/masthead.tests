@@ -170,6 +170,18 @@ test "a tune on the map that gets past lets it go on, and Teddy's hints then lea
   expect tab.is_visible(in_bed) and tab.is_visible(boast)
 }
 
+test "Teddy forgets a tune that he learned from the map, once the switch is off" {
+  set_time_limit(120s)
+  tab = open_tab("/#{link.sealed(long_boat().name(), "gzzgzzzzzzgzzzzz-ooooxo-ooo-xoox-xxxoo")}")
+  tab.click(wary)
+  expect tab.is_checked(wary)
+  for target in ["Clear", wary, wary] { tab.click(target) }
+  expect not tab.is_checked(wary)
+  expect tab.has_text(css(".toasts"), "Teddy can't find a tune that gets past a wary grown-up")
+  for target in ["Undo", wary] { tab.click(target) }
+  expect tab.is_checked(wary)
+}
+
 type Leaving = link | back_to_mine | other_house
 
 test "a link, Back to mine and a change of house each switch it off" {

@@ -1,6 +1,6 @@
 import test_tabs { BrowserTab, css, open_tab, wait }
 import ./listening { Ear }
-import ./reading { go_to, open_draft, puzzle_link, solve_home, tune_on }
+import ./reading { build_here, go_to, open_draft, puzzle_link, solve_home, tune_on }
 import ./samples { our_house }
 import ./speaker { Speaker }
 
@@ -106,6 +106,15 @@ test "leaving a tune that was sent says how to get it back, unless it was kept" 
   expect tab.address() == "/"
   expect tab.is_visible("That tune wasn't kept. Your browser's Back button returns to it.")
     == (button == "Back to mine")
+}
+
+test "leaving a link for the draft says how to get back, unless the draft has the same tune" {
+  is_same = each(true, false)
+  tab = open_tab("/")
+  tab.visit(if is_same { "/#home/oogooo-ooxo-ooxoo-xooox" } else { "/#home/{sent}" })
+  build_here(tab)
+  expect tab.address() == "/"
+  expect tab.has_text(css(".toasts"), "That tune wasn't kept.") == not is_same
 }
 
 test "a tune that's kept is yours, and so are the changes after that" {

@@ -187,6 +187,28 @@ test "an older tune doesn't come back in place of one that has been emptied, or 
   expect tune_on(tab) == "oooo-oooo-xxo-ooo" and not tab.is_visible("Keep it")
 }
 
+test "a second tune that's set aside takes the first one's place, unless it's untouched" {
+  tab = leave_half_solved()
+  tab.visit(puzzle_link(our_house()))
+  for _ in 0..2 { tab.click("Free play") }
+  expect tune_on(tab) == half_solved
+  tab.click("Free play")
+  tab.visit(puzzle_link(our_house()))
+  for target in ["Dog 1, silent", "Free play", "Free play"] { tab.click(target) }
+  expect tune_on(tab) == "oooo-oooo-xoo-ooo"
+}
+
+test "a tune that's set aside goes with its house, if this tab deletes that" {
+  first = leave_half_solved()
+  second = open_tab(puzzle_link(our_house()))
+  second.click("Keep it")
+  delete_first(first, "Delete")
+  for tab in [first, second] { expect tab.is_visible("Home: change house") }
+  first.visit(puzzle_link(our_house()))
+  for _ in 0..2 { first.click("Free play") }
+  expect tune_on(first) == blank and listed_houses(first).size == 6
+}
+
 test "a visitor who doesn't keep a house goes back to where they were, and Back returns to it" {
   tab = open_tab("/")
   go_to(tab, "Flat 3C")

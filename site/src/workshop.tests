@@ -32,6 +32,27 @@ test "an opened draft is a seventh house, with its own tune and stamps" {
   expect tab.texts(css(".stop"))[0] == "Gravel" and tune_on(tab) == answer
 }
 
+test "an opened house's tune is your own, and Free play there has a part for each line" {
+  tab = open_draft()
+  for target in ["Lines", "Add a line", "Open the house", "Free play"] { tab.click(target) }
+  expect tune_on(tab) == "ooogooozoogo-xoooxoox-ooxoooxooo-oxoxx-ooooxoo"
+  tab.click("Free play")
+  expect tune_on(tab) == "oogooz-xoxooooo-xoxo-xooxx-ooo" and not tab.is_visible("Keep it")
+}
+
+test "opening a house that you already have lets Undo bring back your tune there" {
+  tab = open_draft()
+  tab.type("Title", "Ours")
+  for target in ["Open the house", "Clear"] { tab.click(target) }
+  go_to(tab, "Home")
+  build_here(tab)
+  tab.type("Title", "Ours")
+  tab.click("Open the house")
+  expect tune_on(tab) == answer
+  tab.click("Undo")
+  expect tune_on(tab) == "oooooo-oooooooo-oooo-ooooo"
+}
+
 test "a house won't open until its tune reaches Bed" {
   tab = open_draft()
   tab.click("Doormat: Ticklish")
