@@ -8,6 +8,7 @@ import ./aside
 import ./blueprint { Blueprint }
 import ./built { Built }
 import ./draft { Change, Draft }
+import ./drags
 import ./house { Tune }
 import ./journey
 import ./line { Loop }
@@ -19,6 +20,7 @@ import ./service
 import ./shelf
 import ./stamps
 import ./venue { Venue }
+import ./wary
 
 // Each venue's name, and its tune in notation.
 data Tunebook { pages: Map<Text, Text> = Map() }
@@ -36,7 +38,7 @@ live saved_tunes = storage.slot("tunes", Tunebook {})
 
 // In the draft, this is the one of the six that it's drawn as, and the blueprint has the rest.
 pub var venue = last_venue()
-var drafted: Blueprint? = last_draft()?.blueprint
+pub var drafted: Blueprint? = last_draft()?.blueprint
 pub live is_drafting = @drafted is not none
 pub live chosen = @venue.lodging
 pub live is_free = @venue.is_free
@@ -44,13 +46,16 @@ pub live is_free = @venue.is_free
 // Only a puzzle has rides, Teddy and a wary grown-up.
 pub live is_puzzle = not (@is_free or @is_drafting)
 
-// The grown-up is wary only while Teddy has a tune that still reaches Bed, and this is that tune.
-var wary_answer: Tune? = none
-pub live is_wary = @wary_answer is not none
-live answer = @wary_answer else @chosen.answer()
+live answer = wary.answer else @chosen.answer()
 
 pub live title: Text = @drafted?.title else @chosen.title()
-pub live house = if @is_wary { @venue.house().wary() } else { @drafted?.house else @venue.house() }
+
+pub live house = if wary.is_on {
+  @venue.house().wary()
+} else {
+  @drafted?.house else @venue.house()
+}
+
 pub var settled = last_draft()?.tune else saved_tune(@venue)
 
 // What Undo goes back to.
@@ -71,11 +76,7 @@ pub var is_borrowed = false
 // Nor is a house.
 pub live is_visiting = @is_borrowed and not shelf.has(@chosen)
 
-// The length that each loop is being dragged to. Nothing is settled until it's let go, so track
-// that's pushed in and pulled out again still has its stations.
-var stretches = Map<Int, Int>()
-
-pub live tune = stretched(@settled, @stretches)
+pub live tune = drags.stretched(@settled, drags.lengths)
 pub live beats = journey.beats(@house, @tune)
 pub live trouble = if @is_free { none } else { ride.first_trouble(@house, @beats) }
 
@@ -87,15 +88,8 @@ tested claim if @is_puzzle {
   @house.accepts(@answer) and ride.reaches_bed(@house, @answer)
 }
 
-tested claim if @is_wary { @is_puzzle }
-
 tested claim if @drafted is some(shown) {
   present_draft() is not none and @venue == venue_under(shown) and not @is_borrowed
-}
-
-fn stretched(take base: Tune, lengths: Map<Int, Int>) -> Tune {
-  for index, length in lengths { base.loops[index].resize(length) }
-  base
 }
 
 fn venue_under(shown: Blueprint) -> Venue { Venue { lodging: :stock(shown.level) } }
@@ -185,22 +179,6 @@ fn set_tune_aside() {
   aside.set(@venue, if @is_borrowed and not is_opening { @settled } else { none })
 }
 
-pub fn set_wary(is_wanted: Bool) {
-  claim if old service.is_aboard { @is_wary == old @is_wary }
-  claim @settled == old @settled and @venue == old @venue and identical(@history, old @history)
-  claim never uses Storage.set
-
-  // It's never refused with a solution on the map.
-  spec harder = (old @venue).lodging.house().wary()
-  spec has_switch = not (old @venue).is_free and old @drafted is none
-  claim if is_wanted and has_switch and not old service.is_aboard {
-    if ride.reaches_bed(harder, old @tune) { @is_wary }
-  }
-
-  if service.is_aboard or not @is_puzzle { return }
-  @wary_answer = if is_wanted { @chosen.wary_answer(@tune) } else { none }
-}
-
 pub fn borrow(next: Venue, sent: Tune) {
   lay_out(next, sent)
   @is_borrowed = true
@@ -264,7 +242,7 @@ pub fn resume_draft() {
 
 // If the house can't be saved, you're a visitor there, and the draft stays.
 pub fn open_house() {
-  cancel_stretches()
+  drags.cancel_all()
   made = Built.opened(present_draft() else return) else {
     why = announcer.snags(@house, @beats).join(" ")
     return toasts.show("It can't open yet. {why}", kind: :warning, duration: 8s)
@@ -307,17 +285,17 @@ fn enter(next: Venue) {
 }
 
 fn lay_out(next: Venue, first: Tune) {
-  claim not service.is_aboard and not @is_wary
+  claim not service.is_aboard and not wary.is_on
 
   service.stop()
   @venue = next
   @drafted = none
-  @wary_answer = none
+  wary.reset()
   start_from(first)
 }
 
 fn start_from(first: Tune) {
-  cancel_stretches()
+  drags.cancel_all()
   @settled = first
   @history.clear()
   finish_typing()
@@ -345,7 +323,7 @@ pub fn rebuild(change: Change) {
   before = present_draft() else return
   next = before.changed(change) else panic("the page offered a change that breaks a limit")
   if next == before { return }
-  cancel_stretches()
+  drags.cancel_all()
   is_name = change is :title(_) | :name(_, _)
   if not (@is_typing and is_name) { @history.record(present_version()) }
   switch_to(Version { drafted: next.blueprint, tune: next.tune })
@@ -356,7 +334,7 @@ pub fn rebuild(change: Change) {
 // the way, such as the 1 of 12, cost no stations and leave no steps for Undo.
 pub fn retype_choice(choose: fn()) {
   (version, steps) = copy (@before_keys else (present_version(), @history))
-  cancel_stretches()
+  drags.cancel_all()
   @history = steps
   if version != present_version() { switch_to(version) }
   choose()
@@ -370,7 +348,7 @@ pub fn finish_typing() {
 
 // This ends any drag of that loop. The other loops' drags go on.
 fn settle_loop(index: Size, take changed: Loop) {
-  cancel_stretch(index)
+  drags.cancel(index)
   var next = @settled
   next.loops[index] = changed
   settle(next)
@@ -380,7 +358,7 @@ pub fn step_back() {
   claim if old service.is_aboard { @tune == old @tune }
 
   if service.is_aboard { return }
-  cancel_stretches()
+  drags.cancel_all()
   var version = present_version()
 
   // A name that was refused leaves a step that changes nothing.
@@ -393,7 +371,7 @@ pub fn step_forward() {
   claim if old service.is_aboard { @tune == old @tune }
 
   if service.is_aboard { return }
-  cancel_stretches()
+  drags.cancel_all()
   var version = present_version()
   while @history.redo(edit version) {
     if version != present_version() { return switch_to(version) }
@@ -401,7 +379,7 @@ pub fn step_forward() {
 }
 
 pub fn clear() {
-  cancel_stretches()
+  drags.cancel_all()
   var next = @settled
   for edit each in next.loops { each.silence() }
   settle(next)
@@ -430,22 +408,3 @@ pub fn resize(index: Size, length: Int) {
   resized.resize(length)
   settle_loop(index, resized)
 }
-
-pub fn begin_stretch(index: Size) {
-  claim if old service.is_aboard { @tune == old @tune }
-
-  if not service.is_aboard { @stretches[index] = @tune.loops[index].length() }
-}
-
-// A drag that has been canceled stays so, though its pointer may still be moving.
-pub fn stretch(index: Size, length: Int) {
-  claim if old service.is_aboard { @tune == old @tune }
-
-  if not service.is_aboard and @stretches.has(index) { @stretches[index] = length }
-}
-
-pub fn finish_stretch(index: Size) { resize(index, @stretches.get(index) else return) }
-
-pub fn cancel_stretch(index: Size) { _ = @stretches.swap_remove(index) }
-
-pub fn cancel_stretches() { @stretches.clear() }

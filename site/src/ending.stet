@@ -10,6 +10,7 @@ import ./ride { Ending, Ride }
 import ./service
 import ./shelf
 import ./stamps { Stamps }
+import ./wary
 
 pub view EndingDialog(finished: Ride, ending: Ending) {
   <dialog.Dialog class="ending" aria-label="The end of the ride" on.close={service.stop()}>
@@ -37,7 +38,7 @@ view Souvenirs(finished: Ride) {
   <p>
     "You got away with {finished.giggles_hidden()} giggles, and your feet never touched the floor."
   </p>
-  if desk.is_wary { <p>"And the grown-up was wary, too."</p> }
+  if wary.is_on { <p>"And the grown-up was wary, too."</p> }
   <ul class="souvenirs">
     for seen in finished.sights {
       <li><Icon name={pictures.of_sight(seen)}/>{announcer.sighting(seen)}</li>

@@ -3,6 +3,7 @@ import icons { Icon }
 import extra/gestures
 import widgets/list_keys
 import ./desk
+import ./drags
 import ./house { steps_per_stop }
 import ./keys { is_chord }
 import ./line { Loop, Mark }
@@ -66,21 +67,21 @@ view Circuit(index: Size, shown: Loop) {
     if event.button != 0 { return }
     @pointers.press(event)
     @grip = Grip { length: shown.length(), part }
-    desk.begin_stretch(index)
+    drags.begin(index)
   }
 
   fn pull(event: PointerEvent) {
     motion = @pointers.move(event) else return
     held = @grip else return
     distance = held.distance + motion.dx * @width / event.width
-    desk.stretch(index, held.length + oval.stations_in(distance))
+    drags.pull(index, held.length + oval.stations_in(distance))
     @grip = Grip { ..held, distance }
   }
 
   fn lift(event: PointerEvent) {
     is_tap = @pointers.lift(event)
     held = @grip.take() else return
-    desk.finish_stretch(index)
+    drags.finish(index)
     if not is_tap { return }
     match held.part {
       some(:station(station)) if station < shown.length() => stations.tap(index, station)
@@ -92,7 +93,7 @@ view Circuit(index: Size, shown: Loop) {
   fn let_slip(event: PointerEvent) {
     @pointers.cancel(event)
     @grip = none
-    desk.cancel_stretch(index)
+    drags.cancel(index)
   }
 
   <svg

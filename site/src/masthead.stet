@@ -6,12 +6,13 @@ import ./help { HelpDialog }
 import ./house_picker { HousePicker }
 import ./service
 import ./sharing { ShareDialog }
+import ./wary
 
 type Panel = houses | sharing | help
 
 fn switch_wary(is_wanted: Bool) {
-  desk.set_wary(is_wanted)
-  if is_wanted and not desk.is_wary {
+  wary.switch(is_wanted)
+  if is_wanted and not wary.is_on {
     toasts.show(
       "Teddy can't find a tune that gets past a wary grown-up here, so the switch stays off. "
         + "A tune of your own that gets past will let it go on.",
@@ -45,7 +46,7 @@ pub view Masthead() {
         <input
           type="checkbox"
           role="switch"
-          checked={desk.is_wary}
+          checked={wary.is_on}
           disabled={service.is_aboard}
           on.change={switch_wary(checked)}
         />

@@ -1,6 +1,7 @@
 // Runs the trains. Each step is shown and sounded in one go, from the same beat.
 import ./announcer
 import ./desk
+import ./drags
 import ./ride { Ending, Ride }
 import ./score { Note }
 import ./sound { Sound }
@@ -57,7 +58,7 @@ fn depart() {
   claim @trip is some(trip) and trip.house == desk.house
 
   Speaker.wake()
-  desk.cancel_stretches()
+  drags.cancel_all()
   stop()
   @trip = Ride(desk.house, desk.tune)
   @is_eye_open = false

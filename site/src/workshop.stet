@@ -1,5 +1,6 @@
 // What goes beside the draft's map, in place of the loops alone.
 import widgets/tabs
+import ./drags
 import ./house_editor { HouseEditor }
 import ./lines_editor { LinesEditor }
 import ./loops_panel { Loops, Tools }
@@ -21,7 +22,7 @@ pub view Workshop() {
       items={Bench.all}
       selected={@bench}
       on.select={
-        desk.cancel_stretches()
+        drags.cancel_all()
         @bench = value
       }
     >

@@ -1,4 +1,3 @@
-// The switch for a wary grown-up.
 import test_tabs { BrowserTab, css, open_tab, role, wait }
 import ./draft { Change }
 import ./link
