@@ -49,7 +49,9 @@ view Page() {
       if desk.is_drafting { <Workshop/> } else { <LoopsPanel/> }
     </main>
     if service.trip is some(trip) and trip.ending is some(ending) and not service.announce.running {
-      <EndingDialog finished={trip} ending={ending}/>
+      if desk.lodging is some(lodging) {
+        <EndingDialog lodging={lodging} finished={trip} ending={ending}/>
+      }
     }
     <dialog.ConfirmDialog/>
     <tooltips.Tooltips/>

@@ -1,4 +1,4 @@
-// The house that's open and the tune that's being arranged in it.
+// What's on the map: where you are, and the tune that's being arranged there.
 import json { Json }
 import storage
 import extra/undo
@@ -21,6 +21,7 @@ import ./shelf
 import ./stamps
 import ./venue { Venue }
 import ./wary
+import ./whereabouts { Whereabouts }
 
 // Each venue's name, and its tune in notation.
 data Tunebook { pages: Map<Text, Text> = Map() }
@@ -36,30 +37,27 @@ live packed_draft = storage.slot("draft", "")
 pub live saved_draft = packing.unpack(@packed_draft.value)
 live saved_tunes = storage.slot("tunes", Tunebook {})
 
-// In the draft, this is the one of the six that it's drawn as, and the blueprint has the rest.
-pub var venue = last_venue()
-pub var drafted: Blueprint? = last_draft()?.blueprint
-pub live is_drafting = @drafted is not none
-pub live chosen = @venue.lodging
-pub live is_free = @venue.is_free
+pub var whereabouts = last_entered().0
+pub live venue = @whereabouts.venue()
+pub live lodging = @venue?.lodging
+pub live level = @whereabouts.level()
+pub live title = @whereabouts.title()
+pub live house = if wary.is_on { @whereabouts.house().wary() } else { @whereabouts.house() }
 
-// Only a puzzle has rides, Teddy and a wary grown-up.
-pub live is_puzzle = not (@is_free or @is_drafting)
+pub live is_drafting = @whereabouts is :draft(_)
+pub live is_free = @venue?.is_free == true
+pub live is_puzzle = @whereabouts.puzzle() is not none
+pub live is_borrowed = @whereabouts is :borrowed(_)
 
-live answer = wary.answer else @chosen.answer()
+// A visitor has followed a link to a house that isn't in their picker.
+pub live is_visiting = @whereabouts is :borrowed(sent) and not shelf.has(sent.lodging)
 
-pub live title: Text = @drafted?.title else @chosen.title()
+pub var settled = last_entered().1
 
-pub live house = if wary.is_on {
-  @venue.house().wary()
-} else {
-  @drafted?.house else @venue.house()
-}
-
-pub var settled = last_draft()?.tune else saved_tune(@venue)
+live answer: Tune? = if wary.is_on { wary.answer } else { @lodging?.answer() }
 
 // What Undo goes back to.
-pub data Version { drafted: Blueprint?, tune: Tune }
+pub data Version { blueprint: Blueprint? = none, tune: Tune }
 
 pub var history = undo.History<Version>.new()
 
@@ -70,12 +68,6 @@ var is_typing = false
 var before_keys: (Version, undo.History<Version>)? = none
 pub live is_typing_choice = @before_keys is not none
 
-// A tune that came in a link isn't saved unless it's kept.
-pub var is_borrowed = false
-
-// Nor is a house.
-pub live is_visiting = @is_borrowed and not shelf.has(@chosen)
-
 pub live tune = drags.stretched(@settled, drags.lengths)
 pub live beats = journey.beats(@house, @tune)
 pub live trouble = if @is_free { none } else { ride.first_trouble(@house, @beats) }
@@ -85,25 +77,22 @@ tested claim @house.accepts(@tune)
 
 // Wary or not, the puzzle that's on the map can be solved, by the tune that Teddy gives away.
 tested claim if @is_puzzle {
-  @house.accepts(@answer) and ride.reaches_bed(@house, @answer)
+  @answer is some(known) and @house.accepts(known) and ride.reaches_bed(@house, known)
 }
 
-tested claim if @drafted is some(shown) {
-  present_draft() is not none and @venue == venue_under(shown) and not @is_borrowed
-}
+tested claim if @is_drafting { present_draft() is not none }
 
-fn venue_under(shown: Blueprint) -> Venue { Venue { lodging: :stock(shown.level) } }
+fn present_draft() -> Draft? { Draft.checked(try present_version().blueprint, @settled) }
 
-fn present_draft() -> Draft? { Draft.checked(try @drafted, @settled) }
+// Where any tab last went, other than by a link, and the tune that's saved there.
+fn last_entered() -> (Whereabouts, Tune) {
+  if @saved_house.value == draft_name and @saved_draft is some(last) {
+    return (:draft(last.blueprint), last.tune)
+  }
 
-fn last_draft() -> Draft? {
-  if @saved_house.value == draft_name { @saved_draft } else { none }
-}
-
-fn last_venue() -> Venue {
-  if last_draft() is some(last) { return venue_under(last.blueprint) }
-  if Venue.from_name(@saved_house.value) is some(last) and shelf.has(last.lodging) { return last }
-  home
+  named = Venue.from_name(@saved_house.value) else home
+  last = if shelf.has(named.lodging) { named } else { home }
+  (:own(last), saved_tune(last))
 }
 
 fn saved_tune(place: Venue) -> Tune {
@@ -112,8 +101,11 @@ fn saved_tune(place: Venue) -> Tune {
 }
 
 fn save() {
-  if present_draft() is some(latest) { return @packed_draft.set(packing.pack(latest)) }
-  if not @is_borrowed { save_tune(@venue, @settled) }
+  match @whereabouts {
+    :own(here) => save_tune(here, @settled)
+    :borrowed(_) => {}
+    :draft(_) => @packed_draft.set(packing.pack(present_draft() else panic("it breaks a limit")))
+  }
 }
 
 fn save_tune(place: Venue, yours: Tune) {
@@ -126,27 +118,27 @@ fn save_tune(place: Venue, yours: Tune) {
 
 // An edit has to start from what's saved, or it would wipe out another tab's work. Undo would too.
 task follow_other_tabs {
-  run while not (@is_borrowed or @is_drafting or service.is_aboard)
+  run while @whereabouts is :own(_) and not service.is_aboard
   restart on @saved_tunes.value, shelf.all
 
-  if not shelf.has(@chosen) {
-    toasts.show("{@chosen.title()} has been deleted in another tab.")
-    return lay_out(home, saved_tune(home))
+  here = @venue else return
+  if not shelf.has(here.lodging) {
+    toasts.show("{@title} has been deleted in another tab.")
+    return lay_out(:own(home), saved_tune(home))
   }
 
-  latest = saved_tune(@venue)
-  if latest != @settled { start_from(latest) }
+  latest = saved_tune(here)
+  if latest != @settled { start_from(Version { tune: latest }) }
 }
 
 task follow_other_tabs_draft {
   run while @is_drafting
   restart on @saved_draft
 
-  latest = @saved_draft else return enter(last_venue())
+  latest = @saved_draft else return enter_last()
   if latest == present_draft() { return }
-  if venue_under(latest.blueprint) != @venue { return lay_out_draft(latest) }
-  @drafted = latest.blueprint
-  start_from(latest.tune)
+  if latest.blueprint.level != @level { return lay_out(:draft(latest.blueprint), latest.tune) }
+  start_from(Version { blueprint: latest.blueprint, tune: latest.tune })
 }
 
 // A tab that's frozen in the background isn't told what the others save.
@@ -161,64 +153,74 @@ task catch_up_when_shown {
 }
 
 pub fn open(choice: Lodging) {
-  if @is_drafting or choice != @chosen { enter(Venue { ..@venue, lodging: choice }) }
+  if choice != @lodging { enter_venue(Venue { lodging: choice, is_free: @is_free }) }
 }
 
 pub fn set_free(is_wanted: Bool) {
-  next = Venue { ..@venue, is_free: is_wanted }
-  if @chosen is :built(_) { set_tune_aside() }
-  if aside.tune_in(next) is some(left) { return borrow(next, left) }
-  if @is_visiting { borrow(next, next.opening()) } else { enter(next) }
+  here = @venue else return
+  next = Venue { ..here, is_free: is_wanted }
+  if here.lodging is :built(_) { set_tune_aside(here) }
+  if aside.tune_in(next) is some(left) { return lay_out(:borrowed(next), left) }
+  if @is_visiting { lay_out(:borrowed(next), next.opening()) } else { enter_venue(next) }
 }
 
 // Switching back brings the tune that was left last. But an untouched opening is nobody's work, so
 // it doesn't take the place of one that was left earlier.
-fn set_tune_aside() {
-  is_opening = @settled == @venue.opening()
+fn set_tune_aside(here: Venue) {
+  is_opening = @settled == here.opening()
   if is_opening and not @history.can_undo() { return }
-  aside.set(@venue, if @is_borrowed and not is_opening { @settled } else { none })
+  aside.set(here, if @is_borrowed and not is_opening { @settled } else { none })
 }
 
-pub fn borrow(next: Venue, sent: Tune) {
-  lay_out(next, sent)
-  @is_borrowed = true
-}
+// If the house was already yours, this has the tune that you had there.
+data Kept { replaced: Tune? }
 
-pub fn keep() {
-  was_visiting = @is_visiting
-  if not shelf.add(@chosen) { return }
+// Saves a house and a tune as yours. Returns none, and saves nothing, if there's no room for it.
+fn save_as_yours(here: Venue, yours: Tune) -> Kept? {
+  was_yours = shelf.has(here.lodging)
+  if not shelf.add(here.lodging) { return none }
 
   // Undo couldn't bring back a tune that was replaced in the other mode, so if there's one saved,
   // yours stays aside until it's kept there.
-  other_mode = Venue { ..@venue, is_free: not @is_free }
+  other_mode = Venue { ..here, is_free: not here.is_free }
   if aside.tune_in(other_mode) is some(left) and saved_tune(other_mode) == other_mode.opening() {
     save_tune(other_mode, left)
   }
 
-  yours = saved_tune(@venue)
-  if not was_visiting and yours != @settled {
-    @history.record(Version { drafted: none, tune: yours })
-  }
+  kept = Kept { replaced: if was_yours { saved_tune(here) } else { none } }
+  @saved_house.set(here.name())
+  save_tune(here, yours)
+  kept
+}
 
-  @is_borrowed = false
-  @saved_house.set(@venue.name())
-  save()
+pub fn keep() {
+  here = @venue else return
+  kept = save_as_yours(here, @settled) else return
+  @whereabouts = :own(here)
+  let_undo_restore(kept.replaced)
+}
+
+fn let_undo_restore(replaced: Tune?) {
+  if replaced is some(earlier) and earlier != @settled {
+    @history.record(Version { tune: earlier })
+  }
 }
 
 pub fn give_back() {
-  if @is_visiting {
-    if last_draft() is not none { resume_draft() } else { enter(last_venue()) }
-    return
-  }
+  if @is_visiting { return enter_last() }
+  here = @venue else return
 
   // Free play shouldn't bring back a tune that you've turned down for your own.
-  if aside.tune_in(@venue) == @settled { aside.set(@venue, none) }
-  enter(@venue)
+  if aside.tune_in(here) == @settled { aside.set(here, none) }
+  enter_venue(here)
 }
 
-// The present house as a puzzle, with your puzzle tune there.
+// The house that Build a house copies. From inside the draft, it starts again from the level.
+pub live original = @lodging else Lodging.stock(@level)
+
+// That house as a puzzle, with your puzzle tune there.
 pub fn copy_of_house() -> Draft {
-  puzzle = Venue { lodging: @chosen }
+  puzzle = Venue { lodging: @original }
   yours = if not @is_visiting {
     saved_tune(puzzle)
   } else if @is_free {
@@ -227,17 +229,19 @@ pub fn copy_of_house() -> Draft {
     @settled
   }
 
-  copied = Blueprint { title: @chosen.title(), level: @chosen.level(), house: @chosen.house() }
+  copied = Blueprint { title: @original.title(), level: @level, house: @original.house() }
   Draft.checked(copied, yours) else panic("a house breaks the builder's limits")
 }
 
 pub fn start_draft(first: Draft) {
   @packed_draft.set(packing.pack(first))
-  enter_draft(first)
+  enter(:draft(first.blueprint), first.tune)
 }
 
 pub fn resume_draft() {
-  if not @is_drafting and @saved_draft is some(latest) { enter_draft(latest) }
+  if not @is_drafting and @saved_draft is some(latest) {
+    enter(:draft(latest.blueprint), latest.tune)
+  }
 }
 
 // If the house can't be saved, you're a visitor there, and the draft stays.
@@ -248,28 +252,18 @@ pub fn open_house() {
     return toasts.show("It can't open yet. {why}", kind: :warning, duration: 8s)
   }
 
-  borrow(Venue { lodging: :built(made) }, made.draft.tune)
-  keep()
-  if @is_borrowed { return }
+  (opened, yours) = (Venue { lodging: :built(made) }, made.draft.tune)
+  kept = save_as_yours(opened, yours) else return lay_out(:borrowed(opened), yours)
+  lay_out(:own(opened), yours)
+  let_undo_restore(kept.replaced)
   @packed_draft.set("")
   toasts.show("{@title} is open. Share can send it as a puzzle.", kind: :success)
 }
 
-fn enter_draft(first: Draft) {
-  lay_out_draft(first)
-  @is_borrowed = false
-  @saved_house.set(draft_name)
-}
-
-fn lay_out_draft(first: Draft) {
-  lay_out(venue_under(first.blueprint), first.tune)
-  @drafted = first.blueprint
-}
-
 pub fn delete(deleted: Built) {
   gone = Lodging.built(deleted)
-  if @chosen == gone { enter(home) }
-  if last_venue().lodging == gone { @saved_house.set(home.name()) }
+  if @lodging == gone { enter_venue(home) }
+  if last_entered().0.venue()?.lodging == gone { @saved_house.set(home.name()) }
   shelf.remove(deleted)
   stamps.forget(deleted)
   places = [false, true].map(mode => Venue { lodging: copy gone, is_free: mode })
@@ -278,27 +272,34 @@ pub fn delete(deleted: Built) {
   @saved_tunes.change(it => it.pages.retain((name, _) => not names.has(name)))
 }
 
-fn enter(next: Venue) {
-  lay_out(next, saved_tune(next))
-  @is_borrowed = false
-  @saved_house.set(next.name())
+// Goes somewhere of your own, which a reload then comes back to.
+fn enter(next: Whereabouts, first: Tune) {
+  lay_out(next, first)
+  @saved_house.set(next.venue()?.name() else draft_name)
 }
 
-fn lay_out(next: Venue, first: Tune) {
+fn enter_venue(next: Venue) { enter(:own(next), saved_tune(next)) }
+
+fn enter_last() {
+  (last, first) = last_entered()
+  enter(last, first)
+}
+
+// Puts another house or tune on the map.
+pub fn lay_out(next: Whereabouts, first: Tune) {
   claim not service.is_aboard and not wary.is_on
 
   service.stop()
-  @venue = next
-  @drafted = none
   wary.reset()
-  start_from(first)
+  @whereabouts = next
+  start_from(Version { tune: first })
 }
 
-fn start_from(first: Tune) {
+// The trains run on through this, but Undo can't go back past it.
+fn start_from(first: Version) {
   drags.cancel_all()
-  @settled = first
   @history.clear()
-  finish_typing()
+  show(first)
 }
 
 fn settle(take next: Tune) {
@@ -306,15 +307,24 @@ fn settle(take next: Tune) {
 
   if service.is_aboard or next == @settled { return }
   @history.record(present_version())
-  switch_to(Version { drafted: @drafted, tune: next })
+  switch_to(Version { tune: next })
 }
 
-fn present_version() -> Version { Version { drafted: @drafted, tune: @settled } }
+fn present_version() -> Version {
+  Version {
+    blueprint: if @whereabouts is :draft(drafted) { drafted } else { none },
+    tune: @settled,
+  }
+}
 
-fn switch_to(next: Version) {
-  @drafted = next.drafted
+fn show(next: Version) {
+  if next.blueprint is some(drafted) { @whereabouts = :draft(drafted) }
   @settled = next.tune
   finish_typing()
+}
+
+fn switch_to(next: Version) {
+  show(next)
   save()
 }
 
@@ -326,7 +336,7 @@ pub fn rebuild(change: Change) {
   drags.cancel_all()
   is_name = change is :title(_) | :name(_, _)
   if not (@is_typing and is_name) { @history.record(present_version()) }
-  switch_to(Version { drafted: next.blueprint, tune: next.tune })
+  switch_to(Version { blueprint: next.blueprint, tune: next.tune })
   @is_typing = is_name
 }
 
@@ -387,7 +397,7 @@ pub fn clear() {
 
 // Teddy knows one answer, and gives away the first line of it that you haven't got.
 pub fn ask_teddy() {
-  for index, known in @answer.loops {
+  for index, known in (@answer else return).loops {
     if known == @tune.loops[index] { continue }
     settle_loop(index, known)
     name = if known.line.is_yours() { "your own" } else { "the {known.line.sound.label}" }

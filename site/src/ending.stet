@@ -3,7 +3,7 @@ import icons { Icon }
 import widgets/dialog
 import ./announcer
 import ./desk
-import ./level { Level }
+import ./lodging { Lodging }
 import ./passenger { Passenger }
 import ./pictures
 import ./ride { Ending, Ride }
@@ -12,7 +12,7 @@ import ./shelf
 import ./stamps { Stamps }
 import ./wary
 
-pub view EndingDialog(finished: Ride, ending: Ending) {
+pub view EndingDialog(lodging: Lodging, finished: Ride, ending: Ending) {
   <dialog.Dialog class="ending" aria-label="The end of the ride" on.close={service.stop()}>
     <svg class="portrait" viewBox="-38 -36 76 62" aria-hidden="true">
       <Passenger
@@ -23,18 +23,18 @@ pub view EndingDialog(finished: Ride, ending: Ending) {
     <h2>{announcer.farewell(ending)}</h2>
     match ending {
       :caught(how) => <p>{announcer.reason(how, desk.house.stop_at(finished.passed).name)}</p>
-      :in_bed => <Souvenirs finished={finished}/>
+      :in_bed => <Souvenirs lodging={lodging} finished={finished}/>
     }
     <footer>
       <button autofocus on.click={service.stop()}>"Back to the car"</button>
-      if ending == :in_bed and shelf.after(desk.chosen) is some(next) {
+      if ending == :in_bed and shelf.after(lodging) is some(next) {
         <button class="primary" on.click={desk.open(next)}>"On to {next.title()}"</button>
       }
     </footer>
   </dialog.Dialog>
 }
 
-view Souvenirs(finished: Ride) {
+view Souvenirs(lodging: Lodging, finished: Ride) {
   <p>
     "You got away with {finished.giggles_hidden()} giggles, and your feet never touched the floor."
   </p>
@@ -44,5 +44,5 @@ view Souvenirs(finished: Ride) {
       <li><Icon name={pictures.of_sight(seen)}/>{announcer.sighting(seen)}</li>
     }
   </ul>
-  <Stamps played={desk.chosen}/>
+  <Stamps played={lodging}/>
 }

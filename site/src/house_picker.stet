@@ -27,8 +27,8 @@ pub view HousePicker(on.close) {
           <button
             class="plain"
             aria-label="Go to {choice.title()}"
-            aria-current={choice == desk.chosen and not desk.is_drafting}
-            autofocus={choice == desk.chosen and not desk.is_drafting}
+            aria-current={choice == desk.lodging}
+            autofocus={choice == desk.lodging}
             on.click={
               desk.open(choice)
               on.close()
@@ -50,7 +50,7 @@ view BuildButtons(on.enter) {
   action build() {
     skip if running
 
-    (first, source) = (desk.copy_of_house(), desk.chosen.title())
+    (first, source) = (desk.copy_of_house(), desk.original.title())
     if desk.saved_draft is some(earlier) {
       is_sure = await dialog.confirm(
         "Replace your draft?",
@@ -68,7 +68,7 @@ view BuildButtons(on.enter) {
 
   <div class="building">
     <button class="primary" on.click={build()}><Icon name={icons.hammer}/>"Build a house"</button>
-    <small>"It starts as a copy of {desk.chosen.title()}."</small>
+    <small>"It starts as a copy of {desk.original.title()}."</small>
     if desk.saved_draft is some(unfinished) {
       <button
         aria-current={desk.is_drafting}

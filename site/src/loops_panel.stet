@@ -12,7 +12,7 @@ pub view LoopsPanel() {
 }
 
 pub view Loops() {
-  <div class="loops" key={desk.chosen.name()}>
+  <div class="loops" key={desk.lodging?.name() else desk.level.name}>
     for index, shown in desk.tune.loops key index { <LoopView index={index} shown={shown}/> }
   </div>
 }

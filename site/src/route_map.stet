@@ -31,7 +31,7 @@ const verge = 70.0
 // A stop's sign leaves room for the lines' badges at each end.
 const widest_sign = 206.0
 
-live plan = plan_of(desk.chosen.level())
+live plan = plan_of(desk.level)
 live last_stop = desk.house.stops.size - 1
 live event_lane = -@plan.name_side * verge
 live line_ends = ends_of_lines(@plan, desk.house)
@@ -255,8 +255,9 @@ view Overdue(beat: Beat, place: Place) {
 }
 
 fn is_seen(thing: Sight) -> Bool {
-  if desk.is_drafting { return true }
-  stamps.card_for(desk.chosen).sights.has(thing) or service.trip?.sights.has(thing) == true
+  // The draft has no travelcard, and shows all its sights.
+  lodging = desk.lodging else return true
+  stamps.card_for(lodging).sights.has(thing) or service.trip?.sights.has(thing) == true
 }
 
 view Happening(happening: Event) {

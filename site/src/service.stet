@@ -103,7 +103,7 @@ task keep_time {
     // After a stall, the tune carries on from here and doesn't rush to catch up.
     if clock_ms() - due > 100 { due = clock_ms() }
     if @mode == :riding { ride_step(step, due) } else { sound_step(step % desk.beats.size, due) }
-    due += score.step_time(desk.chosen.level().step_time, step).ms()
+    due += score.step_time(desk.level.step_time, step).ms()
     step += 1
   }
 }
@@ -129,7 +129,10 @@ fn ride_step(step: Size, due: Int) {
   if edit @trip is some(trip) { trip.advance(@is_eye_open) }
   finished = @trip else return
   ending = finished.ending else return
-  if ending == :in_bed { stamps.record(desk.chosen, finished) }
+  if ending == :in_bed {
+    stamps.record(desk.lodging else panic("the draft has no rides"), finished)
+  }
+
   @mode = :terminated
   announce(ending)
 }

@@ -7,9 +7,12 @@ import widgets/toasts
 import ./desk
 import ./link
 import ./lodging
+import ./venue { Venue }
 
 live fragment = router.fragment()
-live own_fragment = link.write(desk.venue, desk.settled)
+
+// The draft has no link of its own, but it can have the very tune of a link to its level.
+live own_fragment = link.write(desk.venue else Venue { lodging: :stock(desk.level) }, desk.settled)
 
 fn own_address() -> Href {
   Href.on_this_site("/#{@own_fragment}") else panic("a link isn't an address")
@@ -20,7 +23,7 @@ task follow_link {
 
   // This is the address catching up with an edit, and no new link.
   if desk.is_borrowed and @fragment == @own_fragment { return }
-  if link.parse(@fragment) is some((venue, tune)) { return desk.borrow(venue, tune) }
+  if link.parse(@fragment) is some((venue, tune)) { return desk.lay_out(:borrowed(venue), tune) }
   if not @fragment.is_empty() { return refuse_link() }
   if desk.is_borrowed { desk.give_back() }
 }
@@ -70,9 +73,14 @@ pub view BorrowedBanner() {
 pub view ShareDialog(on.close) {
   var page = "{window.location.origin}{window.location.pathname}"
   var wants_puzzle = false
-  live is_built = desk.chosen is :built(_)
-  live is_puzzle = @is_built and @wants_puzzle
-  live address = "{@page}#{if @is_puzzle { link.puzzle(desk.chosen) } else { @own_fragment }}"
+  live is_built = desk.lodging is some(:built(_))
+  live puzzle_fragment = if @is_built and @wants_puzzle {
+    desk.lodging.map(sent => link.puzzle(sent))
+  } else {
+    none
+  }
+
+  live address = "{@page}#{@puzzle_fragment else @own_fragment}"
   var outcome = ""
 
   task forget_outcome {
@@ -101,7 +109,7 @@ pub view ShareDialog(on.close) {
       </label>
     }
     <label>
-      if @is_puzzle {
+      if @puzzle_fragment is not none {
         "This link has the house with silent loops. Teddy knows the answer."
       } else if @is_built {
         "The whole house and your tune are in this link"

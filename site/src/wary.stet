@@ -12,19 +12,20 @@ tested claim if @is_on { desk.is_puzzle }
 
 pub fn switch(is_wanted: Bool) {
   claim if old service.is_aboard { @is_on == old @is_on }
-  claim desk.settled == old desk.settled and desk.venue == old desk.venue
+  claim desk.settled == old desk.settled and desk.whereabouts == old desk.whereabouts
   claim identical(desk.history, old desk.history)
   claim never uses Storage.set
 
   // It's never refused with a solution on the map.
-  spec harder = (old desk.venue).lodging.house().wary()
-  spec has_switch = not (old desk.venue).is_free and old desk.drafted is none
-  claim if is_wanted and has_switch and not old service.is_aboard {
-    if ride.reaches_bed(harder, old desk.tune) { @is_on }
+  claim if is_wanted and not old service.is_aboard {
+    if old desk.whereabouts is :own(venue) | :borrowed(venue) and not venue.is_free {
+      if ride.reaches_bed(venue.lodging.house().wary(), old desk.tune) { @is_on }
+    }
   }
 
-  if service.is_aboard or not desk.is_puzzle { return }
-  @answer = if is_wanted { desk.chosen.wary_answer(desk.tune) } else { none }
+  if service.is_aboard { return }
+  lodging = desk.whereabouts.puzzle() else return
+  @answer = if is_wanted { lodging.wary_answer(desk.tune) } else { none }
 }
 
 pub fn reset() { @answer = none }
