@@ -1,6 +1,4 @@
 // What's on the map: where you are, and the tune that's being arranged there.
-import json { Json }
-import storage
 import extra/undo
 import widgets/toasts
 import ./announcer
@@ -13,31 +11,16 @@ import ./house { Tune }
 import ./journey
 import ./line { Loop }
 import ./lodging { Lodging }
-import ./notation
-import ./packing
 import ./ride
+import ./saves
 import ./service
 import ./shelf
 import ./stamps
-import ./venue { Venue }
+import ./venue { Venue, home }
 import ./wary
 import ./whereabouts { Whereabouts }
 
-// Each venue's name, and its tune in notation.
-data Tunebook { pages: Map<Text, Text> = Map() }
-Tunebook is Json
-
-const home = Venue { lodging: :stock(:home) }
-
-// This is saved in place of a venue's name while you're in the draft.
-const draft_name = "draft"
-
-live saved_house = storage.slot("house", "")
-live packed_draft = storage.slot("draft", "")
-pub live saved_draft = packing.unpack(@packed_draft.value)
-live saved_tunes = storage.slot("tunes", Tunebook {})
-
-pub var whereabouts = last_entered().0
+pub var whereabouts = saves.last_entered().0
 pub live venue = @whereabouts.venue()
 pub live lodging = @venue?.lodging
 pub live level = @whereabouts.level()
@@ -52,7 +35,7 @@ pub live is_borrowed = @whereabouts is :borrowed(_)
 // A visitor has followed a link to a house that isn't in their picker.
 pub live is_visiting = @whereabouts is :borrowed(sent) and not shelf.has(sent.lodging)
 
-pub var settled = last_entered().1
+pub var settled = saves.last_entered().1
 
 live answer: Tune? = if wary.is_on { wary.answer } else { @lodging?.answer() }
 
@@ -84,58 +67,34 @@ tested claim if @is_drafting { present_draft() is not none }
 
 fn present_draft() -> Draft? { Draft.checked(try present_version().blueprint, @settled) }
 
-// Where any tab last went, other than by a link, and the tune that's saved there.
-fn last_entered() -> (Whereabouts, Tune) {
-  if @saved_house.value == draft_name and @saved_draft is some(last) {
-    return (:draft(last.blueprint), last.tune)
-  }
-
-  named = Venue.from_name(@saved_house.value) else home
-  last = if shelf.has(named.lodging) { named } else { home }
-  (:own(last), saved_tune(last))
-}
-
-fn saved_tune(place: Venue) -> Tune {
-  text = @saved_tunes.value.pages.get(place.name()) else ""
-  notation.parse(place.house(), text) else place.opening()
-}
-
 fn save() {
   match @whereabouts {
-    :own(here) => save_tune(here, @settled)
+    :own(here) => saves.set_tune(here, @settled)
     :borrowed(_) => {}
-    :draft(_) => @packed_draft.set(packing.pack(present_draft() else panic("it breaks a limit")))
+    :draft(_) => saves.set_draft(present_draft() else panic("the draft breaks a limit"))
   }
-}
-
-fn save_tune(place: Venue, yours: Tune) {
-  (name, text) = (place.name(), notation.write(yours))
-  @saved_tunes.change(it => it.pages[name] = text)
-
-  // Keeping a house from a fresh link doesn't cost you the tune that you'd set aside there.
-  if yours != place.opening() { aside.set(place, none) }
 }
 
 // An edit has to start from what's saved, or it would wipe out another tab's work. Undo would too.
 task follow_other_tabs {
   run while @whereabouts is :own(_) and not service.is_aboard
-  restart on @saved_tunes.value, shelf.all
+  restart on saves.tunes, shelf.all
 
   here = @venue else return
   if not shelf.has(here.lodging) {
     toasts.show("{@title} has been deleted in another tab.")
-    return lay_out(:own(home), saved_tune(home))
+    return lay_out(:own(home), saves.tune_in(home))
   }
 
-  latest = saved_tune(here)
+  latest = saves.tune_in(here)
   if latest != @settled { start_from(Version { tune: latest }) }
 }
 
 task follow_other_tabs_draft {
   run while @is_drafting
-  restart on @saved_draft
+  restart on saves.draft
 
-  latest = @saved_draft else return enter_last()
+  latest = saves.draft else return enter_last()
   if latest == present_draft() { return }
   if latest.blueprint.level != @level { return lay_out(:draft(latest.blueprint), latest.tune) }
   start_from(Version { blueprint: latest.blueprint, tune: latest.tune })
@@ -146,9 +105,7 @@ task catch_up_when_shown {
   loop {
     await Window.wait_for(["visibilitychange"])
     shelf.read_again()
-    @saved_house.read_again()
-    @packed_draft.read_again()
-    @saved_tunes.read_again()
+    saves.read_again()
   }
 }
 
@@ -183,13 +140,13 @@ fn save_as_yours(here: Venue, yours: Tune) -> Kept? {
   // Undo couldn't bring back a tune that was replaced in the other mode, so if there's one saved,
   // yours stays aside until it's kept there.
   other_mode = Venue { ..here, is_free: not here.is_free }
-  if aside.tune_in(other_mode) is some(left) and saved_tune(other_mode) == other_mode.opening() {
-    save_tune(other_mode, left)
+  if aside.tune_in(other_mode) is some(left) and saves.tune_in(other_mode) == other_mode.opening() {
+    saves.set_tune(other_mode, left)
   }
 
-  kept = Kept { replaced: if was_yours { saved_tune(here) } else { none } }
-  @saved_house.set(here.name())
-  save_tune(here, yours)
+  kept = Kept { replaced: if was_yours { saves.tune_in(here) } else { none } }
+  saves.set_last_entered(:own(here))
+  saves.set_tune(here, yours)
   kept
 }
 
@@ -222,7 +179,7 @@ pub live original = @lodging else Lodging.stock(@level)
 pub fn copy_of_house() -> Draft {
   puzzle = Venue { lodging: @original }
   yours = if not @is_visiting {
-    saved_tune(puzzle)
+    saves.tune_in(puzzle)
   } else if @is_free {
     aside.tune_in(puzzle) else puzzle.opening()
   } else {
@@ -234,12 +191,12 @@ pub fn copy_of_house() -> Draft {
 }
 
 pub fn start_draft(first: Draft) {
-  @packed_draft.set(packing.pack(first))
+  saves.set_draft(first)
   enter(:draft(first.blueprint), first.tune)
 }
 
 pub fn resume_draft() {
-  if not @is_drafting and @saved_draft is some(latest) {
+  if not @is_drafting and saves.draft is some(latest) {
     enter(:draft(latest.blueprint), latest.tune)
   }
 }
@@ -256,32 +213,30 @@ pub fn open_house() {
   kept = save_as_yours(opened, yours) else return lay_out(:borrowed(opened), yours)
   lay_out(:own(opened), yours)
   let_undo_restore(kept.replaced)
-  @packed_draft.set("")
+  saves.forget_draft()
   toasts.show("{@title} is open. Share can send it as a puzzle.", kind: :success)
 }
 
 pub fn delete(deleted: Built) {
   gone = Lodging.built(deleted)
   if @lodging == gone { enter_venue(home) }
-  if last_entered().0.venue()?.lodging == gone { @saved_house.set(home.name()) }
+  if saves.last_entered().0.venue()?.lodging == gone { saves.set_last_entered(:own(home)) }
   shelf.remove(deleted)
   stamps.forget(deleted)
-  places = [false, true].map(mode => Venue { lodging: copy gone, is_free: mode })
-  for place in places { aside.set(place, none) }
-  names = places.map(place => place.name())
-  @saved_tunes.change(it => it.pages.retain((name, _) => not names.has(name)))
+  for each in Venue.both_modes(gone) { aside.set(each, none) }
+  saves.forget_tunes(gone)
 }
 
 // Goes somewhere of your own, which a reload then comes back to.
 fn enter(next: Whereabouts, first: Tune) {
   lay_out(next, first)
-  @saved_house.set(next.venue()?.name() else draft_name)
+  saves.set_last_entered(next)
 }
 
-fn enter_venue(next: Venue) { enter(:own(next), saved_tune(next)) }
+fn enter_venue(next: Venue) { enter(:own(next), saves.tune_in(next)) }
 
 fn enter_last() {
-  (last, first) = last_entered()
+  (last, first) = saves.last_entered()
   enter(last, first)
 }
 

@@ -6,6 +6,7 @@ import ./desk
 import ./level { Level }
 import ./lodging { Lodging }
 import ./plans { plan_of }
+import ./saves
 import ./scenery { Scenery }
 import ./shelf
 import ./stamps { Stamps }
@@ -51,7 +52,7 @@ view BuildButtons(on.enter) {
     skip if running
 
     (first, source) = (desk.copy_of_house(), desk.original.title())
-    if desk.saved_draft is some(earlier) {
+    if saves.draft is some(earlier) {
       is_sure = await dialog.confirm(
         "Replace your draft?",
         detail: "There's room for one. {earlier.blueprint.title} will make way for a new copy of {source}.",
@@ -69,7 +70,7 @@ view BuildButtons(on.enter) {
   <div class="building">
     <button class="primary" on.click={build()}><Icon name={icons.hammer}/>"Build a house"</button>
     <small>"It starts as a copy of {desk.original.title()}."</small>
-    if desk.saved_draft is some(unfinished) {
+    if saves.draft is some(unfinished) {
       <button
         aria-current={desk.is_drafting}
         autofocus={desk.is_drafting}

@@ -7,6 +7,12 @@ import ./notation
 
 pub data Venue { lodging: Lodging, is_free: Bool = false }
 
+pub const home = Venue { lodging: :stock(:home) }
+
+pub fn Venue.both_modes(lodging: Lodging) -> [Venue; 2] {
+  [Venue { lodging }, Venue { lodging, is_free: true }]
+}
+
 // This names the venue in storage and in links.
 pub fn Venue.name(self) -> Text {
   if @is_free { "{@lodging.name()}-free" } else { @lodging.name() }
