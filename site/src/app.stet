@@ -9,6 +9,8 @@ import ./keys
 import ./loops_panel { LoopsPanel }
 import ./map_key { MapKey }
 import ./masthead { Masthead }
+import ./moving
+import ./other_tabs
 import ./route_map { RouteMap }
 import ./service
 import ./sharing { BorrowedBanner }
@@ -31,9 +33,9 @@ claim before Speaker.play(notes, _) {
 }
 
 // A house, with its tunes and stamps, is deleted only after you've said yes.
-claim before desk.delete(_) { dialog.confirm returned true }
-claim never uses shelf.remove except [desk.delete]
-claim never uses stamps.forget except [desk.delete]
+claim before moving.delete(_) { dialog.confirm returned true }
+claim never uses shelf.remove except [moving.delete]
+claim never uses stamps.forget except [moving.delete]
 
 view Page() {
   <div class="app dark" on.keydown={keys.press(event)}>

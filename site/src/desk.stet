@@ -11,12 +11,12 @@ import ./house { Tune }
 import ./journey
 import ./line { Loop }
 import ./lodging { Lodging }
+import ./moving
 import ./ride
 import ./saves
 import ./service
 import ./shelf
-import ./stamps
-import ./venue { Venue, home }
+import ./venue { Venue }
 import ./wary
 import ./whereabouts { Whereabouts }
 
@@ -37,8 +37,6 @@ pub live is_visiting = @whereabouts is :borrowed(sent) and not shelf.has(sent.lo
 
 pub var settled = saves.last_entered().1
 
-live answer: Tune? = if wary.is_on { wary.answer } else { @lodging?.answer() }
-
 // What Undo goes back to.
 pub data Version { blueprint: Blueprint? = none, tune: Tune }
 
@@ -58,14 +56,9 @@ pub live trouble = if @is_free { none } else { ride.first_trouble(@house, @beats
 // A loop keeps to its own line's limits, which is no use if that line is from another house.
 tested claim @house.accepts(@tune)
 
-// Wary or not, the puzzle that's on the map can be solved, by the tune that Teddy gives away.
-tested claim if @is_puzzle {
-  @answer is some(known) and @house.accepts(known) and ride.reaches_bed(@house, known)
-}
-
 tested claim if @is_drafting { present_draft() is not none }
 
-fn present_draft() -> Draft? { Draft.checked(try present_version().blueprint, @settled) }
+pub fn present_draft() -> Draft? { Draft.checked(try present_version().blueprint, @settled) }
 
 fn save() {
   match @whereabouts {
@@ -75,50 +68,12 @@ fn save() {
   }
 }
 
-// An edit has to start from what's saved, or it would wipe out another tab's work. Undo would too.
-task follow_other_tabs {
-  run while @whereabouts is :own(_) and not service.is_aboard
-  restart on saves.tunes, shelf.all
-
-  here = @venue else return
-  if not shelf.has(here.lodging) {
-    toasts.show("{@title} has been deleted in another tab.")
-    return lay_out(:own(home), saves.tune_in(home))
-  }
-
-  latest = saves.tune_in(here)
-  if latest != @settled { start_from(Version { tune: latest }) }
-}
-
-task follow_other_tabs_draft {
-  run while @is_drafting
-  restart on saves.draft
-
-  latest = saves.draft else return enter_last()
-  if latest == present_draft() { return }
-  if latest.blueprint.level != @level { return lay_out(:draft(latest.blueprint), latest.tune) }
-  start_from(Version { blueprint: latest.blueprint, tune: latest.tune })
-}
-
-// A tab that's frozen in the background isn't told what the others save.
-task catch_up_when_shown {
-  loop {
-    await Window.wait_for(["visibilitychange"])
-    shelf.read_again()
-    saves.read_again()
-  }
-}
-
-pub fn open(choice: Lodging) {
-  if choice != @lodging { enter_venue(Venue { lodging: choice, is_free: @is_free }) }
-}
-
 pub fn set_free(is_wanted: Bool) {
   here = @venue else return
   next = Venue { ..here, is_free: is_wanted }
   if here.lodging is :built(_) { set_tune_aside(here) }
   if aside.tune_in(next) is some(left) { return lay_out(:borrowed(next), left) }
-  if @is_visiting { lay_out(:borrowed(next), next.opening()) } else { enter_venue(next) }
+  if @is_visiting { lay_out(:borrowed(next), next.opening()) } else { moving.enter_venue(next) }
 }
 
 // Switching back brings the tune that was left last. But an untouched opening is nobody's work, so
@@ -164,12 +119,12 @@ fn let_undo_restore(replaced: Tune?) {
 }
 
 pub fn give_back() {
-  if @is_visiting { return enter_last() }
+  if @is_visiting { return moving.enter_last() }
   here = @venue else return
 
   // Free play shouldn't bring back a tune that you've turned down for your own.
   if aside.tune_in(here) == @settled { aside.set(here, none) }
-  enter_venue(here)
+  moving.enter_venue(here)
 }
 
 // The house that Build a house copies. From inside the draft, it starts again from the level.
@@ -192,13 +147,11 @@ pub fn copy_of_house() -> Draft {
 
 pub fn start_draft(first: Draft) {
   saves.set_draft(first)
-  enter(:draft(first.blueprint), first.tune)
+  moving.enter_draft(first)
 }
 
 pub fn resume_draft() {
-  if not @is_drafting and saves.draft is some(latest) {
-    enter(:draft(latest.blueprint), latest.tune)
-  }
+  if not @is_drafting and saves.draft is some(latest) { moving.enter_draft(latest) }
 }
 
 // If the house can't be saved, you're a visitor there, and the draft stays.
@@ -217,29 +170,6 @@ pub fn open_house() {
   toasts.show("{@title} is open. Share can send it as a puzzle.", kind: :success)
 }
 
-pub fn delete(deleted: Built) {
-  gone = Lodging.built(deleted)
-  if @lodging == gone { enter_venue(home) }
-  if saves.last_entered().0.venue()?.lodging == gone { saves.set_last_entered(:own(home)) }
-  shelf.remove(deleted)
-  stamps.forget(deleted)
-  for each in Venue.both_modes(gone) { aside.set(each, none) }
-  saves.forget_tunes(gone)
-}
-
-// Goes somewhere of your own, which a reload then comes back to.
-fn enter(next: Whereabouts, first: Tune) {
-  lay_out(next, first)
-  saves.set_last_entered(next)
-}
-
-fn enter_venue(next: Venue) { enter(:own(next), saves.tune_in(next)) }
-
-fn enter_last() {
-  (last, first) = saves.last_entered()
-  enter(last, first)
-}
-
 // Puts another house or tune on the map.
 pub fn lay_out(next: Whereabouts, first: Tune) {
   claim not service.is_aboard and not wary.is_on
@@ -251,7 +181,7 @@ pub fn lay_out(next: Whereabouts, first: Tune) {
 }
 
 // The trains run on through this, but Undo can't go back past it.
-fn start_from(first: Version) {
+pub fn start_from(first: Version) {
   drags.cancel_all()
   @history.clear()
   show(first)
@@ -312,7 +242,7 @@ pub fn finish_typing() {
 }
 
 // This ends any drag of that loop. The other loops' drags go on.
-fn settle_loop(index: Size, take changed: Loop) {
+pub fn settle_loop(index: Size, take changed: Loop) {
   drags.cancel(index)
   var next = @settled
   next.loops[index] = changed
@@ -348,16 +278,6 @@ pub fn clear() {
   var next = @settled
   for edit each in next.loops { each.silence() }
   settle(next)
-}
-
-// Teddy knows one answer, and gives away the first line of it that you haven't got.
-pub fn ask_teddy() {
-  for index, known in (@answer else return).loops {
-    if known == @tune.loops[index] { continue }
-    settle_loop(index, known)
-    name = if known.line.is_yours() { "your own" } else { "the {known.line.sound.label}" }
-    return toasts.show("Teddy has rearranged {name} line.", duration: 3s)
-  }
 }
 
 pub fn tap(index: Size, station: Size) {

@@ -4,6 +4,7 @@ import widgets/dialog
 import ./announcer
 import ./desk
 import ./lodging { Lodging }
+import ./moving
 import ./passenger { Passenger }
 import ./pictures
 import ./ride { Ending, Ride }
@@ -28,7 +29,7 @@ pub view EndingDialog(lodging: Lodging, finished: Ride, ending: Ending) {
     <footer>
       <button autofocus on.click={service.stop()}>"Back to the car"</button>
       if ending == :in_bed and shelf.after(lodging) is some(next) {
-        <button class="primary" on.click={desk.open(next)}>"On to {next.title()}"</button>
+        <button class="primary" on.click={moving.open(next)}>"On to {next.title()}"</button>
       }
     </footer>
   </dialog.Dialog>

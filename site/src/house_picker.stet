@@ -5,6 +5,7 @@ import ./built { Built }
 import ./desk
 import ./level { Level }
 import ./lodging { Lodging }
+import ./moving
 import ./plans { plan_of }
 import ./saves
 import ./scenery { Scenery }
@@ -31,7 +32,7 @@ pub view HousePicker(on.close) {
             aria-current={choice == desk.lodging}
             autofocus={choice == desk.lodging}
             on.click={
-              desk.open(choice)
+              moving.open(choice)
               on.close()
             }
           >
@@ -106,7 +107,7 @@ action ask_to_delete(made: Built) {
     is_destructive: true,
   )
 
-  if is_sure { desk.delete(made) }
+  if is_sure { moving.delete(made) }
 }
 
 view Thumbnail(choice: Level) {

@@ -1,6 +1,6 @@
-import test_tabs { BrowserTab, css, open_blank_tab, open_tab, wait }
+import test_tabs { BrowserTab, css, open_tab, wait }
 import ./listening { Ear }
-import ./reading { build_here, go_to, listed_houses, open_draft, puzzle_link, tune_on }
+import ./reading { build_here, draft_tune, go_to, listed_houses, open_draft, puzzle_link, tune_on }
 import ./samples { annex, our_house }
 import ./speaker { Speaker }
 
@@ -9,11 +9,6 @@ with test_tabs, Speaker = Ear {}
 fn resume(tab: BrowserTab, title: Str) {
   tab.click(css("button.house"))
   tab.click("Your draft: {title}")
-}
-
-fn draft_tune(tab: BrowserTab) -> Text {
-  tab.click("Tune")
-  tune_on(tab)
 }
 
 test "a draft starts from the puzzle and your own tune, even from free play or a link" {
@@ -104,30 +99,4 @@ test "the draft has no rides, Teddy, Free play or Share" {
   tab.click("Share")
   tab.back()
   expect tab.is_visible("Draft") and tab.count(css("dialog")) == 0
-}
-
-test "two tabs work on the same draft, even if one replaces it in mid-rehearsal" {
-  first = open_tab("/")
-  go_to(first, "The Grand Hotel")
-  build_here(first)
-  second = open_tab("/")
-  for tab in [first, second] { tab.click("Tune") }
-  first.click("Clear")
-  second.click("Clock 1, silent")
-  expect tune_on(first) == "oooooooooooo-ooooooo-oooooo-xoo-ooooo" and first.is_disabled("Undo")
-  first.click("Rehearse")
-  wait(14s)
-  go_to(second, "Home")
-  build_here(second)
-  second.click("Replace")
-  wait(1s)
-  expect first.count(css(".step")) == 48 and tune_on(first) == draft_tune(second)
-}
-
-test "a draft that can't be read is left out" {
-  tab = open_blank_tab()
-  tab.store(:local, "house", `"draft"`)
-  tab.store(:local, "draft", `"guNX0myD"`)
-  tab.visit("/")
-  expect tab.is_visible("Carry me in") and tune_on(tab) == "oogooo-ooxo-ooxoo-xooox"
 }

@@ -3,6 +3,7 @@ import icons { Icon }
 import ./desk
 import ./loop_view { LoopView }
 import ./service
+import ./teddy
 
 pub view LoopsPanel() {
   <section class="panel" aria-label="The loops">
@@ -43,7 +44,7 @@ pub view Tools() {
         class="ghost"
         data-tip="Teddy sets one line of a tune that works"
         disabled={desk.trouble is none}
-        on.click={desk.ask_teddy()}
+        on.click={teddy.ask()}
       >
         <Icon name={icons.panda}/>"Ask Teddy"
       </button>

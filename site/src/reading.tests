@@ -19,6 +19,12 @@ pub fn tune_on(tab: BrowserTab) -> Text {
   List.filled_by(tab.count(css(".loop")), index => loop_on(tab, index)).join("-")
 }
 
+// The draft shows its loops on a bench of their own.
+pub fn draft_tune(tab: BrowserTab) -> Text {
+  tab.click("Tune")
+  tune_on(tab)
+}
+
 fn loop_on(tab: BrowserTab, index: Int) -> Text {
   var letters = ""
   for station in 0..tab.count(css(".station[id^='station-{index}-']")) {

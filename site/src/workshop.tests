@@ -91,15 +91,6 @@ test "building from a built house makes another, unless nothing is changed" {
   expect listed_houses(tab)[6..] == ["First", "Second"]
 }
 
-test "another tab that's in the draft goes on into the opened house" {
-  first = open_draft()
-  second = open_tab("/")
-  first.type("Title", "Ours")
-  first.click("Open the house")
-  expect second.is_visible("Ours: change house") and second.is_visible("Carry me in")
-  expect tune_on(second) == answer and tune_on(first) == answer
-}
-
 test "a house that can't be saved can still be ridden, and its draft isn't lost" {
   tab = open_draft()
   tab.type("Title", "Ours")

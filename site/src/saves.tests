@@ -1,0 +1,53 @@
+import test_tabs { css, open_blank_tab, open_tab }
+import ./listening { Ear }
+import ./reading { go_to, open_with_saved, tune_on }
+import ./speaker { Speaker }
+
+with test_tabs, Speaker = Ear {}
+
+test "each house keeps its own tune, and a reload comes back to the last house" {
+  tab = open_tab("/")
+  tab.click("Dog 1, silent")
+  go_to(tab, "The Cousins'")
+  tab.click("Washing machine 1, silent")
+  tab.reload()
+  expect tab.texts(css(".stop.tickles")) == ["Hanging Socks"]
+  expect tune_on(tab) == "ooogoog-oooxo-xoxooo-ooooox-oxooooo"
+  go_to(tab, "Home")
+  expect tune_on(tab) == "oogooo-ooxo-xoxoo-xooox"
+}
+
+test "a saved tune that breaks the house's limits gives way to the opening" {
+  (saved, shown) = each(
+    ("gooo-xxxx-ooo-ooo", "oogooo-ooxo-ooxoo-xooox"),
+    ("gooo-xxoo-ooo-ooo", "gooo-xxoo-ooo-ooo"),
+  )
+  tab = open_with_saved(saved)
+  expect tune_on(tab) == shown
+}
+
+test "the page can still be played when nothing can be saved" {
+  tab = open_tab("/")
+  tab.set_storage_full(true)
+  tab.click("Dog 1, silent")
+  expect tune_on(tab) == "oogooo-ooxo-xoxoo-xooox"
+}
+
+test "a tune that couldn't be saved isn't swapped for the one that was" {
+  tab = open_with_saved("oogooo-ooxo-ooxoo-xooox")
+  tab.set_storage_full(true)
+  tab.click("Dog 1, silent")
+  tab.hide()
+  tab.show()
+  expect tune_on(tab) == "oogooo-ooxo-xoxoo-xooox"
+  tab.store(:local, "tunes", none)
+  expect tune_on(tab) == "oogooo-ooxo-xoxoo-xooox"
+}
+
+test "a draft that can't be read is left out" {
+  tab = open_blank_tab()
+  tab.store(:local, "house", `"draft"`)
+  tab.store(:local, "draft", `"guNX0myD"`)
+  tab.visit("/")
+  expect tab.is_visible("Carry me in") and tune_on(tab) == "oogooo-ooxo-ooxoo-xooox"
+}
