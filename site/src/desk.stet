@@ -2,8 +2,8 @@
 import extra/undo
 import widgets/toasts
 import ./announcer
-import ./aside
 import ./blueprint { Blueprint }
+import ./borrowing
 import ./built { Built }
 import ./draft { Change, Draft }
 import ./drags
@@ -15,7 +15,6 @@ import ./moving
 import ./ride
 import ./saves
 import ./service
-import ./shelf
 import ./venue { Venue }
 import ./wary
 import ./whereabouts { Whereabouts }
@@ -31,9 +30,6 @@ pub live is_drafting = @whereabouts is :draft(_)
 pub live is_free = @venue?.is_free == true
 pub live is_puzzle = @whereabouts.puzzle() is not none
 pub live is_borrowed = @whereabouts is :borrowed(_)
-
-// A visitor has followed a link to a house that isn't in their picker.
-pub live is_visiting = @whereabouts is :borrowed(sent) and not shelf.has(sent.lodging)
 
 pub var settled = saves.last_entered().1
 
@@ -68,79 +64,12 @@ fn save() {
   }
 }
 
-pub fn set_free(is_wanted: Bool) {
-  here = @venue else return
-  next = Venue { ..here, is_free: is_wanted }
-  if here.lodging is :built(_) { set_tune_aside(here) }
-  if aside.tune_in(next) is some(left) { return lay_out(:borrowed(next), left) }
-  if @is_visiting { lay_out(:borrowed(next), next.opening()) } else { moving.enter_venue(next) }
-}
-
-// Switching back brings the tune that was left last. But an untouched opening is nobody's work, so
-// it doesn't take the place of one that was left earlier.
-fn set_tune_aside(here: Venue) {
-  is_opening = @settled == here.opening()
-  if is_opening and not @history.can_undo() { return }
-  aside.set(here, if @is_borrowed and not is_opening { @settled } else { none })
-}
-
-// If the house was already yours, this has the tune that you had there.
-data Kept { replaced: Tune? }
-
-// Saves a house and a tune as yours. Returns none, and saves nothing, if there's no room for it.
-fn save_as_yours(here: Venue, yours: Tune) -> Kept? {
-  was_yours = shelf.has(here.lodging)
-  if not shelf.add(here.lodging) { return none }
-
-  // Undo couldn't bring back a tune that was replaced in the other mode, so if there's one saved,
-  // yours stays aside until it's kept there.
-  other_mode = Venue { ..here, is_free: not here.is_free }
-  if aside.tune_in(other_mode) is some(left) and saves.tune_in(other_mode) == other_mode.opening() {
-    saves.set_tune(other_mode, left)
-  }
-
-  kept = Kept { replaced: if was_yours { saves.tune_in(here) } else { none } }
-  saves.set_last_entered(:own(here))
-  saves.set_tune(here, yours)
-  kept
-}
-
-pub fn keep() {
-  here = @venue else return
-  kept = save_as_yours(here, @settled) else return
-  @whereabouts = :own(here)
-  let_undo_restore(kept.replaced)
-}
-
-fn let_undo_restore(replaced: Tune?) {
-  if replaced is some(earlier) and earlier != @settled {
-    @history.record(Version { tune: earlier })
-  }
-}
-
-pub fn give_back() {
-  if @is_visiting { return moving.enter_last() }
-  here = @venue else return
-
-  // Free play shouldn't bring back a tune that you've turned down for your own.
-  if aside.tune_in(here) == @settled { aside.set(here, none) }
-  moving.enter_venue(here)
-}
-
 // The house that Build a house copies. From inside the draft, it starts again from the level.
 pub live original = @lodging else Lodging.stock(@level)
 
 // That house as a puzzle, with your puzzle tune there.
 pub fn copy_of_house() -> Draft {
-  puzzle = Venue { lodging: @original }
-  yours = if not @is_visiting {
-    saves.tune_in(puzzle)
-  } else if @is_free {
-    aside.tune_in(puzzle) else puzzle.opening()
-  } else {
-    @settled
-  }
-
+  yours = borrowing.puzzle_tune(Venue { lodging: @original })
   copied = Blueprint { title: @original.title(), level: @level, house: @original.house() }
   Draft.checked(copied, yours) else panic("a house breaks the builder's limits")
 }
@@ -163,7 +92,7 @@ pub fn open_house() {
   }
 
   (opened, yours) = (Venue { lodging: :built(made) }, made.draft.tune)
-  kept = save_as_yours(opened, yours) else return lay_out(:borrowed(opened), yours)
+  kept = borrowing.save_as_yours(opened, yours) else return borrowing.borrow(opened, yours)
   lay_out(:own(opened), yours)
   let_undo_restore(kept.replaced)
   saves.forget_draft()
@@ -185,6 +114,17 @@ pub fn start_from(first: Version) {
   drags.cancel_all()
   @history.clear()
   show(first)
+}
+
+// The tune on the map has been saved as yours. A ride, Undo and the wary switch all carry on.
+pub fn stop_borrowing() {
+  if @whereabouts is :borrowed(kept) { @whereabouts = :own(kept) }
+}
+
+pub fn let_undo_restore(replaced: Tune?) {
+  if replaced is some(earlier) and earlier != @settled {
+    @history.record(Version { tune: earlier })
+  }
 }
 
 fn settle(take next: Tune) {

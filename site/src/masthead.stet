@@ -4,6 +4,7 @@ import widgets/toasts
 import ./desk
 import ./help { HelpDialog }
 import ./house_picker { HousePicker }
+import ./moving
 import ./service
 import ./sharing { ShareDialog }
 import ./wary
@@ -61,7 +62,7 @@ pub view Masthead() {
           type="checkbox"
           role="switch"
           checked={desk.is_free}
-          on.change={desk.set_free(checked)}
+          on.change={moving.toggle_free_play()}
         />
         "Free play"
       </label>

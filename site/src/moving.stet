@@ -1,5 +1,6 @@
-// Going from one of your own houses to another, and giving one up.
+// Changing house or mode, and deleting a house.
 import ./aside
+import ./borrowing
 import ./built { Built }
 import ./desk
 import ./draft { Draft }
@@ -31,12 +32,20 @@ pub fn open(lodging: Lodging) {
   if lodging != desk.lodging { enter_venue(Venue { lodging, is_free: desk.is_free }) }
 }
 
+pub fn toggle_free_play() {
+  from = desk.venue else return
+  next = from.other_mode()
+  returned = aside.when_switched(from, desk.settled, desk.is_borrowed, desk.history.can_undo())
+  if returned is some(tune) { return borrowing.borrow(next, tune) }
+  if borrowing.is_visiting { borrowing.borrow(next, next.opening()) } else { enter_venue(next) }
+}
+
 pub fn delete(deleted: Built) {
   gone = Lodging.built(deleted)
   if desk.lodging == gone { enter_venue(home) }
   if saves.last_entered().0.venue()?.lodging == gone { saves.set_last_entered(:own(home)) }
   shelf.remove(deleted)
   stamps.forget(deleted)
-  for each in Venue.both_modes(gone) { aside.set(each, none) }
+  aside.when_deleted(gone)
   saves.forget_tunes(gone)
 }

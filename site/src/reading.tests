@@ -118,3 +118,25 @@ pub fn type_in_list(tab: BrowserTab, list: Str, text: Str) {
     tab.press(if letter == ' ' { "space" } else { "{letter}" })
   }
 }
+
+pub fn all_saved(tab: BrowserTab) -> List<(Text, Text?)> {
+  tab.stored_keys(:local).map(key => (key, tab.stored(:local, key)))
+}
+
+pub fn solve_and_ride(tab: BrowserTab) {
+  for _ in 0..4 { tab.click("Ask Teddy") }
+  expect tab.has_text(css(".board"), "All 8 giggles are hidden.")
+  ride_to_bed(tab)
+}
+
+pub fn keep_house(tab: BrowserTab, sent: Lodging) {
+  tab.visit(puzzle_link(sent))
+  tab.click("Keep it")
+}
+
+pub fn delete_first(tab: BrowserTab, reply: Str) {
+  tab.click(css("button.house"))
+  tab.click(css(".houses li:nth-child(7) .delete"))
+  tab.click(reply)
+  tab.click("Close")
+}

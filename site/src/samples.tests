@@ -36,6 +36,12 @@ pub fn tune_of(text: Str) -> Tune {
   notation.parse(cottage, text) else panic("the cottage doesn't allow that tune")
 }
 
+// Teddy's answer at Home, and at Our House too.
+pub const home_answer = "oogooz-xoxooooo-xoxo-xooxx"
+
+// Each of Home's loops, silent and at its shortest. Our House starts this way as a puzzle.
+pub const home_blank = "oooo-oooo-ooo-ooo"
+
 // One of the six as a draft, with Teddy's answer. Home's is "oogooz-xoxooooo-xoxo-xooxx".
 pub fn draft_of(chosen: Level) -> Draft {
   copied = Blueprint { title: chosen.title, level: chosen, house: level.house_of(chosen) }

@@ -33,9 +33,7 @@ pub fn tune_in(venue: Venue) -> Tune {
 pub fn set_tune(venue: Venue, yours: Tune) {
   (name, text) = (venue.name(), notation.write(yours))
   @tunebook.change(it => it.pages[name] = text)
-
-  // Keeping a house from a fresh link doesn't cost you the tune that you'd set aside there.
-  if yours != venue.opening() { aside.set(venue, none) }
+  aside.when_saved(venue, yours)
 }
 
 pub fn forget_tunes(deleted: Lodging) {

@@ -4,6 +4,7 @@ import icons { Icon }
 import router
 import widgets/dialog
 import widgets/toasts
+import ./borrowing
 import ./desk
 import ./link
 import ./lodging
@@ -23,9 +24,9 @@ task follow_link {
 
   // This is the address catching up with an edit, and no new link.
   if desk.is_borrowed and @fragment == @own_fragment { return }
-  if link.parse(@fragment) is some((venue, tune)) { return desk.lay_out(:borrowed(venue), tune) }
+  if link.parse(@fragment) is some((venue, tune)) { return borrowing.borrow(venue, tune) }
   if not @fragment.is_empty() { return refuse_link() }
-  if desk.is_borrowed { desk.give_back() }
+  if desk.is_borrowed { borrowing.give_back() }
 }
 
 // Whatever is on the map stays there, and gets its address back.
@@ -60,13 +61,13 @@ task forget_link {
 
 pub view BorrowedBanner() {
   <div class="borrowed">
-    if desk.is_visiting {
+    if borrowing.is_visiting {
       <p>"You're a guest in this house. Keeping it adds it to yours, with your tune and stamps."</p>
     } else {
       <p>"Someone sent you this tune. Keeping it replaces yours."</p>
     }
-    <button class="small" on.click={desk.keep()}>"Keep it"</button>
-    <button class="small" on.click={desk.give_back()}>"Back to mine"</button>
+    <button class="small" on.click={borrowing.keep()}>"Keep it"</button>
+    <button class="small" on.click={borrowing.give_back()}>"Back to mine"</button>
   </div>
 }
 

@@ -1,7 +1,10 @@
 import test_tabs { BrowserTab, css, open_tab, wait }
+import ./link { forged }
 import ./listening { Ear }
-import ./reading { build_here, go_to, open_draft, puzzle_link, solve_home, tune_on }
-import ./samples { our_house }
+import ./reading {
+  all_saved, build_here, go_to, keep_house, open_draft, puzzle_link, solve_home, tune_on,
+}
+import ./samples { annex, our_house }
 import ./speaker { Speaker }
 
 with test_tabs, Speaker = Ear {}
@@ -183,4 +186,23 @@ test "one of the six isn't offered as a puzzle, even if Share was already open" 
   for target in ["Share", "Send as a puzzle"] { tab.click(target) }
   tab.visit("/#home/{sent}")
   expect not tab.is_visible("Send as a puzzle") and tab.value(css("dialog input")).ends_with(sent)
+}
+
+test "a bad house's link is refused with a message, and changes nothing" {
+  set_time_limit(120s)
+  good = puzzle_link(our_house())
+  tab = open_tab("/")
+  keep_house(tab, our_house())
+  tab.visit(each("/", "/#home/gzgo-xoxo-xoxo-ooo", puzzle_link(annex())))
+  before = (all_saved(tab), tune_on(tab), tab.address())
+  tab.visit(
+    each(
+      "/#{forged(it => it.house.patience = 11)}",
+      "/#{forged(it => it.house.patience = 14)}",
+      "/#{forged(it => it.house.lines[1].sound = :dog)}",
+      "{good.first_bytes(good.size / 2)}",
+    )
+  )
+  expect tab.has_text(css(".toasts"), "That link's house can't be opened.")
+  expect (all_saved(tab), tune_on(tab), tab.address()) == before
 }

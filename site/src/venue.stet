@@ -13,6 +13,8 @@ pub fn Venue.both_modes(lodging: Lodging) -> [Venue; 2] {
   [Venue { lodging }, Venue { lodging, is_free: true }]
 }
 
+pub fn Venue.other_mode(self) -> Venue { Venue { ..self, is_free: not @is_free } }
+
 // This names the venue in storage and in links.
 pub fn Venue.name(self) -> Text {
   if @is_free { "{@lodging.name()}-free" } else { @lodging.name() }
