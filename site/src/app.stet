@@ -16,7 +16,8 @@ import ./service
 import ./sharing { BorrowedBanner }
 import ./speaker { BrowserSpeaker, Speaker }
 import ./shelf
-import ./stamps
+import ./visitor_cards
+import ./wallet
 import ./workshop { Workshop }
 
 with Speaker = BrowserSpeaker {}
@@ -35,7 +36,8 @@ claim before Speaker.play(notes, _) {
 // A house, with its tunes and stamps, is deleted only after you've said yes.
 claim before moving.delete(_) { dialog.confirm returned true }
 claim never uses shelf.remove except [moving.delete]
-claim never uses stamps.forget except [moving.delete]
+claim never uses wallet.forget except [moving.delete]
+claim never uses visitor_cards.forget except [wallet.forget]
 
 view Page() {
   <div class="app dark" on.keydown={keys.press(event)}>

@@ -45,5 +45,5 @@ view Souvenirs(lodging: Lodging, finished: Ride) {
       <li><Icon name={pictures.of_sight(seen)}/>{announcer.sighting(seen)}</li>
     }
   </ul>
-  <Stamps played={lodging}/>
+  <Stamps lodging={lodging}/>
 }

@@ -40,7 +40,7 @@ pub view HousePicker(on.close) {
             <strong>{choice.title()}</strong>
             <small>{choice.story()}</small>
           </button>
-          <Stamps played={choice} is_small={true}/>
+          <Stamps lodging={choice} is_small={true}/>
           if choice is :built(made) { <DeleteButton made={made}/> }
         </li>
       }

@@ -8,8 +8,8 @@ import ./house { Tune }
 import ./lodging { Lodging }
 import ./saves
 import ./shelf
-import ./stamps
 import ./venue { Venue, home }
+import ./wallet
 import ./whereabouts { Whereabouts }
 
 // A reload comes back to wherever you last entered.
@@ -45,7 +45,7 @@ pub fn delete(deleted: Built) {
   if desk.lodging == gone { enter_venue(home) }
   if saves.last_entered().0.venue()?.lodging == gone { saves.set_last_entered(:own(home)) }
   shelf.remove(deleted)
-  stamps.forget(deleted)
+  wallet.forget(gone)
   aside.when_deleted(gone)
   saves.forget_tunes(gone)
 }

@@ -13,10 +13,10 @@ import ./scenery { Scenery }
 import ./service
 import ./sight { Sight }
 import ./sound { Sound }
-import ./stamps
 import ./stations
 import ./symbols { Doubt, Fixture, Giggle, Glance, Interchange, Sighting, Snore }
 import ./track { Place }
+import ./wallet
 
 // How far each line runs from the middle of the track, where your own line is.
 const lanes = [0.0, -23.0, 23.0, -42.0, 42.0]
@@ -257,7 +257,7 @@ view Overdue(beat: Beat, place: Place) {
 fn is_seen(thing: Sight) -> Bool {
   // The draft has no travelcard, and shows all its sights.
   lodging = desk.lodging else return true
-  stamps.card_for(lodging).sights.has(thing) or service.trip?.sights.has(thing) == true
+  wallet.card_for(lodging).sights.has(thing) or service.trip?.sights.has(thing) == true
 }
 
 view Happening(happening: Event) {

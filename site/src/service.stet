@@ -6,7 +6,7 @@ import ./ride { Ending, Ride }
 import ./score { Note }
 import ./sound { Sound }
 import ./speaker { Speaker }
-import ./stamps
+import ./wallet
 
 // A rehearsal goes round and round, and nobody is caught. A ride goes once, and then terminates.
 pub type Mode = stopped | rehearsing | riding | terminated
@@ -130,7 +130,7 @@ fn ride_step(step: Size, due: Int) {
   finished = @trip else return
   ending = finished.ending else return
   if ending == :in_bed {
-    stamps.record(desk.lodging else panic("the draft has no rides"), finished)
+    wallet.record(desk.lodging else panic("the draft has no rides"), finished)
   }
 
   @mode = :terminated

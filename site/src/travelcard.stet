@@ -55,6 +55,13 @@ pub fn Travelcard.merge(edit self, other: Travelcard) {
   }
 }
 
+// Each house's name, and its card.
+pub type Cards = Map<Text, Travelcard>
+
+pub fn merge_cards(edit cards: Cards, others: Cards) {
+  for name, other in others { cards.get_or_insert(name, Travelcard {}).merge(other) }
+}
+
 pub data Stamp { key name: Text, goal: Text, progress: Text, is_earned: Bool }
 
 pub fn Travelcard.stamps(self, played: Lodging) -> List<Stamp> {
