@@ -1,6 +1,7 @@
 // The buttons that start and stop the trains, and how you and the grown-up are bearing up.
 import icons { Icon }
 import ./desk
+import ./drafting
 import ./journey { most_held }
 import ./service
 
@@ -10,7 +11,7 @@ pub view Controls() {
   <div class="controls">
     if desk.is_puzzle { <RideButton/> }
     if desk.is_drafting {
-      <button class="primary depart" on.click={desk.open_house()}>"Open the house"</button>
+      <button class="primary depart" on.click={drafting.open_house()}>"Open the house"</button>
     }
     <RehearseButton/>
     <button class="eye" class.open={service.is_eye_open} on.click={service.blink()}>

@@ -1,21 +1,15 @@
 // What's on the map: where you are, and the tune that's being arranged there.
 import extra/undo
 import widgets/toasts
-import ./announcer
 import ./blueprint { Blueprint }
-import ./borrowing
-import ./built { Built }
 import ./draft { Change, Draft }
 import ./drags
 import ./house { Tune }
 import ./journey
 import ./line { Loop }
-import ./lodging { Lodging }
-import ./moving
 import ./ride
 import ./saves
 import ./service
-import ./venue { Venue }
 import ./wary
 import ./whereabouts { Whereabouts }
 
@@ -62,41 +56,6 @@ fn save() {
     :borrowed(_) => {}
     :draft(_) => saves.set_draft(present_draft() else panic("the draft breaks a limit"))
   }
-}
-
-// The house that Build a house copies. From inside the draft, it starts again from the level.
-pub live original = @lodging else Lodging.stock(@level)
-
-// That house as a puzzle, with your puzzle tune there.
-pub fn copy_of_house() -> Draft {
-  yours = borrowing.puzzle_tune(Venue { lodging: @original })
-  copied = Blueprint { title: @original.title(), level: @level, house: @original.house() }
-  Draft.checked(copied, yours) else panic("a house breaks the builder's limits")
-}
-
-pub fn start_draft(first: Draft) {
-  saves.set_draft(first)
-  moving.enter_draft(first)
-}
-
-pub fn resume_draft() {
-  if not @is_drafting and saves.draft is some(latest) { moving.enter_draft(latest) }
-}
-
-// If the house can't be saved, you're a visitor there, and the draft stays.
-pub fn open_house() {
-  drags.cancel_all()
-  made = Built.opened(present_draft() else return) else {
-    why = announcer.snags(@house, @beats).join(" ")
-    return toasts.show("It can't open yet. {why}", kind: :warning, duration: 8s)
-  }
-
-  (opened, yours) = (Venue { lodging: :built(made) }, made.draft.tune)
-  kept = borrowing.save_as_yours(opened, yours) else return borrowing.borrow(opened, yours)
-  lay_out(:own(opened), yours)
-  let_undo_restore(kept.replaced)
-  saves.forget_draft()
-  toasts.show("{@title} is open. Share can send it as a puzzle.", kind: :success)
 }
 
 // Puts another house or tune on the map.

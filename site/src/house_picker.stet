@@ -3,6 +3,7 @@ import icons { Icon }
 import widgets/dialog
 import ./built { Built }
 import ./desk
+import ./drafting
 import ./level { Level }
 import ./lodging { Lodging }
 import ./moving
@@ -52,7 +53,7 @@ view BuildButtons(on.enter) {
   action build() {
     skip if running
 
-    (first, source) = (desk.copy_of_house(), desk.original.title())
+    (first, source) = (drafting.copy_of_original(), drafting.original.title())
     if saves.draft is some(earlier) {
       is_sure = await dialog.confirm(
         "Replace your draft?",
@@ -64,19 +65,19 @@ view BuildButtons(on.enter) {
       if not is_sure { return }
     }
 
-    desk.start_draft(first)
+    drafting.start(first)
     await on.enter()
   }
 
   <div class="building">
     <button class="primary" on.click={build()}><Icon name={icons.hammer}/>"Build a house"</button>
-    <small>"It starts as a copy of {desk.original.title()}."</small>
+    <small>"It starts as a copy of {drafting.original.title()}."</small>
     if saves.draft is some(unfinished) {
       <button
         aria-current={desk.is_drafting}
         autofocus={desk.is_drafting}
         on.click={
-          desk.resume_draft()
+          drafting.resume()
           on.enter()
         }
       >
