@@ -3,6 +3,7 @@ import icons { Icon }
 import ./blueprint { looping_noises, most_noise_lines }
 import ./desk
 import ./fields { Choice, NumberChoice }
+import ./limits { Limit, with_limit }
 import ./line { Line, longest_loop, shortest_loop }
 import ./loop_view { LoopView }
 
@@ -18,8 +19,8 @@ pub view LinesEditor() {
     <div class="line">
       <LoopView index={index} shown={shown}/>
       <div class="limits">
-        if not shown.line.is_yours() { <Route index={index}/> }
-        <Lengths index={index}/>
+        if not shown.line.is_yours() { <Route index={index} limits={shown.line}/> }
+        <Lengths index={index} limits={shown.line}/>
       </div>
       if not shown.line.is_yours() and @noise_lines > 1 {
         <button class="ghost small" on.click={desk.rebuild(:remove_line(index))}>
@@ -35,84 +36,67 @@ pub view LinesEditor() {
   }
 }
 
-// Which noise a line has, and where it's heard. One end of a range pushes the other along.
-// Here and in Lengths, the limits come from the desk, since those that are drawn may have been
-// pushed by a value that was only half typed.
-view Route(index: Size) {
-  live limits = desk.house.lines[index]
+// Which noise a line has, and where it's heard.
+view Route(index: Size, limits: Line) {
   live stops = desk.house.stops.map(stop => stop.name)
   live noises = looping_noises.filter(noise => {
-    noise == @limits.sound or desk.house.lines.all(each => each.sound != noise)
+    noise == desk.house.lines[index].sound or desk.house.lines.all(each => each.sound != noise)
   })
 
   <Choice
     label="Noise"
-    owner={@limits.sound.label}
+    owner={limits.sound.label}
     options={@noises.map(noise => "{noise.label}")}
-    chosen={@noises.find(@limits.sound) else panic("that noise doesn't loop")}
-    on.choose={set(index, Line { ..@limits, sound: @noises[value] })}
+    chosen={@noises.find(limits.sound) else panic("that noise doesn't loop")}
+    on.choose={set(index, :noise(@noises[value]))}
   />
   <Choice
     label="First stop"
-    owner={@limits.sound.label}
+    owner={limits.sound.label}
     options={@stops}
-    chosen={@limits.first_stop}
-    on.choose={set(index, Line {
-      ..@limits,
-      first_stop: value,
-      last_stop: max(@limits.last_stop, value),
-    })}
+    chosen={limits.first_stop}
+    on.choose={set(index, :stop(:low, value))}
   />
   <Choice
     label="Last stop"
-    owner={@limits.sound.label}
+    owner={limits.sound.label}
     options={@stops}
-    chosen={@limits.last_stop}
-    on.choose={set(index, Line {
-      ..@limits,
-      first_stop: min(@limits.first_stop, value),
-      last_stop: value,
-    })}
+    chosen={limits.last_stop}
+    on.choose={set(index, :stop(:high, value))}
   />
 }
 
-view Lengths(index: Size) {
-  live limits = desk.house.lines[index]
-
+view Lengths(index: Size, limits: Line) {
   <NumberChoice
     label="Shortest"
-    owner={@limits.sound.label}
+    owner={limits.sound.label}
     low={shortest_loop}
     high={longest_loop}
-    chosen={@limits.shortest}
-    on.choose={set(index, Line {
-      ..@limits,
-      shortest: value,
-      longest: max(@limits.longest, value),
-    })}
+    chosen={limits.shortest}
+    on.choose={set(index, :length(:low, value))}
   />
   <NumberChoice
     label="Longest"
-    owner={@limits.sound.label}
+    owner={limits.sound.label}
     low={shortest_loop}
     high={longest_loop}
-    chosen={@limits.longest}
-    on.choose={set(index, Line {
-      ..@limits,
-      shortest: min(@limits.shortest, value),
-      longest: value,
-    })}
+    chosen={limits.longest}
+    on.choose={set(index, :length(:high, value))}
   />
-  if not @limits.is_yours() {
+  if not limits.is_yours() {
     <NumberChoice
       label="May sound"
-      owner={@limits.sound.label}
+      owner={limits.sound.label}
       low={1}
       high={longest_loop}
-      chosen={@limits.allowance}
-      on.choose={set(index, Line { ..@limits, allowance: value })}
+      chosen={limits.allowance}
+      on.choose={set(index, :allowance(value))}
     />
   }
 }
 
-fn set(index: Size, limits: Line) { desk.rebuild(:line(index, limits)) }
+// This and the noises on offer go by the desk's line, since the one that's drawn may have been
+// changed by a value that was only half typed.
+fn set(index: Size, limit: Limit) {
+  desk.rebuild(:line(index, with_limit(desk.house.lines[index], limit)))
+}
