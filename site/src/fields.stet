@@ -1,7 +1,8 @@
-// The two kinds of field in which a draft is changed.
+// The two kinds of field in which a draft is changed. Each is told the change that a value makes.
 import unicode
 import widgets/toasts
 import ./desk
+import ./draft { Change }
 import ./keys { is_chord }
 import ./naming { is_name, longest_name }
 import ./typing
@@ -9,7 +10,7 @@ import ./typing
 const name_rule = "A name has 1 to {longest_name} characters, and isn't blank."
 
 // The draft follows each key, and has its old name whenever what's typed isn't one.
-pub view NameField(label: Str, name: Str, on.rename: Text) {
+pub view NameField(label: Str, name: Str, change_for: fn(Text) -> Change) {
   var typed: Text? = none
   var original = ""
   live is_refused = @typed is some(typed) and not is_name(unicode.trim(typed))
@@ -17,7 +18,8 @@ pub view NameField(label: Str, name: Str, on.rename: Text) {
   fn take_in(text: Str) {
     if @typed is none { @original = name }
     @typed = text
-    on.rename(if @is_refused { @original } else { unicode.trim(text) })
+    meant: Text = if @is_refused { @original } else { unicode.trim(text) }
+    desk.rebuild(change_for(meant), is_typed: true)
   }
 
   fn finish() {
@@ -54,13 +56,19 @@ const pause_ms = 1000.0
 // Every list in the builder. A browser would take each key that's typed in a closed one as a choice
 // of its own, and 11 as the second number that starts with 1, so this reads the keys itself.
 // The first label stands for the number `first`, and the rest count up from there.
-pub view OptionList(options: [Text], chosen: Int, first: Int, on.choose: Int, ...select) {
+pub view OptionList(
+  options: [Text],
+  chosen: Int,
+  first: Int,
+  change_for: fn(Int) -> Change,
+  ...select,
+) {
   var typed = ""
   var typed_at = 0.0
 
   fn press_key(event: KeyEvent) {
     if is_chord(event) or event.key.char_count() != 1 { return }
-    if not desk.is_typing_choice or event.time_stamp - @typed_at > pause_ms {
+    if not desk.history.is_typing() or event.time_stamp - @typed_at > pause_ms {
       desk.finish_typing()
       @typed = ""
     }
@@ -71,13 +79,16 @@ pub view OptionList(options: [Text], chosen: Int, first: Int, on.choose: Int, ..
     @typed += event.key
     @typed_at = event.time_stamp
     meant = typing.option_for(@typed, options, chosen - first)
-    desk.retype_choice(() => if meant is some(index) { on.choose(first + index) })
+
+    // The values on the way, such as the 1 of 12, mustn't cost any stations.
+    desk.take_back_keys()
+    if meant is some(index) { desk.rebuild(change_for(first + index), is_typed: true) }
   }
 
   <select
     ...
     value={chosen}
-    on.change={on.choose(value)}
+    on.change={desk.rebuild(change_for(value))}
     on.keydown={press_key(event)}
     on.blur={desk.finish_typing()}
   >
@@ -89,7 +100,7 @@ pub view Choice(
   label: Str,
   options: [Text],
   chosen: Int,
-  on.choose: Int,
+  change_for: fn(Int) -> Change,
   first: Int = 0,
   owner: Str? = none,
 ) {
@@ -100,7 +111,7 @@ pub view Choice(
       options={options}
       first={first}
       chosen={chosen}
-      on.choose={on.choose(value)}
+      change_for={change_for}
     />
   </label>
 }
@@ -110,7 +121,7 @@ pub view NumberChoice(
   low: Int,
   high: Int,
   chosen: Int,
-  on.choose: Int,
+  change_for: fn(Int) -> Change,
   owner: Str? = none,
 ) {
   <Choice
@@ -119,6 +130,6 @@ pub view NumberChoice(
     options={List.filled_by(high - low + 1, index => "{low + index}")}
     first={low}
     chosen={chosen}
-    on.choose={on.choose(value)}
+    change_for={change_for}
   />
 }

@@ -17,13 +17,13 @@ const event_labels: List<Text> = ["Nothing"] + events.map(each => label_of(each)
 
 pub view HouseEditor() {
   <div class="part">
-    <NameField label="Title" name={desk.title} on.rename={desk.rebuild(:title(value))}/>
+    <NameField label="Title" name={desk.title} change_for={title => :title(title)}/>
     <NumberChoice
       label="Limit on suspicion"
       low={least_patience}
       high={most_patience}
       chosen={desk.house.patience}
-      on.choose={desk.rebuild(:patience(value))}
+      change_for={limit => :patience(limit)}
     />
   </div>
   <p>
@@ -35,11 +35,7 @@ pub view HouseEditor() {
 
 view StopEditor(index: Size, stop: Stop) {
   <div class="part">
-    <NameField
-      label="Stop {index + 1}"
-      name={stop.name}
-      on.rename={desk.rebuild(:name(index, value))}
-    />
+    <NameField label="Stop {index + 1}" name={stop.name} change_for={name => :name(index, name)}/>
     <label class="tickle">
       <input
         type="checkbox"
@@ -104,7 +100,7 @@ view Slot(index: Size, stop: Stop, offset: Offset) {
       options={event_labels}
       first={-1}
       chosen={@chosen}
-      on.choose={desk.rebuild(:event(index, offset, events.get(value)))}
+      change_for={number => :event(index, offset, events.get(number))}
     />
     <span aria-hidden="true">
       if @happening is some(happening) { <Icon name={icon_of(happening)}/> } else { "{offset + 1}" }

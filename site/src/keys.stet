@@ -25,7 +25,7 @@ pub fn press(event: KeyEvent) {
     :ride => service.toggle_ride()
     :rehearse => service.toggle_rehearsal()
     :blink => service.blink()
-    :undo => desk.step_back()
-    :redo => desk.step_forward()
+    :undo => desk.step(:back)
+    :redo => desk.step(:forward)
   }
 }

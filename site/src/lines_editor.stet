@@ -2,6 +2,7 @@
 import icons { Icon }
 import ./blueprint { looping_noises, most_noise_lines }
 import ./desk
+import ./draft { Change }
 import ./fields { Choice, NumberChoice }
 import ./limits { Limit, with_limit }
 import ./line { Line, longest_loop, shortest_loop }
@@ -48,21 +49,21 @@ view Route(index: Size, limits: Line) {
     owner={limits.sound.label}
     options={@noises.map(noise => "{noise.label}")}
     chosen={@noises.find(limits.sound) else panic("that noise doesn't loop")}
-    on.choose={set(index, :noise(@noises[value]))}
+    change_for={number => change(index, :noise(@noises[number]))}
   />
   <Choice
     label="First stop"
     owner={limits.sound.label}
     options={@stops}
     chosen={limits.first_stop}
-    on.choose={set(index, :stop(:low, value))}
+    change_for={stop => change(index, :stop(:low, stop))}
   />
   <Choice
     label="Last stop"
     owner={limits.sound.label}
     options={@stops}
     chosen={limits.last_stop}
-    on.choose={set(index, :stop(:high, value))}
+    change_for={stop => change(index, :stop(:high, stop))}
   />
 }
 
@@ -73,7 +74,7 @@ view Lengths(index: Size, limits: Line) {
     low={shortest_loop}
     high={longest_loop}
     chosen={limits.shortest}
-    on.choose={set(index, :length(:low, value))}
+    change_for={length => change(index, :length(:low, length))}
   />
   <NumberChoice
     label="Longest"
@@ -81,7 +82,7 @@ view Lengths(index: Size, limits: Line) {
     low={shortest_loop}
     high={longest_loop}
     chosen={limits.longest}
-    on.choose={set(index, :length(:high, value))}
+    change_for={length => change(index, :length(:high, length))}
   />
   if not limits.is_yours() {
     <NumberChoice
@@ -90,13 +91,13 @@ view Lengths(index: Size, limits: Line) {
       low={1}
       high={longest_loop}
       chosen={limits.allowance}
-      on.choose={set(index, :allowance(value))}
+      change_for={count => change(index, :allowance(count))}
     />
   }
 }
 
 // This and the noises on offer go by the desk's line, since the one that's drawn may have been
 // changed by a value that was only half typed.
-fn set(index: Size, limit: Limit) {
-  desk.rebuild(:line(index, with_limit(desk.house.lines[index], limit)))
+fn change(index: Size, limit: Limit) -> Change {
+  :line(index, with_limit(desk.house.lines[index], limit))
 }

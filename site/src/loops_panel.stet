@@ -24,8 +24,8 @@ pub view Tools() {
       class="ghost icon"
       aria-label="Undo"
       data-tip="Undo"
-      disabled={not desk.history.can_undo()}
-      on.click={desk.step_back()}
+      disabled={not desk.history.can_go(:back)}
+      on.click={desk.step(:back)}
     >
       <Icon name={icons.undo_2}/>
     </button>
@@ -33,8 +33,8 @@ pub view Tools() {
       class="ghost icon"
       aria-label="Redo"
       data-tip="Redo"
-      disabled={not desk.history.can_redo()}
-      on.click={desk.step_forward()}
+      disabled={not desk.history.can_go(:forward)}
+      on.click={desk.step(:forward)}
     >
       <Icon name={icons.redo_2}/>
     </button>

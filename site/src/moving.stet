@@ -35,7 +35,7 @@ pub fn open(lodging: Lodging) {
 pub fn toggle_free_play() {
   from = desk.venue else return
   next = from.other_mode()
-  returned = aside.when_switched(from, desk.settled, desk.is_borrowed, desk.history.can_undo())
+  returned = aside.when_switched(from, desk.settled, desk.is_borrowed, desk.history.can_go(:back))
   if returned is some(tune) { return borrowing.borrow(next, tune) }
   if borrowing.is_visiting { borrowing.borrow(next, next.opening()) } else { enter_venue(next) }
 }

@@ -1,11 +1,12 @@
 // Keeps this tab up with what the others save. An edit has to start from what's saved, or it would
 // wipe out another tab's work. Undo would too.
 import widgets/toasts
-import ./desk { Version }
+import ./desk
 import ./moving
 import ./saves
 import ./service
 import ./shelf
+import ./steps { Version }
 import ./venue { home }
 
 task follow_tune {
