@@ -15,7 +15,8 @@ pub const looping_noises: List<Sound> = [
 
 pub const house_noises: List<Sound> = [:creak, :door, :bell]
 
-// `level` is the one of the six whose drawing, pace and number of stops it has.
+// It has no tune, and may break the limits until a Draft has checked it. `level` is the one of the
+// six whose drawing, pace and number of stops it has.
 pub data Blueprint { title: Text, level: Level, house: House }
 
 pub fn Blueprint.is_allowed(self) -> Bool {
@@ -63,13 +64,13 @@ fn is_allowed_noise_line(each: Line, stops: Size) -> Bool {
 }
 
 // The limits in full, so that a slip in `is_allowed` can't loosen the claims that call it.
-pub proof fn keeps_limits(chosen: Blueprint) {
-  require chosen.is_allowed()
+pub proof fn keeps_limits(blueprint: Blueprint) {
+  require blueprint.is_allowed()
 
-  spec lines = chosen.house.lines
-  claim is_name(chosen.title) and 11 <= chosen.house.patience <= 13
-  claim chosen.house.stops.size == house_of(chosen.level).stops.size
-  claim every stop in chosen.house.stops {
+  spec lines = blueprint.house.lines
+  claim is_name(blueprint.title) and 11 <= blueprint.house.patience <= 13
+  claim blueprint.house.stops.size == house_of(blueprint.level).stops.size
+  claim every stop in blueprint.house.stops {
     is_name(stop.name)
       and 1 <= stop.tickle <= 2
       and (every index in 1..stop.events.size { stop.events[index - 1].0 < stop.events[index].0 })
@@ -82,7 +83,7 @@ pub proof fn keeps_limits(chosen: Blueprint) {
   claim every index in 1..lines.size {
     lines[index].sound is not (:giggle | :snore | :creak | :door | :bell)
       and 1 <= lines[index].allowance <= 16
-      and lines[index].first_stop <= lines[index].last_stop < chosen.house.stops.size
+      and lines[index].first_stop <= lines[index].last_stop < blueprint.house.stops.size
       and every earlier in 0..index { lines[earlier].sound != lines[index].sound }
   }
 }

@@ -13,8 +13,8 @@ pub type Built { pub readonly draft: Draft }
   claim reaches_bed(@draft.blueprint.house, @draft.tune)
 
 pub fn Built.opened(draft: Draft) -> Built? {
-  spec shown = draft.blueprint.house
-  claim (result is not none) == (has_its_sights(shown) and reaches_bed(shown, draft.tune))
+  spec house = draft.blueprint.house
+  claim (result is not none) == (has_its_sights(house) and reaches_bed(house, draft.tune))
   claim if result is some(made) { made.draft == draft }
 
   is_ready =
@@ -22,31 +22,31 @@ pub fn Built.opened(draft: Draft) -> Built? {
   if is_ready { Built { draft } } else { none }
 }
 
-pub fn sights_in(shown: House) -> List<Sight> {
+pub fn sights_in(house: House) -> List<Sight> {
   claim never panics
   claim terminates
   claim result.size
-    == range_list(0, shown.steps()).count(step => shown.event_at(step) is some(:sight(_)))
+    == range_list(0, house.steps()).count(step => house.event_at(step) is some(:sight(_)))
   claim every thing: Sight {
     result.has(thing)
-      == any step in 0..shown.steps() { shown.event_at(step) == some(:sight(thing)) }
+      == any step in 0..house.steps() { house.event_at(step) == some(:sight(thing)) }
   }
 
   var found = List<Sight>()
-  for step in 0..shown.steps() {
-    if shown.event_at(step) is some(:sight(thing)) { found.push(thing) }
+  for step in 0..house.steps() {
+    if house.event_at(step) is some(:sight(thing)) { found.push(thing) }
   }
 
   found
 }
 
-pub fn has_its_sights(shown: House) -> Bool {
+pub fn has_its_sights(house: House) -> Bool {
   claim result
-    == (sights_in(shown).size == 3 and every later in 1..3 {
-      every earlier in 0..later { sights_in(shown)[earlier] != sights_in(shown)[later] }
+    == (sights_in(house).size == 3 and every later in 1..3 {
+      every earlier in 0..later { sights_in(house)[earlier] != sights_in(house)[later] }
     })
 
-  found = sights_in(shown)
+  found = sights_in(house)
   found.size == sights_per_house
     and found[0] != found[1]
     and found[0] != found[2]

@@ -44,7 +44,7 @@ view RehearseButton() {
 }
 
 view Gauge(label: Str, kind: Literal, amount: Int, limit: Int) {
-  live shown = min(amount, limit)
+  live capped = min(amount, limit)
 
   <span aria-hidden="true">{label}</span>
   <div
@@ -53,8 +53,8 @@ view Gauge(label: Str, kind: Literal, amount: Int, limit: Int) {
     aria-label={label}
     aria-valuemin="0"
     aria-valuemax={limit}
-    aria-valuenow={@shown}
+    aria-valuenow={@capped}
   >
-    <div style.width="{100 * @shown / limit}%"></div>
+    <div style.width="{100 * @capped / limit}%"></div>
   </div>
 }

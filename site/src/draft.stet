@@ -3,7 +3,8 @@ import ./blueprint { Blueprint, looping_noises }
 import ./house { Event, House, Offset, Stop, Tune }
 import ./line { Line, Loop }
 
-// No Draft is ever outside the limits, even one from a link or from storage.
+// No Draft is ever outside the limits, even one from a link or from storage. But its tune needn't
+// reach Bed, as a Built's must.
 pub type Draft { pub readonly blueprint: Blueprint, pub readonly tune: Tune }
   claim @blueprint.is_allowed() and @blueprint.house.accepts(@tune)
 
@@ -77,14 +78,14 @@ fn set_event(edit stop: Stop, offset: Offset, event: Event?) {
   stop.events.sort_by(((each, _)) => each)
 }
 
-fn spare_line(built: House) -> Line? {
-  sound = try looping_noises.first_where(noise => built.lines.all(each => each.sound != noise))
+fn spare_line(house: House) -> Line? {
+  sound = try looping_noises.first_where(noise => house.lines.all(each => each.sound != noise))
   Line {
     sound,
     shortest: 3,
     longest: 8,
     allowance: 2,
     first_stop: 0,
-    last_stop: built.stops.size - 1,
+    last_stop: house.stops.size - 1,
   }
 }

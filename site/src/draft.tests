@@ -1,12 +1,12 @@
-import ./level { Level }
+import ./level { Level, house_of }
 import ./notation
 import ./samples { draft_of, home_with }
 
-const home_lines = level.house_of(:home).lines
+const home_lines = house_of(:home).lines
 
 test "each of the six can be built from" {
-  chosen = Level.all[each(0..Level.all.size)]
-  expect draft_of(chosen).blueprint.house == level.house_of(chosen)
+  level = Level.all[each(0..Level.all.size)]
+  expect draft_of(level).blueprint.house == house_of(level)
 }
 
 test "a change that breaks a limit is refused" {
@@ -50,8 +50,8 @@ test "the ends of every range are allowed" {
     last_stop: 5,
   }
 
-  built = home_with([:patience(11), :patience(13), :line(1, widest), :line(2, narrowest)])
-  expect notation.write(built.tune) == "oogooz-xoxooooo-xooooooooooooooo-xooxx"
+  draft = home_with([:patience(11), :patience(13), :line(1, widest), :line(2, narrowest)])
+  expect notation.write(draft.tune) == "oogooz-xoxooooo-xooooooooooooooo-xooxx"
 }
 
 test "there are one to four noise lines, and a new one is silent and at its shortest" {
@@ -63,7 +63,7 @@ test "there are one to four noise lines, and a new one is silent and at its shor
 }
 
 test "a step has one event, and the order in which they're set makes no difference" {
-  built = home_with([:event(0, 7, :glance), :event(0, 5, :noise(:door)), :event(0, 1, :glance)])
-  expect built.blueprint.house.stops[0].events == [(1, :glance), (5, :noise(:door)), (7, :glance)]
+  draft = home_with([:event(0, 7, :glance), :event(0, 5, :noise(:door)), :event(0, 1, :glance)])
+  expect draft.blueprint.house.stops[0].events == [(1, :glance), (5, :noise(:door)), (7, :glance)]
   expect home_with([:event(0, 5, none), :event(0, 5, :sight(:snail))]) == home_with([])
 }

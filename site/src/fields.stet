@@ -58,7 +58,7 @@ const pause_ms = 1000.0
 // The first label stands for the number `first`, and the rest count up from there.
 pub view OptionList(
   options: [Text],
-  chosen: Int,
+  selected: Int,
   first: Int,
   change_for: fn(Int) -> Change,
   ...select,
@@ -78,7 +78,7 @@ pub view OptionList(
     event.prevent_default()
     @typed += event.key
     @typed_at = event.time_stamp
-    meant = typing.option_for(@typed, options, chosen - first)
+    meant = typing.option_for(@typed, options, selected - first)
 
     // The values on the way, such as the 1 of 12, mustn't cost any stations.
     desk.take_back_keys()
@@ -87,7 +87,7 @@ pub view OptionList(
 
   <select
     ...
-    value={chosen}
+    value={selected}
     on.change={desk.rebuild(change_for(value))}
     on.keydown={press_key(event)}
     on.blur={desk.finish_typing()}
@@ -99,7 +99,7 @@ pub view OptionList(
 pub view Choice(
   label: Str,
   options: [Text],
-  chosen: Int,
+  selected: Int,
   change_for: fn(Int) -> Change,
   first: Int = 0,
   owner: Str? = none,
@@ -110,7 +110,7 @@ pub view Choice(
       aria-label={owner.map(whose => "{whose}: {label}")}
       options={options}
       first={first}
-      chosen={chosen}
+      selected={selected}
       change_for={change_for}
     />
   </label>
@@ -120,7 +120,7 @@ pub view NumberChoice(
   label: Str,
   low: Int,
   high: Int,
-  chosen: Int,
+  selected: Int,
   change_for: fn(Int) -> Change,
   owner: Str? = none,
 ) {
@@ -129,7 +129,7 @@ pub view NumberChoice(
     owner={owner}
     options={List.filled_by(high - low + 1, index => "{low + index}")}
     first={low}
-    chosen={chosen}
+    selected={selected}
     change_for={change_for}
   />
 }

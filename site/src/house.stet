@@ -28,6 +28,8 @@ pub data Stop {
   events: List<(Offset, Event)> = [],
 }
 
+// All that the rules need in order to judge a tune. It has no title or drawing. Those come with a
+// Level or a Blueprint, each of which has a House.
 pub data House {
   stops: List<Stop>,
   lines: List<Line>,

@@ -22,7 +22,7 @@ pub view HouseEditor() {
       label="Limit on suspicion"
       low={least_patience}
       high={most_patience}
-      chosen={desk.house.patience}
+      selected={desk.house.patience}
       change_for={limit => :patience(limit)}
     />
   </div>
@@ -71,7 +71,7 @@ fn icon_of(happening: Event) -> Drawing {
 // One step. It's the browser's own select, which shows a picture in place of its words.
 view Slot(index: Size, stop: Stop, offset: Offset) {
   live happening = stop.events.first_where(((at, _)) => at == offset)?.1
-  live chosen: Int = if @happening is some(happening) {
+  live selected: Int = if @happening is some(happening) {
     events.find(happening) else panic("that event isn't offered")
   } else {
     -1
@@ -99,7 +99,7 @@ view Slot(index: Size, stop: Stop, offset: Offset) {
       tabindex={if offset == 0 { 0 } else { -1 }}
       options={event_labels}
       first={-1}
-      chosen={@chosen}
+      selected={@selected}
       change_for={number => :event(index, offset, events.get(number))}
     />
     <span aria-hidden="true">

@@ -25,24 +25,24 @@ pub view HousePicker(on.close) {
       "rides, but Cheeky's giggles must all be hidden on one."
     </p>
     <ul tabindex="-1">
-      for choice in shelf.all key choice.name() {
+      for lodging in shelf.all key lodging.name() {
         <li>
           <button
             class="plain"
-            aria-label="Go to {choice.title()}"
-            aria-current={choice == desk.lodging}
-            autofocus={choice == desk.lodging}
+            aria-label="Go to {lodging.title()}"
+            aria-current={lodging == desk.lodging}
+            autofocus={lodging == desk.lodging}
             on.click={
-              moving.open(choice)
+              moving.open(lodging)
               on.close()
             }
           >
-            <Thumbnail choice={choice.level()}/>
-            <strong>{choice.title()}</strong>
-            <small>{choice.story()}</small>
+            <Thumbnail level={lodging.level()}/>
+            <strong>{lodging.title()}</strong>
+            <small>{lodging.story()}</small>
           </button>
-          <Stamps lodging={choice} is_small={true}/>
-          if choice is :built(made) { <DeleteButton made={made}/> }
+          <Stamps lodging={lodging} is_small={true}/>
+          if lodging is :built(built) { <DeleteButton built={built}/> }
         </li>
       }
     </ul>
@@ -87,32 +87,32 @@ view BuildButtons(on.enter) {
   </div>
 }
 
-view DeleteButton(made: Built) {
+view DeleteButton(built: Built) {
   <button
     class="ghost icon delete"
-    aria-label="Delete {made.draft.blueprint.title}"
+    aria-label="Delete {built.draft.blueprint.title}"
     data-tip="Delete"
-    on.click={ask_to_delete(made)}
+    on.click={ask_to_delete(built)}
   >
     <Icon name={icons.trash_2}/>
   </button>
 }
 
-action ask_to_delete(made: Built) {
+action ask_to_delete(built: Built) {
   skip if running
 
   is_sure = await dialog.confirm(
-    "Delete {made.draft.blueprint.title}?",
+    "Delete {built.draft.blueprint.title}?",
     detail: "Its tunes and stamps go too, and that can't be undone. Links to it will still work.",
     accept: "Delete",
     is_destructive: true,
   )
 
-  if is_sure { moving.delete(made) }
+  if is_sure { moving.delete(built) }
 }
 
-view Thumbnail(choice: Level) {
-  live plan = plan_of(choice)
+view Thumbnail(level: Level) {
+  live plan = plan_of(level)
 
   <svg viewBox="0 0 {plans.width} {plans.height}" aria-hidden="true">
     <Scenery plan={@plan}/>

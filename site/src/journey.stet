@@ -116,7 +116,7 @@ pub fn beats(house: House, tune: Tune) -> List<Beat> {
         + (if step > 0 and result[step - 1].giggle is none { result[step - 1].urge } else { 0 })
   }
 
-  // Every 4 that has built up makes a giggle a level louder. In free play none builds up at all.
+  // Every 4 that has built up adds 1 to a giggle's loudness. In free play none builds up at all.
   claim every beat in result {
     if beat.giggle is some(loudness) and beat.urge <= 16 {
       4 * (loudness - 1) < max(beat.urge, 1) <= 4 * loudness

@@ -1,4 +1,5 @@
-// A level is a house with a story, a tune to start from, and a tune that reaches Bed.
+// A level is one of the six houses that come with the page. Besides its House, it has a drawing, a
+// pace, a story, a tune to start from, and a tune that reaches Bed.
 import ./house { House, Tune }
 import ./houses
 import ./notation

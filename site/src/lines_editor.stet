@@ -16,16 +16,16 @@ pub view LinesEditor() {
     Window.focus("station-{@noise_lines}-0")
   }
 
-  for index, shown in desk.tune.loops key index {
+  for index, arranged in desk.tune.loops key index {
     <div class="line">
-      <LoopView index={index} shown={shown}/>
+      <LoopView index={index} arranged={arranged}/>
       <div class="limits">
-        if not shown.line.is_yours() { <Route index={index} limits={shown.line}/> }
-        <Lengths index={index} limits={shown.line}/>
+        if not arranged.line.is_yours() { <Route index={index} limits={arranged.line}/> }
+        <Lengths index={index} limits={arranged.line}/>
       </div>
-      if not shown.line.is_yours() and @noise_lines > 1 {
+      if not arranged.line.is_yours() and @noise_lines > 1 {
         <button class="ghost small" on.click={desk.rebuild(:remove_line(index))}>
-          <Icon name={icons.trash_2}/>"Remove {shown.line.sound.label}"
+          <Icon name={icons.trash_2}/>"Remove {arranged.line.sound.label}"
         </button>
       }
     </div>
@@ -48,21 +48,21 @@ view Route(index: Size, limits: Line) {
     label="Noise"
     owner={limits.sound.label}
     options={@noises.map(noise => "{noise.label}")}
-    chosen={@noises.find(limits.sound) else panic("that noise doesn't loop")}
+    selected={@noises.find(limits.sound) else panic("that noise doesn't loop")}
     change_for={number => change(index, :noise(@noises[number]))}
   />
   <Choice
     label="First stop"
     owner={limits.sound.label}
     options={@stops}
-    chosen={limits.first_stop}
+    selected={limits.first_stop}
     change_for={stop => change(index, :stop(:low, stop))}
   />
   <Choice
     label="Last stop"
     owner={limits.sound.label}
     options={@stops}
-    chosen={limits.last_stop}
+    selected={limits.last_stop}
     change_for={stop => change(index, :stop(:high, stop))}
   />
 }
@@ -73,7 +73,7 @@ view Lengths(index: Size, limits: Line) {
     owner={limits.sound.label}
     low={shortest_loop}
     high={longest_loop}
-    chosen={limits.shortest}
+    selected={limits.shortest}
     change_for={length => change(index, :length(:low, length))}
   />
   <NumberChoice
@@ -81,7 +81,7 @@ view Lengths(index: Size, limits: Line) {
     owner={limits.sound.label}
     low={shortest_loop}
     high={longest_loop}
-    chosen={limits.longest}
+    selected={limits.longest}
     change_for={length => change(index, :length(:high, length))}
   />
   if not limits.is_yours() {
@@ -90,7 +90,7 @@ view Lengths(index: Size, limits: Line) {
       owner={limits.sound.label}
       low={1}
       high={longest_loop}
-      chosen={limits.allowance}
+      selected={limits.allowance}
       change_for={count => change(index, :allowance(count))}
     />
   }

@@ -15,11 +15,11 @@ pub fn write(venue: Venue, tune: Tune) -> Text {
   if venue.lodging is :built(_) { sealed(name, letters) } else { "{name}/{letters}" }
 }
 
-pub fn puzzle(sent: Lodging) -> Text { write(Venue { lodging: sent }, sent.opening()) }
+pub fn puzzle(lodging: Lodging) -> Text { write(Venue { lodging }, lodging.opening()) }
 
 pub fn parse(fragment: Str) -> (Venue, Tune)? {
   // A link can't bring a tune from free play, or from another house, into a puzzle.
-  claim if result is some((place, tune)) { place.house().accepts(tune) }
+  claim if result is some((opened, tune)) { opened.house().accepts(tune) }
 
   venue = try Venue.from_name(fragment.cut('/').0)
   letters = try unsealed(fragment, venue.lodging is :built(_))

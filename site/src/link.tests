@@ -8,11 +8,11 @@ test "in every house, a link reads back as the same tune" (
   is_free: Bool,
   edits: List<(u8, u8, Bool)>,
 ) {
-  venue = Venue { lodging: if stock is some(chosen) { :stock(chosen) } else { annex() }, is_free }
+  venue = Venue { lodging: if stock is some(level) { :stock(level) } else { annex() }, is_free }
   var tune = venue.opening()
   for (which, number, is_tap) in edits {
-    edit chosen = tune.loops[which % tune.loops.size]
-    if is_tap { _ = chosen.tap(number % chosen.length()) } else { chosen.resize(number % 20) }
+    edit edited = tune.loops[which % tune.loops.size]
+    if is_tap { _ = edited.tap(number % edited.length()) } else { edited.resize(number % 20) }
   }
 
   expect parse(write(venue, tune)) == (venue, tune)

@@ -1,7 +1,7 @@
-// A house that can be ridden: one of the six, or one that someone has built.
+// A house that can be ridden, and so be in the picker: a Level or a Built, but never a Draft.
 import ./built { Built }
 import ./house { House, Tune }
-import ./level { Level, house_of }
+import ./level { Level, answer, house_of, opening, story, wary_answer }
 import ./packing
 import ./ride { reaches_bed }
 import ./search
@@ -17,8 +17,8 @@ const built_suffix = ".house"
 // share their tunes and stamps only if they're identical.
 pub fn Lodging.name(self) -> Text {
   match self {
-    :stock(chosen) => chosen.name
-    :built(made) => "{built_prefix}{packing.pack(made.draft)}{built_suffix}"
+    :stock(level) => level.name
+    :built(built) => "{built_prefix}{packing.pack(built.draft)}{built_suffix}"
   }
 }
 
@@ -27,7 +27,9 @@ pub fn Lodging.from_name(name: Str) -> Lodging? {
   :built(try Built.opened(try packing.unpack(try rest.strip_suffix(built_suffix))))
 }
 
-pub proof fn reads_back(named: Lodging) { claim Lodging.from_name(named.name()) == some(named) }
+pub proof fn reads_back(lodging: Lodging) {
+  claim Lodging.from_name(lodging.name()) == some(lodging)
+}
 
 pub proof fn has_own_name(one: Lodging, other: Lodging) {
   claim if one.name() == other.name() {
@@ -40,44 +42,44 @@ pub proof fn has_own_name(one: Lodging, other: Lodging) {
 // Whose drawing and pace it has.
 pub fn Lodging.level(self) -> Level {
   match self {
-    :stock(chosen) => chosen
-    :built(made) => made.draft.blueprint.level
+    :stock(level) => level
+    :built(built) => built.draft.blueprint.level
   }
 }
 
 pub fn Lodging.title(self) -> Text {
   match self {
-    :stock(chosen) => chosen.title
-    :built(made) => made.draft.blueprint.title
+    :stock(level) => level.title
+    :built(built) => built.draft.blueprint.title
   }
 }
 
 pub fn Lodging.story(self) -> Text {
   match self {
-    :stock(chosen) => level.story(chosen)
-    :built(made) =>
-      "Calling at {made.draft.blueprint.house.stops.map(stop => stop.name).join(", ")} and Bed."
+    :stock(level) => story(level)
+    :built(built) =>
+      "Calling at {built.draft.blueprint.house.stops.map(stop => stop.name).join(", ")} and Bed."
   }
 }
 
 pub fn Lodging.house(self) -> House {
   match self {
-    :stock(chosen) => house_of(chosen)
-    :built(made) => made.draft.blueprint.house
+    :stock(level) => house_of(level)
+    :built(built) => built.draft.blueprint.house
   }
 }
 
 pub fn Lodging.cheek(self) -> Int {
   match self {
-    :stock(chosen) => chosen.cheek
-    :built(made) => made.cheek()
+    :stock(level) => level.cheek
+    :built(built) => built.cheek()
   }
 }
 
 pub fn Lodging.opening(self) -> Tune {
   match self {
-    :stock(chosen) => level.opening(chosen)
-    :built(made) => made.blank()
+    :stock(level) => opening(level)
+    :built(built) => built.blank()
   }
 }
 
@@ -86,8 +88,8 @@ pub fn Lodging.answer(self) -> Tune {
   claim @house().accepts(result) and reaches_bed(@house(), result)
 
   match self {
-    :stock(chosen) => level.answer(chosen)
-    :built(made) => made.draft.tune
+    :stock(level) => answer(level)
+    :built(built) => built.draft.tune
   }
 }
 
@@ -102,19 +104,19 @@ pub fn Lodging.wary_answer(self, yours: Tune) -> Tune? {
   claim if reaches_bed(harder, yours) { result is not none }
 
   match self {
-    :stock(chosen) => level.wary_answer(chosen)
+    :stock(level) => wary_answer(level)
     :built(_) => answer_for(@house().wary(), @answer(), yours)
   }
 }
 
 // The search isn't proved, so whatever it finds is checked.
-fn answer_for(shown: House, usual: Tune, yours: Tune) -> Tune? {
-  if reaches_bed(shown, usual) { return usual }
-  found = search.find(shown, usual) else {
-    return if reaches_bed(shown, yours) { yours } else { none }
+fn answer_for(house: House, usual: Tune, yours: Tune) -> Tune? {
+  if reaches_bed(house, usual) { return usual }
+  found = search.find(house, usual) else {
+    return if reaches_bed(house, yours) { yours } else { none }
   }
 
-  if not (shown.accepts(found) and reaches_bed(shown, found)) {
+  if not (house.accepts(found) and reaches_bed(house, found)) {
     panic("the search found a bad tune")
   }
 

@@ -12,32 +12,32 @@ import ./pictures { Badge }
 import ./service
 import ./stations
 
-pub view LoopView(index: Size, shown: Loop) {
-  live is_away = not shown.line.serves(service.position / steps_per_stop)
+pub view LoopView(index: Size, arranged: Loop) {
+  live is_away = not arranged.line.serves(service.position / steps_per_stop)
 
   <section
-    class="loop sound-{shown.line.sound.name}"
+    class="loop sound-{arranged.line.sound.name}"
     class.away={@is_away}
-    aria-label={shown.line.sound.label}
+    aria-label={arranged.line.sound.label}
   >
-    <Legend shown={shown}/>
+    <Legend arranged={arranged}/>
     if @is_away { <p class="absence">"out of earshot"</p> }
-    <Circuit index={index} shown={shown}/>
+    <Circuit index={index} arranged={arranged}/>
   </section>
 }
 
-view Legend(shown: Loop) {
-  live sound = shown.line.sound
+view Legend(arranged: Loop) {
+  live sound = arranged.line.sound
 
   <header>
     <h3><Icon name={pictures.of_sound(@sound)}/>{@sound.label}</h3>
-    if shown.line.is_yours() {
+    if arranged.line.is_yours() {
       <p>"Tap once to giggle, twice to snore"</p>
     } else {
       <p>"Loudness " <b>"{@sound.loudness}"</b></p>
       if not desk.is_free {
-        <p class="allowance" class.full={shown.is_full()}>
-          "{shown.sounding()} of {shown.line.allowance} used"
+        <p class="allowance" class.full={arranged.is_full()}>
+          "{arranged.sounding()} of {arranged.line.allowance} used"
         </p>
       }
     }
@@ -55,7 +55,7 @@ live width = max(
   80.0 * F64(max(desk.house.lines.size, 4)),
 )
 
-view Circuit(index: Size, shown: Loop) {
+view Circuit(index: Size, arranged: Loop) {
   var pointers = gestures.Pointers.new()
   var grip: Grip? = none
 
@@ -66,7 +66,7 @@ view Circuit(index: Size, shown: Loop) {
     part = @pressed.take()
     if event.button != 0 { return }
     @pointers.press(event)
-    @grip = Grip { length: shown.length(), part }
+    @grip = Grip { length: arranged.length(), part }
     drags.begin(index)
   }
 
@@ -84,8 +84,8 @@ view Circuit(index: Size, shown: Loop) {
     drags.finish(index)
     if not is_tap { return }
     match held.part {
-      some(:station(station)) if station < shown.length() => stations.tap(index, station)
-      some(:arrow(change)) => desk.resize(index, shown.length() + change)
+      some(:station(station)) if station < arranged.length() => stations.tap(index, station)
+      some(:arrow(change)) => desk.resize(index, arranged.length() + change)
       else => {}
     }
   }
@@ -105,13 +105,13 @@ view Circuit(index: Size, shown: Loop) {
     on.pointerup={lift(event)}
     on.pointercancel={let_slip(event)}
   >
-    <path class="room" d={oval.path(shown.line.longest)}/>
-    <Handle index={index} shown={shown} on.press={@pressed = :arrow(value)}/>
-    <path class="rail" d={oval.path(shown.length())}/>
-    for station, mark in shown.marks key station {
+    <path class="room" d={oval.path(arranged.line.longest)}/>
+    <Handle index={index} arranged={arranged} on.press={@pressed = :arrow(value)}/>
+    <path class="rail" d={oval.path(arranged.length())}/>
+    for station, mark in arranged.marks key station {
       <Station
         index={index}
-        shown={shown}
+        arranged={arranged}
         station={station}
         mark={mark}
         on.press={@pressed = :station(station)}
@@ -120,19 +120,19 @@ view Circuit(index: Size, shown: Loop) {
     <circle
       class="train"
       r="20"
-      transform={oval.translation(shown.length(), shown.station_at(service.position))}
+      transform={oval.translation(arranged.length(), arranged.station_at(service.position))}
     />
   </svg>
 }
 
-view Handle(index: Size, shown: Loop, on.press: Int) {
+view Handle(index: Size, arranged: Loop, on.press: Int) {
   fn press_key(event: KeyEvent) {
     if is_chord(event) { return }
     length = match event.key {
-      "ArrowRight" | "ArrowUp" => shown.length() + 1
-      "ArrowLeft" | "ArrowDown" => shown.length() - 1
-      "Home" => shown.line.shortest
-      "End" => shown.line.longest
+      "ArrowRight" | "ArrowUp" => arranged.length() + 1
+      "ArrowLeft" | "ArrowDown" => arranged.length() - 1
+      "Home" => arranged.line.shortest
+      "End" => arranged.line.longest
       else => return
     }
 
@@ -142,21 +142,21 @@ view Handle(index: Size, shown: Loop, on.press: Int) {
 
   <g
     class="handle"
-    transform="translate({oval.right_edge(shown.length())} {oval.middle})"
+    transform="translate({oval.right_edge(arranged.length())} {oval.middle})"
     role="slider"
     aria-disabled={service.is_aboard}
     tabindex="0"
-    aria-label="{shown.line.sound.label} length"
-    aria-valuemin={shown.line.shortest}
-    aria-valuemax={shown.line.longest}
-    aria-valuenow={shown.length()}
+    aria-label="{arranged.line.sound.label} length"
+    aria-valuemin={arranged.line.shortest}
+    aria-valuemax={arranged.line.longest}
+    aria-valuenow={arranged.length()}
     on.keydown={press_key(event)}
   >
     <path class="coupling" d="M 0 0 H 24"/>
     <rect x="23" y="-13" width="48" height="26" rx="13"/>
-    <path class.spent={shown.length() == shown.line.shortest} d="M 34 -4 l -4 4 l 4 4"/>
-    <text x="47">"{shown.length()}"</text>
-    <path class.spent={shown.length() == shown.line.longest} d="M 60 -4 l 4 4 l -4 4"/>
+    <path class.spent={arranged.length() == arranged.line.shortest} d="M 34 -4 l -4 4 l 4 4"/>
+    <text x="47">"{arranged.length()}"</text>
+    <path class.spent={arranged.length() == arranged.line.longest} d="M 60 -4 l 4 4 l -4 4"/>
     <path class="arrow shorter" d="M 14 -22 H 45 V 22 H 14 Z" on.pointerdown={on.press(-1)}/>
     <path class="arrow longer" d="M 49 -22 H 84 V 22 H 49 Z" on.pointerdown={on.press(1)}/>
   </g>
@@ -169,14 +169,14 @@ table state_label(mark: Mark) -> Str {
   :snore  => "snore"
 }
 
-view Station(index: Size, shown: Loop, station: Size, mark: Mark, on.press) {
+view Station(index: Size, arranged: Loop, station: Size, mark: Mark, on.press) {
   fn press_key(event: KeyEvent) {
     if is_chord(event) { return }
     if event.key == "Enter" or event.key == " " {
       if not event.repeat { stations.tap(index, station) }
     } else {
       move = list_keys.move_for(event.key, :row) else return
-      next = list_keys.item_after(move, station, shown.length(), :wrap, _ => true) else return
+      next = list_keys.item_after(move, station, arranged.length(), :wrap, _ => true) else return
       Window.focus("station-{index}-{next}")
     }
 
@@ -186,12 +186,12 @@ view Station(index: Size, shown: Loop, station: Size, mark: Mark, on.press) {
   <g
     id="station-{index}-{station}"
     class="station {mark.name}"
-    transform={oval.translation(shown.length(), station)}
+    transform={oval.translation(arranged.length(), station)}
     role="button"
     aria-disabled={service.is_aboard}
     tabindex={if station == 0 { 0 } else { -1 }}
-    aria-label="{shown.line.sound.label} {station + 1}, {state_label(mark)}"
-    aria-current={if shown.station_at(service.position) == station { "step" } else { none }}
+    aria-label="{arranged.line.sound.label} {station + 1}, {state_label(mark)}"
+    aria-current={if arranged.station_at(service.position) == station { "step" } else { none }}
     on.pointerenter={stations.point_at(index, station)}
     on.pointerleave={stations.point_away()}
     on.focus={stations.point_at(index, station)}
@@ -205,7 +205,7 @@ view Station(index: Size, shown: Loop, station: Size, mark: Mark, on.press) {
     match mark {
       :silent => <g><circle class="dot" r="10.5"/><text>"{station + 1}"</text></g>
       :snore => <g><circle class="dot" r="15"/><text>"z"</text></g>
-      :noise | :giggle => <Badge icon={pictures.of_sound(shown.line.sound)} radius={15.0}/>
+      :noise | :giggle => <Badge icon={pictures.of_sound(arranged.line.sound)} radius={15.0}/>
     }
   </g>
 }

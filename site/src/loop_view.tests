@@ -189,7 +189,7 @@ test "a drag that's still going when a ride begins is dropped" {
 }
 
 test "each loop shows its line's loudness" {
-  (title, shown) = each(
+  (title, expected) = each(
     ("The Cousins'", "Footsteps 3, Washing machine 5, Keys 3, Dog 4"),
     ("Gran's Cottage", "Clock 2, Cat 3, Footsteps 3, Pipes 4"),
     ("The Houseboat", "Dog 4, Dripping tap 2, Footsteps 3, Pipes 4"),
@@ -198,5 +198,5 @@ test "each loop shows its line's loudness" {
   tab = open_tab("/")
   go_to(tab, title)
   (names, figures) = (tab.texts(css(".loop h3")), tab.texts(css(".loop header b")))
-  expect List.filled_by(4, index => "{names[index + 1]} {figures[index]}").join(", ") == shown
+  expect List.filled_by(4, index => "{names[index + 1]} {figures[index]}").join(", ") == expected
 }

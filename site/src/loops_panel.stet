@@ -14,7 +14,9 @@ pub view LoopsPanel() {
 
 pub view Loops() {
   <div class="loops" key={desk.lodging?.name() else desk.level.name}>
-    for index, shown in desk.tune.loops key index { <LoopView index={index} shown={shown}/> }
+    for index, arranged in desk.tune.loops key index {
+      <LoopView index={index} arranged={arranged}/>
+    }
   </div>
 }
 

@@ -1,9 +1,9 @@
-// A sound level meter for the tests. It works from the standard's own curve, through a Fourier
+// A sound meter for the tests. It works from the standard's own curve, through a Fourier
 // transform, and shares no code with the synthesizer's measure.
 import math { tau }
 import ./wave { Wave, sample_rate }
 
-// The A-weighted level of the loudest 125 ms, in decibels.
+// The A-weighted volume of the loudest 125 ms, in decibels.
 pub fn decibels(sound: Wave) -> F64 {
   span = (sample_rate / 8.0).to_int() else panic("that's no rate")
   var size = 1

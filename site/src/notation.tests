@@ -3,8 +3,8 @@ import ./samples { cottage, tune_of }
 test "a tune reads back as it was written, whatever was done to it" (edits: List<(u8, u8, Bool)>) {
   var tune = tune_of("ooo-ooo-ooo")
   for (which, number, is_tap) in edits {
-    edit chosen = tune.loops[which % 3]
-    if is_tap { _ = chosen.tap(number % chosen.length()) } else { chosen.resize(number % 20) }
+    edit edited = tune.loops[which % 3]
+    if is_tap { _ = edited.tap(number % edited.length()) } else { edited.resize(number % 20) }
   }
 
   expect parse(cottage, write(tune)) == tune

@@ -75,7 +75,7 @@ pub fn each_lodging() -> Lodging {
   Level.all.get(each(0..=Level.all.size)).map(found => Lodging.stock(found)) else samples.annex()
 }
 
-pub fn puzzle_link(sent: Lodging) -> Text { "/#{link.puzzle(sent)}" }
+pub fn puzzle_link(lodging: Lodging) -> Text { "/#{link.puzzle(lodging)}" }
 
 pub fn ride_to_bed(tab: BrowserTab) {
   tab.click("Carry me in")
@@ -129,8 +129,8 @@ pub fn solve_and_ride(tab: BrowserTab) {
   ride_to_bed(tab)
 }
 
-pub fn keep_house(tab: BrowserTab, sent: Lodging) {
-  tab.visit(puzzle_link(sent))
+pub fn keep_house(tab: BrowserTab, lodging: Lodging) {
+  tab.visit(puzzle_link(lodging))
   tab.click("Keep it")
 }
 

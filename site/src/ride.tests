@@ -34,8 +34,8 @@ test "an open eye sees the sights, and is caught only on the very step of a glan
 test "with both eyes shut, the ride ends where the forecast says" (taps: List<(u8, u8)>) {
   var tune = tune_of("gzogzo-xooxoo-oooo")
   for (which, station) in taps {
-    edit chosen = tune.loops[which % 3]
-    _ = chosen.tap(station % chosen.length())
+    edit edited = tune.loops[which % 3]
+    _ = edited.tap(station % edited.length())
   }
 
   var ride = Ride(cottage, tune)

@@ -38,12 +38,12 @@ live line_ends = ends_of_lines(@plan, desk.house)
 live discs = @line_ends.map(((_, disc)) => disc) + event_discs(@plan, desk.house)
 
 // The badges for where each line comes into earshot, and goes out of it.
-fn ends_of_lines(drawn: Plan, shown: House) -> List<(Sound, Disc)> {
+fn ends_of_lines(drawn: Plan, house: House) -> List<(Sound, Disc)> {
   var ends = List<(Sound, Disc)>()
-  for index, line in shown.lines {
+  for index, line in house.lines {
     var places = List<Place>()
     if line.first_stop > 0 { places.push(drawn.track.start_of(line.first_stop)) }
-    if line.last_stop < shown.stops.size - 1 { places.push(drawn.track.end_of(line.last_stop)) }
+    if line.last_stop < house.stops.size - 1 { places.push(drawn.track.end_of(line.last_stop)) }
     for place in places {
       ends.push((line.sound, Disc { place: place.moved(aside: reach_lanes[index]), radius: 13.0 }))
     }
@@ -56,9 +56,9 @@ fn event_disc(drawn: Plan, step: Int) -> Disc {
   Disc { place: drawn.track.place_of(step).moved(aside: -drawn.name_side * verge), radius: 16.0 }
 }
 
-fn event_discs(drawn: Plan, shown: House) -> List<Disc> {
-  steps = List.filled_by(shown.steps(), step => step)
-  steps.filter(step => shown.event_at(step) is not none).map(step => event_disc(drawn, step))
+fn event_discs(drawn: Plan, house: House) -> List<Disc> {
+  steps = List.filled_by(house.steps(), step => step)
+  steps.filter(step => house.event_at(step) is not none).map(step => event_disc(drawn, step))
 }
 
 // A noise that's on no line is the house's own, and is drawn with the events.

@@ -1,5 +1,5 @@
 import test_tabs { BrowserTab, css, open_tab }
-import ./level
+import ./level { house_of }
 import ./line { Line }
 import ./listening { Ear, last_notes }
 import ./reading { each_level, each_lodging, open_in_full_swing, steps_with, tune_on }
@@ -155,16 +155,16 @@ test "in every house, a tap on the route reaches the station of that line and th
 test "every house shows its glances, sights and ticklish stops, and where a snore is overdue" {
   set_time_limit(120s)
   venue = Venue { lodging: each_lodging() }
-  shown = venue.house()
+  house = venue.house()
   tab = open_in_full_swing(venue)
   tab.click("Clear")
-  steps = List.filled_by(shown.steps(), step => step)
-  expect steps_with(tab, ".glance") == steps.filter(step => shown.event_at(step) == :glance)
-  expect steps_with(tab, ".sight") == steps.filter(step => shown.event_at(step) is some(:sight(_)))
-  expect steps_with(tab, ".doubt") == [shown.patience - 1]
+  steps = List.filled_by(house.steps(), step => step)
+  expect steps_with(tab, ".glance") == steps.filter(step => house.event_at(step) == :glance)
+  expect steps_with(tab, ".sight") == steps.filter(step => house.event_at(step) is some(:sight(_)))
+  expect steps_with(tab, ".doubt") == [house.patience - 1]
   expect tab.texts(css(".stop.tickles"))
-    == shown.stops.filter(stop => stop.tickle == 2).map(stop => stop.name)
-  expect tab.attribute(css(".gauge-doubt"), "aria-valuemax") == "{shown.patience}"
+    == house.stops.filter(stop => stop.tickle == 2).map(stop => stop.name)
+  expect tab.attribute(css(".gauge-doubt"), "aria-valuemax") == "{house.patience}"
 }
 
 test "the route shows a burst in advance, in place of the snore that it spoils" {
@@ -184,18 +184,18 @@ test "on a phone, the mark for an overdue snore doesn't hide the bark on its ste
 }
 
 test "however crowded a house is, every badge is still 20 across" {
-  chosen = each_level()
-  (drawn, shown) = (plan_of(chosen), level.house_of(chosen))
-  events = List.filled_by(shown.steps(), step => event_disc(drawn, step))
-  for boundary in 1..shown.stops.size {
+  level = each_level()
+  (drawn, house) = (plan_of(level), house_of(level))
+  events = List.filled_by(house.steps(), step => event_disc(drawn, step))
+  for boundary in 1..house.stops.size {
     // Each of the four noise lines either ends before this boundary, or starts after it.
     for choices in 0..16 {
       lines = List.filled_by(4, index => {
         stop = boundary - ((choices >> index) & 1)
-        Line { ..shown.lines[1], first_stop: stop, last_stop: stop }
+        Line { ..house.lines[1], first_stop: stop, last_stop: stop }
       })
 
-      ends = ends_of_lines(drawn, House { ..shown, lines: shown.lines[..1] + lines })
+      ends = ends_of_lines(drawn, House { ..house, lines: house.lines[..1] + lines })
       all = events + ends.map(((_, disc)) => disc)
       for disc in all { expect 2.0 * disc.radius * disc.scale_among(all) >= 20.0 }
     }

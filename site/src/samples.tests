@@ -3,7 +3,7 @@ import ./blueprint { Blueprint }
 import ./built { Built }
 import ./draft { Change, Draft }
 import ./house { House, Stop, Tune }
-import ./level { Level }
+import ./level { Level, answer, house_of }
 import ./line { Line }
 import ./lodging { Lodging }
 import ./notation
@@ -43,18 +43,18 @@ pub const home_answer = "oogooz-xoxooooo-xoxo-xooxx"
 pub const home_blank = "oooo-oooo-ooo-ooo"
 
 // One of the six as a draft, with Teddy's answer. Home's is "oogooz-xoxooooo-xoxo-xooxx".
-pub fn draft_of(chosen: Level) -> Draft {
-  copied = Blueprint { title: chosen.title, level: chosen, house: level.house_of(chosen) }
-  Draft.checked(copied, level.answer(chosen)) else panic("that house breaks a limit")
+pub fn draft_of(level: Level) -> Draft {
+  copied = Blueprint { title: level.title, level, house: house_of(level) }
+  Draft.checked(copied, answer(level)) else panic("that house breaks a limit")
 }
 
 pub fn home_with(changes: [Change]) -> Draft {
-  var built = draft_of(:home)
+  var draft = draft_of(:home)
   for change in changes {
-    built = built.changed(change) else panic("that change is refused")
+    draft = draft.changed(change) else panic("that change is refused")
   }
 
-  built
+  draft
 }
 
 // The house of the ticket's first case, with any further changes.
@@ -71,7 +71,7 @@ pub fn belfry() -> Lodging {
 
 // This has Home's drawing, but other lines, events and limits.
 pub fn annex() -> Lodging {
-  pipes = Line { ..level.house_of(:home).lines[2], sound: :pipes, first_stop: 1 }
+  pipes = Line { ..house_of(:home).lines[2], sound: :pipes, first_stop: 1 }
   changes: List<Change> = [
     :title("The Annex"),
     :patience(13),
@@ -86,13 +86,13 @@ pub fn annex() -> Lodging {
 
 // Your own line has 16 stations here, which is too many for Teddy's search.
 pub fn long_boat() -> Lodging {
-  longer = Line { ..level.house_of(:boat).lines[0], shortest: 16, longest: 16 }
+  longer = Line { ..house_of(:boat).lines[0], shortest: 16, longest: 16 }
   changed = draft_of(:boat).changed(:line(0, longer)) else panic("that change is refused")
   opened_with(changed.blueprint, "zzzgzzzggzzgzgzz-oxoooooo-xxo-xxox-xxooxoo")
 }
 
-fn opened_with(chosen: Blueprint, answer: Str) -> Lodging {
-  tune = notation.parse(chosen.house, answer) else panic("it won't fit")
-  opened = Built.opened(Draft.checked(chosen, tune) else panic("it breaks a limit"))
+fn opened_with(blueprint: Blueprint, text: Str) -> Lodging {
+  tune = notation.parse(blueprint.house, text) else panic("it won't fit")
+  opened = Built.opened(Draft.checked(blueprint, tune) else panic("it breaks a limit"))
   :built(opened else panic("it won't open"))
 }

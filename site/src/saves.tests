@@ -18,12 +18,12 @@ test "each house keeps its own tune, and a reload comes back to the last house" 
 }
 
 test "a saved tune that breaks the house's limits gives way to the opening" {
-  (saved, shown) = each(
+  (saved, expected) = each(
     ("gooo-xxxx-ooo-ooo", "oogooo-ooxo-ooxoo-xooox"),
     ("gooo-xxoo-ooo-ooo", "gooo-xxoo-ooo-ooo"),
   )
   tab = open_with_saved(saved)
-  expect tune_on(tab) == shown
+  expect tune_on(tab) == expected
 }
 
 test "the page can still be played when nothing can be saved" {

@@ -8,18 +8,18 @@ const most_tries = 30000
 
 // He begins with the tune that he has, and then tries each pattern of giggles from scratch. A snore
 // never does any harm, so he puts one wherever you don't giggle.
-pub fn find(shown: House, known: Tune, take tries: Int = most_tries) -> Tune? {
+pub fn find(house: House, known: Tune, take tries: Int = most_tries) -> Tune? {
   var tune = known
   yours = known.own().line
   tune.loops[0] = giggling(yours, known.own().marks.map(mark => mark == :giggle))
-  if covered(shown, tune, edit tries) is some(found) { return found }
+  if covered(house, tune, edit tries) is some(found) { return found }
 
   for edit each in tune.loops { each = Loop.silent(each.line) }
   for length in yours.shortest..=yours.longest {
     for pattern in 0..(1 << length) {
       if tries <= 0 { return none }
       tune.loops[0] = giggling(yours, List.filled_by(length, at => (pattern >> at) & 1 == 1))
-      if covered(shown, tune, edit tries) is some(found) { return found }
+      if covered(house, tune, edit tries) is some(found) { return found }
     }
   }
 
@@ -32,13 +32,13 @@ fn giggling(yours: Line, giggles: [Bool]) -> Loop {
 }
 
 // Adds noises until every giggle is hidden, trying each way to hide the first one that's heard.
-fn covered(shown: House, tune: Tune, edit tries: Int) -> Tune? {
+fn covered(house: House, tune: Tune, edit tries: Int) -> Tune? {
   if tries <= 0 { return none }
   tries -= 1
-  beats = journey.beats(shown, tune)
+  beats = journey.beats(house, tune)
 
   // More noise can't help with either of these.
-  if beats.any(beat => beat.is_burst() or beat.doubt >= shown.patience) { return none }
+  if beats.any(beat => beat.is_burst() or beat.doubt >= house.patience) { return none }
   step = beats.find_where(beat => beat.is_giggle_heard()) else return tune
   loudness = beats[step].giggle else panic("a giggle is heard where there's none")
   for index in 1..tune.loops.size {
@@ -51,7 +51,7 @@ fn covered(shown: House, tune: Tune, edit tries: Int) -> Tune? {
       var next = tune
       next.loops[index].resize(length)
       _ = next.loops[index].tap(step % length)
-      if covered(shown, next, edit tries) is some(found) { return found }
+      if covered(house, next, edit tries) is some(found) { return found }
     }
   }
 

@@ -4,7 +4,7 @@ import ./notation
 import ./ride { reaches_bed }
 import ./samples { belfry, cottage }
 
-fn blank(shown: House) -> Tune { Tune { loops: shown.lines.map(each => Loop.silent(each)) } }
+fn blank(house: House) -> Tune { Tune { loops: house.lines.map(each => Loop.silent(each)) } }
 
 test "from silence, Teddy finds a way past a wary grown-up in each of the six" {
   harder = house_of(Level.all[each(0..Level.all.size)]).wary()

@@ -76,7 +76,7 @@ pub view ShareDialog(on.close) {
   var wants_puzzle = false
   live is_built = desk.lodging is some(:built(_))
   live puzzle_fragment = if @is_built and @wants_puzzle {
-    desk.lodging.map(sent => link.puzzle(sent))
+    desk.lodging.map(lodging => link.puzzle(lodging))
   } else {
     none
   }

@@ -14,7 +14,7 @@ live other_tabs = storage.watch(prefix, on.outside_change: read_again())
 
 pub live all = Level.all.map(each => Lodging.stock(each)) + @kept.map(((_, each)) => each)
 
-fn key_for(named: Lodging) -> Text { "{prefix}{named.name()}" }
+fn key_for(lodging: Lodging) -> Text { "{prefix}{lodging.name()}" }
 
 fn read_kept() -> List<(Int, Lodging)> {
   var found = List<(Int, Lodging)>()
@@ -31,9 +31,9 @@ fn read_kept() -> List<(Int, Lodging)> {
 
 pub fn read_again() { @kept = read_kept() }
 
-pub fn has(wanted: Lodging) -> Bool { @all.has(wanted) }
+pub fn has(lodging: Lodging) -> Bool { @all.has(lodging) }
 
-pub fn after(played: Lodging) -> Lodging? { @all.get(try @all.find(played) + 1) }
+pub fn after(lodging: Lodging) -> Lodging? { @all.get(try @all.find(lodging) + 1) }
 
 // Returns false if the house isn't there and can't be saved.
 pub fn add(added: Lodging) -> Bool {

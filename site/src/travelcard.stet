@@ -64,13 +64,13 @@ pub fn merge_cards(edit cards: Cards, others: Cards) {
 
 pub data Stamp { key name: Text, goal: Text, progress: Text, is_earned: Bool }
 
-pub fn Travelcard.stamps(self, played: Lodging) -> List<Stamp> {
+pub fn Travelcard.stamps(self, lodging: Lodging) -> List<Stamp> {
   claim result.size == 3
   claim result[0].name == "Tucked in" and result[0].is_earned == @has_reached_bed
   claim result[1].name == "Nosy" and result[1].is_earned == (@sights.size >= 3)
-  claim result[2].name == "Cheeky" and result[2].is_earned == (@most_giggles >= played.cheek())
+  claim result[2].name == "Cheeky" and result[2].is_earned == (@most_giggles >= lodging.cheek())
 
-  cheek = played.cheek()
+  cheek = lodging.cheek()
   [
     Stamp {
       name: "Tucked in",

@@ -3,17 +3,17 @@ import text_search { fold }
 
 // A whole name is that option, even "1" or "11". Otherwise it's as in a browser: one letter, or the
 // same one again, goes on to the next name that starts with it, and several are a name's beginning.
-pub fn option_for(typed: Str, options: [Text], shown: Size) -> Size? {
-  require shown < options.size
+pub fn option_for(typed: Str, options: [Text], selected: Size) -> Size? {
+  require selected < options.size
 
   names = options.map(option => fold(option))
   letters = fold(typed)
-  if first_from(shown, names, name => name == letters) is some(whole) { return whole }
+  if first_from(selected, names, name => name == letters) is some(whole) { return whole }
   initial = "{try letters.chars.list().first()}"
   if letters == initial.repeat(letters.char_count()) {
-    first_from(shown + 1, names, name => name.starts_with(initial))
+    first_from(selected + 1, names, name => name.starts_with(initial))
   } else {
-    first_from(shown, names, name => name.starts_with(letters))
+    first_from(selected, names, name => name.starts_with(letters))
   }
 }
 

@@ -1,4 +1,4 @@
-// Where a tune is played: in one of the houses, either as a puzzle or in free play.
+// A Lodging in one of its two modes: as a puzzle, or in free play. Each has its own saved tune.
 import ./house { House, Stop, Tune }
 import ./level { Level }
 import ./line { Line, longest_loop, shortest_loop }
@@ -25,12 +25,12 @@ pub fn Venue.from_name(name: Str) -> Venue? {
   Venue { lodging: try Lodging.from_name(stem else name), is_free: stem is not none }
 }
 
-pub proof fn name_reads_back(place: Venue) {
-  claim Venue.from_name(place.name()) == some(place)
-  claim not place.name().has('/')
+pub proof fn name_reads_back(venue: Venue) {
+  claim Venue.from_name(venue.name()) == some(venue)
+  claim not venue.name().has('/')
 
-  lodging.reads_back(place.lodging)
-  prove not place.lodging.name().has('/')
+  lodging.reads_back(venue.lodging)
+  prove not venue.lodging.name().has('/')
 }
 
 pub fn Venue.house(self) -> House {
@@ -52,7 +52,7 @@ fn unlimited(strict: House) -> House {
   House { stops, lines, patience: strict.steps() + 1 }
 }
 
-table groove(played: Level) -> Str {
+table groove(level: Level) -> Str {
   :home    => "ooogooozoogo-xoooxoox-ooxoooxooo-oxoxx"
   :cousins => "oooogoozoo-xoxo-xooooxoo-oxoox-ooooooxooooo"
   :gran    => "ooogooooozoo-xoxx-ooooooxooo-xoooxoox-xooxooo"

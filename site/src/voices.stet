@@ -5,7 +5,7 @@ import ./sound { Loudness }
 import ./wave { Wave, hiss, ping, tone }
 
 // Each step of loudness is about 3 dB. Much more, and the washing machine's bass would clip.
-table level_for(loudness: Loudness) -> F64 {
+table volume_for(loudness: Loudness) -> F64 {
   1    => 0.018
   2    => 0.0255
   3    => 0.036
@@ -13,11 +13,11 @@ table level_for(loudness: Loudness) -> F64 {
   else => 0.072
 }
 
-// The level is set last, so what's louder on the map is louder to hear, muffled or not.
+// The volume is set last, so what's louder on the map is louder to hear, muffled or not.
 pub fn render(note: Note) -> Wave {
   clear = voice(note)
   heard = if note.is_muffled { clear.filtered(:low, 0.7, _ => 480.0) } else { clear }
-  gain = level_for(note.loudness) * (if note.is_muffled { 0.7 } else { 1.0 }) / heard.level()
+  gain = volume_for(note.loudness) * (if note.is_muffled { 0.7 } else { 1.0 }) / heard.volume()
   heard.shaped(_ => gain)
 }
 

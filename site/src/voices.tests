@@ -1,5 +1,5 @@
 import ./journey
-import ./level { Level }
+import ./level { Level, answer, house_of }
 import ./meter { decibels }
 import ./score
 import ./sound { Sound }
@@ -10,8 +10,8 @@ fn peak(rendered: Wave) -> F64 {
   most
 }
 
-test "a steady sine's level is its root mean square" {
-  expect 0.69 < tone(:sine, 0.2, _ => 1000.0).level() < 0.71
+test "a steady sine's volume is its root mean square" {
+  expect 0.69 < tone(:sine, 0.2, _ => 1000.0).volume() < 0.71
 }
 
 // The chords reach from 5 semitones below the keynote to 10 above it.
@@ -29,7 +29,7 @@ test "every sound is finite, doesn't clip, and begins and ends without a click" 
   expect rendered.samples[0].abs() < 0.003 and (rendered.samples.last() else 1.0).abs() < 0.003
 }
 
-// The lower a sound is, the more it's turned up to reach its level.
+// The lower a sound is, the more it's turned up to reach its volume.
 test "no sound clips at any pitch between those" {
   sound = Sound.all[each(0..Sound.all.size)]
   loudness = if sound == :giggle { 5 } else { sound.loudness }
@@ -44,7 +44,7 @@ test "a noise really is louder than the biggest giggle that it hides" {
   is_muffled = each(true, false)
   noise = render(Note { sound, loudness: sound.loudness, pitch: 0, is_muffled })
   hidden = render(Note { sound: :giggle, loudness: sound.loudness - 1, pitch: 0, is_muffled })
-  expect noise.level() > 1.35 * hidden.level()
+  expect noise.volume() > 1.35 * hidden.volume()
 }
 
 // The quietest and the loudest that a sound is, over all the pitches of the chords.
@@ -75,13 +75,13 @@ test "at any two pitches, a noise is at least 2 dB louder than any giggle that i
 test "each of the 80 giggles in Teddy's answers is quieter than a noise on its step" {
   set_time_limit(120s)
   var giggles = 0, audible = List<(Level, Int)>()
-  for played in Level.all {
-    (shown, tune) = (level.house_of(played), level.answer(played))
-    for step, beat in journey.beats(shown, tune) {
-      notes = score.notes(shown, tune, step, beat, false)
+  for level in Level.all {
+    (house, tune) = (house_of(level), answer(level))
+    for step, beat in journey.beats(house, tune) {
+      notes = score.notes(house, tune, step, beat, false)
       laugh = decibels(render(notes.first_where(note => note.sound == :giggle) else continue))
       giggles += 1
-      if not notes.any(note => decibels(render(note)) > laugh) { audible.push((played, step)) }
+      if not notes.any(note => decibels(render(note)) > laugh) { audible.push((level, step)) }
     }
   }
 
@@ -95,5 +95,5 @@ test "muffling takes the treble out of every sound" {
 }
 
 fn treble(note: Note) -> F64 {
-  render(note).filtered(:high, 0.7, _ => 2500.0).filtered(:high, 0.7, _ => 2500.0).level()
+  render(note).filtered(:high, 0.7, _ => 2500.0).filtered(:high, 0.7, _ => 2500.0).volume()
 }

@@ -89,7 +89,7 @@ fn Wave.a_weighted(self) -> Wave {
 }
 
 // How loud it seems: the root mean square of its loudest 125 ms, A-weighted.
-pub fn Wave.level(self) -> F64 {
+pub fn Wave.volume(self) -> F64 {
   window = samples_in(0.125)
   heard = @a_weighted().samples
   var energy = 0.0, most = 0.0

@@ -61,10 +61,10 @@ const voiceLasting = {
 }
 
 // Names a source as `read` does a symbol, but from its samples. Loudness 1 measures 0.018, each
-// level is 3 dB more, and muffling takes off three tenths.
+// loudness above it is 3 dB more, and muffling takes off three tenths.
 async function hear({ buffer }, isEyeOpen) {
-  const level = (await levelOf(buffer)) / (isEyeOpen ? 1 : 0.7)
-  const loudness = Number((1 + 2 * Math.log2(level / 0.018)).toFixed(1))
+  const volume = (await volumeOf(buffer)) / (isEyeOpen ? 1 : 0.7)
+  const loudness = Number((1 + 2 * Math.log2(volume / 0.018)).toFixed(1))
   return `${voiceLasting[Math.round(buffer.duration * 1000)]} ${loudness}`
 }
 

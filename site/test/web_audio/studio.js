@@ -82,7 +82,7 @@ async function aWeighted(buffer) {
 }
 
 // The root mean square of the loudest 125 ms, A-weighted.
-async function levelOf(buffer) {
+async function volumeOf(buffer) {
   const samples = await aWeighted(buffer), span = buffer.sampleRate / 8
   let energy = 0, most = 0
   samples.forEach((sample, index) => {
