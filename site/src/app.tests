@@ -1,6 +1,7 @@
 import test_tabs { css, open_tab, wait }
+import ./acting { go_to }
 import ./listening { Ear }
-import ./reading { go_to, tune_on }
+import ./reading { tune_on }
 
 with test_tabs
 

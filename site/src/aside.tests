@@ -1,7 +1,8 @@
 import test_tabs { BrowserTab, open_tab }
+import ./acting { delete_first, go_to }
 import ./listening { Ear }
-import ./reading { all_saved, delete_first, go_to, listed_houses, puzzle_link, tune_on }
-import ./samples { annex, home_answer, home_blank, long_boat, our_house }
+import ./reading { all_saved, listed_houses, tune_on }
+import ./samples { annex, home_answer, home_blank, long_boat, our_house, puzzle_link }
 import ./speaker { Speaker }
 
 with test_tabs, Speaker = Ear {}

@@ -1,9 +1,8 @@
 import test_tabs { css, open_tab }
+import ./acting { go_to, solve_and_ride }
 import ./listening { Ear }
-import ./reading {
-  all_saved, go_to, listed_houses, puzzle_link, solve_and_ride, stamps_at, tune_on,
-}
-import ./samples { home_answer, home_blank, our_house }
+import ./reading { all_saved, listed_houses, stamps_at, tune_on }
+import ./samples { home_answer, home_blank, our_house, puzzle_link }
 import ./speaker { Speaker }
 
 with test_tabs, Speaker = Ear {}

@@ -1,7 +1,8 @@
 import random
 import test_tabs { BrowserTab, css, open_tab }
+import ./acting { go_to, open_with_saved }
 import ./listening { Ear }
-import ./reading { go_to, open_with_saved, tune_on }
+import ./reading { tune_on }
 import ./speaker { Speaker }
 
 with test_tabs, Speaker = Ear {}

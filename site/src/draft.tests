@@ -1,11 +1,11 @@
-import ./level { Level, house_of }
+import ./level { house_of }
 import ./notation
-import ./samples { draft_of, home_with }
+import ./samples { draft_of, each_level, home_with }
 
 const home_lines = house_of(:home).lines
 
 test "each of the six can be built from" {
-  level = Level.all[each(0..Level.all.size)]
+  level = each_level()
   expect draft_of(level).blueprint.house == house_of(level)
 }
 

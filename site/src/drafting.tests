@@ -1,10 +1,8 @@
 import test_tabs { BrowserTab, css, open_tab, wait }
+import ./acting { build_here, go_to, open_draft, ride_to_bed }
 import ./listening { Ear }
-import ./reading {
-  build_here, draft_tune, go_to, listed_houses, open_draft, puzzle_link, ride_to_bed, stamps_at,
-  tune_on,
-}
-import ./samples { annex, home_answer, our_house }
+import ./reading { draft_tune, listed_houses, stamps_at, tune_on }
+import ./samples { annex, home_answer, our_house, puzzle_link }
 import ./speaker { Speaker }
 
 with test_tabs, Speaker = Ear {}

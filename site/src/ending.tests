@@ -1,6 +1,7 @@
 import test_tabs { BrowserTab, css, open_tab, role, wait }
+import ./acting { open_with_saved, solve_home }
 import ./listening { Ear }
-import ./reading { open_with_saved, solve_home, tune_on }
+import ./reading { tune_on }
 import ./speaker { Speaker }
 
 with test_tabs, Speaker = Ear {}

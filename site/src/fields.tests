@@ -1,6 +1,7 @@
 import test_tabs { BrowserTab, css, open_tab, wait }
+import ./acting { open_draft, type_in_list }
 import ./listening { Ear }
-import ./reading { open_draft, tune_on, type_in_list }
+import ./reading { tune_on }
 import ./speaker { Speaker }
 
 with test_tabs, Speaker = Ear {}

@@ -1,6 +1,7 @@
-import test_tabs { css, role }
+import test_tabs { css }
+import ./acting { go_to, open_draft }
 import ./listening { Ear }
-import ./reading { go_to, open_draft, steps_with }
+import ./reading { steps_with }
 import ./speaker { Speaker }
 
 with test_tabs, Speaker = Ear {}

@@ -1,5 +1,7 @@
+import ./samples { each_level }
+
 test "no house is solved before you've touched it" {
-  level = Level.all[each(0..Level.all.size)]
+  level = each_level()
   expect ride_asleep(level, opening(level)).ending is some(:caught(_))
 }
 
@@ -13,14 +15,14 @@ table cheeky_text(level: Level) -> Str {
 }
 
 test "every house's stamp for cheek can be earned" {
-  level = Level.all[each(0..Level.all.size)]
+  level = each_level()
   tune = notation.parse(house_of(level), cheeky_text(level)) else panic("the house refuses it")
   ride = ride_asleep(level, tune)
   expect ride.ending == :in_bed and ride.giggles_hidden() >= level.cheek
 }
 
 test "every house has three sights, with two steps to spare on each side for opening an eye" {
-  level = Level.all[each(0..Level.all.size)]
+  level = each_level()
   house = house_of(level)
   var ride = Ride(house, answer(level))
   for step in 0..=house.steps() {
@@ -33,14 +35,14 @@ test "every house has three sights, with two steps to spare on each side for ope
 
 // The map finds a noise's lane by its sound.
 test "your line comes first and runs all the way, and no two lines share a sound" {
-  house = house_of(Level.all[each(0..Level.all.size)])
+  house = house_of(each_level())
   expect house.lines[0].is_yours()
   expect house.lines[0].serves(0) and house.lines[0].serves(house.stops.size - 1)
   expect Set.of(house.lines.map(line => line.sound)).size == house.lines.size
 }
 
 test "Teddy has another answer for a wary grown-up just where his usual one would be caught" {
-  level = Level.all[each(0..Level.all.size)]
+  level = each_level()
   harder = house_of(level).wary()
   expect ride.asleep(harder, wary_answer(level)).ending == :in_bed
   expect (wary_answer(level) == answer(level)) == ride.reaches_bed(harder, answer(level))

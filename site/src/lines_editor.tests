@@ -1,6 +1,7 @@
 import test_tabs { css, open_tab, wait }
+import ./acting { build_here, go_to, open_draft, type_in_list }
 import ./listening { Ear, last_notes }
-import ./reading { build_here, go_to, open_draft, steps_with, tune_on, type_in_list }
+import ./reading { steps_with, tune_on }
 import ./score
 import ./speaker { Speaker }
 

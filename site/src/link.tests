@@ -1,7 +1,5 @@
-import ./blueprint { Blueprint }
 import ./level { Level }
-import ./packing { Parcel }
-import ./samples { annex, home_with, our_house }
+import ./samples { annex, forged, our_house }
 
 test "in every house, a link reads back as the same tune" (
   stock: Level?,
@@ -44,13 +42,6 @@ test "a built house's link is refused if it's cut short anywhere, or any letter 
       expect altered == sent or parse(altered) is none
     }
   }
-}
-
-// A link that's well formed, to a house that no draft could have made.
-pub fn forged(alter: fn(edit Blueprint), answer: Str = "oogooz-xoxooooo-xoxo-xooxx") -> Text {
-  var altered = copy home_with([]).blueprint
-  alter(edit altered)
-  sealed("built.{Parcel { blueprint: altered, tune: answer }.text()}.house", "oooo-oooo-ooo-ooo")
 }
 
 test "a well-formed link is refused if its house breaks a limit, or its answer doesn't reach Bed" {

@@ -1,6 +1,7 @@
 import test_tabs { open_tab }
+import ./acting { go_to }
 import ./listening { Ear }
-import ./reading { go_to, tune_on }
+import ./reading { tune_on }
 import ./speaker { Speaker }
 
 with test_tabs, Speaker = Ear {}

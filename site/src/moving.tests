@@ -1,6 +1,7 @@
 import test_tabs { css, open_tab, wait }
+import ./acting { go_to }
 import ./listening { Ear }
-import ./reading { go_to, steps_with, tune_on }
+import ./reading { steps_with, tune_on }
 import ./speaker { Speaker }
 
 with test_tabs, Speaker = Ear {}

@@ -1,6 +1,7 @@
 import test_tabs { css, open_tab, wait }
+import ./acting { build_here, go_to, open_draft, solve_home }
 import ./listening { Ear }
-import ./reading { build_here, draft_tune, go_to, open_draft, solve_home, tune_on }
+import ./reading { draft_tune, tune_on }
 import ./speaker { Speaker }
 
 with test_tabs, Speaker = Ear {}

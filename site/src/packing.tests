@@ -1,8 +1,7 @@
-import ./level { Level }
-import ./samples { draft_of, home_with }
+import ./samples { draft_of, each_level, home_with }
 
 test "a draft reads back as it was packed" {
-  packed = draft_of(Level.all[each(0..Level.all.size)])
+  packed = draft_of(each_level())
   renamed = packed.changed(:name(0, "Zoë's Gate #2/3")) else panic("that name is refused")
   expect unpack(pack(renamed)) == renamed
 }

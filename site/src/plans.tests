@@ -1,7 +1,8 @@
 import ./level { house_of }
+import ./samples { each_level }
 
 test "every step of every house is on its map, with room for the lanes" {
-  level = Level.all[each(0..Level.all.size)]
+  level = each_level()
   house = house_of(level)
   plan = plan_of(level)
   expect plan.track.stop_count() == house.stops.size

@@ -1,8 +1,10 @@
 import test_tabs { BrowserTab, css, open_tab }
+import ./acting { open_in_full_swing }
 import ./level { house_of }
 import ./line { Line }
 import ./listening { Ear, last_notes }
-import ./reading { each_level, each_lodging, open_in_full_swing, steps_with, tune_on }
+import ./reading { steps_with, tune_on }
+import ./samples { each_level, each_lodging }
 import ./speaker { Speaker }
 import ./venue { Venue }
 

@@ -1,12 +1,14 @@
-// Houses for the tests of the rules.
+// The houses, tunes and links that the tests share.
 import ./blueprint { Blueprint }
 import ./built { Built }
 import ./draft { Change, Draft }
 import ./house { House, Stop, Tune }
 import ./level { Level, answer, house_of }
 import ./line { Line }
+import ./link
 import ./lodging { Lodging }
 import ./notation
+import ./packing { Parcel }
 
 const yours = Line {
   sound: :giggle,
@@ -57,7 +59,7 @@ pub fn home_with(changes: [Change]) -> Draft {
   draft
 }
 
-// The house of the ticket's first case, with any further changes.
+// Home with a new title and an awkward name for its first stop, and any further changes.
 pub fn our_house(changes: [Change] = []) -> Lodging {
   renames: List<Change> = [:title("Our House"), :name(0, "Zoë's Gate #2/3")]
   :built(Built.opened(home_with(renames + changes)) else panic("that house won't open"))
@@ -95,4 +97,21 @@ fn opened_with(blueprint: Blueprint, text: Str) -> Lodging {
   tune = notation.parse(blueprint.house, text) else panic("it won't fit")
   opened = Built.opened(Draft.checked(blueprint, tune) else panic("it breaks a limit"))
   :built(opened else panic("it won't open"))
+}
+
+// A test that calls this is run once for each of the six.
+pub fn each_level() -> Level { Level.all[each(0..Level.all.size)] }
+
+// A test that calls this is run once for each of the six, and once for a built house.
+pub fn each_lodging() -> Lodging {
+  Level.all.get(each(0..=Level.all.size)).map(found => Lodging.stock(found)) else annex()
+}
+
+pub fn puzzle_link(lodging: Lodging) -> Text { "/#{link.puzzle(lodging)}" }
+
+// A link that's well formed, to a house that no draft could have made.
+pub fn forged(alter: fn(edit Blueprint), answer: Str = home_answer) -> Text {
+  var altered = copy home_with([]).blueprint
+  alter(edit altered)
+  link.sealed("built.{Parcel { blueprint: altered, tune: answer }.text()}.house", home_blank)
 }

@@ -1,13 +1,13 @@
 import ./house { Offset, Stop }
-import ./level { Level, house_of }
+import ./level { house_of }
 import ./notation
 import ./ride { reaches_bed }
-import ./samples { belfry, cottage }
+import ./samples { belfry, cottage, each_level }
 
 fn blank(house: House) -> Tune { Tune { loops: house.lines.map(each => Loop.silent(each)) } }
 
 test "from silence, Teddy finds a way past a wary grown-up in each of the six" {
-  harder = house_of(Level.all[each(0..Level.all.size)]).wary()
+  harder = house_of(each_level()).wary()
   found = find(harder, blank(harder)) else panic("he found nothing")
   expect harder.accepts(found) and reaches_bed(harder, found)
 }

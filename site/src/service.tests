@@ -1,6 +1,7 @@
 import test_tabs { BrowserTab, css, open_tab, role, wait }
+import ./acting { open_in_full_swing }
 import ./listening { Ear, last_notes }
-import ./reading { each_lodging, open_in_full_swing }
+import ./samples { each_lodging }
 import ./sound { Sound }
 import ./venue { Venue }
 

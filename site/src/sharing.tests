@@ -1,10 +1,8 @@
 import test_tabs { BrowserTab, css, open_tab, wait }
-import ./link { forged }
+import ./acting { build_here, go_to, keep_house, open_draft, solve_home }
 import ./listening { Ear }
-import ./reading {
-  all_saved, build_here, go_to, keep_house, open_draft, puzzle_link, solve_home, tune_on,
-}
-import ./samples { annex, our_house }
+import ./reading { all_saved, tune_on }
+import ./samples { annex, forged, our_house, puzzle_link }
 import ./speaker { Speaker }
 
 with test_tabs, Speaker = Ear {}

@@ -1,11 +1,8 @@
-import test_tabs { BrowserTab, css, open_blank_tab, open_tab, wait }
-import ./link { forged }
+import test_tabs { css, open_blank_tab, open_tab, wait }
+import ./acting { delete_first, go_to, keep_house, solve_and_ride }
 import ./listening { Ear }
-import ./reading {
-  all_saved, delete_first, go_to, keep_house, solve_and_ride, listed_houses, open_in_full_swing,
-  puzzle_link, ride_to_bed, stamps_at, tune_on,
-}
-import ./samples { annex, home_answer, home_blank, our_house }
+import ./reading { all_saved, listed_houses, stamps_at, tune_on }
+import ./samples { annex, forged, home_answer, home_blank, our_house, puzzle_link }
 import ./speaker { Speaker }
 
 with test_tabs, Speaker = Ear {}

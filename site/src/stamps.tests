@@ -1,6 +1,6 @@
 import test_tabs { BrowserTab, css, open_tab, wait }
+import ./acting { open_with_saved, solve_home }
 import ./listening { Ear }
-import ./reading { open_with_saved, solve_home }
 import ./speaker { Speaker }
 
 with test_tabs, Speaker = Ear {}

@@ -1,7 +1,7 @@
 import test_tabs { css, open_tab, wait }
-import ./level { Level }
+import ./acting { go_to }
 import ./listening { Ear }
-import ./reading { each_lodging, go_to, puzzle_link }
+import ./samples { each_level, each_lodging, puzzle_link }
 import ./speaker { Speaker }
 
 with test_tabs, Speaker = Ear {}
@@ -9,7 +9,7 @@ with test_tabs, Speaker = Ear {}
 test "Teddy's hints, a line at a time, get you to Bed in every house" {
   set_time_limit(120s)
   tab = open_tab("/")
-  go_to(tab, Level.all[each(0..Level.all.size)].title)
+  go_to(tab, each_level().title)
   for _ in 0..tab.count(css(".loop")) {
     if tab.is_enabled("Ask Teddy") { tab.click("Ask Teddy") }
   }

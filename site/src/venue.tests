@@ -1,6 +1,5 @@
 import ./journey
-import ./reading { each_lodging }
-import ./samples { our_house }
+import ./samples { each_lodging, our_house }
 
 test "every venue is found by its name, and opens with a tune that fits it" {
   venue = Venue { lodging: each_lodging(), is_free: each(false, true) }

@@ -1,11 +1,9 @@
 import json
 import test_tabs { BrowserTab, open_blank_tab, open_tab }
+import ./acting { delete_first, keep_house, open_in_full_swing, ride_to_bed, solve_and_ride }
 import ./listening { Ear }
-import ./reading {
-  delete_first, keep_house, listed_houses, open_in_full_swing, puzzle_link, ride_to_bed,
-  solve_and_ride, stamps_at,
-}
-import ./samples { our_house }
+import ./reading { listed_houses, stamps_at }
+import ./samples { our_house, puzzle_link }
 import ./speaker { Speaker }
 import ./venue { Venue }
 

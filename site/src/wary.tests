@@ -1,10 +1,9 @@
 import test_tabs { BrowserTab, css, open_tab, role, wait }
+import ./acting { build_here, go_to, open_in_full_swing, ride_to_bed }
 import ./draft { Change }
 import ./link
 import ./listening { Ear }
-import ./reading {
-  build_here, go_to, open_in_full_swing, ride_to_bed, stamps_at, steps_with, tune_on,
-}
+import ./reading { stamps_at, steps_with, tune_on }
 import ./samples { belfry, long_boat, our_house }
 import ./speaker { Speaker }
 import ./venue { Venue }

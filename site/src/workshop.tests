@@ -1,6 +1,6 @@
 import test_tabs { css }
+import ./acting { build_here, open_draft }
 import ./listening { Ear }
-import ./reading { build_here, open_draft }
 import ./speaker { Speaker }
 
 with test_tabs, Speaker = Ear {}
