@@ -4,7 +4,7 @@ import test_tabs { BrowserTab, css, open_blank_tab, open_tab, wait }
 import ./link
 import ./lodging { Lodging }
 import ./notation
-import ./reading { tune_on }
+import ./reading { in_bed, tune_on }
 import ./samples { puzzle_link }
 import ./venue { Venue }
 
@@ -69,15 +69,45 @@ pub fn solve_home(tab: BrowserTab) {
   tab.press_in("Dog length", "right")
 }
 
-pub fn ride_to_bed(tab: BrowserTab) {
+// It takes at most one hint for each line. Returns how many there were.
+pub fn ask_teddy_until_solved(tab: BrowserTab) -> ignorable Int {
+  lines = tab.count(css(".loop"))
+  var hints = 0
+  while hints < lines and tab.is_enabled("Ask Teddy") {
+    tab.click("Ask Teddy")
+    hints += 1
+  }
+
+  expect tab.texts(css(".headline")) == ["Good service all the way to Bed"]
+  expect tab.is_disabled("Ask Teddy")
+  hints
+}
+
+// Rides until the ending is shown, with an eye open for just these steps, at Home's pace.
+pub fn take_ride(tab: BrowserTab, peeks: [Int] = []) {
   tab.click("Carry me in")
+  var elapsed = 0ms
+  for peek in peeks {
+    opening_time = 300ms + 290ms * (peek - 1)
+    wait(opening_time - elapsed)
+    tab.click("Open one eye")
+    wait(290ms)
+    tab.click("Shut your eye")
+    elapsed = opening_time + 290ms
+  }
+
   wait(20s)
-  expect tab.is_visible("This is Bed. Please take all your teddies with you.")
+}
+
+pub fn ride_to_bed(tab: BrowserTab) {
+  take_ride(tab)
+  expect tab.is_visible(in_bed)
   tab.click("Back to the car")
 }
 
+// Takes Our House from its silent loops to Bed, which earns Tucked in and Cheeky.
 pub fn solve_and_ride(tab: BrowserTab) {
-  for _ in 0..4 { tab.click("Ask Teddy") }
+  expect ask_teddy_until_solved(tab) == 4
   expect tab.has_text(css(".board"), "All 8 giggles are hidden.")
   ride_to_bed(tab)
 }

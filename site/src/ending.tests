@@ -1,7 +1,7 @@
 import test_tabs { BrowserTab, css, open_tab, role, wait }
-import ./acting { open_with_saved, solve_home }
+import ./acting { open_with_saved, solve_home, take_ride }
 import ./listening { Ear }
-import ./reading { tune_on }
+import ./reading { in_bed, tune_on }
 import ./speaker { Speaker }
 
 with test_tabs, Speaker = Ear {}
@@ -9,8 +9,7 @@ with test_tabs, Speaker = Ear {}
 test "a giggle that's heard ends the ride there, and the announcer says that you can walk" {
   tab = open_tab("/")
   expect tab.texts(css(".headline")) == ["A giggle will be heard at Doormat"]
-  tab.click("Carry me in")
-  wait(20s)
+  take_ride(tab)
   expect tab.texts(css(".ending h2")) == ["This service terminates here. You can walk."]
   expect tab.texts(css(".board .detail")) == tab.texts(css(".ending h2"))
   expect tab.is_visible("You giggled at Doormat, and nothing was louder.")
@@ -31,7 +30,7 @@ test "a good alibi rides to Bed, past each stop in turn" {
   wait(8s)
   expect tab.texts(css(".board p")) == ["This is Third Stair", "The next stop is Landing."]
   wait(10s)
-  expect tab.is_visible("This is Bed. Please take all your teddies with you.")
+  expect tab.is_visible(in_bed)
   expect tab.has_text(role(:dialog), "You got away with 8 giggles")
 }
 
@@ -122,8 +121,7 @@ test "getting down and straight back up starts again from the car" {
 
 test "an overdue snore ends the ride, and is given as the reason" {
   tab = open_with_saved("ogoo-oxoo-ooo-ooo")
-  tab.click("Carry me in")
-  wait(20s)
+  take_ride(tab)
   expect tab.attribute(css(".step.sounding"), "data-step") == "11"
   expect tab.is_visible("By Doormat, nobody had heard you snore for a suspiciously long time.")
 }

@@ -1,6 +1,9 @@
 // Ways for the page tests to read what's drawn and what's saved.
 import test_tabs { BrowserTab, css }
 
+// The announcer's words at the end of a ride that gets there.
+pub const in_bed = "This is Bed. Please take all your teddies with you."
+
 // The steps of the route map that have something matching this selector.
 pub fn steps_with(tab: BrowserTab, selector: Str) -> List<Int> {
   steps = List.filled_by(tab.count(css(".step")), step => step)

@@ -1,5 +1,5 @@
 import test_tabs { BrowserTab, css, open_tab, wait }
-import ./acting { build_here, go_to, keep_house, open_draft, solve_home }
+import ./acting { build_here, go_to, keep_house, open_draft, solve_home, take_ride }
 import ./listening { Ear }
 import ./reading { all_saved, tune_on }
 import ./samples { annex, forged, our_house, puzzle_link }
@@ -80,8 +80,7 @@ fn leave(tab: BrowserTab, exit: Exit) {
     :other_house => go_to(tab, "Flat 3C")
     :free_play => tab.click("Free play")
     :next_house => {
-      tab.click("Carry me in")
-      wait(20s)
+      take_ride(tab)
       tab.click("On to The Cousins'")
     }
     :other_link => tab.visit("/#gran-free/goz-xoo-oxo-oox-xxx")

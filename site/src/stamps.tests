@@ -1,36 +1,20 @@
-import test_tabs { BrowserTab, css, open_tab, wait }
-import ./acting { open_with_saved, solve_home }
+import test_tabs { css, open_tab, wait }
+import ./acting { open_with_saved, solve_home, take_ride }
 import ./listening { Ear }
 import ./speaker { Speaker }
 
 with test_tabs, Speaker = Ear {}
 
-// Rides through Home's 48 steps, with an eye open for just these ones.
-fn ride(tab: BrowserTab, peeks: [Int]) {
-  tab.click("Carry me in")
-  wait(300ms)
-  var step = 0
-  for peek in peeks {
-    wait(290ms * (peek - 1 - step))
-    tab.click("Open one eye")
-    wait(290ms)
-    tab.click("Shut your eye")
-    step = peek
-  }
-
-  wait(20s)
-}
-
 test "sights add up over rides, each counts once, and they outlast a reload" {
   tab = open_tab("/")
   solve_home(tab)
-  ride(tab, [5, 21])
+  take_ride(tab, peeks: [5, 21])
   expect tab.texts(css(".souvenirs li")) == ["You saw a snail, out past its bedtime."]
   expect tab.texts(css(".stamp small")) == ["Reach Bed", "1 of 3 sights", "8 of 24 giggles"]
   expect tab.texts(css(".earned b")) == ["Tucked in"]
   expect tab.stored(:local, "travelcards") is not none
   tab.reload()
-  ride(tab, [5, 20, 43])
+  take_ride(tab, peeks: [5, 20, 43])
   expect tab.texts(css(".earned small")) == ["Reach Bed", "3 of 3 sights"]
   tab.click("On to The Cousins'")
   tab.click("The Cousins': change house")
@@ -41,15 +25,15 @@ test "sights add up over rides, each counts once, and they outlast a reload" {
 test "a ride on which you're caught earns nothing, not even its sights" {
   tab = open_tab("/")
   solve_home(tab)
-  ride(tab, [5, 13])
+  take_ride(tab, peeks: [5, 13])
   tab.click("Back to the car")
-  ride(tab, [])
+  take_ride(tab)
   expect tab.is_visible("0 of 3 sights")
 }
 
 test "exactly enough giggles earn the stamp for cheek" {
   tab = open_with_saved("gzgo-xoxo-xoxo-ooo")
-  ride(tab, [])
+  take_ride(tab)
   expect tab.texts(css(".earned small")) == ["Reach Bed", "24 of 24 giggles"]
 }
 
@@ -58,7 +42,7 @@ test "two tabs that ride at the same time both add to the travelcard" {
   nosy = open_tab("/")
   solve_home(nosy)
   cheeky.click("Carry me in")
-  ride(nosy, [5, 20])
+  take_ride(nosy, peeks: [5, 20])
   for tab in [cheeky, nosy] {
     expect tab.texts(css(".stamp small")) == ["Reach Bed", "2 of 3 sights", "24 of 24 giggles"]
   }

@@ -1,9 +1,11 @@
 import test_tabs { BrowserTab, css, open_tab, role, wait }
-import ./acting { build_here, go_to, open_in_full_swing, ride_to_bed }
+import ./acting {
+  ask_teddy_until_solved, build_here, go_to, open_in_full_swing, ride_to_bed, take_ride,
+}
 import ./draft { Change }
 import ./link
 import ./listening { Ear }
-import ./reading { stamps_at, steps_with, tune_on }
+import ./reading { in_bed, stamps_at, steps_with, tune_on }
 import ./samples { belfry, long_boat, our_house }
 import ./speaker { Speaker }
 import ./venue { Venue }
@@ -12,17 +14,11 @@ with test_tabs, Speaker = Ear {}
 
 const wary = "Wary grown-up"
 const boast = "And the grown-up was wary, too."
-const in_bed = "This is Bed. Please take all your teddies with you."
 const grans_answer = "zzgoogo-ooxox-xoooooxo-ooxoox-ooooxoxoo"
 
 fn limit_on(tab: BrowserTab) -> Int {
   tab.attribute(role(:progressbar, "Suspicion"), "aria-valuemax")?.to_int()
     else panic("it has none")
-}
-
-fn ride(tab: BrowserTab) {
-  tab.click("Carry me in")
-  wait(20s)
 }
 
 fn open_kept_at_grans() -> BrowserTab {
@@ -36,13 +32,13 @@ test "a wary ride that reaches Bed earns its stamp, and its ending says that it 
   expect limit_on(tab) == 12 and not tab.is_checked(wary)
   tab.click(wary)
   expect limit_on(tab) == 10 and tab.has_text(css(".board"), "All 14 giggles are hidden.")
-  ride(tab)
+  take_ride(tab)
   expect tab.is_visible(in_bed) and tab.is_visible(boast)
   expect tab.texts(css(".ending .earned b")) == ["Tucked in"]
   tab.click("Back to the car")
   tab.click(wary)
   expect limit_on(tab) == 12 and stamps_at(tab, 3) == ["Tucked in"]
-  ride(tab)
+  take_ride(tab)
   expect tab.is_visible(in_bed) and not tab.is_visible(boast)
 }
 
@@ -53,7 +49,7 @@ test "a wary grown-up catches a tune that's otherwise good, where the board and 
   tab.click(wary)
   expect tab.texts(css(".headline")) == ["Too long without a snore at Whiskery Kiss"]
   expect steps_with(tab, ".doubt") == [27]
-  ride(tab)
+  take_ride(tab)
   expect steps_with(tab, ".doubt") == [27] and tab.attribute(css(".sounding"), "data-step") == "27"
   expect tab.is_visible(
     "By Whiskery Kiss, nobody had heard you snore for a suspiciously long time."
@@ -61,7 +57,7 @@ test "a wary grown-up catches a tune that's otherwise good, where the board and 
   expect not tab.is_visible(boast) and tab.stored(:local, "travelcards") is none
   tab.click("Back to the car")
   tab.click(wary)
-  ride(tab)
+  take_ride(tab)
   expect tab.is_visible(in_bed) and tab.has_text(css(".ending"), "You got away with 12 giggles")
 }
 
@@ -72,7 +68,7 @@ test "in Flat 3C the wary limit is 9, which one tune just misses and another mee
   ride_to_bed(tab)
   tab.visit("/#flat/ogooogzo-oxoo-xxoo-ooxoxoxoooooo-oooxx")
   tab.click(wary)
-  ride(tab)
+  take_ride(tab)
   expect steps_with(tab, ".doubt") == [55] and tab.attribute(css(".sounding"), "data-step") == "55"
   expect tab.is_visible("By Night Light, nobody had heard you snore for a suspiciously long time.")
 }
@@ -156,15 +152,11 @@ test "a tune on the map that gets past lets it go on, and Teddy's hints then lea
   tab.visit("/#{link.sealed(long_boat().name(), "gzzgzzzzzzgzzzzz-ooooxo-ooo-xoox-xxxoo")}")
   tab.click(wary)
   expect tab.is_checked(wary) and limit_on(tab) == 10
-  ride(tab)
+  take_ride(tab)
   expect tab.has_text(css(".ending"), "You got away with 9 giggles") and tab.is_visible(boast)
   for target in ["Back to the car", "Clear"] { tab.click(target) }
-  for _ in 0..5 {
-    if tab.is_enabled("Ask Teddy") { tab.click("Ask Teddy") }
-  }
-
-  expect tab.texts(css(".headline")) == ["Good service all the way to Bed"]
-  ride(tab)
+  ask_teddy_until_solved(tab)
+  take_ride(tab)
   expect tab.is_visible(in_bed) and tab.is_visible(boast)
 }
 
