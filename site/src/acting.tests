@@ -5,7 +5,7 @@ import ./link
 import ./lodging { Lodging }
 import ./notation
 import ./reading { in_bed, tune_on }
-import ./samples { puzzle_link }
+import ./samples { home_answer, puzzle_link }
 import ./venue { Venue }
 
 // Opens the page in a browser that has this text saved as its tune for Home.
@@ -26,7 +26,7 @@ pub fn open_in_full_swing(venue: Venue) -> BrowserTab {
 
 // A draft that's built from Home with Teddy's answer kept as your tune.
 pub fn open_draft() -> BrowserTab {
-  tab = open_tab("/#home/oogooz-xoxooooo-xoxo-xooxx")
+  tab = open_tab("/#home/{home_answer}")
   tab.click("Keep it")
   build_here(tab)
   tab

@@ -2,6 +2,7 @@ import test_tabs { css, open_tab, wait }
 import ./acting { go_to }
 import ./listening { Ear }
 import ./reading { tune_on }
+import ./samples { home_opening, opening_cleared }
 
 with test_tabs
 
@@ -17,11 +18,11 @@ test "the shortcuts do what the help says" with Speaker = Ear {} {
   tab.key_up("e")
   tab.press("ctrl+z")
   expect tab.texts(css(".controls button")) == ["Put me down", "Rehearse", "Shut your eye"]
-  expect tune_on(tab) == "oooooo-oooo-ooooo-ooooo"
+  expect tune_on(tab) == opening_cleared
   tab.press("r")
   tab.press("ctrl+z")
   expect tab.texts(css(".controls button")) == ["Carry me in", "Stop", "Shut your eye"]
-  expect tune_on(tab) == "oogooo-ooxo-ooxoo-xooox"
+  expect tune_on(tab) == home_opening
 }
 
 test "on a phone, nothing spills sideways and the buttons are in reach" with Speaker = Ear {} {

@@ -2,7 +2,9 @@ import test_tabs { BrowserTab, open_tab }
 import ./acting { delete_first, go_to }
 import ./listening { Ear }
 import ./reading { all_saved, listed_houses, tune_on }
-import ./samples { annex, home_answer, home_blank, long_boat, our_house, puzzle_link }
+import ./samples {
+  annex, blank_with_bark, home_answer, home_blank, long_boat, our_house, puzzle_link,
+}
 import ./speaker { Speaker }
 
 with test_tabs, Speaker = Ear {}
@@ -11,7 +13,7 @@ test "a visitor can try free play, which saves nothing, and keeps both tunes" {
   tab = open_tab(puzzle_link(our_house()))
   for target in ["Dog 1, silent", "Free play", "Clear", "Free play"] { tab.click(target) }
   tab.reload()
-  expect tune_on(tab) == "oooo-oooo-xoo-ooo" and all_saved(tab).is_empty()
+  expect tune_on(tab) == blank_with_bark and all_saved(tab).is_empty()
   for target in ["Keep it", "Free play"] { tab.click(target) }
   expect tune_on(tab) == "oooooooooooo-oooooooo-oooooooooo-ooooo"
 }
@@ -79,7 +81,7 @@ test "whatever happens in free play, the puzzle tune comes back, and replaces no
   expect tune_on(tab) == half_solved and tab.stored(:local, "tunes") == before
   if detours.has(:kept_elsewhere) {
     for target in ["Keep it", "Undo"] { tab.click(target) }
-    expect tune_on(tab) == "oooo-oooo-xoo-ooo"
+    expect tune_on(tab) == blank_with_bark
   }
 }
 
@@ -113,7 +115,7 @@ test "Keep it in free play leaves another tab's puzzle tune, and still brings ba
   second = open_tab(puzzle_link(our_house()))
   for target in ["Keep it", "Dog 1, silent"] { second.click(target) }
   for target in ["Keep it", "Free play"] { first.click(target) }
-  expect tune_on(first) == half_solved and tune_on(second) == "oooo-oooo-xoo-ooo"
+  expect tune_on(first) == half_solved and tune_on(second) == blank_with_bark
   first.click("Keep it")
   expect tune_on(second) == half_solved
 }
@@ -144,7 +146,7 @@ test "a second tune that's set aside takes the first one's place, unless it's un
   tab.click("Free play")
   tab.visit(puzzle_link(our_house()))
   for target in ["Dog 1, silent", "Free play", "Free play"] { tab.click(target) }
-  expect tune_on(tab) == "oooo-oooo-xoo-ooo"
+  expect tune_on(tab) == blank_with_bark
 }
 
 test "a tune that's set aside goes with its house, if this tab deletes that" {

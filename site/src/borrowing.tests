@@ -2,7 +2,7 @@ import test_tabs { css, open_tab }
 import ./acting { go_to, solve_and_ride }
 import ./listening { Ear }
 import ./reading { all_saved, listed_houses, stamps_at, tune_on }
-import ./samples { home_answer, home_blank, our_house, puzzle_link }
+import ./samples { blank_with_bark, home_answer, home_blank, our_house, puzzle_link }
 import ./speaker { Speaker }
 
 with test_tabs, Speaker = Ear {}
@@ -31,7 +31,7 @@ test "a visitor who doesn't keep a house goes back to where they were, and Back 
   for target in ["Dog 1, silent", "Back to mine"] { tab.click(target) }
   expect tab.is_visible("Flat 3C: change house") and all_saved(tab) == before
   tab.back()
-  expect tune_on(tab) == "oooo-oooo-xoo-ooo"
+  expect tune_on(tab) == blank_with_bark
 }
 
 test "from a house that isn't yours, Back to mine goes to the one that any tab last entered" {

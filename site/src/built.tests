@@ -1,6 +1,6 @@
 import ./draft { Change }
 import ./notation
-import ./samples { home_with }
+import ./samples { home_blank, home_with }
 
 fn opens(changes: [Change]) -> Bool { Built.opened(home_with(changes)) is not none }
 
@@ -21,5 +21,5 @@ test "a house opens only if its tune reaches Bed" {
 
 test "Cheeky asks for the answer's giggles, and a puzzle starts silent and short" {
   opened = Built.opened(home_with([])) else panic("it won't open")
-  expect opened.cheek() == 8 and notation.write(opened.blank()) == "oooo-oooo-ooo-ooo"
+  expect opened.cheek() == 8 and notation.write(opened.blank()) == home_blank
 }

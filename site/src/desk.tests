@@ -3,6 +3,7 @@ import test_tabs { BrowserTab, css, open_tab }
 import ./acting { go_to, open_with_saved }
 import ./listening { Ear }
 import ./reading { tune_on }
+import ./samples { home_opening }
 import ./speaker { Speaker }
 
 with test_tabs, Speaker = Ear {}
@@ -30,7 +31,7 @@ fn make_move(tab: BrowserTab, move: Move) {
 test "whatever two tabs do, a saved tune that's replaced can be had back" {
   set_time_limit(120s)
   var dice = random.new(each(1, 2, 3, 4))
-  tabs = [open_with_saved("oogooo-ooxo-ooxoo-xooox"), open_tab("/")]
+  tabs = [open_with_saved(home_opening), open_tab("/")]
   make_move(tabs[0], :tap)
   for _ in 0..40 {
     tab = tabs[dice.below(2)]
@@ -53,5 +54,5 @@ test "after any move but a reload or a link, Undo still leads back to where you 
   make_move(tab, moves[each(0..moves.size)])
   if tab.is_visible("Put me down") { tab.click("Put me down") }
   while tab.is_enabled("Undo") { tab.click("Undo") }
-  expect tune_on(tab) == "oogooo-ooxo-ooxoo-xooox"
+  expect tune_on(tab) == home_opening
 }

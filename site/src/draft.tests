@@ -1,6 +1,6 @@
 import ./level { house_of }
 import ./notation
-import ./samples { draft_of, each_level, home_with }
+import ./samples { draft_of, each_level, home_answer, home_with }
 
 const home_lines = house_of(:home).lines
 
@@ -56,7 +56,7 @@ test "the ends of every range are allowed" {
 
 test "there are one to four noise lines, and a new one is silent and at its shortest" {
   full = home_with([:add_line])
-  expect notation.write(full.tune) == "oogooz-xoxooooo-xoxo-xooxx-ooo"
+  expect notation.write(full.tune) == "{home_answer}-ooo"
   expect full.changed(:add_line) is none
   bare = home_with([:remove_line(1), :remove_line(2)])
   expect notation.write(bare.tune) == "oogooz-xoxo" and bare.changed(:remove_line(1)) is none

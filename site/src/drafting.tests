@@ -2,7 +2,7 @@ import test_tabs { BrowserTab, css, open_tab, wait }
 import ./acting { build_here, go_to, open_draft, ride_to_bed }
 import ./listening { Ear }
 import ./reading { draft_tune, listed_houses, stamps_at, tune_on }
-import ./samples { annex, home_answer, our_house, puzzle_link }
+import ./samples { annex, answer_cleared, home_answer, our_house, puzzle_link }
 import ./speaker { Speaker }
 
 with test_tabs, Speaker = Ear {}
@@ -40,11 +40,11 @@ test "the draft outlasts a reload and a visit to its own original, whose tune it
   tab = open_draft()
   tab.click("Clear")
   go_to(tab, "Home")
-  expect tune_on(tab) == "oogooz-xoxooooo-xoxo-xooxx" and not tab.is_visible("Draft")
+  expect tune_on(tab) == home_answer and not tab.is_visible("Draft")
   tab.click("Free play")
   tab.reload()
   return_to_draft(tab, "Home")
-  expect draft_tune(tab) == "oooooo-oooooooo-oooo-ooooo" and listed_houses(tab).size == 6
+  expect draft_tune(tab) == answer_cleared and listed_houses(tab).size == 6
 }
 
 fn open_cleared_draft() -> BrowserTab {
@@ -59,9 +59,9 @@ test "the draft brings no Free play with it, to the house that you go to next" {
   go_to(tab, "Flat 3C")
   tab.click("Free play")
   return_to_draft(tab, "Ours")
-  expect draft_tune(tab) == "oooooo-oooooooo-oooo-ooooo"
+  expect draft_tune(tab) == answer_cleared
   go_to(tab, "Home")
-  expect not tab.is_checked("Free play") and tune_on(tab) == "oogooz-xoxooooo-xoxo-xooxx"
+  expect not tab.is_checked("Free play") and tune_on(tab) == home_answer
 }
 
 test "Back to mine returns to the draft only from a house that isn't yours" {
@@ -74,12 +74,11 @@ test "Back to mine returns to the draft only from a house that isn't yours" {
   tab.visit(puzzle_link(our_house()))
   tab.click("Back to mine")
   expect tab.is_visible("Draft") and tab.value("Title") == "Ours"
-  expect draft_tune(tab) == "oooooo-oooooooo-oooo-ooooo"
+  expect draft_tune(tab) == answer_cleared
 }
 
 test "replacing the draft asks first" {
-  (reply, left) =
-    each(("Cancel", "oooooo-oooooooo-oooo-ooooo"), ("Replace", "oogooz-xoxooooo-xoxo-xooxx"))
+  (reply, left) = each(("Cancel", answer_cleared), ("Replace", home_answer))
   tab = open_draft()
   tab.click("Clear")
   build_here(tab)
@@ -133,7 +132,7 @@ test "an opened house's tune is your own, and Free play there has a part for eac
   for target in ["Lines", "Add a line", "Open the house", "Free play"] { tab.click(target) }
   expect tune_on(tab) == "ooogooozoogo-xoooxoox-ooxoooxooo-oxoxx-ooooxoo"
   tab.click("Free play")
-  expect tune_on(tab) == "oogooz-xoxooooo-xoxo-xooxx-ooo" and not tab.is_visible("Keep it")
+  expect tune_on(tab) == "{home_answer}-ooo" and not tab.is_visible("Keep it")
 }
 
 test "opening a house that you already have lets Undo bring back your tune there" {
@@ -146,7 +145,7 @@ test "opening a house that you already have lets Undo bring back your tune there
   tab.click("Open the house")
   expect tune_on(tab) == home_answer
   tab.click("Undo")
-  expect tune_on(tab) == "oooooo-oooooooo-oooo-ooooo"
+  expect tune_on(tab) == answer_cleared
 }
 
 test "a house won't open until its tune reaches Bed" {

@@ -2,6 +2,7 @@ import test_tabs { BrowserTab, css, open_tab, role, wait }
 import ./acting { open_with_saved, solve_home, take_ride }
 import ./listening { Ear }
 import ./reading { in_bed, tune_on }
+import ./samples { home_cheeky, home_opening, opening_with_bark }
 import ./speaker { Speaker }
 
 with test_tabs, Speaker = Ear {}
@@ -61,11 +62,11 @@ test "the tune can't be changed during a ride, but can once you've got down" {
   tab.click("Carry me in")
   tab.press_in("Dog 1, silent", "enter")
   tab.press_in("Dog length", "right")
-  expect tune_on(tab) == "oogooo-ooxo-ooxoo-xooox"
+  expect tune_on(tab) == home_opening
   tab.click("Put me down")
   wait(20s)
   tab.click("Dog 1, silent")
-  expect tune_on(tab) == "oogooo-ooxo-xoxoo-xooox"
+  expect tune_on(tab) == opening_with_bark
 }
 
 type Meddling = undo | redo | tap_loop | tap_route | resize
@@ -90,22 +91,22 @@ test "no edit works while you're aboard, or once you're caught, though each does
     wait(1500ms)
     expect tab.texts(css(".headline")) == [headline]
     meddle(tab, how)
-    expect tune_on(tab) == "oogooo-ooxo-xoxoo-xooox" and tab.stored(:local, "tunes") == saved
+    expect tune_on(tab) == opening_with_bark and tab.stored(:local, "tunes") == saved
     expect ["Undo", "Redo", "Clear", "Ask Teddy"].all(tool => tab.is_disabled(tool))
   }
 
   tab.click("Put me down")
   meddle(tab, how)
-  expect tune_on(tab) != "oogooo-ooxo-xoxoo-xooox" and tab.stored(:local, "tunes") != saved
+  expect tune_on(tab) != opening_with_bark and tab.stored(:local, "tunes") != saved
 }
 
 test "a link that's opened in mid-ride puts you down, and doesn't take the ride over" {
   tab = open_tab("/")
   tab.click("Carry me in")
   wait(1s)
-  tab.visit("/#home/gzgo-xoxo-xoxo-ooo")
+  tab.visit("/#home/{home_cheeky}")
   wait(20s)
-  expect tune_on(tab) == "gzgo-xoxo-xoxo-ooo" and tab.is_visible("Carry me in")
+  expect tune_on(tab) == home_cheeky and tab.is_visible("Carry me in")
   expect tab.stored(:local, "travelcards") is none
 }
 

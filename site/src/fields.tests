@@ -2,6 +2,7 @@ import test_tabs { BrowserTab, css, open_tab, wait }
 import ./acting { open_draft, type_in_list }
 import ./listening { Ear }
 import ./reading { tune_on }
+import ./samples { home_answer }
 import ./speaker { Speaker }
 
 with test_tabs, Speaker = Ear {}
@@ -119,11 +120,11 @@ test "a typed value that isn't offered leaves no step, and the next one leaves j
   tab = open_draft()
   tab.click("Lines")
   type_in_list(tab, "Keys: May sound", "17")
-  expect tab.value("Keys: May sound") == "3" and tune_on(tab) == "oogooz-xoxooooo-xoxo-xooxx"
+  expect tab.value("Keys: May sound") == "3" and tune_on(tab) == home_answer
   expect tab.is_disabled("Undo")
   wait(2s)
   type_in_list(tab, "Keys: May sound", "11")
-  expect tab.value("Keys: May sound") == "11" and tune_on(tab) == "oogooz-xoxooooo-xoxo-xooxx"
+  expect tab.value("Keys: May sound") == "11" and tune_on(tab) == home_answer
   tab.click("Undo")
   expect tab.value("Keys: May sound") == "3" and tab.is_disabled("Undo")
 }

@@ -2,6 +2,7 @@ import test_tabs { css, open_tab, wait }
 import ./acting { build_here, go_to, open_draft, type_in_list }
 import ./listening { Ear, last_notes }
 import ./reading { steps_with, tune_on }
+import ./samples { home_answer }
 import ./score
 import ./speaker { Speaker }
 
@@ -14,7 +15,7 @@ test "a loop follows its limits, and one Undo takes back the change and its effe
   expect tune_on(tab) == "oogooz-xoxooooo-xoxo-xooxo"
   expect tab.texts(css(".headline")) == ["A giggle will be heard at Doormat"]
   tab.press("ctrl+z")
-  expect tune_on(tab) == "oogooz-xoxooooo-xoxo-xooxx" and tab.value("Keys: May sound") == "3"
+  expect tune_on(tab) == home_answer and tab.value("Keys: May sound") == "3"
   tab.type("Footsteps: Longest", "6")
   expect tune_on(tab) == "oogooz-xoxooo-xoxo-xooxx"
   expect tab.texts(css(".headline")) == ["Good service all the way to Bed"]
@@ -36,14 +37,14 @@ test "one end of a range pushes the other along, on your own line too" {
 test "there are one to four noise lines, and no noise is offered twice" {
   tab = open_draft()
   for target in ["Lines", "Add a line"] { tab.click(target) }
-  expect tune_on(tab) == "oogooz-xoxooooo-xoxo-xooxx-ooo" and not tab.is_visible("Add a line")
+  expect tune_on(tab) == "{home_answer}-ooo" and not tab.is_visible("Add a line")
   expect tab.is_focused("Clock 1, silent")
   expect tab.count(css("[aria-label='Clock: Noise'] option")) == 5
   for name in ["Dog", "Clock", "Footsteps"] { tab.click("Remove {name}") }
   expect tune_on(tab) == "oogooz-xooxx" and not tab.is_visible("Remove Keys")
   expect tab.texts(css("[aria-label='Keys: Noise'] option:checked")) == ["Keys"]
   for _ in 0..4 { tab.click("Undo") }
-  expect tune_on(tab) == "oogooz-xoxooooo-xoxo-xooxx"
+  expect tune_on(tab) == home_answer
 }
 
 test "once a rehearsal's clock is swapped for a cat, each step sounds just as it's drawn" {
@@ -76,10 +77,10 @@ test "a limit that's typed keeps the stations that it allows, and one Undo takes
   tab.click("Lines")
   tab.type("Keys: May sound", "16")
   type_in_list(tab, "Keys: May sound", "12")
-  expect tab.value("Keys: May sound") == "12" and tune_on(tab) == "oogooz-xoxooooo-xoxo-xooxx"
+  expect tab.value("Keys: May sound") == "12" and tune_on(tab) == home_answer
   expect tab.texts(css(".headline")) == ["Good service all the way to Bed"]
   tab.click("Undo")
-  expect tab.value("Keys: May sound") == "16" and tune_on(tab) == "oogooz-xoxooooo-xoxo-xooxx"
+  expect tab.value("Keys: May sound") == "16" and tune_on(tab) == home_answer
 }
 
 test "a length that's typed cuts the loop no shorter, and leaves the other end of its range" {

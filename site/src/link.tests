@@ -1,5 +1,5 @@
 import ./level { Level }
-import ./samples { annex, forged, our_house }
+import ./samples { annex, forged, home_blank, our_house }
 
 test "in every house, a link reads back as the same tune" (
   stock: Level?,
@@ -62,7 +62,7 @@ test "a well-formed link is refused if its house breaks a limit, or its answer d
     forged(it => it.house.lines.clear()),
     forged(it => it.title = "W".repeat(17)),
     forged(it => it.level = :hotel),
-    forged(it => it.title = "Home", answer: "oooo-oooo-ooo-ooo"),
+    forged(it => it.title = "Home", answer: home_blank),
   ] {
     expect parse(refused) is none
   }

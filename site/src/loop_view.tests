@@ -2,13 +2,14 @@ import test_tabs { BrowserTab, css, open_blank_tab, open_tab }
 import ./acting { go_to }
 import ./listening { Ear }
 import ./reading { steps_with, tune_on }
+import ./samples { home_opening, opening_with_bark }
 import ./speaker { Speaker }
 
 with test_tabs, Speaker = Ear {}
 
 test "tapping a station makes it sound on every lap, and hides the giggles that it lands on" {
   tab = open_tab("/")
-  expect tune_on(tab) == "oogooo-ooxo-ooxoo-xooox"
+  expect tune_on(tab) == home_opening
   tab.click("Footsteps 1, silent")
   expect tune_on(tab) == "oogooo-xoxo-ooxoo-xooox"
   expect steps_with(tab, ".noise.sound-footsteps") == List.filled_by(16, lap => 2 * lap)
@@ -31,7 +32,7 @@ test "a full line says so, and stays as it was" {
   tab.click("Dog 1, silent")
   tab.click("Dog 2, silent")
   expect tab.is_visible("The Dog line is full. Switch one of its stations off first.")
-  expect tune_on(tab) == "oogooo-ooxo-xoxoo-xooox"
+  expect tune_on(tab) == opening_with_bark
 }
 
 test "the arrow keys go round a loop, and Enter taps a station" {
@@ -77,7 +78,7 @@ test "a finger taps a station once, and a drag that's interrupted changes nothin
   tab.finger_move(dog, 300.0, 45.0)
   expect tune_on(tab) == "oogooo-ooxo-xoxooooo-xooox"
   tab.cancel_touch()
-  expect tune_on(tab) == "oogooo-ooxo-xoxoo-xooox"
+  expect tune_on(tab) == opening_with_bark
 }
 
 test "two fingers can drag two loops at once" {
@@ -156,7 +157,7 @@ test "the arrow keys resize a loop, as far as its limit" {
 test "Alt+Left, the browser's Back, doesn't shorten a loop" {
   tab = open_tab("/")
   tab.press_in("Keys length", "alt+left")
-  expect tune_on(tab) == "oogooo-ooxo-ooxoo-xooox"
+  expect tune_on(tab) == home_opening
 }
 
 test "a loop leaves the browser's chords alone" {
@@ -186,7 +187,7 @@ test "a drag that's still going when a ride begins is dropped" {
   tab.press("c")
   tab.point_at(dog, 220.0, 45.0)
   tab.pointer_up()
-  expect tab.is_visible("Put me down") and tune_on(tab) == "oogooo-ooxo-ooxoo-xooox"
+  expect tab.is_visible("Put me down") and tune_on(tab) == home_opening
 }
 
 test "each loop shows its line's loudness" {

@@ -2,6 +2,7 @@ import test_tabs { open_tab }
 import ./acting { go_to }
 import ./listening { Ear }
 import ./reading { tune_on }
+import ./samples { home_opening, opening_cleared }
 import ./speaker { Speaker }
 
 with test_tabs, Speaker = Ear {}
@@ -11,19 +12,19 @@ test "Clear can be undone and redone, and doing it twice is one step" {
   tab.click("Clear")
   tab.click("Clear")
   tab.click("Undo")
-  expect tune_on(tab) == "oogooo-ooxo-ooxoo-xooox" and tab.is_disabled("Undo")
+  expect tune_on(tab) == home_opening and tab.is_disabled("Undo")
   tab.click("Redo")
-  expect tune_on(tab) == "oooooo-oooo-ooooo-ooooo"
+  expect tune_on(tab) == opening_cleared
   tab.click("Undo")
   tab.reload()
-  expect tune_on(tab) == "oogooo-ooxo-ooxoo-xooox"
+  expect tune_on(tab) == home_opening
 }
 
 test "a step that's redone is saved" {
   tab = open_tab("/")
   for tool in ["Clear", "Undo", "Redo"] { tab.click(tool) }
   tab.reload()
-  expect tune_on(tab) == "oooooo-oooo-ooooo-ooooo"
+  expect tune_on(tab) == opening_cleared
 }
 
 test "Undo doesn't reach back into another house, or into a ride" {

@@ -2,6 +2,7 @@ import test_tabs { css, open_tab, wait }
 import ./acting { go_to }
 import ./listening { Ear }
 import ./reading { steps_with, tune_on }
+import ./samples { home_opening }
 import ./speaker { Speaker }
 
 with test_tabs, Speaker = Ear {}
@@ -27,7 +28,7 @@ test "free play lifts the limits, and keeps its tune apart from the puzzle's" {
   expect tune_on(tab) == "ooogooozoogo-xoooxoox-xoxoooxooooooooo-oxoxx"
   expect steps_with(tab, ".noise.sound-dog") == [0, 2, 6, 16, 18, 22, 32, 34, 38]
   tab.click("Free play")
-  expect tune_on(tab) == "oogooo-ooxo-ooxoo-xooox"
+  expect tune_on(tab) == home_opening
 }
 
 test "choosing the house that you're already in leaves a Clear undoable" {
@@ -35,5 +36,5 @@ test "choosing the house that you're already in leaves a Clear undoable" {
   tab.click("Clear")
   go_to(tab, "Home")
   tab.press("ctrl+z")
-  expect tune_on(tab) == "oogooo-ooxo-ooxoo-xooox"
+  expect tune_on(tab) == home_opening
 }

@@ -2,6 +2,7 @@ import test_tabs { css, open_tab, wait }
 import ./acting { build_here, go_to, open_draft, solve_home }
 import ./listening { Ear }
 import ./reading { draft_tune, tune_on }
+import ./samples { home_answer, home_cheeky, home_opening, opening_with_bark }
 import ./speaker { Speaker }
 
 with test_tabs, Speaker = Ear {}
@@ -11,7 +12,7 @@ test "another tab can't change the tune under a ride, or lose this one's work in
   second = open_tab("/")
   first.click("Carry me in")
   second.click("Footsteps 1, silent")
-  expect tune_on(first) == "oogooo-ooxo-ooxoo-xooox"
+  expect tune_on(first) == home_opening
   go_to(first, "Flat 3C")
   first.click("Cat 1, silent")
   go_to(first, "Home")
@@ -32,7 +33,7 @@ test "a tab catches up with the others once its ride is over" {
   first.click("Carry me in")
   open_tab("/").click("Dog 1, silent")
   first.click("Put me down")
-  expect tune_on(first) == "oogooo-ooxo-xoxoo-xooox"
+  expect tune_on(first) == opening_with_bark
 }
 
 test "a tab that was frozen catches up when it's shown" {
@@ -40,7 +41,7 @@ test "a tab that was frozen catches up when it's shown" {
   tab.hide()
   tab.store(:local, "tunes", `{"pages": {"home": "gzgo-xoxo-xoxo-ooo"}}`, is_heard: false)
   tab.show()
-  expect tune_on(tab) == "gzgo-xoxo-xoxo-ooo"
+  expect tune_on(tab) == home_cheeky
 }
 
 test "another tab's work in another house leaves this one's Undo alone" {
@@ -50,7 +51,7 @@ test "another tab's work in another house leaves this one's Undo alone" {
   go_to(second, "Flat 3C")
   second.click("Cat 1, silent")
   first.click("Undo")
-  expect tune_on(first) == "oogooo-ooxo-ooxoo-xooox"
+  expect tune_on(first) == home_opening
 }
 
 test "two tabs work on the same draft, even if one replaces it in mid-rehearsal" {
@@ -77,6 +78,5 @@ test "another tab that's in the draft goes on into the opened house" {
   first.type("Title", "Ours")
   first.click("Open the house")
   expect second.is_visible("Ours: change house") and second.is_visible("Carry me in")
-  expect tune_on(second) == "oogooz-xoxooooo-xoxo-xooxx"
-    and tune_on(first) == "oogooz-xoxooooo-xoxo-xooxx"
+  expect tune_on(second) == home_answer and tune_on(first) == home_answer
 }

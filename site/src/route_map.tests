@@ -4,7 +4,7 @@ import ./level { house_of }
 import ./line { Line }
 import ./listening { Ear, last_notes }
 import ./reading { steps_with, tune_on }
-import ./samples { each_level, each_lodging }
+import ./samples { each_level, each_lodging, home_opening }
 import ./speaker { Speaker }
 import ./venue { Venue }
 
@@ -41,7 +41,7 @@ test "a station can be tapped on the route too, and is heard as it's switched on
   expect tune_on(tab) == "oogooo-ooxo-ooxxo-xooox"
   expect last_notes().map(note => note.sound) == [:dog]
   tab.click(css("[data-step='18'] .reach.sound-dog"))
-  expect tune_on(tab) == "oogooo-ooxo-ooxoo-xooox"
+  expect tune_on(tab) == home_opening
   expect Speaker.play.calls.size == 1
 }
 

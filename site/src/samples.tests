@@ -10,6 +10,24 @@ import ./lodging { Lodging }
 import ./notation
 import ./packing { Parcel }
 
+// Home's lines are You, Footsteps, Dog and Keys. Our House has the same lines and the same answer.
+pub const home_opening = "oogooo-ooxo-ooxoo-xooox"
+pub const home_answer = "oogooz-xoxooooo-xoxo-xooxx"
+
+// This reaches Bed with just enough giggles for Cheeky.
+pub const home_cheeky = "gzgo-xoxo-xoxo-ooo"
+
+// Every loop is silent and at its shortest, which is how Our House starts as a puzzle.
+pub const home_blank = "oooo-oooo-ooo-ooo"
+
+// These are after a tap on Dog 1.
+pub const opening_with_bark = "oogooo-ooxo-xoxoo-xooox"
+pub const blank_with_bark = "oooo-oooo-xoo-ooo"
+
+// These are after Clear.
+pub const opening_cleared = "oooooo-oooo-ooooo-ooooo"
+pub const answer_cleared = "oooooo-oooooooo-oooo-ooooo"
+
 const yours = Line {
   sound: :giggle,
   shortest: 3,
@@ -38,13 +56,7 @@ pub fn tune_of(text: Str) -> Tune {
   notation.parse(cottage, text) else panic("the cottage doesn't allow that tune")
 }
 
-// Teddy's answer at Home, and at Our House too.
-pub const home_answer = "oogooz-xoxooooo-xoxo-xooxx"
-
-// Each of Home's loops, silent and at its shortest. Our House starts this way as a puzzle.
-pub const home_blank = "oooo-oooo-ooo-ooo"
-
-// One of the six as a draft, with Teddy's answer. Home's is "oogooz-xoxooooo-xoxo-xooxx".
+// One of the six as a draft, with Teddy's answer.
 pub fn draft_of(level: Level) -> Draft {
   copied = Blueprint { title: level.title, level, house: house_of(level) }
   Draft.checked(copied, answer(level)) else panic("that house breaks a limit")
@@ -83,7 +95,7 @@ pub fn annex() -> Lodging {
     :event(5, 4, :noise(:door)),
     :event(5, 5, :glance),
   ]
-  opened_with(home_with(changes).blueprint, "oogooz-xoxooooo-xoxo-xooxx-xoo")
+  opened_with(home_with(changes).blueprint, "{home_answer}-xoo")
 }
 
 // Your own line has 16 stations here, which is too many for Teddy's search.

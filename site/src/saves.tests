@@ -2,6 +2,7 @@ import test_tabs { css, open_blank_tab, open_tab }
 import ./acting { go_to, open_with_saved }
 import ./listening { Ear }
 import ./reading { tune_on }
+import ./samples { home_opening, opening_with_bark }
 import ./speaker { Speaker }
 
 with test_tabs, Speaker = Ear {}
@@ -15,14 +16,12 @@ test "each house keeps its own tune, and a reload comes back to the last house" 
   expect tab.texts(css(".stop.tickles")) == ["Hanging Socks"]
   expect tune_on(tab) == "ooogoog-oooxo-xoxooo-ooooox-oxooooo"
   go_to(tab, "Home")
-  expect tune_on(tab) == "oogooo-ooxo-xoxoo-xooox"
+  expect tune_on(tab) == opening_with_bark
 }
 
 test "a saved tune that breaks the house's limits gives way to the opening" {
-  (saved, expected) = each(
-    ("gooo-xxxx-ooo-ooo", "oogooo-ooxo-ooxoo-xooox"),
-    ("gooo-xxoo-ooo-ooo", "gooo-xxoo-ooo-ooo"),
-  )
+  (saved, expected) =
+    each(("gooo-xxxx-ooo-ooo", home_opening), ("gooo-xxoo-ooo-ooo", "gooo-xxoo-ooo-ooo"))
   tab = open_with_saved(saved)
   expect tune_on(tab) == expected
 }
@@ -31,18 +30,18 @@ test "the page can still be played when nothing can be saved" {
   tab = open_tab("/")
   tab.set_storage_full(true)
   tab.click("Dog 1, silent")
-  expect tune_on(tab) == "oogooo-ooxo-xoxoo-xooox"
+  expect tune_on(tab) == opening_with_bark
 }
 
 test "a tune that couldn't be saved isn't swapped for the one that was" {
-  tab = open_with_saved("oogooo-ooxo-ooxoo-xooox")
+  tab = open_with_saved(home_opening)
   tab.set_storage_full(true)
   tab.click("Dog 1, silent")
   tab.hide()
   tab.show()
-  expect tune_on(tab) == "oogooo-ooxo-xoxoo-xooox"
+  expect tune_on(tab) == opening_with_bark
   tab.store(:local, "tunes", none)
-  expect tune_on(tab) == "oogooo-ooxo-xoxoo-xooox"
+  expect tune_on(tab) == opening_with_bark
 }
 
 test "a draft that can't be read is left out" {
@@ -50,5 +49,5 @@ test "a draft that can't be read is left out" {
   tab.store(:local, "house", `"draft"`)
   tab.store(:local, "draft", `"guNX0myD"`)
   tab.visit("/")
-  expect tab.is_visible("Carry me in") and tune_on(tab) == "oogooo-ooxo-ooxoo-xooox"
+  expect tab.is_visible("Carry me in") and tune_on(tab) == home_opening
 }

@@ -1,7 +1,7 @@
 import test_tabs { BrowserTab, css, open_tab, role, wait }
 import ./acting { open_in_full_swing }
 import ./listening { Ear, last_notes }
-import ./samples { each_lodging }
+import ./samples { each_lodging, home_cheeky }
 import ./sound { Sound }
 import ./venue { Venue }
 
@@ -93,7 +93,7 @@ test "a station's sample is its own sound, and there's none while the trains run
 }
 
 test "nobody is caught in a rehearsal, and nothing is earned" {
-  tab = open_tab(each("/", "/#home/gzgo-xoxo-xoxo-ooo"))
+  tab = open_tab(each("/", "/#home/{home_cheeky}"))
   tab.click("Rehearse")
   tab.click("Open one eye")
   wait(300ms + 290ms * 50)

@@ -2,7 +2,9 @@ import test_tabs { BrowserTab, css, open_tab, wait }
 import ./acting { build_here, go_to, keep_house, open_draft, solve_home, take_ride }
 import ./listening { Ear }
 import ./reading { all_saved, tune_on }
-import ./samples { annex, forged, our_house, puzzle_link }
+import ./samples {
+  annex, forged, home_blank, home_cheeky, home_opening, opening_with_bark, our_house, puzzle_link,
+}
 import ./speaker { Speaker }
 
 with test_tabs, Speaker = Ear {}
@@ -29,7 +31,7 @@ test "Back, with Share open, doesn't leave the last tune's link to be copied" {
   tab.click("Share")
   tab.back()
   tab.click("Copy link")
-  expect tab.copied()?.ends_with("#home/oogooo-ooxo-ooxoo-xooox") == true
+  expect tab.copied()?.ends_with("#home/{home_opening}") == true
 }
 
 type Surprise = link | other_tab | ride_ends
@@ -60,9 +62,9 @@ test "a tune that's sent doesn't replace yours, even if you play with it" {
   expect tune_on(tab) == sent
   tab.click("Keys 1, silent")
   if each(true, false) { tab.click("Back to mine") } else { tab.back() }
-  expect tune_on(tab) == "oogooo-ooxo-xoxoo-xooox"
+  expect tune_on(tab) == opening_with_bark
   tab.reload()
-  expect tune_on(tab) == "oogooo-ooxo-xoxoo-xooox"
+  expect tune_on(tab) == opening_with_bark
 }
 
 test "changes to a tune that was sent outlast a reload" {
@@ -111,7 +113,7 @@ test "leaving a tune that was sent says how to get it back, unless it was kept" 
 test "leaving a link for the draft says how to get back, unless the draft has the same tune" {
   is_same = each(true, false)
   tab = open_tab("/")
-  tab.visit(if is_same { "/#home/oogooo-ooxo-ooxoo-xooox" } else { "/#home/{sent}" })
+  tab.visit(if is_same { "/#home/{home_opening}" } else { "/#home/{sent}" })
   build_here(tab)
   expect tab.address() == "/"
   expect tab.has_text(css(".toasts"), "That tune wasn't kept.") == not is_same
@@ -146,7 +148,7 @@ test "Undo brings back the tune that Keep it replaced" {
 test "a broken link says so, and leaves your own tune" {
   tab = open_tab(each("/#home/gzgo-xoxo", "/#castle/{sent}", "/#home/gzgo-xxxx-xoxo-ooo", "/#%"))
   expect tab.is_visible("That link has no tune in it. It may have been cut short.")
-  expect tune_on(tab) == "oogooo-ooxo-ooxoo-xooox"
+  expect tune_on(tab) == home_opening
 }
 
 test "a broken link leaves a tune that was sent where it is, with its changes" {
@@ -174,7 +176,7 @@ test "each of a built house's links works in a browser that has never seen it" {
   theirs = open_tab("/#{copied.cut('#').1 else ""}", browser: "friend")
   expect theirs.is_visible("Our House: change house") and theirs.is_visible("Zoë's Gate #2/3")
   expect theirs.is_checked("Free play") == (is_free and not is_puzzle)
-  expect tune_on(theirs) == if is_puzzle { "oooo-oooo-ooo-ooo" } else { tune_on(mine) }
+  expect tune_on(theirs) == if is_puzzle { home_blank } else { tune_on(mine) }
   expect (theirs.address() == puzzle_link(our_house())) == is_puzzle
 }
 
@@ -190,7 +192,7 @@ test "a bad house's link is refused with a message, and changes nothing" {
   good = puzzle_link(our_house())
   tab = open_tab("/")
   keep_house(tab, our_house())
-  tab.visit(each("/", "/#home/gzgo-xoxo-xoxo-ooo", puzzle_link(annex())))
+  tab.visit(each("/", "/#home/{home_cheeky}", puzzle_link(annex())))
   before = (all_saved(tab), tune_on(tab), tab.address())
   tab.visit(
     each(

@@ -2,7 +2,7 @@ import test_tabs { css, open_blank_tab, open_tab, wait }
 import ./acting { delete_first, go_to, keep_house, solve_and_ride }
 import ./listening { Ear }
 import ./reading { all_saved, listed_houses, stamps_at, tune_on }
-import ./samples { annex, forged, home_answer, home_blank, our_house, puzzle_link }
+import ./samples { annex, blank_with_bark, forged, home_answer, home_blank, our_house, puzzle_link }
 import ./speaker { Speaker }
 
 with test_tabs, Speaker = Ear {}
@@ -57,7 +57,7 @@ test "deleting asks first, and takes a house's tunes and stamps, but not its nam
   expect all_saved(tab) == before
   delete_first(tab, "Delete")
   tab.reload()
-  expect listed_houses(tab).size == 7 and tune_on(tab) == "oooo-oooo-xoo-ooo"
+  expect listed_houses(tab).size == 7 and tune_on(tab) == blank_with_bark
   expect tab.attribute(css(".gauge-doubt"), "aria-valuemax") == "13"
   for (key, text) in all_saved(tab) {
     expect not "{key}{text else ""}".contains(our_house().name())

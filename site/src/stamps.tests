@@ -1,6 +1,7 @@
 import test_tabs { css, open_tab, wait }
 import ./acting { open_with_saved, solve_home, take_ride }
 import ./listening { Ear }
+import ./samples { home_cheeky }
 import ./speaker { Speaker }
 
 with test_tabs, Speaker = Ear {}
@@ -32,13 +33,13 @@ test "a ride on which you're caught earns nothing, not even its sights" {
 }
 
 test "exactly enough giggles earn the stamp for cheek" {
-  tab = open_with_saved("gzgo-xoxo-xoxo-ooo")
+  tab = open_with_saved(home_cheeky)
   take_ride(tab)
   expect tab.texts(css(".earned small")) == ["Reach Bed", "24 of 24 giggles"]
 }
 
 test "two tabs that ride at the same time both add to the travelcard" {
-  cheeky = open_tab("/#home/gzgo-xoxo-xoxo-ooo")
+  cheeky = open_tab("/#home/{home_cheeky}")
   nosy = open_tab("/")
   solve_home(nosy)
   cheeky.click("Carry me in")
