@@ -1,8 +1,9 @@
 """Serves the built site, and runs checks on it in Chromium."""
-import contextlib, functools, http.server, json, os, shutil, signal, subprocess, sys
+import contextlib, functools, http.server, json, os, pathlib, shutil, signal, subprocess, sys
 import tempfile, threading
 
 SECONDS_ALLOWED = 300
+HELPERS = pathlib.Path(__file__).with_name("page.js")
 
 
 class QuietHandler(http.server.SimpleHTTPRequestHandler):
@@ -93,7 +94,7 @@ def run_checks(files, windows=((800, 600),)):
     signal.signal(signal.SIGALRM, lambda *_: sys.exit("Chromium took too long."))
     signal.alarm(SECONDS_ALLOWED)
     address = serve(os.environ["SITE"])
-    script = "".join(file.read_text() for file in files)
+    script = "".join(file.read_text() for file in [HELPERS, *files])
     with tempfile.TemporaryDirectory(ignore_cleanup_errors=True) as profile:
         with contextlib.closing(Chromium(profile)) as browser:
             for title in browser.evaluate(browser.open_tab(address, script), "Object.keys(checks)"):

@@ -6,35 +6,21 @@ function expectNamesOnSigns() {
   }
 }
 
-async function press(label) {
-  all("button").find(button => (button.ariaLabel ?? button.textContent) === label).click()
-  await nextFrame()
-}
-
-async function fill(field, value) {
-  field.value = value
-  field.dispatchEvent(new Event(field.matches("select") ? "change" : "input", { bubbles: true }))
-  await Promise.resolve()
-}
-
-const pick = (select, label) =>
-  fill(select, [...select.options].find(option => option.text.startsWith(label)).value)
-
 const limit = (label, line) => all(`select[aria-label$=": ${label}"]`)[line]
 
 // A draft with the widest names, an event on every step, and every station of five lines sounding.
 // The largest dots are on neighbouring lanes.
 async function buildCrowded(house, lines) {
   await follow(`${house}-free/ooo${"-ooo".repeat(lines - 1)}`)
-  await press(document.querySelector("button.house").ariaLabel)
-  await press("Build a house")
-  if (document.querySelector("dialog.confirm")) await press("Replace")
+  await click(document.querySelector("button.house").ariaLabel)
+  await click("Build a house")
+  if (document.querySelector("dialog.confirm")) await click("Replace")
   for (const name of all(".name input")) await fill(name, "W".repeat(16))
   for (const [step, slot] of all(".slot select").entries()) {
     await pick(slot, ["Glance", "Creak", "Snail"][step % 3])
   }
-  await press("Lines")
-  if (lines < 5) await press("Add a line")
+  await click("Lines")
+  if (lines < 5) await click("Add a line")
   for (const [line, noise] of ["Washing", "Dog", "Pipes"].entries()) {
     const holder = all(`select[aria-label^="${noise}"][aria-label$=": Noise"]`)[0]
     if (holder) await fill(holder, "0")
@@ -42,7 +28,7 @@ async function buildCrowded(house, lines) {
   }
   for (let line = 0; line < 5; line++) await fill(limit("Longest", line), "3")
   for (let line = 0; line < 4; line++) await fill(limit("May sound", line), "16")
-  await press("Clear")
+  await click("Clear")
   for (const station of all(".station")) {
     station.dispatchEvent(new MouseEvent("click", { bubbles: true }))
   }
@@ -78,8 +64,8 @@ const checks = {
   },
 
   async "a name in any script stays on its sign"() {
-    await press("Home: change house")
-    await press("Build a house")
+    await click("Home: change house")
+    await click("Build a house")
     for (const count of [1, 5, 16]) {
       for (const [stop, character] of ["i", "家", "﷽", "👨‍👩‍👧", "Ж", "Ǆ"].entries()) {
         await fill(all(".name input")[stop + 1], character.repeat(count))

@@ -1,21 +1,6 @@
 // Ways to look at the map, which map.py and drafts.py share.
 
-const all = selector => [...document.querySelectorAll(selector)]
-const nextFrame = () => new Promise(requestAnimationFrame)
-
 const lineCounts = { home: 4, cousins: 5, gran: 5, boat: 5, flat: 5, hotel: 5 }
-
-function expect(isTrue, complaint) {
-  if (!isTrue) throw new Error(`${location.hash}: ${complaint}`)
-}
-
-async function follow(link) {
-  await new Promise(resume => {
-    addEventListener("hashchange", resume, { once: true })
-    location.hash = link
-  })
-  do await nextFrame(); while (!document.querySelector(".borrowed"))
-}
 
 // The station that a dot or a target belongs to, as in "dog at step 3".
 function stationOf(element) {

@@ -1,8 +1,6 @@
-const nextFrame = () => new Promise(requestAnimationFrame)
-
 async function find(selector) {
   while (!document.querySelector(selector)) await nextFrame()
-  return [...document.querySelectorAll(selector)]
+  return all(selector)
 }
 
 const hasRing = element => getComputedStyle(element).outlineStyle !== "none"
@@ -16,9 +14,8 @@ const checks = {
       button.focus({ focusVisible: true })
       await nextFrame()
       const ringed = (await find(".houses *")).filter(hasRing)
-      if (ringed.length !== 1 || ringed[0] !== card || !card.querySelector(".stamps")) {
-        throw new Error(`${button.ariaLabel}: the ring isn't round the card`)
-      }
+      const isRoundCard = ringed.length === 1 && ringed[0] === card && card.querySelector(".stamps")
+      expect(isRoundCard, `${button.ariaLabel}: the ring isn't round the card`)
     }
   },
 }

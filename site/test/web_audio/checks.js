@@ -8,34 +8,15 @@ const stepMs = step => (step % 2 === 0 ? 324 : 216)
 // This reaches Bed. It has five lines, a door, and up to four sounds on a step.
 const alibi = "cousins/zogozog-xoxo-ooxxo-oxoxoo-oxoooxooo"
 
-function expect(isTrue, complaint) {
-  if (!isTrue) throw new Error(complaint)
-}
-
 function expectSame(found, wanted, what) {
   const [left, right] = [JSON.stringify(found), JSON.stringify(wanted)]
   expect(left === right, `${what}: found ${left}, but wanted ${right}`)
 }
 
-async function follow(link) {
-  location.hash = link
-  while (!document.querySelector(".borrowed")) await wait(10)
+// By the time that anything is pressed, the studio's clock is well past zero.
+async function arriveAt(link) {
+  await follow(link)
   await wait(3000)
-}
-
-async function click(label) {
-  const control = [...document.querySelectorAll("button, [role=button]")]
-    .find(each => (each.ariaLabel ?? each.textContent) === label)
-  expect(control, `there's no "${label}" to click`)
-  control.dispatchEvent(new MouseEvent("click", { bubbles: true }))
-  await wait(0)
-}
-
-async function pick(label, start) {
-  const select = document.querySelector(`select[aria-label="${label}"]`)
-  select.value = [...select.options].find(option => option.text.startsWith(start)).value
-  select.dispatchEvent(new Event("change", { bubbles: true }))
-  await wait(0)
 }
 
 // A symbol's sound, and the loudness that the page shows for it, as in "dog 4".
@@ -111,14 +92,14 @@ function expectNoClipping(recorded) {
 }
 
 async function getCaught() {
-  await follow("home/gooo-oooo-ooo-ooo")
+  await arriveAt("home/gooo-oooo-ooo-ooo")
   await click("Carry me in")
   await wait(3000)
 }
 
 const checks = {
   async "just the map's sounds come out, each on its step and as loud as it's shown"() {
-    await follow(alibi)
+    await arriveAt(alibi)
     const found = await lap("Carry me in", step => step % 8 >= 5)
     await expectAsDrawn(found)
     expectInTime(found)
@@ -134,7 +115,7 @@ const checks = {
   },
 
   async "with every station sounding and an eye open, nothing is dropped or clipped"() {
-    await follow("cousins-free/ggg-xxx-xxx-xxx-xxx")
+    await arriveAt("cousins-free/ggg-xxx-xxx-xxx-xxx")
     const found = await lap("Play", () => true)
     await expectAsDrawn(found)
     expect(found.every(({ sources }) => sources.length === 5), "a step hasn't five sounds")
@@ -142,17 +123,17 @@ const checks = {
   },
 
   async "the loudest draft, with a door on every step as well, isn't clipped"() {
-    await follow("cousins/gggggg-xxoo-xxooo-xxo-xxooo")
+    await arriveAt("cousins/gggggg-xxoo-xxooo-xxo-xxooo")
     await click("Keep it")
     for (const label of ["The Cousins': change house", "Build a house"]) await click(label)
-    for (const slot of document.querySelectorAll(".slot select")) await pick(slot.ariaLabel, "Door")
+    for (const slot of all(".slot select")) await pick(slot, "Door")
     await click("Lines")
-    await pick("Keys: Noise", "Pipes")
+    await pick(control("Keys: Noise"), "Pipes")
     for (const line of ["Footsteps", "Washing machine", "Pipes", "Dog"]) {
-      await pick(`${line}: First stop`, "Wheelie Bins")
-      await pick(`${line}: Last stop`, "Bunk Ladder")
-      await pick(`${line}: Longest`, "3")
-      await pick(`${line}: May sound`, "3")
+      await pick(control(`${line}: First stop`), "Wheelie Bins")
+      await pick(control(`${line}: Last stop`), "Bunk Ladder")
+      await pick(control(`${line}: Longest`), "3")
+      await pick(control(`${line}: May sound`), "3")
       await click(`${line} 3, silent`)
     }
     await wait(1000)
@@ -165,14 +146,14 @@ const checks = {
   },
 
   async "the first tap is heard, though it's what starts the sound"() {
-    await follow("home/oooo-oooo-ooo-ooo")
+    await arriveAt("home/oooo-oooo-ooo-ooo")
     await click("Dog 1, silent")
     expectSame(studio.sources.length, 1, "the number of sounds")
     expectSame(await hear(studio.sources[0], false), "dog 4", "the sample")
   },
 
   async "a tap is heard after the browser has suspended the sound"() {
-    await follow("home/oooo-oooo-ooo-ooo")
+    await arriveAt("home/oooo-oooo-ooo-ooo")
     await click("Dog 1, silent")
     await wait(1000)
     studio.context.state = "suspended"
@@ -181,7 +162,7 @@ const checks = {
   },
 
   async "however the sound is woken, and however slowly, just its first notes wait for it"() {
-    await follow("home/oooo-xxoo-ooo-ooo")
+    await arriveAt("home/oooo-xxoo-ooo-ooo")
     studio.wakingMs = 700
     const ways = [
       [["Dog 1, silent"], "dog 4"],
@@ -201,7 +182,7 @@ const checks = {
   },
 
   async "while the sound is suspended, notes don't pile up"() {
-    await follow(alibi)
+    await arriveAt(alibi)
     await click("Rehearse")
     await wait(300)
     studio.context.state = "suspended"

@@ -28,6 +28,8 @@ async function wait(ms) {
   studio.ms = end
 }
 
+catchUp = () => wait(0)
+
 // As on a phone, it's silent until a moment after it's resumed, and its clock isn't the page's.
 window.AudioContext = class extends OfflineAudioContext {
   state = "suspended"
