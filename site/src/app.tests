@@ -1,10 +1,26 @@
 import test_tabs { css, open_tab, wait }
 import ./acting { go_to }
 import ./listening { Ear }
-import ./reading { tune_on }
+import ./reading { in_bed, tune_on }
 import ./samples { home_opening, opening_cleared }
 
 with test_tabs
+
+test "the README's first ride works just as it's shown" with Speaker = Ear {} {
+  set_time_limit(120s)
+  tab = open_tab("/")
+  expect tab.texts(css(".headline")) == ["A giggle will be heard at Doormat"]
+  tab.click("Footsteps 1, silent")
+  expect tab.texts(css(".headline")) == ["Too long without a snore at Doormat"]
+  tab.double_click("You 6, silent")
+  expect tab.texts(css(".headline")) == ["A giggle will be heard at Landing"]
+  tab.click(css(".sound-dog .longer"))
+  expect tab.attribute("Dog length", "aria-valuenow") == "6"
+  expect tab.texts(css(".headline")) == ["Good service all the way to Bed"]
+  tab.click("Carry me in")
+  wait(16s)
+  expect tab.is_visible(in_bed) and tab.texts(css(".ending .earned b")) == ["Tucked in"]
+}
 
 test "the shortcuts do what the help says" with Speaker = Ear {} {
   tab = open_tab("/")
