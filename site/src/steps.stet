@@ -18,11 +18,12 @@ pub fn Steps.new() -> Steps { Steps { history: undo.History<Version>.new() } }
 
 pub fn Steps.is_typing(self) -> Bool { @typing is not none }
 
+fn Steps.has_typed_step(self) -> Bool { @typing?.is_step == true }
+
 pub fn Steps.can_go(self, direction: Direction) -> Bool {
-  is_typed = @typing?.is_step == true
   match direction {
-    :back => is_typed or @history.can_undo()
-    :forward => not is_typed and @history.can_redo()
+    :back => @has_typed_step() or @history.can_undo()
+    :forward => not @has_typed_step() and @history.can_redo()
   }
 }
 
@@ -51,7 +52,7 @@ pub fn Steps.finish_typing(edit self) {
 // nothing, as when a name ends as it began.
 pub fn Steps.go(edit self, direction: Direction, present: Version) -> Version? {
   if not @can_go(direction) { return none }
-  @finish_typing()
+  if @has_typed_step() { @finish_typing() }
   var version = present
   while version == present {
     has_moved = match direction {
@@ -62,5 +63,6 @@ pub fn Steps.go(edit self, direction: Direction, present: Version) -> Version? {
     if not has_moved { return none }
   }
 
+  @finish_typing()
   version
 }

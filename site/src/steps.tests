@@ -29,3 +29,12 @@ test "a step that changes nothing is passed over, in both directions" {
   expect steps.go(:back, third) == second and steps.go(:back, second) == first
   expect steps.go(:forward, first) == second and steps.go(:forward, second) == third
 }
+
+test "an Undo that changes nothing doesn't cut short a value that's being typed" {
+  var steps = Steps()
+  before = each(first, second)
+  steps.record(before)
+  _ = steps.take_back_keys(first)
+  _ = steps.go(:back, first)
+  expect steps.is_typing() == (before == first)
+}
