@@ -10,8 +10,9 @@ import ./loops_panel { LoopsPanel }
 import ./map_key { MapKey }
 import ./masthead { Masthead }
 import ./moving
-import ./other_tabs
+import ./other_tabs  // This is imported for its tasks.
 import ./route_map { RouteMap }
+import ./saves
 import ./service
 import ./sharing { BorrowedBanner }
 import ./speaker { BrowserSpeaker, Speaker }
@@ -36,6 +37,7 @@ claim before Speaker.play(notes, _) {
 // A house, with its tunes and stamps, is deleted only after you've said yes.
 claim before moving.delete(_) { dialog.confirm returned true }
 claim never uses shelf.remove except [moving.delete]
+claim never uses saves.forget_tunes except [moving.delete]
 claim never uses wallet.forget except [moving.delete]
 claim never uses visitor_cards.forget except [wallet.forget]
 
