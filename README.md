@@ -89,7 +89,7 @@ that a tune of your own that gets past will let it go on.
 ### Building a house
 
 **Build a house,** in the picker, starts a draft from the present house as a puzzle, with your own
-puzzle tune there. From inside the draft, it starts again from whichever of the six that's drawn as.
+puzzle tune there. From inside the draft, it starts again from whichever of the six it's drawn as.
 There's one draft, which is saved, and replacing it asks first. It has no rides, Teddy, Free play or
 Share. The drawing, the pace and the number of stops are fixed, and you can change the rest:
 
@@ -153,7 +153,7 @@ of a page.
   (ride.stet, service.stet, desk.stet, drags.stet).
 - **Stamps.** Only a ride that reaches Bed adds to a travelcard. It adds just the sights that it
   passed with an eye open, each once, and its count of giggles if that's a record. A stamp is earned
-  exactly when the card meets its goal (travelcard.stet).
+  exactly when the card meets its goal (ride.stet, travelcard.stet).
 - **Notes.** Sounding a step lights it, and hands the speaker just that step's notes, once. Nothing
   else is played but the announcer's chime, and a sample while the trains are stopped. Every note is
   marked as muffled exactly when your eye is shut (score.stet, service.stet, app.stet).
@@ -213,7 +213,7 @@ of a page.
 - A sight on a house's very first step leaves 200 ms to open an eye, and its builder isn't told.
 - Where no line runs, the board still says to giggle more often, though no giggle is quieter than 1.
 - A double click on a line's Remove can take the next line too, and each needs its own Undo.
-- A name that's refused, or typed back to what it was, ends Redo, and can leave Undo enabled with
+- A name that's refused, or typed back to what it was, can end Redo, and leave Undo enabled with
   nothing to change.
 - On a phone, a very wide title, such as 16 emoji, pushes the ending's "On to" button out of its
   dialog.
