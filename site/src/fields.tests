@@ -139,3 +139,12 @@ test "a name that ends as it began still ends Redo, and leaves Undo with nothing
   tab.click("Undo")
   expect saved_draft(tab) == before and tab.is_disabled("Undo") and tab.is_enabled("Redo")
 }
+
+test "in the middle of a typed value, an Undo that changes nothing is as if it weren't pressed" {
+  tab = open_draft()
+  for title in ["H", "Home"] { tab.type("Title", title) }
+  tab.click("Lines")
+  tab.focus("Keys: May sound")
+  for key in ["3", "ctrl+z", "4"] { tab.press(key) }
+  expect tab.value("Keys: May sound") == "3" and tab.is_enabled("Undo") and tab.is_disabled("Redo")
+}
